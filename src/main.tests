@@ -1,0 +1,32 @@
+// Tests of the whole server, which find each route by themselves.
+import server/access_test { Customer }
+import server/request_search
+import server/scenarios { day, wait }
+import ./scenes { log_in, put_town, sign_up, with_server }
+
+// A customer here is one resident.
+fn set_up_customer(name: Str) -> Customer {
+  (resident, chief) = (sign_up(name), log_in("chief"))
+  _ = put_town(chief, "norcia", 0.0)
+  Customer { people: [resident], staff: [chief], staff_only: ["PUT /towns/:town"] }
+}
+
+test "each route keeps residents apart, and out of what's for staff" with scenarios {
+  set_time_limit(5m)
+  access_test.run(with_server, set_up_customer, [:shared("GET /towns")])
+}
+
+// This sends thousands of generated requests, and fails if one breaks a rule in state.stet, causes
+// a panic or gets a 500.
+test "no sequence of requests breaks a rule" (seed: request_search.Seed) with scenarios {
+  request_search.run(with_server, seed, set_up_customer)
+}
+
+test "an old session needs the password to delete the account" with scenarios {
+  with_server(() => {
+    ann = sign_up("ann")
+    wait(day)
+    expect ann.delete("/me").status() == 403
+    expect ann.call("DELETE", "/me", `{"password":"ann password"}`).status() == 204
+  })
+}
