@@ -1,14 +1,14 @@
 // Tests of the whole server, which find each route by themselves.
 import server/access_test { Customer }
 import server/request_search
-import server/scenarios { day, wait }
+import server/scenarios
 import ./scenes { log_in, put_town, sign_up, with_server }
 
 // A customer here is one resident.
 fn set_up_customer(name: Str) -> Customer {
   (resident, chief) = (sign_up(name), log_in("chief"))
   _ = put_town(chief, "norcia", 0.0)
-  Customer { people: [resident], staff: [chief], staff_only: ["PUT /towns/:town"] }
+  Customer { people: [resident], staff: [chief], staff_only: ["PUT /towns/:town", "/staff/*"] }
 }
 
 test "each route keeps residents apart, and out of what's for staff" with scenarios {
@@ -20,13 +20,4 @@ test "each route keeps residents apart, and out of what's for staff" with scenar
 // a panic or gets a 500.
 test "no sequence of requests breaks a rule" (seed: request_search.Seed) with scenarios {
   request_search.run(with_server, seed, set_up_customer)
-}
-
-test "an old session needs the password to delete the account" with scenarios {
-  with_server(() => {
-    ann = sign_up("ann")
-    wait(day)
-    expect ann.delete("/me").status() == 403
-    expect ann.call("DELETE", "/me", `{"password":"ann password"}`).status() == 204
-  })
 }

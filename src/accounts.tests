@@ -1,0 +1,27 @@
+import server/scenarios { day, wait }
+import ./scenes { put_town, sign_up, with_server }
+
+test "only an admin appoints and dismisses staff" with scenarios {
+  with_server(() => {
+    (chief, ann, bo) = (scenes.log_in("chief"), sign_up("ann"), sign_up("bo"))
+    expect chief.put("/staff/nobody", "").status() == 404
+    expect chief.put("/staff/ann", "").status() == 204
+    expect put_town(ann, "norcia", 0.0).status() == 201
+
+    expect ann.put("/staff/bo", "").status() == 403
+    expect put_town(bo, "norcia", 0.0).status() == 403
+
+    expect chief.delete("/staff/chief").status() == 403
+    expect chief.delete("/staff/ann").status() == 204
+    expect put_town(ann, "norcia", 0.0).status() == 403
+  })
+}
+
+test "an old session needs the password to delete the account" with scenarios {
+  with_server(() => {
+    ann = sign_up("ann")
+    wait(day)
+    expect ann.delete("/me").status() == 403
+    expect ann.call("DELETE", "/me", `{"password":"ann password"}`).status() == 204
+  })
+}
