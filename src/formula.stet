@@ -57,16 +57,19 @@ fn parse_power(edit input: Scanner, names: [Str]) -> Formula {
 fn parse_operand(edit input: Scanner, names: [Str]) -> Formula {
   if input.eat_token("(") { return parse_until(edit input, names, ")") }
 
+  _ = input.skip_to_token()
+  start = input.offset()
   digits = input.eat_word(number_bytes)
   if not digits.is_empty() {
-    return :number(digits.to_float() else fail input.error("{digits} isn't a number"))
+    return :number(digits.to_float() else fail input.error_at(start, "{digits} isn't a number"))
   }
 
   name = input.eat_word(name_bytes)
   if name.is_empty() { fail input.error("expected a number, a name or a bracket") }
   if input.eat_token("(") { return parse_call(edit input, names, name) }
 
-  position = names.find(name) else fail input.error("{name} isn't one of {names.join(", ")}")
+  position =
+    names.find(name) else fail input.error_at(start, "{name} isn't one of {names.join(", ")}")
   :value(position)
 }
 

@@ -10,12 +10,14 @@ import server/http
 import server/members
 import server/saved_state
 import ./accounts
+import ./formulas
 import ./state { database, staff_role }
 import ./towns
 
 fn add_routes(edit router: http.Router<Text>) {
   accounts.add_routes(edit router)
   towns.add_routes(edit router)
+  formulas.add_routes(edit router)
   router.health("/healthz", () => true)
 }
 

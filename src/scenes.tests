@@ -2,6 +2,7 @@
 import json
 import server/scenarios { Reply, TestClient, anonymous, as_user }
 import ./main
+import ./matching { Formulas }
 
 pub fn with_server(scene: fn()) {
   scenarios.run(main.main, settings: ["ADMIN_NAME=chief", "ADMIN_PASSWORD=chief password"], scene)
@@ -20,4 +21,8 @@ pub fn log_in(name: Str) -> TestClient {
 pub fn put_town(staff: TestClient, id: Str, latitude: F64) -> Reply {
   town = json.object().put("name", id).put("latitude", latitude).put("longitude", 0)
   staff.put("/towns/{id}", town.finish())
+}
+
+pub fn put_formulas(staff: TestClient, formulas: Formulas) -> Reply {
+  staff.put("/formulas", json.encode(formulas))
 }

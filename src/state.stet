@@ -2,13 +2,18 @@
 import server/saved_state { Tx }
 import server/store
 import ./geo { Point }
+import ./matching { Formulas }
 import ./names { Label }
 
 pub const staff_role = 1
 
 pub data Town { name: Label, center: Point }
 
-pub type State { pub towns: store.Table<Text, Town> = store.Table() }
+pub type State {
+  pub towns: store.Table<Text, Town> = store.Table(),
+  pub formulas: Formulas? = none,
+}
+
 pub State is store.Tables
 
 pub const database = saved_state.Database<State>.new()
@@ -18,12 +23,10 @@ pub State is saved_state.Stored {
 
   fn rules(before: State, after: State, edit tx: Tx) {
     // A new table won't compile until it's listed here.
-    State { towns } = after
+    State { towns, formulas } = after
 
-    is_staff = tx.role >= staff_role
-    tx.guard_rule(
-      "only staff change the towns",
-      towns.all_changes(before.towns, (_, _, _) => is_staff),
-    )
+    is_same_setup =
+      formulas == before.formulas and towns.all_changes(before.towns, (_, _, _) => false)
+    tx.guard_rule("only staff change the setup", tx.role >= staff_role or is_same_setup)
   }
 }

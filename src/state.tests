@@ -1,5 +1,6 @@
 // These tests break each rule in `State.rules` on purpose. The routes never do, so nothing else
 // would notice if a rule were weakened or removed.
+import ./samples { plain_formulas }
 
 const norcia = Town { name: "Norcia", center: Point { latitude: 42.8, longitude: 13.1 } }
 
@@ -13,8 +14,9 @@ fn broken_by(user: Str, make_edit: fn(edit State)) -> Text {
   if tx.broken_rule is some(rule) { "{rule.text()}" } else { "" }
 }
 
-test "only staff change the towns" {
+test "only staff change the setup" {
+  rule = "only staff change the setup"
   expect broken_by("chief", state => state.towns.put("norcia", norcia)) == ""
-  expect broken_by("ann", state => state.towns.put("norcia", norcia))
-    == "only staff change the towns"
+  expect broken_by("ann", state => state.towns.put("norcia", norcia)) == rule
+  expect broken_by("ann", state => state.formulas = plain_formulas()) == rule
 }

@@ -1,0 +1,47 @@
+import ./samples { place_at, plain_formulas, second, source_at }
+
+fn chosen(
+  sources: [Source],
+  felt: Int,
+  strength: Strength,
+  posted: Int = 1000,
+  mismatch: FormulaText? = none,
+) -> Int? {
+  formulas = Formulas { ..plain_formulas(), mismatch: mismatch else plain_formulas().mismatch }
+  shaking = Shaking { felt_at: second(felt), posted_at: second(posted), strength }
+  Matcher(formulas).best_fit(sources, place_at(0.0), shaking)?.position
+}
+
+test "time, distance and strength each tell two earthquakes apart" {
+  expect chosen([source_at(0, 4), source_at(40, 4)], felt: 15, strength: 4) == 0
+  expect chosen([source_at(0, 4), source_at(40, 4)], felt: 25, strength: 4) == 1
+  expect chosen([source_at(0, 3), source_at(0, 5)], felt: 0, strength: 3) == 0
+  expect chosen([source_at(0, 3), source_at(0, 5)], felt: 0, strength: 5) == 1
+
+  // Shaking from the second takes 28 seconds to come, and is 2.2 levels weaker by then.
+  expect chosen([source_at(0, 4), source_at(0, 6.2, 1.0)], felt: 0, strength: 4) == 0
+  expect chosen([source_at(0, 4), source_at(0, 6.2, 1.0)], felt: 28, strength: 4) == 1
+}
+
+test "a mismatch of 1 fits, and anything worse is unexplained" {
+  expect chosen([source_at(0, 4)], felt: 60, strength: 4) == 0
+  expect chosen([source_at(0, 4)], felt: 61, strength: 4) is none
+  expect chosen([source_at(0, 4)], felt: 0, strength: 8) is none
+  expect chosen([], felt: 0, strength: 4) is none
+}
+
+test "a tie goes to the first, and a mismatch below 0 is better still" {
+  expect chosen([source_at(0, 4), source_at(40, 4)], felt: 20, strength: 4) == 0
+  expect chosen([source_at(0, 4), source_at(0, 5)], 0, 4, mismatch: "-magnitude") == 1
+}
+
+test "a resident's watch may be slow, but no formula reaches past the posting or the window" {
+  expect chosen([source_at(30, 4)], felt: 20, strength: 4, posted: 30) == 0
+  expect chosen([source_at(30, 4)], felt: 20, strength: 4, posted: 29, mismatch: "0") is none
+  expect chosen([source_at(0, 4)], felt: each(-600, 600), strength: 4, mismatch: "0") == 0
+  expect chosen([source_at(0, 4)], felt: each(-601, 601), strength: 4, mismatch: "0") is none
+}
+
+test "an earthquake that the formulas have no value for doesn't fit" {
+  expect chosen([source_at(0, 4), source_at(0, 3)], 0, 4, mismatch: "1 / (magnitude - 4)") == 1
+}

@@ -1,0 +1,23 @@
+// Sample data that the tests share.
+import ./geo { Latitude, Point }
+import ./matching { Formulas, Magnitude, Source }
+
+// Simple enough to work out by hand. At an epicenter the expected strength is the magnitude. A
+// report fits if it's a minute off, or three levels, or some of each.
+pub fn plain_formulas() -> Formulas {
+  Formulas {
+    travel_seconds: "distance / 4",
+    expected_strength: "magnitude - distance / 50",
+    mismatch: "abs(lag) / 60 + abs(felt - expected) / 3",
+    window_seconds: 600,
+  }
+}
+
+// The samples' places are all on the prime meridian, where a degree is 111 km.
+pub fn place_at(latitude: Latitude) -> Point { Point { latitude, longitude: 0.0 } }
+
+pub fn second(n: Int) -> Moment { Moment.from_seconds(1_800_000_000 + n) }
+
+pub fn source_at(began: Int, magnitude: Magnitude, latitude: Latitude = 0.0) -> Source {
+  Source { began_at: second(began), epicenter: place_at(latitude), depth_km: 10.0, magnitude }
+}
