@@ -11,6 +11,7 @@ import server/members
 import server/saved_state
 import ./accounts
 import ./formulas
+import ./quakes
 import ./state { database, staff_role }
 import ./towns
 
@@ -18,6 +19,7 @@ fn add_routes(edit router: http.Router<Text>) {
   accounts.add_routes(edit router)
   towns.add_routes(edit router)
   formulas.add_routes(edit router)
+  quakes.add_routes(edit router)
   router.health("/healthz", () => true)
 }
 

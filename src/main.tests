@@ -2,24 +2,29 @@
 import server/access_test { Customer }
 import server/request_search
 import server/scenarios
-import ./samples { plain_formulas }
-import ./scenes { log_in, put_formulas, put_town, sign_up, with_server }
+import ./scenes { merge_quake, open_for_reports, put_quake, sign_up, with_server, withdraw_quake }
 
 // A customer here is one resident.
 fn set_up_customer(name: Str) -> Customer {
-  (resident, chief) = (sign_up(name), log_in("chief"))
-  _ = put_town(chief, "norcia", 0.0)
-  _ = put_formulas(chief, plain_formulas())
+  (resident, chief, now) = (sign_up(name), open_for_reports(), Clock.now())
+  (main_shock, twin, phantom) = ("a{now.ms()}", "b{now.ms()}", "c{now.ms()}")
+  for id in [main_shock, twin, phantom] { _ = put_quake(chief, id, now, 4) }
+  _ = merge_quake(chief, twin, into: main_shock)
+  _ = withdraw_quake(chief, phantom)
   Customer {
     people: [resident],
     staff: [chief],
-    staff_only: ["PUT /towns/:town", "/staff/*", "PUT /formulas"],
+    staff_only: ["PUT /towns/:town", "/staff/*", "PUT /formulas", "PUT POST /quakes/*"],
   }
 }
 
 test "each route keeps residents apart, and out of what's for staff" with scenarios {
   set_time_limit(5m)
-  access_test.run(with_server, set_up_customer, [:shared("GET /towns"), :shared("GET /formulas")])
+  access_test.run(with_server, set_up_customer, [
+    :shared("GET /towns"),
+    :shared("GET /formulas"),
+    :shared("GET /quakes/*"),
+  ])
 }
 
 // This sends thousands of generated requests, and fails if one breaks a rule in state.stet, causes

@@ -2,7 +2,8 @@
 import json
 import server/scenarios { Reply, TestClient, anonymous, as_user }
 import ./main
-import ./matching { Formulas }
+import ./matching { Formulas, Magnitude }
+import ./samples { plain_formulas }
 
 pub fn with_server(scene: fn()) {
   scenarios.run(main.main, settings: ["ADMIN_NAME=chief", "ADMIN_PASSWORD=chief password"], scene)
@@ -25,4 +26,33 @@ pub fn put_town(staff: TestClient, id: Str, latitude: F64) -> Reply {
 
 pub fn put_formulas(staff: TestClient, formulas: Formulas) -> Reply {
   staff.put("/formulas", json.encode(formulas))
+}
+
+// Supplies the plain formulas and three towns, and returns the admin. Visso is 11 km from Norcia,
+// and Milan is 556 km away.
+pub fn open_for_reports() -> TestClient {
+  chief = log_in("chief")
+  _ = put_formulas(chief, plain_formulas())
+  for (town, latitude) in [("norcia", 0.0), ("visso", 0.1), ("milan", 5.0)] {
+    _ = put_town(chief, town, latitude)
+  }
+
+  chief
+}
+
+// Lists an earthquake under Norcia.
+pub fn put_quake(staff: TestClient, id: Str, began_at: Moment, magnitude: Magnitude) -> Reply {
+  quake = json.object().put("began_at", began_at).put("magnitude", magnitude)
+  staff.put(
+    "/quakes/{id}",
+    quake.put("latitude", 0).put("longitude", 0).put("depth_km", 10).finish(),
+  )
+}
+
+pub fn merge_quake(staff: TestClient, id: Str, into: Str) -> Reply {
+  staff.post("/quakes/{id}/merge", json.object().put("into", into).finish())
+}
+
+pub fn withdraw_quake(staff: TestClient, id: Str) -> Reply {
+  staff.post("/quakes/{id}/withdraw", "")
 }

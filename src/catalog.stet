@@ -1,0 +1,54 @@
+// Changes to the official list of earthquakes.
+import error
+import ./matching { Source }
+import ./state { Quake, Standing, State }
+
+// Adds an earthquake, or revises it. The same details again change nothing, so a feed can be sent
+// twice.
+pub fn list(edit state: State, id: Str, source: Source) {
+  if state.formulas is none {
+    fail error.conflict("supply the formulas first", "no_formulas")
+  }
+
+  if not state.quakes.has(id) {
+    state.quakes.insert(id, Quake { source })
+    return
+  }
+
+  quake = listed_quake(state, id)
+  if quake.source == source { return }
+  state.quakes.put(id, Quake { ..quake, source, revision: quake.revision + 1 })
+}
+
+pub fn withdraw(edit state: State, id: Str) {
+  if state.quakes.get(id)?.standing == some(:withdrawn) { return }
+  close(edit state, id, :withdrawn)
+}
+
+// Says that `id` was a duplicate of `into`.
+pub fn merge(edit state: State, id: Str, into: Str) {
+  if id == into {
+    fail error.bad_request("an earthquake can't be merged into itself")
+  }
+
+  if state.quakes.get(id)?.standing == some(:merged(into)) { return }
+
+  survivor = listed_quake(state, into)
+  duplicates = survivor.duplicates + listed_quake(state, id).duplicates + [id]
+  state.quakes.put(into, Quake { ..survivor, duplicates })
+  close(edit state, id, :merged(into))
+}
+
+fn close(edit state: State, id: Str, standing: Standing) {
+  quake = listed_quake(state, id)
+  state.quakes.put(id, Quake { ..quake, standing, revision: quake.revision + 1 })
+}
+
+fn listed_quake(state: State, id: Str) -> Quake {
+  quake = error.found(state.quakes.get(id))
+  if quake.standing is not :listed {
+    fail error.conflict("that earthquake has been merged or withdrawn", "not_listed")
+  }
+
+  quake
+}
