@@ -3,8 +3,10 @@ import error
 import server/account
 import server/http { Anyone, NoLimit, Request, Response, SignedIn, Staff }
 import server/members
+import server/saved_state { Tx }
 import server/verbs { Verbs }
-import ./state { database, staff_role }
+import ./assignment
+import ./state { database, staff_role, State }
 
 // The admin outranks staff, and so can dismiss them.
 pub const admin_role = staff_role + 1
@@ -20,6 +22,8 @@ pub fn add_routes(edit router: http.Router<Text>) {
     group.write("POST /login", log_in)
     group.write("DELETE /me", leave)
   })
+
+  members.on_removed(edit router, database, forget_resident)
 }
 
 // server/members limits these two itself. Give any other route that lets anyone write a rate limit
@@ -40,6 +44,11 @@ fn log_out(caller: SignedIn<Text>, request: Request) -> Response {
 fn leave(caller: SignedIn<Text>, request: Request) -> Response {
   password = account.password_if_sent(request)
   members.delete_account(request, caller, password, database, password_grace: 600s)
+}
+
+// Deletes all that's kept about someone who has left. The library calls it as that member.
+fn forget_resident(edit state: State, edit tx: Tx, _member_id: Str) {
+  for key in state.reports.keys_in(:under(tx.user_id)) { assignment.remove_report(edit state, key) }
 }
 
 fn appoint(caller: Staff<Text>, request: Request, name: Str) -> Response {

@@ -12,6 +12,7 @@ import server/saved_state
 import ./accounts
 import ./formulas
 import ./quakes
+import ./reports
 import ./state { database, staff_role }
 import ./towns
 
@@ -20,6 +21,7 @@ fn add_routes(edit router: http.Router<Text>) {
   towns.add_routes(edit router)
   formulas.add_routes(edit router)
   quakes.add_routes(edit router)
+  reports.add_routes(edit router)
   router.health("/healthz", () => true)
 }
 

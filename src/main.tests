@@ -2,19 +2,24 @@
 import server/access_test { Customer }
 import server/request_search
 import server/scenarios
-import ./scenes { merge_quake, open_for_reports, put_quake, sign_up, with_server, withdraw_quake }
+import ./scenes {
+  log_in, merge_quake, open_for_reports, put_quake, report, sign_up, with_server, withdraw_quake,
+}
 
 // A customer here is one resident.
 fn set_up_customer(name: Str) -> Customer {
   (resident, chief, now) = (sign_up(name), open_for_reports(), Clock.now())
   (main_shock, twin, phantom) = ("a{now.ms()}", "b{now.ms()}", "c{now.ms()}")
   for id in [main_shock, twin, phantom] { _ = put_quake(chief, id, now, 4) }
+  for town in ["norcia", "visso", "milan"] { _ = report(resident, town, now, 4) }
   _ = merge_quake(chief, twin, into: main_shock)
   _ = withdraw_quake(chief, phantom)
+  spare = log_in(name)
   Customer {
     people: [resident],
     staff: [chief],
     staff_only: ["PUT /towns/:town", "/staff/*", "PUT /formulas", "PUT POST /quakes/*"],
+    leavers: [(spare, spare.new_request("POST", "/logout", ""))],
   }
 }
 

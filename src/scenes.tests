@@ -2,7 +2,7 @@
 import json
 import server/scenarios { Reply, TestClient, anonymous, as_user }
 import ./main
-import ./matching { Formulas, Magnitude }
+import ./matching { Formulas, Magnitude, Strength }
 import ./samples { plain_formulas }
 
 pub fn with_server(scene: fn()) {
@@ -55,4 +55,21 @@ pub fn merge_quake(staff: TestClient, id: Str, into: Str) -> Reply {
 
 pub fn withdraw_quake(staff: TestClient, id: Str) -> Reply {
   staff.post("/quakes/{id}/withdraw", "")
+}
+
+pub fn post_report(resident: TestClient, town: Str, felt_at: Moment, strength: Strength) -> Reply {
+  form = json.object().put("town", town).put("felt_at", felt_at).put("strength", strength)
+  resident.post("/reports", form.finish())
+}
+
+// Posts a report, and returns its id.
+pub fn report(resident: TestClient, town: Str, felt_at: Moment, strength: Strength) -> Text {
+  post_report(resident, town, felt_at, strength).text_at("id")
+}
+
+// A report's status, and then its earthquake if it has one.
+pub fn fate_of(resident: TestClient, id: Str) -> Text {
+  reply = resident.get("/reports/{id}")
+  status = reply.text_at("status")
+  if reply.json_at("quake") == "null" { status } else { "{status} {reply.text_at("quake")}" }
 }

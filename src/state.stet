@@ -2,10 +2,11 @@
 import server/saved_state { Tx }
 import server/store
 import ./geo { Point }
-import ./matching { Formulas, Source }
+import ./matching { Formulas, Shaking, Source }
 import ./names { Label }
 
 pub const staff_role = 1
+pub const max_reports_each = 5_000
 
 pub data Town { name: Label, center: Point }
 
@@ -26,22 +27,60 @@ pub QuakeIndexes is store.Indexes<Text, Quake> {
   }
 }
 
+// Ties a report to one revision of an earthquake. So a revision, a merge or a withdrawal frees all
+// of its reports at once, however many there are, by moving on to the next.
+pub data Link { quake: Text, revision: Int, mismatch: Int }
+
+pub type ReportKey = (Text, Text)  // the resident, and the report's id
+
+// Only one of a resident's reports with the same quake and revision is counted.
+pub data Report { town: Text, shaking: Shaking, link: Link? = none, is_counted: Bool = false }
+
+pub data ReportIndexes {
+  by_fit: store.Index<(Text, Int, Text, Int)>,  // quake, revision, resident and mismatch
+  counted: store.Index<(Text, Int, Text)>,      // quake, revision and resident
+}
+
+pub ReportIndexes is store.Indexes<ReportKey, Report> {
+  fn add_keys(edit self, key: ReportKey, report: Report) {
+    link = report.link else return
+    @by_fit.add((link.quake, link.revision, key.0, link.mismatch))
+
+    // The store refuses any change that would count a resident twice.
+    if report.is_counted { @counted.add_unique((link.quake, link.revision, key.0)) }
+  }
+}
+
 pub type State {
   pub towns: store.Table<Text, Town> = store.Table(),
   pub formulas: Formulas? = none,
   pub quakes: store.Table<Text, Quake, store.InMemory, QuakeIndexes> = store.Table(),
+  pub reports: store.Table<ReportKey, Report, store.InMemory, ReportIndexes> = store.Table(),
 }
 
 pub State is store.Tables
 
 pub const database = saved_state.Database<State>.new()
 
+// These look a row up by an id that was stored or checked.
+pub fn State.town(self, id: Str) -> Town { @towns.get(id) else panic("towns are never removed") }
+
+pub fn State.report(self, key: ReportKey) -> Report {
+  @reports.get(key) else panic("the report was just found")
+}
+
+// Returns the report's link, unless the earthquake has changed since it was made.
+pub fn State.current_link(self, report: Report) -> Link? {
+  link = try report.link
+  if @quakes.get(link.quake)?.revision == some(link.revision) { link } else { none }
+}
+
 pub State is saved_state.Stored {
   keeps_members = true
 
   fn rules(before: State, after: State, edit tx: Tx) {
     // A new table won't compile until it's listed here.
-    State { towns, formulas, quakes } = after
+    State { towns, formulas, quakes, reports } = after
 
     is_same_list = formulas == before.formulas
       and towns.all_changes(before.towns, (_, _, _) => false)
@@ -54,7 +93,36 @@ pub State is saved_state.Stored {
       "an earthquake changes only by a revision, and only while listed",
       revised_in_order,
     )
+
+    only_own_reports = reports.all_changes(before.reports, ((resident, _), was, now) => {
+      resident == tx.user_id or (was?.town == now?.town and was?.shaking == now?.shaking)
+    })
+
+    tx.guard_rule("only its resident adds, alters or removes a report", only_own_reports)
+
+    are_links_sound = reports.all_changes(before.reports, (_, _, now) => {
+      if now is some(report) { after.has_sound_link(report) } else { true }
+    })
+
+    tx.guard_rule(
+      "a report goes only to a listed earthquake that began by its posting",
+      are_links_sound,
+    )
+
+    own_reports = reports.count_under(tx.user_id)
+    tx.guard_rule(
+      "a resident's reports are limited",
+      own_reports <= max_reports_each or own_reports <= before.reports.count_under(tx.user_id),
+      message: "You have too many reports. Remove some old ones.",
+    )
   }
+}
+
+fn State.has_sound_link(self, report: Report) -> Bool {
+  link = report.link else return true
+  quake = @quakes.get(link.quake) else return false
+  if link.revision != quake.revision { return link.revision < quake.revision }
+  quake.standing is :listed and quake.source.began_at <= report.shaking.posted_at
 }
 
 fn is_revision(before: Quake?, after: Quake?) -> Bool {

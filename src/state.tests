@@ -1,6 +1,6 @@
 // These tests break each rule in `State.rules` on purpose. The routes never do, so nothing else
 // would notice if a rule were weakened or removed.
-import ./samples { plain_formulas, source_at }
+import ./samples { plain_formulas, second, source_at }
 
 const norcia = Town { name: "Norcia", center: Point { latitude: 42.8, longitude: 13.1 } }
 
@@ -8,7 +8,13 @@ fn sample_state() -> State {
   var state = State {}
   state.quakes.put("a", Quake { source: source_at(0, 4) })
   state.quakes.put("gone", Quake { source: source_at(0, 4), standing: :withdrawn, revision: 2 })
+  state.reports.put(("ann", "1"), Report { ..report_of("a", 1), is_counted: true })
   state
+}
+
+fn report_of(quake: Str, revision: Int, posted: Int = 0) -> Report {
+  shaking = Shaking { felt_at: second(0), posted_at: second(posted), strength: 4 }
+  Report { town: "norcia", shaking, link: Link { quake, revision, mismatch: 0 } }
 }
 
 fn edit_quake(edit state: State, id: Str, make_edit: fn(edit Quake)) {
@@ -43,4 +49,40 @@ test "an earthquake changes only by a revision, and only while listed" {
     == rule
   expect broken_by("chief", state => edit_quake(edit state, "a", it => it.standing = :withdrawn))
     == rule
+}
+
+test "only its resident adds, alters or removes a report" {
+  rule = "only its resident adds, alters or removes a report"
+  expect broken_by("ann", state => state.reports.remove(("ann", "1"))) == ""
+  expect broken_by("chief", state => state.reports.remove(("ann", "1"))) == rule
+  expect broken_by("bo", state => state.reports.put(("ann", "2"), report_of("a", 1))) == rule
+  expect broken_by("", state => state.reports.put(("ann", "1"), report_of("a", 1, posted: 5)))
+    == rule
+}
+
+test "a report goes only to a listed earthquake that began by its posting" {
+  rule = "a report goes only to a listed earthquake that began by its posting"
+  expect broken_by("bo", state => state.reports.put(("bo", "1"), report_of("a", 1))) == ""
+  bad = each(
+    report_of("a", 1, posted: -1),
+    report_of("a", 2),
+    report_of("gone", 2),
+    report_of("z", 1),
+  )
+  expect broken_by("bo", state => state.reports.put(("bo", "1"), bad)) == rule
+}
+
+test "the store won't count a resident twice for one earthquake" {
+  counted = Report { ..report_of("a", 1), town: "visso", is_counted: true }
+  expect sample_state().reports.has_conflict(("ann", "2"), counted)
+  expect not sample_state().reports.has_conflict(("bo", "2"), counted)
+}
+
+test "a resident's reports are limited" {
+  count = each(5_000, 5_001)
+  broken = broken_by("bo", state => {
+    for i in 0..count { state.reports.put(("bo", "{i}"), report_of("a", 1)) }
+  })
+
+  expect broken.starts_with("You have too many reports") == (count == 5_001)
 }

@@ -1,0 +1,56 @@
+// Links each report to the earthquake that fits it best, and counts one report for each resident.
+import ./matching { Matcher, Shaking }
+import ./state { Link, Report, ReportKey, State }
+
+// Returns none until staff have supplied the formulas. No earthquake is listed before then.
+pub fn matcher_for(state: State) -> Matcher? {
+  Matcher(try state.formulas) catch _ { panic("formulas are read before they're saved") }
+}
+
+pub fn add_report(edit state: State, key: ReportKey, town: Str, shaking: Shaking) {
+  state.reports.insert(key, Report { town, shaking })
+  if matcher_for(state) is some(matcher) { assign(edit state, matcher, key) }
+}
+
+pub fn remove_report(edit state: State, key: ReportKey) {
+  relink(edit state, key, none)
+  state.reports.remove(key)
+}
+
+// Brings a report up to date with the list.
+pub fn assign(edit state: State, matcher: Matcher, key: ReportKey) {
+  report = state.report(key)
+  felt_at = report.shaking.felt_at
+  listed = state.quakes.all_by(it => it.listed)
+  candidates = listed.from(felt_at - matcher.window).through(felt_at + matcher.window).to_list()
+  sources = candidates.map(((_, quake)) => quake.source)
+  fit = matcher.best_fit(sources, state.town(report.town).center, report.shaking)
+  relink(edit state, key, fit.map(best => {
+    (id, quake) = candidates[best.position]
+    Link { quake: id, revision: quake.revision, mismatch: best.mismatch }
+  }))
+}
+
+fn relink(edit state: State, key: ReportKey, link: Link?) {
+  report = state.report(key)
+  if report.link == link { return }
+
+  state.reports.put(key, Report { ..report, link, is_counted: false })
+  if state.current_link(report) is some(left) { count_best(edit state, key.0, left) }
+  if link is some(joined) { count_best(edit state, key.0, joined) }
+}
+
+// Of a resident's reports of one earthquake, counts the one that fits best, and in a tie the first.
+fn count_best(edit state: State, resident: Str, link: Link) {
+  group = (link.quake, link.revision, copy resident)
+  best = state.reports.all_by(it => it.by_fit).under(group).limit(1).keys().first()
+  counted = state.reports.find(it => it.counted, group)?.0
+  if best == counted { return }
+
+  if counted is some(key) { set_counted(edit state, key, false) }
+  if best is some(key) { set_counted(edit state, key, true) }
+}
+
+fn set_counted(edit state: State, key: ReportKey, is_counted: Bool) {
+  state.reports.put(key, Report { ..state.report(key), is_counted })
+}

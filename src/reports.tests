@@ -1,0 +1,54 @@
+import tasks
+import server/scenarios { wait }
+import ./scenes { fate_of, open_for_reports, post_report, put_quake, report, sign_up, with_server }
+
+test "a report goes to the earthquake that explains it, if one does" with scenarios {
+  with_server(() => {
+    (chief, ann, now) = (open_for_reports(), sign_up("ann"), Clock.now())
+    _ = put_quake(chief, "a", now - 5m, 5)
+    _ = put_quake(chief, "b", now, 3)
+    expect fate_of(ann, report(ann, "norcia", now - 5m, 5)) == "counted a"
+    expect fate_of(ann, report(ann, "milan", now, 3)) == "unexplained"
+
+    just_now = ann.post("/reports", `{"town":"visso","strength":3}`)
+    expect just_now.text_at("quake") == "b" and just_now.is_time_near("felt_at", 0s)
+    expect ann.get("/reports").text_at("items.0.town") == "visso"
+  })
+}
+
+test "a report needs a known town, a strength on the scale and a time that has passed"
+    with scenarios {
+  with_server(() => {
+    (_, ann, now) = (open_for_reports(), sign_up("ann"), Clock.now())
+    expect post_report(ann, "atlantis", now, 3).text_at("field") == "town"
+    expect ann.post("/reports", `{"town":"visso","strength":13}`).text_at("field") == "strength"
+    expect post_report(ann, "visso", now + 2m, 3).text_at("field") == "felt_at"
+    expect ann.get("/reports").int_at("items.size") == 0
+  })
+}
+
+test "a resident's best report counts, from any town, and the next if it's removed" with scenarios {
+  with_server(() => {
+    (chief, ann, bo, now) = (open_for_reports(), sign_up("ann"), sign_up("bo"), Clock.now())
+    _ = put_quake(chief, "a", now, 4)
+    wait(1m)
+    vague = report(ann, "visso", now + 30s, 4)
+    (exact, again) = (report(ann, "norcia", now, 4), report(ann, "norcia", now, 4))
+    expect [vague, exact, again].map(id => fate_of(ann, id))
+      == ["repeat a", "counted a", "repeat a"]
+    expect fate_of(bo, report(bo, "norcia", now, 4)) == "counted a"
+
+    expect bo.delete("/reports/{exact}").status() == 404
+    expect ann.delete("/reports/{exact}").status() == 204
+    expect [vague, again].map(id => fate_of(ann, id)) == ["repeat a", "counted a"]
+  })
+}
+
+test "a resident who reports three times at once counts once" with scenarios {
+  with_server(() => {
+    (chief, ann, now) = (open_for_reports(), sign_up("ann"), Clock.now())
+    _ = put_quake(chief, "a", now, 4)
+    ids = simulate(only: [], () => tasks.map_index(3, _ => report(ann, "norcia", now, 4)))
+    expect ids.map(id => fate_of(ann, id)).sorted() == ["counted a", "repeat a", "repeat a"]
+  })
+}
