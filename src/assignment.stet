@@ -9,7 +9,7 @@ pub fn matcher_for(state: State) -> Matcher? {
 
 pub fn add_report(edit state: State, key: ReportKey, town: Str, shaking: Shaking) {
   state.reports.insert(key, Report { town, shaking })
-  if matcher_for(state) is some(matcher) { assign(edit state, matcher, key) }
+  if matcher_for(state) is some(matcher) { _ = assign(edit state, matcher, key) }
 }
 
 pub fn remove_report(edit state: State, key: ReportKey) {
@@ -17,8 +17,8 @@ pub fn remove_report(edit state: State, key: ReportKey) {
   state.reports.remove(key)
 }
 
-// Brings a report up to date with the list.
-pub fn assign(edit state: State, matcher: Matcher, key: ReportKey) {
+// Brings a report up to date with the list, and returns how many earthquakes it tried.
+pub fn assign(edit state: State, matcher: Matcher, key: ReportKey) -> Int {
   report = state.report(key)
   felt_at = report.shaking.felt_at
   listed = state.quakes.all_by(it => it.listed)
@@ -29,6 +29,8 @@ pub fn assign(edit state: State, matcher: Matcher, key: ReportKey) {
     (id, quake) = candidates[best.position]
     Link { quake: id, revision: quake.revision, mismatch: best.mismatch }
   }))
+
+  candidates.size
 }
 
 fn relink(edit state: State, key: ReportKey, link: Link?) {

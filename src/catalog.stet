@@ -2,31 +2,34 @@
 import error
 import ./matching { Source }
 import ./state { Quake, Standing, State }
+import ./sweeps
 
 // Adds an earthquake, or revises it. The same details again change nothing, so a feed can be sent
 // twice.
-pub fn list(edit state: State, id: Str, source: Source) {
+pub fn list(edit state: State, id: Str, source: Source, now: Moment) {
   if state.formulas is none {
     fail error.conflict("supply the formulas first", "no_formulas")
   }
 
   if not state.quakes.has(id) {
     state.quakes.insert(id, Quake { source })
+    sweeps.around(edit state, source.began_at, source.began_at, now)
     return
   }
 
   quake = listed_quake(state, id)
   if quake.source == source { return }
   state.quakes.put(id, Quake { ..quake, source, revision: quake.revision + 1 })
+  sweeps.around(edit state, quake.source.began_at, source.began_at, now)
 }
 
-pub fn withdraw(edit state: State, id: Str) {
+pub fn withdraw(edit state: State, id: Str, now: Moment) {
   if state.quakes.get(id)?.standing == some(:withdrawn) { return }
-  close(edit state, id, :withdrawn)
+  close(edit state, id, :withdrawn, now)
 }
 
 // Says that `id` was a duplicate of `into`.
-pub fn merge(edit state: State, id: Str, into: Str) {
+pub fn merge(edit state: State, id: Str, into: Str, now: Moment) {
   if id == into {
     fail error.bad_request("an earthquake can't be merged into itself")
   }
@@ -36,12 +39,13 @@ pub fn merge(edit state: State, id: Str, into: Str) {
   survivor = listed_quake(state, into)
   duplicates = survivor.duplicates + listed_quake(state, id).duplicates + [id]
   state.quakes.put(into, Quake { ..survivor, duplicates })
-  close(edit state, id, :merged(into))
+  close(edit state, id, :merged(into), now)
 }
 
-fn close(edit state: State, id: Str, standing: Standing) {
+fn close(edit state: State, id: Str, standing: Standing, now: Moment) {
   quake = listed_quake(state, id)
   state.quakes.put(id, Quake { ..quake, standing, revision: quake.revision + 1 })
+  sweeps.around(edit state, quake.source.began_at, quake.source.began_at, now)
 }
 
 fn listed_quake(state: State, id: Str) -> Quake {

@@ -5,6 +5,7 @@ import server/http { Anyone, Request, Response, Staff }
 import server/verbs { Verbs }
 import ./matching { Formulas, Matcher }
 import ./state { database }
+import ./sweeps
 
 pub fn add_routes(edit router: http.Router<Text>) {
   router.read("GET /formulas", show)
@@ -25,8 +26,12 @@ fn put(staff: Staff<Text>, request: Request, formulas: Formulas) -> Response {
     return http.json(400, json.encode(refusal))
   }
 
-  database.write(request, staff, (state, _) => {
-    state.formulas = formulas
+  database.write(request, staff, (state, tx) => {
+    if state.formulas != some(formulas) {
+      state.formulas = formulas
+      sweeps.everything(edit state, tx.now)
+    }
+
     http.json_of(200, formulas)
   })
 }

@@ -14,6 +14,7 @@ import ./formulas
 import ./quakes
 import ./reports
 import ./state { database, staff_role }
+import ./sweeps
 import ./towns
 
 fn add_routes(edit router: http.Router<Text>) {
@@ -22,6 +23,7 @@ fn add_routes(edit router: http.Router<Text>) {
   formulas.add_routes(edit router)
   quakes.add_routes(edit router)
   reports.add_routes(edit router)
+  sweeps.run_in_background(edit router)
   router.health("/healthz", () => true)
 }
 

@@ -79,7 +79,7 @@ fn put(staff: Staff<Text>, request: Request, quake: QuakeId, form: QuakeForm) ->
   database.write(request, staff, (state, tx) => {
     times.check_has_passed("began_at", began_at, tx.now)
     is_new = not state.quakes.has(quake)
-    catalog.list(edit state, quake, source)
+    catalog.list(edit state, quake, source, tx.now)
     http.json_of(if is_new { 201 } else { 200 }, view_of(state, quake))
   })
 }
@@ -87,15 +87,15 @@ fn put(staff: Staff<Text>, request: Request, quake: QuakeId, form: QuakeForm) ->
 data MergeForm is Json { into: QuakeId }
 
 fn merge(staff: Staff<Text>, request: Request, quake: QuakeId, form: MergeForm) -> Response {
-  database.write(request, staff, (state, _) => {
-    catalog.merge(edit state, quake, form.into)
+  database.write(request, staff, (state, tx) => {
+    catalog.merge(edit state, quake, form.into, tx.now)
     http.json_of(200, view_of(state, quake))
   })
 }
 
 fn withdraw(staff: Staff<Text>, request: Request, quake: QuakeId) -> Response {
-  database.write(request, staff, (state, _) => {
-    catalog.withdraw(edit state, quake)
+  database.write(request, staff, (state, tx) => {
+    catalog.withdraw(edit state, quake, tx.now)
     http.json_of(200, view_of(state, quake))
   })
 }

@@ -1,6 +1,7 @@
 // Sample data that the tests share.
 import ./geo { Latitude, Point }
 import ./matching { Formulas, Magnitude, Source }
+import ./state { State, Town }
 
 // Simple enough to work out by hand. At an epicenter the expected strength is the magnitude. A
 // report fits if it's a minute off, or three levels, or some of each.
@@ -20,4 +21,17 @@ pub fn second(n: Int) -> Moment { Moment.from_seconds(1_800_000_000 + n) }
 
 pub fn source_at(began: Int, magnitude: Magnitude, latitude: Latitude = 0.0) -> Source {
   Source { began_at: second(began), epicenter: place_at(latitude), depth_km: 10.0, magnitude }
+}
+
+// Visso is 11 km from Norcia, and Milan is 556 km away.
+pub const towns: List<(Text, Latitude)> = [("norcia", 0.0), ("visso", 0.1), ("milan", 5.0)]
+
+// Has those towns and the plain formulas.
+pub fn empty_state() -> State {
+  var state = State { formulas: plain_formulas() }
+  for (id, latitude) in towns {
+    state.towns.put(id, Town { name: id, center: place_at(latitude) })
+  }
+
+  state
 }

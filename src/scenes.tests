@@ -3,7 +3,7 @@ import json
 import server/scenarios { Reply, TestClient, anonymous, as_user }
 import ./main
 import ./matching { Formulas, Magnitude, Strength }
-import ./samples { plain_formulas }
+import ./samples { plain_formulas, towns }
 
 pub fn with_server(scene: fn()) {
   scenarios.run(main.main, settings: ["ADMIN_NAME=chief", "ADMIN_PASSWORD=chief password"], scene)
@@ -28,14 +28,11 @@ pub fn put_formulas(staff: TestClient, formulas: Formulas) -> Reply {
   staff.put("/formulas", json.encode(formulas))
 }
 
-// Supplies the plain formulas and three towns, and returns the admin. Visso is 11 km from Norcia,
-// and Milan is 556 km away.
+// Supplies the plain formulas and the sample towns, and returns the admin.
 pub fn open_for_reports() -> TestClient {
   chief = log_in("chief")
   _ = put_formulas(chief, plain_formulas())
-  for (town, latitude) in [("norcia", 0.0), ("visso", 0.1), ("milan", 5.0)] {
-    _ = put_town(chief, town, latitude)
-  }
+  for (town, latitude) in towns { _ = put_town(chief, town, latitude) }
 
   chief
 }

@@ -37,12 +37,14 @@ pub type ReportKey = (Text, Text)  // the resident, and the report's id
 pub data Report { town: Text, shaking: Shaking, link: Link? = none, is_counted: Bool = false }
 
 pub data ReportIndexes {
+  by_time: store.Index<(Moment, Text)>,         // when it was felt, and its id
   by_fit: store.Index<(Text, Int, Text, Int)>,  // quake, revision, resident and mismatch
   counted: store.Index<(Text, Int, Text)>,      // quake, revision and resident
 }
 
 pub ReportIndexes is store.Indexes<ReportKey, Report> {
   fn add_keys(edit self, key: ReportKey, report: Report) {
+    @by_time.add((report.shaking.felt_at, key.1))
     link = report.link else return
     @by_fit.add((link.quake, link.revision, key.0, link.mismatch))
 
@@ -51,11 +53,23 @@ pub ReportIndexes is store.Indexes<ReportKey, Report> {
   }
 }
 
+pub type Period = (Moment, Moment)  // It includes both ends.
+
+// The reports that were felt in some period are being matched again, in the order of `by_time`.
+pub data Sweep { next: (Moment, Text), due: Moment }
+
+pub data SweepIndexes { due: store.Due }
+
+pub SweepIndexes is store.Indexes<Period, Sweep> {
+  fn add_keys(edit self, _period: Period, sweep: Sweep) { @due.add(sweep.due) }
+}
+
 pub type State {
   pub towns: store.Table<Text, Town> = store.Table(),
   pub formulas: Formulas? = none,
   pub quakes: store.Table<Text, Quake, store.InMemory, QuakeIndexes> = store.Table(),
   pub reports: store.Table<ReportKey, Report, store.InMemory, ReportIndexes> = store.Table(),
+  pub sweeps: store.Table<Period, Sweep, store.InMemory, SweepIndexes> = store.Table(),
 }
 
 pub State is store.Tables
@@ -80,7 +94,7 @@ pub State is saved_state.Stored {
 
   fn rules(before: State, after: State, edit tx: Tx) {
     // A new table won't compile until it's listed here.
-    State { towns, formulas, quakes, reports } = after
+    State { towns, formulas, quakes, reports, sweeps: _ } = after
 
     is_same_list = formulas == before.formulas
       and towns.all_changes(before.towns, (_, _, _) => false)

@@ -6,6 +6,7 @@ import ./geo { Latitude, Longitude, Point }
 import ./names { Label, TownId }
 import ./paging { Listing, Paging }
 import ./state { database, Town }
+import ./sweeps
 
 pub fn add_routes(edit router: http.Router<Text>) {
   router.read("GET /towns", list)
@@ -29,9 +30,10 @@ data TownForm is Json { name: Label, latitude: Latitude, longitude: Longitude }
 fn put(staff: Staff<Text>, request: Request, town: TownId, form: TownForm) -> Response {
   center = Point { latitude: form.latitude, longitude: form.longitude }
   wanted = Town { name: form.name, center }
-  database.write(request, staff, (state, _) => {
-    is_new = not state.towns.has(town)
+  database.write(request, staff, (state, tx) => {
+    earlier = state.towns.get(town)
     state.towns.put(town, wanted)
-    http.json_of(if is_new { 201 } else { 200 }, view_of(town, wanted))
+    if earlier is some(was) and was.center != center { sweeps.everything(edit state, tx.now) }
+    http.json_of(if earlier is none { 201 } else { 200 }, view_of(town, wanted))
   })
 }

@@ -1,0 +1,98 @@
+import server/scenarios { wait }
+import ./catalog
+import ./matching { Formulas, Shaking }
+import ./samples { empty_state, plain_formulas, second, source_at }
+import ./scenes { fate_of, merge_quake, open_for_reports, put_formulas, put_quake, put_town }
+import ./scenes { report, sign_up, with_server, withdraw_quake }
+
+test "a report follows the list as it changes" with scenarios {
+  with_server(() => {
+    (chief, ann, now) = (open_for_reports(), sign_up("ann"), Clock.now())
+    id = report(ann, "norcia", now, 4)
+    expect fate_of(ann, id) == "unexplained"
+
+    _ = put_quake(chief, "a", now - 30s, 4)
+    expect fate_of(ann, id) == "counted a"
+    _ = put_quake(chief, "b", now - 10s, 4)
+    expect fate_of(ann, id) == "counted b"
+    _ = put_quake(chief, "b", now - 3h, 4)
+    expect fate_of(ann, id) == "counted a"
+    _ = put_quake(chief, "b", now - 5s, 4)
+    expect fate_of(ann, id) == "counted b"
+    _ = merge_quake(chief, "b", into: "a")
+    expect fate_of(ann, id) == "counted a"
+    _ = withdraw_quake(chief, "a")
+    expect fate_of(ann, id) == "unexplained"
+  })
+}
+
+test "a revision or a merge never gives a report to what began after it was posted" with scenarios {
+  with_server(() => {
+    (chief, ann, now) = (open_for_reports(), sign_up("ann"), Clock.now())
+    wait(1s)
+    id = report(ann, "norcia", now, 4)
+    _ = put_quake(chief, "a", now, 4)
+    wait(1m)
+    _ = put_quake(chief, "later", now + 5s, 4)
+    expect fate_of(ann, id) == "counted a"
+
+    _ = if each(true, false) {
+      put_quake(chief, "a", now + 5s, 4)
+    } else {
+      merge_quake(chief, "a", "later")
+    }
+
+    expect fate_of(ann, id) == "unexplained"
+  })
+}
+
+test "a resident who counted for two duplicates counts once when they're merged" with scenarios {
+  with_server(() => {
+    (chief, ann, now) = (open_for_reports(), sign_up("ann"), Clock.now())
+    _ = put_quake(chief, "a", now - 20s, 4)
+    _ = put_quake(chief, "b", now, 4)
+    ids = [report(ann, "norcia", now - 20s, 4), report(ann, "norcia", now, 4)]
+    expect ids.map(id => fate_of(ann, id)) == ["counted a", "counted b"]
+    _ = merge_quake(chief, "a", into: "b")
+    expect ids.map(id => fate_of(ann, id)) == ["repeat b", "counted b"]
+  })
+}
+
+test "old reports follow new formulas, and a town that's moved" with scenarios {
+  with_server(() => {
+    (chief, ann, now) = (open_for_reports(), sign_up("ann"), Clock.now())
+    _ = put_quake(chief, "a", now - 5m, 4)
+    id = report(ann, "milan", now - 5m, 4)
+    _ = put_town(chief, "milan", 0.0)
+    expect fate_of(ann, id) == "counted a"
+    _ = put_formulas(chief, Formulas { ..plain_formulas(), travel_seconds: "100" })
+    expect fate_of(ann, id) == "unexplained"
+  })
+}
+
+fn linked_to(state: State, quake: Str) -> Int {
+  state.reports.all().values().count(it => state.current_link(it)?.quake == some(copy quake))
+}
+
+fn finish(edit state: State) {
+  while state.sweeps.all().keys().first() is some(period) { advance(edit state, period, second(9)) }
+}
+
+test "a crowd is swept in batches, but a withdrawal frees all of it at once" {
+  var state = empty_state()
+  shaking = Shaking { felt_at: second(0), posted_at: second(0), strength: 4 }
+  for i in 0..4_500 {
+    assignment.add_report(edit state, ("{i}", "{i}"), "norcia", shaking)
+  }
+
+  catalog.list(edit state, "a", source_at(0, 4), second(9))
+  expect 0 < linked_to(state, "a") < 4_500
+  catalog.list(edit state, "b", source_at(-20, 4), second(9))
+  finish(edit state)
+  expect linked_to(state, "a") == 4_500
+
+  catalog.withdraw(edit state, "a", second(9))
+  expect linked_to(state, "a") == 0 and linked_to(state, "b") < 4_500
+  finish(edit state)
+  expect linked_to(state, "b") == 4_500
+}
