@@ -1,5 +1,6 @@
 // Links each report to the earthquake that fits it best, and counts one report for each resident.
 import ./matching { Matcher, Shaking }
+import ./publishing
 import ./state { Link, Report, ReportKey, State }
 
 // Returns none until staff have supplied the formulas. No earthquake is listed before then.
@@ -38,7 +39,11 @@ fn relink(edit state: State, key: ReportKey, link: Link?) {
   if report.link == link { return }
 
   state.reports.put(key, Report { ..report, link, is_counted: false })
-  if state.current_link(report) is some(left) { count_best(edit state, key.0, left) }
+  if state.current_link(report) is some(left) and report.is_counted {
+    publishing.recheck_soon(edit state, (left.quake, report.town))
+    count_best(edit state, key.0, left)
+  }
+
   if link is some(joined) { count_best(edit state, key.0, joined) }
 }
 
@@ -49,10 +54,12 @@ fn count_best(edit state: State, resident: Str, link: Link) {
   counted = state.reports.find(it => it.counted, group)?.0
   if best == counted { return }
 
-  if counted is some(key) { set_counted(edit state, key, false) }
-  if best is some(key) { set_counted(edit state, key, true) }
+  if counted is some(key) { set_counted(edit state, key, link, false) }
+  if best is some(key) { set_counted(edit state, key, link, true) }
 }
 
-fn set_counted(edit state: State, key: ReportKey, is_counted: Bool) {
-  state.reports.put(key, Report { ..state.report(key), is_counted })
+fn set_counted(edit state: State, key: ReportKey, link: Link, is_counted: Bool) {
+  report = state.report(key)
+  state.reports.put(key, Report { ..report, is_counted })
+  publishing.recheck_soon(edit state, (link.quake, report.town))
 }

@@ -1,6 +1,7 @@
 // Changes to the official list of earthquakes.
 import error
 import ./matching { Source }
+import ./publishing
 import ./state { Quake, Standing, State }
 import ./sweeps
 
@@ -20,6 +21,7 @@ pub fn list(edit state: State, id: Str, source: Source, now: Moment) {
   quake = listed_quake(state, id)
   if quake.source == source { return }
   state.quakes.put(id, Quake { ..quake, source, revision: quake.revision + 1 })
+  for key in state.threads.keys_in(:under(id)) { publishing.recheck_soon(edit state, key) }
   sweeps.around(edit state, quake.source.began_at, source.began_at, now)
 }
 

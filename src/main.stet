@@ -11,6 +11,7 @@ import server/members
 import server/saved_state
 import ./accounts
 import ./formulas
+import ./publishing
 import ./quakes
 import ./reports
 import ./state { database, staff_role }
@@ -24,6 +25,7 @@ fn add_routes(edit router: http.Router<Text>) {
   quakes.add_routes(edit router)
   reports.add_routes(edit router)
   sweeps.run_in_background(edit router)
+  publishing.run_in_background(edit router)
   router.health("/healthz", () => true)
 }
 

@@ -2,6 +2,7 @@
 import ./geo { Latitude, Point }
 import ./matching { Formulas, Magnitude, Source }
 import ./state { State, Town }
+import ./sweeps
 
 // Simple enough to work out by hand. At an epicenter the expected strength is the magnitude. A
 // report fits if it's a minute off, or three levels, or some of each.
@@ -34,4 +35,10 @@ pub fn empty_state() -> State {
   }
 
   state
+}
+
+pub fn finish_sweeps(edit state: State) {
+  while state.sweeps.all().keys().first() is some(period) {
+    sweeps.advance(edit state, period, second(0))
+  }
 }

@@ -4,6 +4,7 @@ import server/store
 import ./geo { Point }
 import ./matching { Formulas, Shaking, Source }
 import ./names { Label }
+import ./picture { Picture }
 
 pub const staff_role = 1
 pub const max_reports_each = 5_000
@@ -37,9 +38,10 @@ pub type ReportKey = (Text, Text)  // the resident, and the report's id
 pub data Report { town: Text, shaking: Shaking, link: Link? = none, is_counted: Bool = false }
 
 pub data ReportIndexes {
-  by_time: store.Index<(Moment, Text)>,         // when it was felt, and its id
-  by_fit: store.Index<(Text, Int, Text, Int)>,  // quake, revision, resident and mismatch
-  counted: store.Index<(Text, Int, Text)>,      // quake, revision and resident
+  by_time: store.Index<(Moment, Text)>,           // when it was felt, and its id
+  by_fit: store.Index<(Text, Int, Text, Int)>,    // quake, revision, resident and mismatch
+  counted: store.Index<(Text, Int, Text)>,        // quake, revision and resident
+  by_level: store.Index<(Text, Int, Text, Int)>,  // quake, revision, town and strength, if counted
 }
 
 pub ReportIndexes is store.Indexes<ReportKey, Report> {
@@ -47,9 +49,11 @@ pub ReportIndexes is store.Indexes<ReportKey, Report> {
     @by_time.add((report.shaking.felt_at, key.1))
     link = report.link else return
     @by_fit.add((link.quake, link.revision, key.0, link.mismatch))
+    if not report.is_counted { return }
 
     // The store refuses any change that would count a resident twice.
-    if report.is_counted { @counted.add_unique((link.quake, link.revision, key.0)) }
+    @counted.add_unique((link.quake, link.revision, key.0))
+    @by_level.add((link.quake, link.revision, report.town, report.shaking.strength))
   }
 }
 
@@ -64,12 +68,36 @@ pub SweepIndexes is store.Indexes<Period, Sweep> {
   fn add_keys(edit self, _period: Period, sweep: Sweep) { @due.add(sweep.due) }
 }
 
+pub type ThreadKey = (Text, Text)  // the quake, and the town
+
+// `opened_by` is the number of its first notice, and `told` is the picture in its latest.
+pub data Thread { opened_by: Int, told: Picture, told_at: Moment }
+
+// A town's picture may have changed since its thread was last looked at.
+pub data Recheck { due: Moment }
+
+pub data RecheckIndexes { due: store.Due }
+
+pub RecheckIndexes is store.Indexes<ThreadKey, Recheck> {
+  fn add_keys(edit self, _key: ThreadKey, recheck: Recheck) { @due.add(recheck.due) }
+}
+
+pub type News =
+  | opened(town: Text, picture: Picture)
+  | corrected(town: Text, was: Picture, picture: Picture)
+
+// Notices are numbered from 1. Each is stored once, however many people it's for.
+pub data Notice { at: Moment, quake: Text, news: News }
+
 pub type State {
   pub towns: store.Table<Text, Town> = store.Table(),
   pub formulas: Formulas? = none,
   pub quakes: store.Table<Text, Quake, store.InMemory, QuakeIndexes> = store.Table(),
   pub reports: store.Table<ReportKey, Report, store.InMemory, ReportIndexes> = store.Table(),
   pub sweeps: store.Table<Period, Sweep, store.InMemory, SweepIndexes> = store.Table(),
+  pub threads: store.Table<ThreadKey, Thread> = store.Table(),
+  pub rechecks: store.Table<ThreadKey, Recheck, store.InMemory, RecheckIndexes> = store.Table(),
+  pub notices: store.Table<Int, Notice> = store.Table(),
 }
 
 pub State is store.Tables
@@ -79,9 +107,17 @@ pub const database = saved_state.Database<State>.new()
 // These look a row up by an id that was stored or checked.
 pub fn State.town(self, id: Str) -> Town { @towns.get(id) else panic("towns are never removed") }
 
+pub fn State.quake(self, id: Str) -> Quake {
+  @quakes.get(id) else panic("quakes are never removed")
+}
+
 pub fn State.report(self, key: ReportKey) -> Report {
   @reports.get(key) else panic("the report was just found")
 }
+
+pub fn State.is_sweeping(self) -> Bool { @sweeps.size() > 0 }
+
+pub fn State.latest_notice(self) -> Int { @notices.size() }
 
 // Returns the report's link, unless the earthquake has changed since it was made.
 pub fn State.current_link(self, report: Report) -> Link? {
@@ -94,7 +130,7 @@ pub State is saved_state.Stored {
 
   fn rules(before: State, after: State, edit tx: Tx) {
     // A new table won't compile until it's listed here.
-    State { towns, formulas, quakes, reports, sweeps: _ } = after
+    State { towns, formulas, quakes, reports, sweeps: _, threads, rechecks: _, notices } = after
 
     is_same_list = formulas == before.formulas
       and towns.all_changes(before.towns, (_, _, _) => false)
@@ -122,6 +158,13 @@ pub State is saved_state.Stored {
       "a report goes only to a listed earthquake that began by its posting",
       are_links_sound,
     )
+
+    is_history_kept = notices.all_old_rows(before.notices, _ => false)
+      and threads.all_changes(before.threads, (_, was, now) => {
+        was is none or was?.opened_by == now?.opened_by
+      })
+
+    tx.guard_rule("a notice never changes, and a thread opens once", is_history_kept)
 
     own_reports = reports.count_under(tx.user_id)
     tx.guard_rule(

@@ -9,7 +9,23 @@ fn sample_state() -> State {
   state.quakes.put("a", Quake { source: source_at(0, 4) })
   state.quakes.put("gone", Quake { source: source_at(0, 4), standing: :withdrawn, revision: 2 })
   state.reports.put(("ann", "1"), Report { ..report_of("a", 1), is_counted: true })
+  state.notices.put(1, Notice {
+    at: second(0),
+    quake: "a",
+    news: :opened("norcia", one_resident()),
+  })
+
+  state.threads.put(("a", "norcia"), Thread {
+    opened_by: 1,
+    told: one_resident(),
+    told_at: second(0),
+  })
+
   state
+}
+
+fn one_resident() -> Picture {
+  Picture { began_at: second(0), magnitude: 4, residents: 1, average_strength: 4.0 }
 }
 
 fn report_of(quake: Str, revision: Int, posted: Int = 0) -> Report {
@@ -85,4 +101,12 @@ test "a resident's reports are limited" {
   })
 
   expect broken.starts_with("You have too many reports") == (count == 5_001)
+}
+
+test "a notice never changes, and a thread opens once" {
+  rule = "a notice never changes, and a thread opens once"
+  reopened = Thread { opened_by: 2, told: one_resident(), told_at: second(0) }
+  expect broken_by("chief", state => state.notices.remove(1)) == rule
+  expect broken_by("chief", state => state.threads.remove(("a", "norcia"))) == rule
+  expect broken_by("chief", state => state.threads.put(("a", "norcia"), reopened)) == rule
 }

@@ -47,7 +47,8 @@ fn start(edit state: State, period: Period, now: Moment) {
   advance(edit state, period, now)
 }
 
-fn advance(edit state: State, period: Period, now: Moment) {
+// Does one batch.
+pub fn advance(edit state: State, period: Period, now: Moment) {
   sweep = state.sweeps.get(period) else panic("the sweep is under way")
   state.sweeps.remove(period)
   matcher = assignment.matcher_for(state) else return

@@ -1,7 +1,7 @@
 import server/scenarios { wait }
 import ./catalog
 import ./matching { Formulas, Shaking }
-import ./samples { empty_state, plain_formulas, second, source_at }
+import ./samples { empty_state, finish_sweeps, plain_formulas, second, source_at }
 import ./scenes { fate_of, merge_quake, open_for_reports, put_formulas, put_quake, put_town }
 import ./scenes { report, sign_up, with_server, withdraw_quake }
 
@@ -74,10 +74,6 @@ fn linked_to(state: State, quake: Str) -> Int {
   state.reports.all().values().count(it => state.current_link(it)?.quake == some(copy quake))
 }
 
-fn finish(edit state: State) {
-  while state.sweeps.all().keys().first() is some(period) { advance(edit state, period, second(9)) }
-}
-
 test "a crowd is swept in batches, but a withdrawal frees all of it at once" {
   var state = empty_state()
   shaking = Shaking { felt_at: second(0), posted_at: second(0), strength: 4 }
@@ -88,11 +84,11 @@ test "a crowd is swept in batches, but a withdrawal frees all of it at once" {
   catalog.list(edit state, "a", source_at(0, 4), second(9))
   expect 0 < linked_to(state, "a") < 4_500
   catalog.list(edit state, "b", source_at(-20, 4), second(9))
-  finish(edit state)
+  finish_sweeps(edit state)
   expect linked_to(state, "a") == 4_500
 
   catalog.withdraw(edit state, "a", second(9))
   expect linked_to(state, "a") == 0 and linked_to(state, "b") < 4_500
-  finish(edit state)
+  finish_sweeps(edit state)
   expect linked_to(state, "b") == 4_500
 }

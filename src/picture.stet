@@ -1,0 +1,43 @@
+// A town's picture of an earthquake, and when it has changed enough for a correction.
+import json { Json }
+import ./matching { Magnitude }
+
+pub type AverageStrength = Decimal(1) where 1 <= it <= 12
+
+pub data Picture {
+  began_at: Moment,
+  magnitude: Magnitude,
+  residents: Size,
+  average_strength: AverageStrength?,  // none if no resident counts
+}
+
+pub Picture is Json { writes_null = true }
+
+// `told` is the picture in the last notice, so small changes add up until they're material.
+pub fn is_material_change(told: Picture, now: Picture) -> Bool {
+  (fewer, more) = (min(told.residents, now.residents), max(told.residents, now.residents))
+  is_crowd_different = more >= 2 * fewer and more - fewer >= 10
+  is_strength_different = match (told.average_strength, now.average_strength) {
+    (some(a), some(b)) => max(a, b) - min(a, b) >= 1
+    (none, none) => false
+    else => true
+  }
+
+  is_crowd_different
+    or is_strength_different
+    or max(told.magnitude, now.magnitude) - min(told.magnitude, now.magnitude) >= 0.5
+    or max(told.began_at, now.began_at) - min(told.began_at, now.began_at) >= 1m
+}
+
+// How many residents felt one strength.
+pub data Level { strength: Int, residents: Size }
+pub Level is Json
+
+pub fn average_strength(levels: [Level]) -> AverageStrength? {
+  residents = levels.sum(level => level.residents)
+  if residents == 0 { return none }
+
+  total = levels.sum(level => level.strength * level.residents)
+  tenths = (20 * total + residents) / (2 * residents)  // rounded half up
+  AverageStrength.units(tenths)
+}

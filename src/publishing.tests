@@ -1,0 +1,75 @@
+import ./assignment
+import ./catalog
+import ./matching { Shaking, Strength }
+import ./samples { empty_state, finish_sweeps, second, source_at }
+
+fn add_report(edit state: State, resident: Str, town: Str = "norcia", strength: Strength = 4) {
+  shaking = Shaking { felt_at: second(0), posted_at: second(0), strength }
+  assignment.add_report(edit state, (resident, "{resident} {town}"), town, shaking)
+}
+
+// Runs the rechecks that are due, and describes the notices that they add.
+fn publish(edit state: State, at: Int) -> List<Text> {
+  earlier = state.latest_notice()
+  for (key, waiting) in state.rechecks.all().to_list() {
+    if waiting.due <= second(at) { recheck(edit state, key, second(at)) }
+  }
+
+  state.notices.all().after(earlier).values().map(notice => match notice.news {
+    :opened(town, now) => "{notice.quake} in {town}: {now.residents}"
+    :corrected(town, was, now) => "{notice.quake} in {town}: {was.residents} to {now.residents}"
+  })
+}
+
+fn state_with_quake() -> State {
+  var state = empty_state()
+  catalog.list(edit state, "a", source_at(0, 4), second(0))
+  state
+}
+
+test "a thread opens once, in each town where a report counts" {
+  var state = state_with_quake()
+  expect publish(edit state, at: 0) == []
+  for town in ["norcia", "visso", "milan"] { add_report(edit state, "ann", town) }
+  expect publish(edit state, at: 0) == ["a in norcia: 1"]
+  add_report(edit state, "bo")
+  add_report(edit state, "cy", "visso")
+  expect publish(edit state, at: 60) == ["a in visso: 1"]
+}
+
+test "a correction waits for a quiet time, and small changes add up to one" {
+  var state = state_with_quake()
+  add_report(edit state, "ann")
+  _ = publish(edit state, at: 0)
+  add_report(edit state, "bo", strength: 6)
+  expect publish(edit state, at: 29) == []
+  expect publish(edit state, at: 30) == ["a in norcia: 1 to 2"]
+
+  catalog.list(edit state, "a", source_at(0, 4.3), second(60))
+  expect publish(edit state, at: 60) == []
+  catalog.list(edit state, "a", source_at(0, 4.6), second(60))
+  expect publish(edit state, at: 60) == ["a in norcia: 2 to 2"]
+}
+
+test "a thread is corrected however its last report goes" {
+  var state = state_with_quake()
+  add_report(edit state, "ann", "visso")
+  _ = publish(edit state, at: 0)
+  match each("removed", "revised", "outdone") {
+    "removed" => assignment.remove_report(edit state, ("ann", "ann visso"))
+    "revised" => catalog.list(edit state, "a", source_at(0, 4, 9.0), second(0))
+    else => add_report(edit state, "ann", "norcia")
+  }
+
+  expect publish(edit state, at: 60).has("a in visso: 1 to 0")
+}
+
+test "a small revision of a large earthquake corrects nothing, though its sweep takes a while" {
+  var state = state_with_quake()
+  for i in 0..4_500 { add_report(edit state, "{i}") }
+  _ = publish(edit state, at: 0)
+  catalog.list(edit state, "a", source_at(-1, 4.1), second(60))
+  expect state.is_sweeping() and publish(edit state, at: 60) == []
+  finish_sweeps(edit state)
+  expect publish(edit state, at: 70) == [] and state.rechecks.size() == 0
+}
