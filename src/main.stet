@@ -10,12 +10,14 @@ import server/http
 import server/members
 import server/saved_state
 import ./accounts
+import ./follows
 import ./formulas
 import ./publishing
 import ./quakes
 import ./reports
 import ./state { database, staff_role }
 import ./sweeps
+import ./threads
 import ./towns
 
 fn add_routes(edit router: http.Router<Text>) {
@@ -24,9 +26,11 @@ fn add_routes(edit router: http.Router<Text>) {
   formulas.add_routes(edit router)
   quakes.add_routes(edit router)
   reports.add_routes(edit router)
+  follows.add_routes(edit router)
+  threads.add_routes(edit router)
+  router.health("/healthz", () => true)
   sweeps.run_in_background(edit router)
   publishing.run_in_background(edit router)
-  router.health("/healthz", () => true)
 }
 
 fn sign_in(request: http.SignInRequest) -> auth.SignIn<Text> {

@@ -2,13 +2,12 @@
 import server/access_test { Customer }
 import server/request_search
 import server/scenarios
-import ./scenes {
-  log_in, merge_quake, open_for_reports, put_quake, report, sign_up, with_server, withdraw_quake,
-}
+import ./scenes { follower, log_in, merge_quake, open_for_reports, put_quake, report }
+import ./scenes { with_server, withdraw_quake }
 
 // A customer here is one resident.
 fn set_up_customer(name: Str) -> Customer {
-  (resident, chief, now) = (sign_up(name), open_for_reports(), Clock.now())
+  (chief, resident, now) = (open_for_reports(), follower(name, "norcia"), Clock.now())
   (main_shock, twin, phantom) = ("a{now.ms()}", "b{now.ms()}", "c{now.ms()}")
   for id in [main_shock, twin, phantom] { _ = put_quake(chief, id, now, 4) }
   for town in ["norcia", "visso", "milan"] { _ = report(resident, town, now, 4) }
@@ -29,6 +28,7 @@ test "each route keeps residents apart, and out of what's for staff" with scenar
     :shared("GET /towns"),
     :shared("GET /formulas"),
     :shared("GET /quakes/*"),
+    :shared("GET /towns/:town/threads/*"),  // All of a town's followers see the same threads.
   ])
 }
 

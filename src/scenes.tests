@@ -70,3 +70,10 @@ pub fn fate_of(resident: TestClient, id: Str) -> Text {
   status = reply.text_at("status")
   if reply.json_at("quake") == "null" { status } else { "{status} {reply.text_at("quake")}" }
 }
+
+// Signs someone up, who follows a town.
+pub fn follower(name: Str, town: Str) -> TestClient {
+  resident = sign_up(name)
+  expect resident.put("/follows/{town}", "").status() == 204
+  resident
+}

@@ -8,6 +8,7 @@ import ./picture { Picture }
 
 pub const staff_role = 1
 pub const max_reports_each = 5_000
+pub const max_follows_each = 1_000
 
 pub data Town { name: Label, center: Point }
 
@@ -73,6 +74,12 @@ pub type ThreadKey = (Text, Text)  // the quake, and the town
 // `opened_by` is the number of its first notice, and `told` is the picture in its latest.
 pub data Thread { opened_by: Int, told: Picture, told_at: Moment }
 
+pub data ThreadIndexes { by_town: store.Index<(Text, Int)> }
+
+pub ThreadIndexes is store.Indexes<ThreadKey, Thread> {
+  fn add_keys(edit self, key: ThreadKey, thread: Thread) { @by_town.add((key.1, thread.opened_by)) }
+}
+
 // A town's picture may have changed since its thread was last looked at.
 pub data Recheck { due: Moment }
 
@@ -89,15 +96,22 @@ pub type News =
 // Notices are numbered from 1. Each is stored once, however many people it's for.
 pub data Notice { at: Moment, quake: Text, news: News }
 
+// One spell of following a town. It's measured in notices and not in time, so that a clock can't
+// put them out of order: `after` was the latest when it began, and `through` when it ended.
+pub data Follow { town: Text, after: Int, through: Int? = none }
+
+pub type FollowKey = (Text, Text, Int)  // the resident, the town, and `after`
+
 pub type State {
   pub towns: store.Table<Text, Town> = store.Table(),
   pub formulas: Formulas? = none,
   pub quakes: store.Table<Text, Quake, store.InMemory, QuakeIndexes> = store.Table(),
   pub reports: store.Table<ReportKey, Report, store.InMemory, ReportIndexes> = store.Table(),
   pub sweeps: store.Table<Period, Sweep, store.InMemory, SweepIndexes> = store.Table(),
-  pub threads: store.Table<ThreadKey, Thread> = store.Table(),
+  pub threads: store.Table<ThreadKey, Thread, store.InMemory, ThreadIndexes> = store.Table(),
   pub rechecks: store.Table<ThreadKey, Recheck, store.InMemory, RecheckIndexes> = store.Table(),
   pub notices: store.Table<Int, Notice> = store.Table(),
+  pub follows: store.Table<FollowKey, Follow> = store.Table(),
 }
 
 pub State is store.Tables
@@ -130,7 +144,8 @@ pub State is saved_state.Stored {
 
   fn rules(before: State, after: State, edit tx: Tx) {
     // A new table won't compile until it's listed here.
-    State { towns, formulas, quakes, reports, sweeps: _, threads, rechecks: _, notices } = after
+    State { towns, formulas, quakes, reports, sweeps: _, threads, rechecks: _, notices, follows } =
+      after
 
     is_same_list = formulas == before.formulas
       and towns.all_changes(before.towns, (_, _, _) => false)
@@ -165,6 +180,16 @@ pub State is saved_state.Stored {
       })
 
     tx.guard_rule("a notice never changes, and a thread opens once", is_history_kept)
+
+    only_own_follows = follows.all_changes(before.follows, (key, _, _) => key.0 == tx.user_id)
+    tx.guard_rule("only its resident changes a follow", only_own_follows)
+
+    own_follows = follows.count_under(tx.user_id)
+    tx.guard_rule(
+      "a resident's follows are limited",
+      own_follows <= max_follows_each or own_follows <= before.follows.count_under(tx.user_id),
+      message: "You have started following towns too many times.",
+    )
 
     own_reports = reports.count_under(tx.user_id)
     tx.guard_rule(

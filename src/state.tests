@@ -110,3 +110,14 @@ test "a notice never changes, and a thread opens once" {
   expect broken_by("chief", state => state.threads.remove(("a", "norcia"))) == rule
   expect broken_by("chief", state => state.threads.put(("a", "norcia"), reopened)) == rule
 }
+
+test "a resident changes only their own follows, which are limited" {
+  follow = Follow { town: "norcia", after: 0 }
+  expect broken_by("bo", state => state.follows.put(("ann", "norcia", 0), follow))
+    == "only its resident changes a follow"
+
+  count = each(1_000, 1_001)
+  broken =
+    broken_by("bo", state => for i in 0..count { state.follows.put(("bo", "norcia", i), follow) })
+  expect broken.starts_with("You have started following") == (count == 1_001)
+}

@@ -1,0 +1,67 @@
+// Following a town. Each spell of following is kept after it ends, since it says which notices were
+// for that resident, and so what they have to be told later.
+import error
+import json { Json }
+import server/http { Request, Response, SignedIn }
+import server/verbs { Verbs }
+import ./names { TownId }
+import ./state { database, Follow, State }
+
+pub fn add_routes(edit router: http.Router<Text>) {
+  router.read("GET /follows", list)
+  router.write("PUT /follows/:town", put)
+  router.write("DELETE /follows/:town", remove)
+}
+
+data Followed is Json { towns: List<Text> }
+
+fn list(caller: SignedIn<Text>, request: Request) -> Followed {
+  database.read(request, state => {
+    follows = state.follows.all().under(caller.id).values()
+    Followed { towns: follows.filter(it => it.through is none).map(it => it.town) }
+  })
+}
+
+fn put(caller: SignedIn<Text>, request: Request, town: TownId) -> Response {
+  database.write(request, caller, (state, tx) => {
+    _ = error.found(state.towns.get(town))
+    follow(edit state, tx.user_id, town)
+    http.empty(204)
+  })
+}
+
+fn remove(caller: SignedIn<Text>, request: Request, town: TownId) -> Response {
+  database.write(request, caller, (state, tx) => {
+    _ = error.found(state.towns.get(town))
+    unfollow(edit state, tx.user_id, town)
+    http.empty(204)
+  })
+}
+
+pub fn follow(edit state: State, resident: Str, town: Str) {
+  if is_following(state, resident, town) { return }
+
+  // If there's been no notice since the last spell ended, that one goes on.
+  now = state.latest_notice()
+  after = if last_spell(state, resident, town) is some(last) and last.through == some(now) {
+    last.after
+  } else {
+    now
+  }
+
+  state.follows.put((resident, town, after), Follow { town, after })
+}
+
+pub fn unfollow(edit state: State, resident: Str, town: Str) {
+  last = last_spell(state, resident, town) else return
+  if last.through is not none { return }
+  state.follows.put((resident, town, last.after), Follow { ..last, through: state.latest_notice() })
+}
+
+pub fn is_following(state: State, resident: Str, town: Str) -> Bool {
+  last_spell(state, resident, town) is some(last) and last.through is none
+}
+
+fn last_spell(state: State, resident: Str, town: Str) -> Follow? {
+  state.follows.all().under((resident, town)).reversed().limit(1).values().first()
+}

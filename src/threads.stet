@@ -1,0 +1,75 @@
+// The routes by which followers read a town's threads. Only followers may, so that we know who has
+// been told of each earthquake.
+import error
+import json { Json }
+import server/http { Request, SignedIn }
+import server/verbs { Verbs }
+import ./follows
+import ./names { QuakeId, TownId }
+import ./paging { Listing, Paging }
+import ./picture { AverageStrength, Level }
+import ./publishing
+import ./quakes { QuakeView }
+import ./state { database, State }
+
+pub fn add_routes(edit router: http.Router<Text>) {
+  router.read("GET /towns/:town/threads", list)
+  router.read("GET /towns/:town/threads/:quake", show)
+}
+
+// The summary is of the reports as they are now, so it can be ahead of the thread's last notice.
+// While `is_updating`, reports are being matched again, and it may be missing some.
+data ThreadView {
+  quake: QuakeView,
+  distance_km: F64,
+  residents: Int,
+  average_strength: AverageStrength?,
+  strengths: List<Level>,
+  is_updating: Bool,
+}
+
+ThreadView is Json { writes_null = true }
+
+fn view_of(state: State, town: Str, id: Str) -> ThreadView {
+  quake = state.quake(id)
+  strengths = publishing.levels_in(state, town, id, quake)
+  summary = publishing.picture_of(quake, strengths)
+  ThreadView {
+    quake: QuakeView(id, quake),
+    distance_km: quake.source.epicenter.km_to(state.town(town).center).round(),
+    residents: summary.residents,
+    average_strength: summary.average_strength,
+    strengths,
+    is_updating: quake.standing is :listed and state.is_sweeping(),
+  }
+}
+
+fn check_follows(state: State, resident: Str, town: Str) {
+  _ = error.found(state.towns.get(town))
+  if not follows.is_following(state, resident, town) {
+    fail error.forbidden("follow this town to see its threads", "not_following")
+  }
+}
+
+// A duplicate's thread is left out, so that each tremor has one.
+fn list(
+  caller: SignedIn<Text>,
+  request: Request,
+  town: TownId,
+  paging: Paging,
+) -> Listing<ThreadView> {
+  database.read(request, state => {
+    check_follows(state, caller.id, town)
+    latest_first = state.threads.all_by(it => it.by_town).under(town).reversed()
+    Listing(latest_first.page<ThreadView>(paging.cursor, paging.limit, ((id, _), _) => {
+      if state.quake(id).standing is :merged(_) { none } else { view_of(state, town, id) }
+    }))
+  })
+}
+
+fn show(caller: SignedIn<Text>, town: TownId, quake: QuakeId) -> ThreadView {
+  state = database.state()
+  check_follows(state, caller.id, town)
+  _ = error.found(state.threads.get((quake, town)))
+  view_of(state, town, quake)
+}
