@@ -1,5 +1,5 @@
 import server/scenarios { day, stored_rows, wait }
-import ./scenes { follower, open_for_reports, put_town, report, sign_up, with_server }
+import ./scenes { follower, open_for_reports, put_quake, put_town, report, sign_up, with_server }
 
 test "only an admin appoints and dismisses staff" with scenarios {
   with_server(() => {
@@ -28,11 +28,13 @@ test "an old session needs the password to delete the account" with scenarios {
 
 test "a resident's reports and follows go when they leave, and nobody else's do" with scenarios {
   with_server(() => {
-    (_, ann, bo) = (open_for_reports(), follower("ann", "visso"), follower("bo", "visso"))
+    (chief, ann, bo) = (open_for_reports(), follower("ann", "visso"), follower("bo", "visso"))
+    _ = put_quake(chief, "a", Clock.now() - 5s, 4)
     for resident in [ann, ann, bo] { _ = report(resident, "norcia", Clock.now(), 4) }
     expect ann.delete("/me").status() == 204
     wait(1m)
     expect stored_rows("reports").size == 1 and bo.get("/reports").int_at("items.size") == 1
     expect stored_rows("follows").size == 1 and bo.get("/follows").int_at("towns.size") == 1
+    expect stored_rows("witnesses").size == 1
   })
 }

@@ -1,7 +1,7 @@
 // Links each report to the earthquake that fits it best, and counts one report for each resident.
 import ./matching { Matcher, Shaking }
 import ./publishing
-import ./state { Link, Report, ReportKey, State }
+import ./state { Link, Report, ReportKey, State, Witness }
 
 // Returns none until staff have supplied the formulas. No earthquake is listed before then.
 pub fn matcher_for(state: State) -> Matcher? {
@@ -44,7 +44,11 @@ fn relink(edit state: State, key: ReportKey, link: Link?) {
     count_best(edit state, key.0, left)
   }
 
-  if link is some(joined) { count_best(edit state, key.0, joined) }
+  if link is some(joined) {
+    witness = (key.0, joined.quake)
+    if not state.witnesses.has(witness) { state.witnesses.insert(witness, Witness {}) }
+    count_best(edit state, key.0, joined)
+  }
 }
 
 // Of a resident's reports of one earthquake, counts the one that fits best, and in a tie the first.

@@ -28,6 +28,7 @@ pub fn list(edit state: State, id: Str, source: Source, now: Moment) {
 pub fn withdraw(edit state: State, id: Str, now: Moment) {
   if state.quakes.get(id)?.standing == some(:withdrawn) { return }
   close(edit state, id, :withdrawn, now)
+  _ = publishing.announce(edit state, id, :withdrawn, now)
 }
 
 // Says that `id` was a duplicate of `into`.
@@ -42,6 +43,7 @@ pub fn merge(edit state: State, id: Str, into: Str, now: Moment) {
   duplicates = survivor.duplicates + listed_quake(state, id).duplicates + [id]
   state.quakes.put(into, Quake { ..survivor, duplicates })
   close(edit state, id, :merged(into), now)
+  _ = publishing.announce(edit state, id, :merged(into), now)
 }
 
 fn close(edit state: State, id: Str, standing: Standing, now: Moment) {

@@ -12,6 +12,7 @@ import server/saved_state
 import ./accounts
 import ./follows
 import ./formulas
+import ./notices
 import ./publishing
 import ./quakes
 import ./reports
@@ -28,6 +29,7 @@ fn add_routes(edit router: http.Router<Text>) {
   reports.add_routes(edit router)
   follows.add_routes(edit router)
   threads.add_routes(edit router)
+  notices.add_routes(edit router)
   router.health("/healthz", () => true)
   sweeps.run_in_background(edit router)
   publishing.run_in_background(edit router)

@@ -29,6 +29,7 @@ test "each route keeps residents apart, and out of what's for staff" with scenar
     :shared("GET /formulas"),
     :shared("GET /quakes/*"),
     :shared("GET /towns/:town/threads/*"),  // All of a town's followers see the same threads.
+    :shared_reply("GET /notices"),          // And they get the same notices.
   ])
 }
 

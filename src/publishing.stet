@@ -53,7 +53,7 @@ pub fn recheck(edit state: State, key: ThreadKey, now: Moment) {
 }
 
 // Adds a notice, and returns its number.
-fn announce(edit state: State, quake: Str, news: News, now: Moment) -> Int {
+pub fn announce(edit state: State, quake: Str, news: News, now: Moment) -> Int {
   number = state.latest_notice() + 1
   state.notices.insert(number, Notice { at: now, quake, news })
   number

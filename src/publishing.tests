@@ -18,6 +18,7 @@ fn publish(edit state: State, at: Int) -> List<Text> {
   state.notices.all().after(earlier).values().map(notice => match notice.news {
     :opened(town, now) => "{notice.quake} in {town}: {now.residents}"
     :corrected(town, was, now) => "{notice.quake} in {town}: {was.residents} to {now.residents}"
+    :merged(_) | :withdrawn => "{notice.quake} closed"
   })
 }
 

@@ -77,3 +77,11 @@ pub fn follower(name: Str, town: Str) -> TestClient {
   expect resident.put("/follows/{town}", "").status() == 204
   resident
 }
+
+// Each of a resident's notices, as its kind and its earthquake.
+pub fn notices_of(resident: TestClient) -> List<Text> {
+  reply = resident.get("/notices?limit=200")
+  List.filled_by(reply.int_at("items.size"), i => {
+    "{reply.text_at("items.{i}.kind")} {reply.text_at("items.{i}.quake")}"
+  })
+}

@@ -92,9 +92,26 @@ pub RecheckIndexes is store.Indexes<ThreadKey, Recheck> {
 pub type News =
   | opened(town: Text, picture: Picture)
   | corrected(town: Text, was: Picture, picture: Picture)
+  | merged(into: Text)
+  | withdrawn
 
 // Notices are numbered from 1. Each is stored once, however many people it's for.
 pub data Notice { at: Moment, quake: Text, news: News }
+
+pub data NoticeIndexes { by_town: store.Index<Text>, closings: store.Index<Int> }
+
+pub NoticeIndexes is store.Indexes<Int, Notice> {
+  fn add_keys(edit self, number: Int, notice: Notice) {
+    match notice.news {
+      :opened(town, _) | :corrected(town, _, _) => @by_town.add(town)
+      :merged(_) | :withdrawn => @closings.add(number)
+    }
+  }
+}
+
+// A resident was told of an earthquake, by a report of theirs being linked to it. This outlasts the
+// link and the report. Its key is the resident and the quake.
+pub data Witness {}
 
 // One spell of following a town. It's measured in notices and not in time, so that a clock can't
 // put them out of order: `after` was the latest when it began, and `through` when it ended.
@@ -110,8 +127,9 @@ pub type State {
   pub sweeps: store.Table<Period, Sweep, store.InMemory, SweepIndexes> = store.Table(),
   pub threads: store.Table<ThreadKey, Thread, store.InMemory, ThreadIndexes> = store.Table(),
   pub rechecks: store.Table<ThreadKey, Recheck, store.InMemory, RecheckIndexes> = store.Table(),
-  pub notices: store.Table<Int, Notice> = store.Table(),
+  pub notices: store.Table<Int, Notice, store.InMemory, NoticeIndexes> = store.Table(),
   pub follows: store.Table<FollowKey, Follow> = store.Table(),
+  pub witnesses: store.Table<(Text, Text), Witness> = store.Table(),
 }
 
 pub State is store.Tables
@@ -144,8 +162,18 @@ pub State is saved_state.Stored {
 
   fn rules(before: State, after: State, edit tx: Tx) {
     // A new table won't compile until it's listed here.
-    State { towns, formulas, quakes, reports, sweeps: _, threads, rechecks: _, notices, follows } =
-      after
+    State {
+      towns,
+      formulas,
+      quakes,
+      reports,
+      sweeps: _,
+      threads,
+      rechecks: _,
+      notices,
+      follows,
+      witnesses,
+    } = after
 
     is_same_list = formulas == before.formulas
       and towns.all_changes(before.towns, (_, _, _) => false)
@@ -181,6 +209,23 @@ pub State is saved_state.Stored {
 
     tx.guard_rule("a notice never changes, and a thread opens once", is_history_kept)
 
+    are_closings_announced = quakes.all_changes(before.quakes, (id, _, now) => {
+      now?.standing == some(:listed) or after.has_just_announced(id)
+    })
+
+    tx.guard_rule("a withdrawal or a merge is saved with its notice", are_closings_announced)
+
+    are_witnesses_kept = reports.all_changes(before.reports, ((resident, _), was, now) => {
+      link = now?.link else return true
+      was?.link == some(link) or witnesses.has((resident, link.quake))
+    })
+      and witnesses.all_changes(
+        before.witnesses,
+        (key, was, _) => was is none or key.0 == tx.user_id,
+      )
+
+    tx.guard_rule("we remember whose reports an earthquake has had", are_witnesses_kept)
+
     only_own_follows = follows.all_changes(before.follows, (key, _, _) => key.0 == tx.user_id)
     tx.guard_rule("only its resident changes a follow", only_own_follows)
 
@@ -197,6 +242,16 @@ pub State is saved_state.Stored {
       own_reports <= max_reports_each or own_reports <= before.reports.count_under(tx.user_id),
       message: "You have too many reports. Remove some old ones.",
     )
+  }
+}
+
+// Whether the latest notice says that the earthquake has been merged or withdrawn, as it has.
+fn State.has_just_announced(self, id: Str) -> Bool {
+  notice = @notices.get(@latest_notice()) else return false
+  notice.quake == id and match (@quakes.get(id)?.standing, notice.news) {
+    (some(:withdrawn), :withdrawn) => true
+    (some(:merged(into)), :merged(announced)) => into == announced
+    else => false
   }
 }
 

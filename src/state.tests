@@ -21,6 +21,7 @@ fn sample_state() -> State {
     told_at: second(0),
   })
 
+  for resident in ["ann", "bo"] { state.witnesses.put((resident, "a"), Witness {}) }
   state
 }
 
@@ -120,4 +121,21 @@ test "a resident changes only their own follows, which are limited" {
   broken =
     broken_by("bo", state => for i in 0..count { state.follows.put(("bo", "norcia", i), follow) })
   expect broken.starts_with("You have started following") == (count == 1_001)
+}
+
+test "a withdrawal or a merge is saved with its notice" {
+  (quake, news) = each(("a", News.withdrawn), ("gone", News.withdrawn), ("a", News.merged("b")))
+  broken = broken_by("chief", state => {
+    state.quakes.put("a", Quake { source: source_at(0, 4), standing: :withdrawn, revision: 2 })
+    state.notices.put(2, Notice { at: second(0), quake, news })
+  })
+
+  is_right = quake == "a" and news is :withdrawn
+  expect broken == if is_right { "" } else { "a withdrawal or a merge is saved with its notice" }
+}
+
+test "we remember whose reports an earthquake has had" {
+  rule = "we remember whose reports an earthquake has had"
+  expect broken_by("cy", state => state.reports.put(("cy", "1"), report_of("a", 1))) == rule
+  expect broken_by("chief", state => state.witnesses.remove(("ann", "a"))) == rule
 }
