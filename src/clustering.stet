@@ -1,0 +1,58 @@
+// Groups reports that no listed earthquake explains.
+//
+// Two reports are neighbors if they were felt close together in time, in towns that are close
+// together. A cluster is all the reports that neighbors connect, if enough residents posted them.
+import graph { UnionFind }
+import ./geo { Point }
+import ./matching { Shaking }
+
+pub const max_gap = 2m
+const max_km = 50.0
+const min_residents = 3
+
+pub data Sighting { id: Text, resident: Text, town: Text, shaking: Shaking }
+
+// Reports from one town, each a neighbor of the next. Comparing these, and not every pair of
+// reports, keeps a crowd cheap.
+data Run { place: Point, first: Moment, last: Moment }
+
+// Takes reports in the order that they were felt. Clusters come in the order of their first
+// reports.
+pub fn clusters_in(sightings: [Sighting], place_of: fn(Str) -> Point) -> List<List<Sighting>> {
+  var runs = List<Run>(), run_of = List<Size>(), latest_run = Map<Text, Size>()
+  for sighting in sightings {
+    felt_at = sighting.shaking.felt_at
+    if latest_run.get(sighting.town) is some(run) and felt_at - runs[run].last <= max_gap {
+      runs[run].last = felt_at
+      run_of.push(run)
+    } else {
+      latest_run[sighting.town] = runs.size
+      run_of.push(runs.size)
+      runs.push(Run { place: place_of(sighting.town), first: felt_at, last: felt_at })
+    }
+  }
+
+  var joined = join_neighbors(runs), groups = Map<Int, List<Sighting>>()
+  for i, sighting in sightings {
+    groups.get_or_insert(joined.find(run_of[i]), []).push(sighting)
+  }
+
+  groups.values().filter(group => residents_in(group) >= min_residents)
+}
+
+// Takes runs in the order that they began.
+fn join_neighbors(runs: [Run]) -> UnionFind {
+  var joined = UnionFind()
+  for i, run in runs {
+    for j in i + 1..runs.size {
+      if runs[j].first - run.last > max_gap { break }
+      if run.place.km_to(runs[j].place) <= max_km { _ = joined.union(i, j) }
+    }
+  }
+
+  joined
+}
+
+pub fn residents_in(sightings: [Sighting]) -> Int {
+  Set.of(sightings.map(sighting => sighting.resident)).size
+}

@@ -1,0 +1,54 @@
+import ./samples { place_at, second }
+
+// These are 44 km apart in a row, so only those next to each other are close.
+type Village = north | middle | south
+type Resident = ann | bo | cy | di
+type HalfMinutes = Int where 0 <= it <= 20
+data Felt { resident: Resident, village: Village, at: HalfMinutes }
+type AllFelt = List<Felt> where it.size <= 14
+
+// Returns each cluster as the positions of its reports.
+fn clusters_of(felt: [Felt]) -> List<List<Int>> {
+  sightings = List.filled_by(felt.size, i => {
+    time = second(30 * felt[i].at)
+    shaking = Shaking { felt_at: time, posted_at: time, strength: 3 }
+    Sighting { id: "{i}", resident: felt[i].resident.name, town: felt[i].village.name, shaking }
+  })
+
+  clusters = clusters_in(sightings, town => {
+    place_at(0.4 * F64(Int(Village.from_name(town) else panic("it's a village"))))
+  })
+
+  clusters.map(cluster => cluster.map(it => it.id.to_int() else panic("it's a position")))
+}
+
+fn felt(resident: Resident, village: Village, at: HalfMinutes) -> Felt {
+  Felt { resident, village, at }
+}
+
+test "it takes three residents, connected in time and place" {
+  (ann, bo) = (felt(:ann, :north, 0), felt(:bo, :middle, 4))
+  expect clusters_of([ann, bo, felt(:cy, :south, 8)]) == [[0, 1, 2]]
+  expect clusters_of([ann, bo, felt(:cy, :south, 9)]) == []
+  expect clusters_of([ann, bo, felt(:ann, :south, 8)]) == []
+  expect clusters_of([ann, felt(:bo, :north, 0), felt(:cy, :south, 0)]) == []
+}
+
+test "clusters agree with comparing every pair of reports" (unsorted: AllFelt) {
+  all = unsorted.sorted_by(it => it.at)
+
+  // Each report takes the lowest position that it's connected to.
+  var lowest = List.filled_by(all.size, i => Int(i))
+  for _ in all {
+    for i, a in all {
+      for j, b in all {
+        are_neighbors = (a.at - b.at).abs() <= 4 and (Int(a.village) - Int(b.village)).abs() <= 1
+        if are_neighbors { lowest[i] = min(lowest[i], lowest[j]) }
+      }
+    }
+  }
+
+  groups = List.filled_by(all.size, i => Int(i)).group_by(i => lowest[i]).values()
+  expect clusters_of(all)
+    == groups.filter(group => Set.of(group.map(i => all[i].resident)).size >= 3)
+}
