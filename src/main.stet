@@ -10,6 +10,7 @@ import server/http
 import server/members
 import server/saved_state
 import ./accounts
+import ./clusters
 import ./follows
 import ./formulas
 import ./notices
@@ -30,6 +31,7 @@ fn add_routes(edit router: http.Router<Text>) {
   follows.add_routes(edit router)
   threads.add_routes(edit router)
   notices.add_routes(edit router)
+  clusters.add_routes(edit router)
   router.health("/healthz", () => true)
   sweeps.run_in_background(edit router)
   publishing.run_in_background(edit router)

@@ -17,7 +17,9 @@ fn set_up_customer(name: Str) -> Customer {
   Customer {
     people: [resident],
     staff: [chief],
-    staff_only: ["PUT /towns/:town", "/staff/*", "PUT /formulas", "PUT POST /quakes/*"],
+    staff_only: [
+      "PUT /towns/:town", "/staff/*", "PUT /formulas", "PUT POST /quakes/*", "/clusters/*",
+    ],
     leavers: [(spare, spare.new_request("POST", "/logout", ""))],
   }
 }

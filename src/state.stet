@@ -40,6 +40,7 @@ pub data Report { town: Text, shaking: Shaking, link: Link? = none, is_counted: 
 
 pub data ReportIndexes {
   by_time: store.Index<(Moment, Text)>,           // when it was felt, and its id
+  unexplained: store.Index<(Moment, Text)>,       // the same, if it has no link
   by_fit: store.Index<(Text, Int, Text, Int)>,    // quake, revision, resident and mismatch
   counted: store.Index<(Text, Int, Text)>,        // quake, revision and resident
   by_level: store.Index<(Text, Int, Text, Int)>,  // quake, revision, town and strength, if counted
@@ -48,7 +49,7 @@ pub data ReportIndexes {
 pub ReportIndexes is store.Indexes<ReportKey, Report> {
   fn add_keys(edit self, key: ReportKey, report: Report) {
     @by_time.add((report.shaking.felt_at, key.1))
-    link = report.link else return
+    link = report.link else return @unexplained.add((report.shaking.felt_at, key.1))
     @by_fit.add((link.quake, link.revision, key.0, link.mismatch))
     if not report.is_counted { return }
 
@@ -119,6 +120,9 @@ pub data Follow { town: Text, after: Int, through: Int? = none }
 
 pub type FollowKey = (Text, Text, Int)  // the resident, the town, and `after`
 
+// Staff have reviewed a cluster, and found no earthquake. Its key is the cluster's id.
+pub data Dismissal { reason: Label }
+
 pub type State {
   pub towns: store.Table<Text, Town> = store.Table(),
   pub formulas: Formulas? = none,
@@ -130,6 +134,7 @@ pub type State {
   pub notices: store.Table<Int, Notice, store.InMemory, NoticeIndexes> = store.Table(),
   pub follows: store.Table<FollowKey, Follow> = store.Table(),
   pub witnesses: store.Table<(Text, Text), Witness> = store.Table(),
+  pub dismissals: store.Table<Text, Dismissal> = store.Table(),
 }
 
 pub State is store.Tables
@@ -173,11 +178,13 @@ pub State is saved_state.Stored {
       notices,
       follows,
       witnesses,
+      dismissals,
     } = after
 
     is_same_list = formulas == before.formulas
       and towns.all_changes(before.towns, (_, _, _) => false)
       and quakes.all_changes(before.quakes, (_, _, _) => false)
+      and dismissals.all_changes(before.dismissals, (_, _, _) => false)
 
     tx.guard_rule("only staff change what's official", tx.role >= staff_role or is_same_list)
 

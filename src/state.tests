@@ -53,6 +53,7 @@ test "only staff change what's official" {
   expect broken_by("chief", state => state.towns.put("norcia", norcia)) == ""
   expect broken_by("ann", state => state.towns.put("norcia", norcia)) == rule
   expect broken_by("ann", state => state.formulas = plain_formulas()) == rule
+  expect broken_by("ann", state => state.dismissals.put("c", Dismissal { reason: "no" })) == rule
   expect broken_by("ann", state => state.quakes.put("b", Quake { source: source_at(0, 4) })) == rule
 }
 
