@@ -1,20 +1,20 @@
-// Changes to the official list of earthquakes.
+// Changes to the official list of earthquakes. Each starts a sweep, and does one `batch` of it.
 import error
 import ./matching { Source }
 import ./publishing
 import ./state { Quake, Standing, State }
-import ./sweeps
+import ./sweeps { usual_batch }
 
 // Adds an earthquake, or revises it. The same details again change nothing, so a feed can be sent
 // twice.
-pub fn list(edit state: State, id: Str, source: Source, now: Moment) {
+pub fn list(edit state: State, id: Str, source: Source, now: Moment, batch: Int = usual_batch) {
   if state.formulas is none {
     fail error.conflict("supply the formulas first", "no_formulas")
   }
 
   if not state.quakes.has(id) {
     state.quakes.insert(id, Quake { source })
-    sweeps.around(edit state, source.began_at, source.began_at, now)
+    sweeps.around(edit state, source.began_at, source.began_at, now, batch)
     return
   }
 
@@ -22,17 +22,17 @@ pub fn list(edit state: State, id: Str, source: Source, now: Moment) {
   if quake.source == source { return }
   state.quakes.put(id, Quake { ..quake, source, revision: quake.revision + 1 })
   for key in state.threads.keys_in(:under(id)) { publishing.recheck_soon(edit state, key) }
-  sweeps.around(edit state, quake.source.began_at, source.began_at, now)
+  sweeps.around(edit state, quake.source.began_at, source.began_at, now, batch)
 }
 
-pub fn withdraw(edit state: State, id: Str, now: Moment) {
+pub fn withdraw(edit state: State, id: Str, now: Moment, batch: Int = usual_batch) {
   if state.quakes.get(id)?.standing == some(:withdrawn) { return }
-  close(edit state, id, :withdrawn, now)
+  close(edit state, id, :withdrawn, now, batch)
   _ = publishing.announce(edit state, id, :withdrawn, now)
 }
 
 // Says that `id` was a duplicate of `into`.
-pub fn merge(edit state: State, id: Str, into: Str, now: Moment) {
+pub fn merge(edit state: State, id: Str, into: Str, now: Moment, batch: Int = usual_batch) {
   if id == into {
     fail error.bad_request("an earthquake can't be merged into itself")
   }
@@ -42,14 +42,14 @@ pub fn merge(edit state: State, id: Str, into: Str, now: Moment) {
   survivor = listed_quake(state, into)
   duplicates = survivor.duplicates + listed_quake(state, id).duplicates + [id]
   state.quakes.put(into, Quake { ..survivor, duplicates })
-  close(edit state, id, :merged(into), now)
+  close(edit state, id, :merged(into), now, batch)
   _ = publishing.announce(edit state, id, :merged(into), now)
 }
 
-fn close(edit state: State, id: Str, standing: Standing, now: Moment) {
+fn close(edit state: State, id: Str, standing: Standing, now: Moment, batch: Int) {
   quake = listed_quake(state, id)
   state.quakes.put(id, Quake { ..quake, standing, revision: quake.revision + 1 })
-  sweeps.around(edit state, quake.source.began_at, quake.source.began_at, now)
+  sweeps.around(edit state, quake.source.began_at, quake.source.began_at, now, batch)
 }
 
 fn listed_quake(state: State, id: Str) -> Quake {

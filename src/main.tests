@@ -10,7 +10,7 @@ import ./scenes { fate_of, notices_of, post_report, sign_up, with_server, withdr
 fn set_up_customer(name: Str) -> Customer {
   (chief, resident, now) = (open_for_reports(), follower(name, "norcia"), Clock.now())
   (main_shock, twin, phantom) = ("a{now.ms()}", "b{now.ms()}", "c{now.ms()}")
-  for id in [main_shock, twin, phantom] { _ = put_quake(chief, id, now, 4) }
+  for id in [main_shock, twin, phantom, "d", "e"] { _ = put_quake(chief, id, now, 4) }
   for town in ["norcia", "visso", "milan"] { _ = report(resident, town, now, 4) }
   _ = merge_quake(chief, twin, into: main_shock)
   _ = withdraw_quake(chief, phantom)

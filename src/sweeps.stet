@@ -8,7 +8,7 @@ import ./assignment
 import ./state { database, Period, State, Sweep }
 
 // A batch's work is counted in earthquakes tried, and saving a report costs about ten of those.
-const work_per_batch = 20_000
+pub const usual_batch = 20_000
 const work_per_report = 10
 
 pub fn run_in_background(edit router: http.Router<Text>) {
@@ -23,40 +23,42 @@ pub fn run_in_background(edit router: http.Router<Text>) {
 
 // Sweeps the reports that an earthquake could explain, which was said to begin at one time, and now
 // is at another.
-pub fn around(edit state: State, one: Moment, other: Moment, now: Moment) {
+pub fn around(edit state: State, one: Moment, other: Moment, now: Moment, batch: Int) {
   window = (assignment.matcher_for(state) else return).window
   (first, last) = (min(one, other), max(one, other))
   if last - first <= window * 2 {
-    start(edit state, (first - window, last + window), now)
+    start(edit state, (first - window, last + window), now, batch)
   } else {
     for began_at in [first, last] {
-      start(edit state, (began_at - window, began_at + window), now)
+      start(edit state, (began_at - window, began_at + window), now, batch)
     }
   }
 }
 
-pub fn everything(edit state: State, now: Moment) {
+pub fn everything(edit state: State, now: Moment, batch: Int = usual_batch) {
   first = state.reports.all_by(it => it.by_time).limit(1).values().first() else return
   last = state.reports.all_by(it => it.by_time).reversed().limit(1).values().first() else return
-  start(edit state, (first.shaking.felt_at, last.shaking.felt_at), now)
+  start(edit state, (first.shaking.felt_at, last.shaking.felt_at), now, batch)
 }
 
 // If the same period is already being swept, that sweep starts over.
-fn start(edit state: State, period: Period, now: Moment) {
+fn start(edit state: State, period: Period, now: Moment, batch: Int) {
   state.sweeps.put(period, Sweep { next: (period.0, ""), due: now })
-  advance(edit state, period, now)
+  advance(edit state, period, now, batch)
 }
 
 // Does one batch.
-pub fn advance(edit state: State, period: Period, now: Moment) {
+pub fn advance(edit state: State, period: Period, now: Moment, batch: Int = usual_batch) {
   sweep = state.sweeps.get(period) else panic("the sweep is under way")
   state.sweeps.remove(period)
   matcher = assignment.matcher_for(state) else return
 
   left = state.reports.all_by(it => it.by_time).from(sweep.next).through(period.1)
   var work = 0
-  for key in left.limit(work_per_batch / work_per_report + 1).keys() {
-    if work >= work_per_batch {
+
+  // This takes one more than the batch can do, which is where the next one starts.
+  for key in left.limit(batch.ceil_div(work_per_report) + 1).keys() {
+    if work >= batch {
       next = (state.report(key).shaking.felt_at, key.1)
       state.sweeps.put(period, Sweep { next, due: max(now, sweep.due) + 1ms })
       return
