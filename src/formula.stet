@@ -14,11 +14,13 @@ pub type Binary = add | sub | mul | div | pow | min | max
 const name_bytes = ascii_set_where(byte => byte is 'a'..='z' | '0'..='9' | '_')
 const number_bytes = ascii_set("0123456789.")
 
-// Reads a formula that may use the values in `names`. It recurses as deep as the text is nested, so
-// callers limit the text's size.
+// Reads a formula that may use the values in `names`.
 pub fn parse(text: Str, names: [Str]) -> Formula {
   var input = scan.new(text)
-  formula = parse_sum(edit input, names)
+  formula = parse_sum(edit input, names) catch TooDeep(_) {
+    fail input.error("it's nested too deeply")
+  }
+
   input.expect_end()
   formula
 }
@@ -49,6 +51,8 @@ fn eat_operator(edit input: Scanner, operators: [(Str, Binary)]) -> Binary? {
 
 // As on paper, -2^2 is -4, and 2^3^2 is 2^9.
 fn parse_power(edit input: Scanner, names: [Str]) -> Formula {
+  max_depth 100
+
   if input.eat_token("-") { return :unary(:neg, parse_power(edit input, names)) }
   base = parse_operand(edit input, names)
   if input.eat_token("^") { :binary(:pow, base, parse_power(edit input, names)) } else { base }

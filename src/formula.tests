@@ -30,6 +30,7 @@ test "a formula has no value if any part of it has none" {
 test "a mistake is refused, with its reason" {
   expect complaint_about("z + 1") == "z isn't one of x, y_2"
   expect complaint_about("sin(x)") == "there's no function sin"
+  expect complaint_about("(".repeat(250) + "1" + ")".repeat(250)) == "it's nested too deeply"
   expect complaint_about("1.2.3") == "1.2.3 isn't a number"
   expect complaint_about(each("", "1 +", "(1", "1)", "2 x", "min(1)", "abs(1, 2)", "é")) != ""
 }

@@ -87,6 +87,8 @@ fn Matcher.score(self, magnitude: F64, depth: F64, distance: F64, seconds: F64, 
 // can't be the cause.
 pub fn Matcher.mismatch_with(self, source: Source, place: Point, shaking: Shaking) -> Int? {
   // No formula can overrule this.
+  claim if result is not none { source.began_at <= shaking.posted_at }
+
   if source.began_at > shaking.posted_at { return none }
 
   delay = shaking.felt_at - source.began_at
@@ -103,6 +105,20 @@ pub data Fit { position: Size, mismatch: Int }
 
 // Finds the earthquake with the least mismatch. A tie goes to the first in the list.
 pub fn Matcher.best_fit(self, sources: [Source], place: Point, shaking: Shaking) -> Fit? {
+  claim if result is some(fit) {
+    fit.position < sources.size
+      and sources[fit.position].began_at <= shaking.posted_at
+      and @mismatch_with(sources[fit.position], place, shaking) == some(fit.mismatch)
+  }
+
+  // No earthquake that fits is passed over for a worse one, or for none.
+  claim every i in 0..sources.size {
+    if @mismatch_with(sources[i], place, shaking) is some(rival) {
+      result is some(fit)
+        and (fit.mismatch < rival or (fit.mismatch == rival and fit.position <= i))
+    }
+  }
+
   var best: Fit? = none
   for position, source in sources {
     mismatch = @mismatch_with(source, place, shaking) else continue

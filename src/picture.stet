@@ -15,6 +15,10 @@ pub Picture is Json { writes_null = true }
 
 // `told` is the picture in the last notice, so small changes add up until they're material.
 pub fn is_material_change(told: Picture, now: Picture) -> Bool {
+  // Nobody is corrected over nothing, or left believing in reports that have all gone.
+  claim if told == now { not result }
+  claim if (told.average_strength is none) != (now.average_strength is none) { result }
+
   (fewer, more) = (min(told.residents, now.residents), max(told.residents, now.residents))
   is_crowd_different = more >= 2 * fewer and more - fewer >= 10
   is_strength_different = match (told.average_strength, now.average_strength) {
