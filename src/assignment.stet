@@ -20,6 +20,8 @@ pub fn remove_report(edit state: State, key: ReportKey) {
 
 // Brings a report up to date with the list, and returns how many earthquakes it tried.
 pub fn assign(edit state: State, matcher: Matcher, key: ReportKey) -> Int {
+  claim only_relinks(old state, state)
+
   report = state.report(key)
   felt_at = report.shaking.felt_at
   listed = state.quakes.all_by(it => it.listed)
@@ -35,6 +37,12 @@ pub fn assign(edit state: State, matcher: Matcher, key: ReportKey) -> Int {
 }
 
 fn relink(edit state: State, key: ReportKey, link: Link?) {
+  proved require if state.reports.row(key) is some(stored) {
+    state.has_sound_link(Report { ..stored, link })
+  }
+
+  claim only_relinks(old state, state)
+
   report = state.report(key)
   if report.link == link { return }
 
@@ -53,6 +61,8 @@ fn relink(edit state: State, key: ReportKey, link: Link?) {
 
 // Of a resident's reports of one earthquake, counts the one that fits best, and in a tie the first.
 fn count_best(edit state: State, resident: Str, link: Link) {
+  claim only_relinks(old state, state)
+
   group = (link.quake, link.revision, copy resident)
   best = state.reports.all_by(it => it.by_fit).under(group).limit(1).keys().first()
   counted = state.reports.find(it => it.counted, group)?.0
@@ -66,4 +76,22 @@ fn set_counted(edit state: State, key: ReportKey, link: Link, is_counted: Bool) 
   report = state.report(key)
   state.reports.put(key, Report { ..report, is_counted })
   publishing.recheck_soon(edit state, (link.quake, report.town))
+}
+
+// All that matching may do: give reports sound links, and remember each resident who gets one.
+pub spec fn only_relinks(before: State, after: State) -> Bool {
+  identical(after.quakes, before.quakes)
+    and (every key: ReportKey { is_relinked(after, key, before.reports.row(key)) })
+    and (every key: (Text, Text) {
+      if before.witnesses.row(key) is not none { after.witnesses.row(key) is not none }
+    })
+}
+
+spec fn is_relinked(state: State, key: ReportKey, before: Report?) -> Bool {
+  was = before else return state.reports.row(key) is none
+  now = state.reports.row(key) else return false
+  if now.town != was.town or now.shaking != was.shaking { return false }
+  link = now.link else return true
+  was.link == now.link
+    or (state.has_sound_link(now) and state.witnesses.row((key.0, link.quake)) is not none)
 }

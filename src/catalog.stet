@@ -26,6 +26,9 @@ pub fn list(edit state: State, id: Str, source: Source, now: Moment, batch: Int 
 }
 
 pub fn withdraw(edit state: State, id: Str, now: Moment, batch: Int = usual_batch) {
+  claim if (old state).quakes.row(id)?.standing == some(:listed) { succeeds }
+  claim if succeeds { state.quakes.row(id)?.standing == some(:withdrawn) }
+
   if state.quakes.get(id)?.standing == some(:withdrawn) { return }
   close(edit state, id, :withdrawn, now, batch)
   _ = publishing.announce(edit state, id, :withdrawn, now)

@@ -34,6 +34,12 @@ data ReportView {
 ReportView is Json { writes_null = true }
 
 fn view_of(state: State, id: Str, report: Report) -> ReportView {
+  claim if state.has_sound_link(report) and result.quake is some(shown) {
+    state.quakes.row(shown) is some(row)
+      and row.standing is :listed
+      and row.source.began_at <= result.posted_at
+  }
+
   Shaking { felt_at, posted_at, strength } = report.shaking
   quake = state.current_link(report)?.quake
   status: Status = match (report.link, quake) {

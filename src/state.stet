@@ -158,6 +158,13 @@ pub fn State.latest_notice(self) -> Int { @notices.size() }
 
 // Returns the report's link, unless the earthquake has changed since it was made.
 pub fn State.current_link(self, report: Report) -> Link? {
+  // The earthquake is still listed, and began by the time that the report was posted.
+  claim if @has_sound_link(report) and result is some(current) {
+    @quakes.row(current.quake) is some(quake)
+      and quake.standing is :listed
+      and quake.source.began_at <= report.shaking.posted_at
+  }
+
   link = try report.link
   if @quakes.get(link.quake)?.revision == some(link.revision) { link } else { none }
 }
@@ -189,16 +196,19 @@ pub State is saved_state.Stored {
     tx.guard_rule("only staff change what's official", tx.role >= staff_role or is_same_list)
 
     revised_in_order = quakes.all_changes(before.quakes, (_, was, now) => is_revision(was, now))
-    tx.guard_rule(
+    kept_revised_in_order = tx.keeps_rule(
       "an earthquake changes only by a revision, and only while listed",
       revised_in_order,
     )
+    proved require kept_revised_in_order
 
     only_own_reports = reports.all_changes(before.reports, ((resident, _), was, now) => {
       resident == tx.user_id or (was?.town == now?.town and was?.shaking == now?.shaking)
     })
 
-    tx.guard_rule("only its resident adds, alters or removes a report", only_own_reports)
+    kept_only_own_reports =
+      tx.keeps_rule("only its resident adds, alters or removes a report", only_own_reports)
+    proved require kept_only_own_reports
 
     are_links_sound = reports.all_changes(before.reports, (_, _, now) => {
       if now is some(report) { after.has_sound_link(report) } else { true }
@@ -214,13 +224,17 @@ pub State is saved_state.Stored {
         was is none or was?.opened_by == now?.opened_by
       })
 
-    tx.guard_rule("a notice never changes, and a thread opens once", is_history_kept)
+    kept_is_history_kept =
+      tx.keeps_rule("a notice never changes, and a thread opens once", is_history_kept)
+    proved require kept_is_history_kept
 
     are_closings_announced = quakes.all_changes(before.quakes, (id, _, now) => {
       now?.standing == some(:listed) or after.has_just_announced(id)
     })
 
-    tx.guard_rule("a withdrawal or a merge is saved with its notice", are_closings_announced)
+    kept_are_closings_announced =
+      tx.keeps_rule("a withdrawal or a merge is saved with its notice", are_closings_announced)
+    proved require kept_are_closings_announced
 
     are_witnesses_kept = reports.all_changes(before.reports, ((resident, _), was, now) => {
       link = now?.link else return true
@@ -231,10 +245,13 @@ pub State is saved_state.Stored {
         (key, was, _) => was is none or key.0 == tx.user_id,
       )
 
-    tx.guard_rule("we remember whose reports an earthquake has had", are_witnesses_kept)
+    kept_are_witnesses_kept =
+      tx.keeps_rule("we remember whose reports an earthquake has had", are_witnesses_kept)
+    proved require kept_are_witnesses_kept
 
     only_own_follows = follows.all_changes(before.follows, (key, _, _) => key.0 == tx.user_id)
-    tx.guard_rule("only its resident changes a follow", only_own_follows)
+    kept_only_own_follows = tx.keeps_rule("only its resident changes a follow", only_own_follows)
+    proved require kept_only_own_follows
 
     own_follows = follows.count_under(tx.user_id)
     tx.guard_rule(
@@ -249,6 +266,11 @@ pub State is saved_state.Stored {
       own_reports <= max_reports_each or own_reports <= before.reports.count_under(tx.user_id),
       message: "You have too many reports. Remove some old ones.",
     )
+
+    // This covers the reports that a change doesn't touch, too.
+    if not tx.skips_proof {
+      proved require if before.has_sound_links() { after.has_sound_links() }
+    }
   }
 }
 
@@ -262,7 +284,16 @@ fn State.has_just_announced(self, id: Str) -> Bool {
   }
 }
 
-fn State.has_sound_link(self, report: Report) -> Bool {
+pub spec fn State.has_sound_links(self) -> Bool {
+  every key: ReportKey {
+    if @reports.row(key) is some(report) { @has_sound_link(report) }
+  }
+}
+
+pub proof fn new_state_has_sound_links() { claim State {}.has_sound_links() }
+
+// A link is sound if it's out of date, or else to a listed earthquake that began by the posting.
+pub fn State.has_sound_link(self, report: Report) -> Bool {
   link = report.link else return true
   quake = @quakes.get(link.quake) else return false
   if link.revision != quake.revision { return link.revision < quake.revision }

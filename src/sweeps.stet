@@ -4,7 +4,7 @@
 // sweep does its first batch, which is usually all of it, and the rest follow in the background.
 import server/http
 import server/jobs
-import ./assignment
+import ./assignment { only_relinks }
 import ./state { database, Period, State, Sweep }
 
 // A batch's work is counted in earthquakes tried, and saving a report costs about ten of those.
@@ -24,18 +24,21 @@ pub fn run_in_background(edit router: http.Router<Text>) {
 // Sweeps the reports that an earthquake could explain, which was said to begin at one time, and now
 // is at another.
 pub fn around(edit state: State, one: Moment, other: Moment, now: Moment, batch: Int) {
+  claim only_relinks(old state, state)
+
   window = (assignment.matcher_for(state) else return).window
   (first, last) = (min(one, other), max(one, other))
   if last - first <= window * 2 {
     start(edit state, (first - window, last + window), now, batch)
   } else {
-    for began_at in [first, last] {
-      start(edit state, (began_at - window, began_at + window), now, batch)
-    }
+    start(edit state, (first - window, first + window), now, batch)
+    start(edit state, (last - window, last + window), now, batch)
   }
 }
 
 pub fn everything(edit state: State, now: Moment, batch: Int = usual_batch) {
+  claim only_relinks(old state, state)
+
   first = state.reports.all_by(it => it.by_time).limit(1).values().first() else return
   last = state.reports.all_by(it => it.by_time).reversed().limit(1).values().first() else return
   start(edit state, (first.shaking.felt_at, last.shaking.felt_at), now, batch)
@@ -49,6 +52,8 @@ fn start(edit state: State, period: Period, now: Moment, batch: Int) {
 
 // Does one batch.
 pub fn advance(edit state: State, period: Period, now: Moment, batch: Int = usual_batch) {
+  claim only_relinks(old state, state)
+
   sweep = state.sweeps.get(period) else panic("the sweep is under way")
   state.sweeps.remove(period)
   matcher = assignment.matcher_for(state) else return
@@ -58,6 +63,8 @@ pub fn advance(edit state: State, period: Period, now: Moment, batch: Int = usua
 
   // This takes one more than the batch can do, which is where the next one starts.
   for key in left.limit(batch.ceil_div(work_per_report) + 1).keys() {
+    invariant only_relinks(old state, state)
+
     if work >= batch {
       next = (state.report(key).shaking.felt_at, key.1)
       state.sweeps.put(period, Sweep { next, due: max(now, sweep.due) + 1ms })
