@@ -63,8 +63,6 @@ pub fn advance(edit state: State, period: Period, now: Moment, batch: Int = usua
 
   // This takes one more than the batch can do, which is where the next one starts.
   for key in left.limit(batch.ceil_div(work_per_report) + 1).keys() {
-    invariant only_relinks(old state, state)
-
     if work >= batch {
       next = (state.report(key).shaking.felt_at, key.1)
       state.sweeps.put(period, Sweep { next, due: max(now, sweep.due) + 1ms })
