@@ -219,6 +219,11 @@ pub State is saved_state.Stored {
       are_links_sound,
     )
 
+    is_posted_now =
+      reports.all_new_values(before.reports, it => it.shaking.posted_at, at => at == tx.now)
+    kept_is_posted_now = tx.keeps_rule("a report's posting time is our clock's", is_posted_now)
+    proved require kept_is_posted_now
+
     is_history_kept = notices.all_old_rows(before.notices, _ => false)
       and threads.all_changes(before.threads, (_, was, now) => {
         was is none or was?.opened_by == now?.opened_by

@@ -42,7 +42,7 @@ fn edit_quake(edit state: State, id: Str, make_edit: fn(edit Quake)) {
 fn broken_by(user: Str, make_edit: fn(edit State)) -> Text {
   before = sample_state()
   role = if user == "chief" { staff_role } else { 0 }
-  var after = copy before, tx = saved_state.fake_tx(user, Moment.epoch(), role)
+  var after = copy before, tx = saved_state.fake_tx(user, second(0), role)
   make_edit(edit after)
   saved_state.run_rules(before, after, edit tx)
   if tx.broken_rule is some(rule) { "{rule.text()}" } else { "" }
@@ -139,4 +139,10 @@ test "we remember whose reports an earthquake has had" {
   rule = "we remember whose reports an earthquake has had"
   expect broken_by("cy", state => state.reports.put(("cy", "1"), report_of("a", 1))) == rule
   expect broken_by("chief", state => state.witnesses.remove(("ann", "a"))) == rule
+}
+
+test "a report's posting time is our clock's" {
+  postdated = report_of("a", 1, posted: 5)
+  expect broken_by("ann", state => state.reports.put(("ann", each("1", "2")), postdated))
+    == "a report's posting time is our clock's"
 }
