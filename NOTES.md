@@ -22,3 +22,39 @@
 6. I see one thread for each tremor in my town, and I'm corrected when its picture materially
    changes, and only then.
 7. Only staff change the list, the towns and the formulas, and only I can read or remove my reports.
+
+## Other rules
+
+Reports
+- Anyone may join, and report from any town. A resident is an account, so someone with two counts twice.
+- Of a resident's reports of one earthquake, the one that fits best counts, and in a tie the first. The
+  others are repeats, which go neither to another earthquake nor into a cluster.
+- If two earthquakes fit equally well, the report goes to the one that began first, and then by id.
+- A report may say that it was felt before its earthquake began, since watches are wrong. `felt_at` and
+  `began_at` may be up to a minute ahead of our clock.
+- A merged earthquake's reports are matched again like any others, so not all need go to the one
+  that's kept.
+- New formulas, or a town's new position, apply to old reports too.
+- No earthquake can be listed until there are formulas. Formulas are refused if they have no value for
+  some sample earthquakes. Where they have none for a real one, it doesn't fit.
+- A resident keeps at most 5,000 reports, and may start following towns 1,000 times in all.
+- When a resident leaves, their reports go, and the summaries change. Old notices stay as they were.
+
+Threads and notices
+- A thread opens with the first report that counts in its town. A duplicate's thread drops out of the
+  list, and a withdrawn earthquake's stays, marked as withdrawn.
+- A change is material if, since the thread's last notice, the average strength has moved by a level,
+  the number of residents has doubled or halved and by at least 10, it has gone to or from none, the
+  magnitude has moved by 0.5, or the time by a minute.
+- A thread's corrections are at least 30 seconds apart. Openings and corrections also wait while any
+  reports are being matched again. A merge's or a withdrawal's notice never waits.
+- A follower gets the openings and corrections that are issued while they follow the town.
+- You count as told of an earthquake if you followed a town while it had a thread about it, or a report
+  of yours was ever assigned to it. You then get one notice of its merge or withdrawal.
+
+Clusters
+- Unexplained reports are neighbors if they were felt within 2 minutes, in towns within 50 km. A cluster
+  is all that neighbors connect, if at least 3 residents posted them.
+- A dismissal covers exactly the reports that were in the cluster, so it comes back for review if they
+  change. Dismissed reports are still matched to an earthquake that's listed later.
+- A page of clusters can be over its `limit`, since it ends only at a lull in the reports.
