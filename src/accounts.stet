@@ -47,7 +47,7 @@ fn leave(caller: SignedIn<Text>, request: Request) -> Response {
 }
 
 // Deletes all that's kept about someone who has left. The library calls it as that member.
-fn forget_resident(edit state: State, edit tx: Tx, _member_id: Str) {
+pub fn forget_resident(edit state: State, edit tx: Tx, _member_id: Str) {
   _ = state.witnesses.remove_range(:under(tx.user_id))
   _ = state.follows.remove_range(:under(tx.user_id))
   for key in state.reports.keys_in(:under(tx.user_id)) { assignment.remove_report(edit state, key) }

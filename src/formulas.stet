@@ -4,8 +4,8 @@ import json { Json }
 import server/http { Anyone, Request, Response, Staff }
 import server/verbs { Verbs }
 import ./matching { Formulas, Matcher }
-import ./state { database }
-import ./sweeps
+import ./state { database, State }
+import ./sweeps { usual_batch }
 
 pub fn add_routes(edit router: http.Router<Text>) {
   router.read("GET /formulas", show)
@@ -27,11 +27,14 @@ fn put(staff: Staff<Text>, request: Request, formulas: Formulas) -> Response {
   }
 
   database.write(request, staff, (state, tx) => {
-    if state.formulas != some(formulas) {
-      state.formulas = formulas
-      sweeps.everything(edit state, tx.now)
-    }
-
+    save(edit state, formulas, tx.now)
     http.json_of(200, formulas)
   })
+}
+
+// New formulas apply to old reports too.
+pub fn save(edit state: State, formulas: Formulas, now: Moment, batch: Int = usual_batch) {
+  if state.formulas == some(formulas) { return }
+  state.formulas = formulas
+  sweeps.everything(edit state, now, batch)
 }

@@ -1,31 +1,40 @@
 // Runs random histories against a plain model. The model works every assignment out afresh, and
 // copies each notice to each person, where the server keeps links and works inboxes out.
 import sim
-import server/saved_state
+import server/saved_state { Tx }
+import ./accounts
 import ./assignment
 import ./catalog
 import ./follows
+import ./formulas
+import ./geo { Latitude }
 import ./inbox
 import ./matching { Formulas, Shaking }
 import ./picture
 import ./publishing
-import ./samples { empty_state, second, source_at }
-import ./state { staff_role, State }
+import ./samples { place_at, second, source_at }
+import ./state { staff_role, State, Town }
 import ./sweeps
+import ./towns
 
 const residents: List<Text> = ["ann", "bo", "cy"]
-const towns: List<Text> = ["norcia", "visso"]
+const town_ids: List<Text> = ["norcia", "visso"]
 
 // Small enough that most sweeps are still under way when the next step comes.
 const tiny_batch = 15
 
-data PlainQuake { began: Int, magnitude: Int, is_listed: Bool = true }
+// Towns and earthquakes are at one of three spots, which are 20 km apart in a row.
+fn latitude_of(spot: Int) -> Latitude { (F64(spot) * 20.0 / 6371.0).to_degrees() }
+
+data PlainQuake { began: Int, magnitude: Int, spot: Int, is_listed: Bool = true }
 data PlainReport { id: Text, resident: Text, town: Text, felt: Int, posted: Int, strength: Int }
 
 type World {
-  state: State,
+  state: State = State {},
   clock: Int = 100,
   window: Int = 30,
+  uses_distance: Bool = false,
+  spots: Map<Text, Int> = Map(),  // where each town is
   quakes: Map<Text, PlainQuake> = Map(),
   reports: List<PlainReport> = [],
   following: Set<(Text, Text)> = Set(),  // resident and town
@@ -34,24 +43,44 @@ type World {
   delivered: Int = 0,
 }
 
+// Makes one change to the server's state, which has to pass its rules. A job's user is "".
+fn World.change(edit self, user: Str, make_edit: fn(edit State, edit Tx)) {
+  before = copy @state
+  var tx = saved_state.fake_tx(user, second(@clock), if user == "chief" { staff_role } else { 0 })
+  make_edit(edit @state, edit tx)
+  saved_state.run_rules(before, @state, edit tx)
+  expect tx.broken_rule is none
+  @deliver()
+}
+
+// With distance, each spot on the way delays the shaking by 5 seconds, and takes half a level off.
 fn World.mismatch(self, report: PlainReport, quake: PlainQuake) -> Int? {
-  late = (report.felt - quake.began).abs()
-  if not quake.is_listed or quake.began > report.posted or late > @window { return none }
-  mismatch = late + 10 * (report.strength - quake.magnitude).abs()
+  delay = report.felt - quake.began
+  if not quake.is_listed or quake.began > report.posted or delay.abs() > @window { return none }
+  way = if @uses_distance { 5 * (@spots[report.town] - quake.spot).abs() } else { 0 }
+  mismatch = (delay - way).abs() + (10 * (report.strength - quake.magnitude) + way).abs()
   if mismatch <= 40 { mismatch } else { none }
 }
 
-fn World.set_window(edit self, window: Int) {
-  @window = window
-  mismatch = "(abs(lag) + 10 * abs(felt - expected)) / 40"
-  @state.formulas = Formulas {
-    travel_seconds: "0",
-    expected_strength: "magnitude",
-    mismatch,
+fn World.set_formulas(edit self, window: Int, uses_distance: Bool) {
+  (@window, @uses_distance) = (window, uses_distance)
+
+  // A distance isn't exact, so with one the limit lies between two whole mismatches.
+  (way, limit) = if uses_distance { ("distance / 4", "40.5") } else { ("0", "40") }
+  supplied = Formulas {
+    travel_seconds: way,
+    expected_strength: "magnitude - {way} / 10",
+    mismatch: "(abs(lag) + 10 * abs(felt - expected)) / {limit}",
     window_seconds: window,
   }
 
-  sweeps.everything(edit @state, second(@clock), tiny_batch)
+  @change("chief", (state, tx) => formulas.save(edit state, supplied, tx.now, tiny_batch))
+}
+
+fn World.place_town(edit self, id: Str, spot: Int) {
+  @spots[id] = spot
+  town = Town { name: id, center: place_at(latitude_of(spot)) }
+  @change("chief", (state, tx) => towns.save(edit state, id, town, tx.now, tiny_batch))
 }
 
 // The best earthquake for a report, after its mismatch and its time.
@@ -69,70 +98,93 @@ fn World.counts(self, report: PlainReport) -> Bool {
   })
 }
 
-// Takes a random step, and returns who took it.
-fn World.step(edit self, number: Int) -> Text {
+fn World.post(edit self, report: PlainReport) {
+  @reports.push(report)
+  PlainReport { id, resident, town, felt, posted, strength } = report
+  shaking = Shaking { felt_at: second(felt), posted_at: second(posted), strength }
+  @change(resident, (state, _) => assignment.add_report(edit state, (resident, id), town, shaking))
+}
+
+fn World.remove_oldest_report(edit self, resident: Str) {
+  id = @reports.remove(@reports.find_where(it => it.resident == resident) else return).id
+  @change(resident, (state, _) => assignment.remove_report(edit state, (resident, id)))
+}
+
+fn World.follow_or_stop(edit self, resident: Str, town: Str) {
+  if @following.add((resident, town)) {
+    @change(resident, (state, _) => follows.follow(edit state, resident, town))
+  } else {
+    @following.retain(it => it != (resident, town))
+    @change(resident, (state, _) => follows.unfollow(edit state, resident, town))
+  }
+}
+
+// Later steps under the same name are a newcomer's, who mustn't inherit anything.
+fn World.leave(edit self, resident: Str) {
+  @reports.retain(it => it.resident != resident)
+  @following.retain(it => it.0 != resident)
+  @told.retain(it => it.0 != resident)
+  @inboxes[resident] = []
+  @change(resident, (state, tx) => accounts.forget_resident(edit state, edit tx, resident))
+}
+
+fn World.list(edit self, id: Str, quake: PlainQuake) {
+  @quakes[id] = quake
+  magnitude = matching.Magnitude.units(100 * quake.magnitude)
+  source = source_at(quake.began, magnitude, latitude_of(quake.spot))
+  @change("chief", (state, tx) => catalog.list(edit state, id, source, tx.now, tiny_batch))
+}
+
+// Merges an earthquake into another, or withdraws it if they're the same.
+fn World.close(edit self, id: Str, into: Str) {
+  @quakes[id].is_listed = false
+  @change("chief", (state, tx) => if id == into {
+    catalog.withdraw(edit state, id, tx.now, tiny_batch)
+  } else {
+    catalog.merge(edit state, id, into, tx.now, tiny_batch)
+  })
+}
+
+// Does a batch of any one sweep.
+fn World.sweep(edit self) {
+  periods = @state.sweeps.all().keys()
+  if periods.is_empty() { return }
+  period = sim.one_of(periods)
+  @change("", (state, tx) => sweeps.advance(edit state, period, tx.now, tiny_batch))
+}
+
+fn World.step(edit self, number: Int) {
   @clock += 5 * Sim.below(3)
-  (now, resident, town) = (second(@clock), residents[Sim.below(3)], towns[Sim.below(2)])
-  (time, level) = (@clock - 5 * Sim.below(12), 3 + Sim.below(3))
-  listed = @quakes.keys().filter(id => @quakes.get(id)?.is_listed == true)
+  (resident, town) = (sim.one_of(residents), sim.one_of(town_ids))
+  (time, level, spot) = (@clock - 5 * Sim.below(12), 3 + Sim.below(3), Sim.below(3))
+  listed = @quakes.keys().filter(id => @quakes[id].is_listed)
   quake = listed.get(Sim.below(listed.size + 1)) else "q{number}"
-  is_listed = listed.has(quake)
 
-  match Sim.below(16) {
-    0..=4 => {
+  match Sim.below(34) {
+    0..=9 => {
       id = number.zero_pad(3)
-      @reports.push(PlainReport { id, resident, town, felt: time, posted: @clock, strength: level })
-      shaking = Shaking { felt_at: second(time), posted_at: now, strength: level }
-      assignment.add_report(edit @state, (resident, id), town, shaking)
-      return resident
+      @post(PlainReport { id, resident, town, felt: time, posted: @clock, strength: level })
     }
-    5 => if @reports.find_where(it => it.resident == resident) is some(position) {
-      assignment.remove_report(edit @state, (resident, @reports.remove(position).id))
-      return resident
-    }
-    6 | 7 => {
-      if @following.add((resident, town)) {
-        follows.follow(edit @state, resident, town)
-      } else {
-        @following.retain(it => it != (resident, town))
-        follows.unfollow(edit @state, resident, town)
-      }
-
-      return resident
-    }
-    8..=10 => {
-      @quakes[quake] = PlainQuake { began: time, magnitude: level }
-      source = source_at(time, matching.Magnitude.units(100 * level))
-      catalog.list(edit @state, quake, source, now, tiny_batch)
-    }
-    11 => if is_listed {
-      @quakes[quake].is_listed = false
-      if listed[0] == quake {
-        catalog.withdraw(edit @state, quake, now, tiny_batch)
-      } else {
-        catalog.merge(edit @state, quake, listed[0], now, tiny_batch)
-      }
-    }
-    12 => @set_window(10 + 20 * Sim.below(3))
-    13 => if @state.sweeps.all().keys().last() is some(period) {
-      sweeps.advance(edit @state, period, now, tiny_batch)
-    }
+    10 | 11 => @remove_oldest_report(resident)
+    12..=15 => @follow_or_stop(resident, town)
+    16 => @leave(resident)
+    17..=22 => @list(quake, PlainQuake { began: time, magnitude: level, spot })
+    23 | 24 => if listed.has(quake) { @close(quake, into: sim.one_of(listed)) }
+    25 | 26 => @set_formulas(10 + 20 * Sim.below(3), uses_distance: Sim.below(3) > 0)
+    27 => @place_town(town, spot)
+    28 | 29 => @sweep()
     else => {
       @settle()
       @check_settled()
     }
   }
-
-  "chief"
 }
 
 fn World.settle(edit self) {
-  while @state.sweeps.all().keys().first() is some(period) {
-    sweeps.advance(edit @state, period, second(@clock), tiny_batch)
-    @deliver()
+  while @state.is_sweeping() { @sweep() }
+  for key in @state.rechecks.all().keys() {
+    @change("", (state, tx) => publishing.recheck(edit state, key, tx.now))
   }
-
-  for key in @state.rechecks.all().keys() { publishing.recheck(edit @state, key, second(@clock)) }
 }
 
 // Copies new notices to those who should get them, and notes what each person could now have seen.
@@ -194,7 +246,7 @@ fn World.check_settled(self) {
   }
 
   for id, quake in @quakes {
-    for town in towns {
+    for town in town_ids {
       local =
         @reports.filter(it => it.town == town and @counts(it) and @cause_of(it)?.2 == some(id))
       levels = publishing.levels_in(@state, town, id, @state.quake(id))
@@ -219,14 +271,11 @@ type Steps = Int where 20 <= it <= 80
 
 test "any history agrees with the plain model, and breaks no rule" (steps: Steps, _seed: u32) {
   set_time_limit(120s)
-  var world = World { state: empty_state() }
-  world.set_window(30)
+  var world = World {}
+  world.set_formulas(30, uses_distance: Sim.below(2) == 1)
+  for spot, town in town_ids { world.place_town(town, spot) }
   for number in 0..steps {
-    before = copy world.state
-    var tx = saved_state.fake_tx(world.step(number), second(world.clock), staff_role)
-    saved_state.run_rules(before, world.state, edit tx)
-    expect tx.broken_rule is none
-    world.deliver()
+    world.step(number)
     world.check_always()
   }
 

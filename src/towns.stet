@@ -5,8 +5,8 @@ import server/verbs { Verbs }
 import ./geo { Latitude, Longitude, Point }
 import ./names { Label, TownId }
 import ./paging { Listing, Paging }
-import ./state { database, Town }
-import ./sweeps
+import ./state { database, State, Town }
+import ./sweeps { usual_batch }
 
 pub fn add_routes(edit router: http.Router<Text>) {
   router.read("GET /towns", list)
@@ -31,9 +31,15 @@ fn put(staff: Staff<Text>, request: Request, town: TownId, form: TownForm) -> Re
   center = Point { latitude: form.latitude, longitude: form.longitude }
   wanted = Town { name: form.name, center }
   database.write(request, staff, (state, tx) => {
-    earlier = state.towns.get(town)
-    state.towns.put(town, wanted)
-    if earlier is some(was) and was.center != center { sweeps.everything(edit state, tx.now) }
-    http.json_of(if earlier is none { 201 } else { 200 }, view_of(town, wanted))
+    is_new = not state.towns.has(town)
+    save(edit state, town, wanted, tx.now)
+    http.json_of(if is_new { 201 } else { 200 }, view_of(town, wanted))
   })
+}
+
+// Adds a town, or corrects it. If it has moved, old reports are matched again.
+pub fn save(edit state: State, id: Str, town: Town, now: Moment, batch: Int = usual_batch) {
+  has_moved = state.towns.get(id) is some(was) and was.center != town.center
+  state.towns.put(id, town)
+  if has_moved { sweeps.everything(edit state, now, batch) }
 }
