@@ -10,10 +10,10 @@ import ./formulas
 import ./geo { Latitude }
 import ./inbox
 import ./matching { Formulas, Shaking }
-import ./picture
+import ./picture { AverageStrength, Picture }
 import ./publishing
 import ./samples { place_at, second, source_at }
-import ./state { staff_role, State, Town }
+import ./state { staff_role, Notice, State, Town }
 import ./sweeps
 import ./towns
 
@@ -28,6 +28,7 @@ fn latitude_of(spot: Int) -> Latitude { (F64(spot) * 20.0 / 6371.0).to_degrees()
 
 data PlainQuake { began: Int, magnitude: Int, spot: Int, is_listed: Bool = true }
 data PlainReport { id: Text, resident: Text, town: Text, felt: Int, posted: Int, strength: Int }
+data PlainThread { told: Picture, at: Int }
 
 type World {
   state: State = State {},
@@ -37,8 +38,9 @@ type World {
   spots: Map<Text, Int> = Map(),  // where each town is
   quakes: Map<Text, PlainQuake> = Map(),
   reports: List<PlainReport> = [],
-  following: Set<(Text, Text)> = Set(),  // resident and town
-  told: Set<(Text, Text)> = Set(),       // resident and quake
+  following: Set<(Text, Text)> = Set(),             // resident and town
+  told: Set<(Text, Text)> = Set(),                  // resident and quake
+  threads: Map<(Text, Text), PlainThread> = Map(),  // by quake and town
   inboxes: Map<Text, List<Int>> = Map(),
   delivered: Int = 0,
 }
@@ -98,6 +100,35 @@ fn World.counts(self, report: PlainReport) -> Bool {
   })
 }
 
+// The strengths of the reports that count for an earthquake in a town, weakest first.
+fn World.strengths(self, quake: Str, town: Str) -> List<Int> {
+  local = @reports.filter(it => it.town == town and @cause_of(it)?.2 == some(copy quake))
+  local.filter(it => @counts(it)).map(it => it.strength).sorted()
+}
+
+fn World.picture(self, quake: Str, town: Str) -> Picture {
+  strengths = @strengths(quake, town)
+  tenths = (10.0 * F64(strengths.sum()) / F64(strengths.size)).round().to_int()
+  Picture {
+    began_at: second(@quakes[quake].began),
+    magnitude: matching.Magnitude.units(100 * @quakes[quake].magnitude),
+    residents: strengths.size,
+    average_strength: tenths.map(it => AverageStrength.units(it)),
+  }
+}
+
+// Whether the town's followers are owed an opening or a correction. Three residents are too few for
+// their number alone to be material.
+fn World.has_news(self, quake: Str, town: Str) -> Bool {
+  if not @quakes[quake].is_listed { return false }
+  now = @picture(quake, town)
+  told = (@threads.get((quake, town)) else return now.residents > 0).told
+  (was, strength) = (told.average_strength?.units else 0, now.average_strength?.units else 0)
+  (was - strength).abs() >= 10
+    or (told.magnitude.units - now.magnitude.units).abs() >= 50
+    or (told.began_at.seconds() - now.began_at.seconds()).abs() >= 60
+}
+
 fn World.post(edit self, report: PlainReport) {
   @reports.push(report)
   PlainReport { id, resident, town, felt, posted, strength } = report
@@ -153,6 +184,15 @@ fn World.sweep(edit self) {
   @change("", (state, tx) => sweeps.advance(edit state, period, tx.now, tiny_batch))
 }
 
+// Runs any one recheck that's due, as the job may, even in the middle of a sweep.
+fn World.recheck(edit self) -> Bool {
+  due = @state.rechecks.all().to_list().filter(it => it.1.due <= second(@clock))
+  if due.is_empty() { return false }
+  key = sim.one_of(due).0
+  @change("", (state, tx) => publishing.recheck(edit state, key, tx.now))
+  true
+}
+
 fn World.step(edit self, number: Int) {
   @clock += 5 * Sim.below(3)
   (resident, town) = (sim.one_of(residents), sim.one_of(town_ids))
@@ -160,7 +200,7 @@ fn World.step(edit self, number: Int) {
   listed = @quakes.keys().filter(id => @quakes[id].is_listed)
   quake = listed.get(Sim.below(listed.size + 1)) else "q{number}"
 
-  match Sim.below(34) {
+  match Sim.below(40) {
     0..=9 => {
       id = number.zero_pad(3)
       @post(PlainReport { id, resident, town, felt: time, posted: @clock, strength: level })
@@ -173,24 +213,39 @@ fn World.step(edit self, number: Int) {
     25 | 26 => @set_formulas(10 + 20 * Sim.below(3), uses_distance: Sim.below(3) > 0)
     27 => @place_town(town, spot)
     28 | 29 => @sweep()
-    else => {
-      @settle()
-      @check_settled()
-    }
+    30..=34 => _ = @recheck()
+    else => @settle()
   }
 }
 
+// Lets the jobs catch up. A recheck that met a sweep is due again a second later.
 fn World.settle(edit self) {
   while @state.is_sweeping() { @sweep() }
-  for key in @state.rechecks.all().keys() {
-    @change("", (state, tx) => publishing.recheck(edit state, key, tx.now))
+  if @state.rechecks.size() > 0 { @clock += 5 }
+  while @recheck() {}
+  @check_settled()
+}
+
+// An opening or a correction has to be owed, in its time, and true.
+fn World.check_news(edit self, notice: Notice) {
+  (:opened(town, now) | :corrected(town, _, now)) = notice.news else return
+  thread = @threads.get((notice.quake, town))
+  expect @has_news(notice.quake, town) and not @state.is_sweeping()
+  expect now == @picture(notice.quake, town)
+  if thread is some(last) {
+    expect notice.news == :corrected(town, last.told, now) and @clock >= last.at + 30
+  } else {
+    expect notice.news is :opened(_, _)
   }
+
+  @threads[(notice.quake, town)] = PlainThread { told: now, at: @clock }
 }
 
 // Copies new notices to those who should get them, and notes what each person could now have seen.
 fn World.deliver(edit self) {
   for (number, notice) in @state.notices.all().after(@delivered).to_list() {
     @delivered = number
+    @check_news(notice)
     for resident in residents {
       is_theirs = match notice.news {
         :opened(town, _) | :corrected(town, _, _) => @following.has((resident, town))
@@ -205,7 +260,7 @@ fn World.deliver(edit self) {
     if @state.current_link(report) is some(link) { @told.add((key.0, link.quake)) }
   }
 
-  for (quake, town) in @state.threads.all().keys() {
+  for (quake, town) in @threads.keys() {
     for resident in residents {
       if @following.has((resident, town)) { @told.add((resident, quake)) }
     }
@@ -221,15 +276,18 @@ fn World.deliver(edit self) {
 
 // What has to hold even halfway through a sweep.
 fn World.check_always(self) {
-  var counted = Set<(Text, Text)>()
+  var linked = Set<(Text, Text)>(), counted = Set<(Text, Text)>()
   for report in @reports {
     stored = @state.report((report.resident, report.id))
     link = @state.current_link(stored) else continue
     expect @quakes.get(link.quake) is some(quake)
       and quake.is_listed
       and quake.began <= report.posted
+    linked.add((report.resident, link.quake))
     if stored.is_counted { expect counted.add((report.resident, link.quake)) }
   }
+
+  expect counted == linked and @state.threads.all().keys() == @threads.keys().sorted()
 
   for resident in residents {
     expected = @inboxes.get(resident) else []
@@ -245,24 +303,14 @@ fn World.check_settled(self) {
     expect stored.link?.quake == @cause_of(report)?.2 and stored.is_counted == @counts(report)
   }
 
-  for id, quake in @quakes {
+  for id in @quakes.keys() {
     for town in town_ids {
-      local =
-        @reports.filter(it => it.town == town and @counts(it) and @cause_of(it)?.2 == some(id))
       levels = publishing.levels_in(@state, town, id, @state.quake(id))
-      expect levels.flat_map(it => List.filled(it.residents, it.strength))
-        == local.map(it => it.strength).sorted()
-      if not quake.is_listed { continue }
+      expect levels.flat_map(it => List.filled(it.residents, it.strength)) == @strengths(id, town)
 
-      // Followers' last notice is never materially wrong.
-      if @state.threads.get((id, town)) is some(thread) {
-        expect not picture.is_material_change(
-          thread.told,
-          publishing.picture_of(@state.quake(id), levels),
-        )
-      } else {
-        expect local.is_empty()
-      }
+      // Only the quiet time after a thread's last notice holds news back.
+      is_quiet = @threads.get((id, town)) is some(last) and @clock < last.at + 30
+      expect is_quiet or not @has_news(id, town)
     }
   }
 }
@@ -279,6 +327,7 @@ test "any history agrees with the plain model, and breaks no rule" (steps: Steps
     world.check_always()
   }
 
+  world.clock += 30
   world.settle()
-  world.check_settled()
+  expect world.state.rechecks.size() == 0
 }
