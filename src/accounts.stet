@@ -6,7 +6,7 @@ import server/members
 import server/saved_state { Tx }
 import server/verbs { Verbs }
 import ./assignment
-import ./state { database, staff_role, State }
+import ./state { database, is_forgetting, staff_role, State }
 
 // The admin outranks staff, and so can dismiss them.
 pub const admin_role = staff_role + 1
@@ -48,6 +48,8 @@ fn leave(caller: SignedIn<Text>, request: Request) -> Response {
 
 // Deletes all that's kept about someone who has left. The library calls it as that member.
 pub fn forget_resident(edit state: State, edit tx: Tx, _member_id: Str) {
+  require is_forgetting(tx, tx.user_id)
+
   _ = state.witnesses.remove_range(:under(tx.user_id))
   _ = state.follows.remove_range(:under(tx.user_id))
   for key in state.reports.keys_in(:under(tx.user_id)) { assignment.remove_report(edit state, key) }

@@ -5,7 +5,7 @@ import json { Json }
 import server/http { Request, Response, SignedIn }
 import server/verbs { Verbs }
 import ./names { TownId }
-import ./state { database, Follow, State }
+import ./state { database, Follow, FollowKey, State }
 
 pub fn add_routes(edit router: http.Router<Text>) {
   router.read("GET /follows", list)
@@ -43,25 +43,23 @@ pub fn follow(edit state: State, resident: Str, town: Str) {
 
   // If there's been no notice since the last spell ended, that one goes on.
   now = state.latest_notice()
-  after = if last_spell(state, resident, town) is some(last) and last.through == some(now) {
-    last.after
+  if last_spell(state, resident, town) is some((key, last)) and last.through == some(now) {
+    state.follows.put(key, Follow { ..last, through: none })
   } else {
-    now
+    state.follows.insert((resident, town, now), Follow { town, after: now })
   }
-
-  state.follows.put((resident, town, after), Follow { town, after })
 }
 
 pub fn unfollow(edit state: State, resident: Str, town: Str) {
-  last = last_spell(state, resident, town) else return
+  (key, last) = last_spell(state, resident, town) else return
   if last.through is not none { return }
-  state.follows.put((resident, town, last.after), Follow { ..last, through: state.latest_notice() })
+  state.follows.put(key, Follow { ..last, through: state.latest_notice() })
 }
 
 pub fn is_following(state: State, resident: Str, town: Str) -> Bool {
-  last_spell(state, resident, town) is some(last) and last.through is none
+  last_spell(state, resident, town) is some((_, last)) and last.through is none
 }
 
-fn last_spell(state: State, resident: Str, town: Str) -> Follow? {
-  state.follows.all().under((resident, town)).reversed().limit(1).values().first()
+fn last_spell(state: State, resident: Str, town: Str) -> (FollowKey, Follow)? {
+  state.follows.all().under((resident, town)).reversed().limit(1).to_list().first()
 }

@@ -156,7 +156,10 @@ fn World.leave(edit self, resident: Str) {
   @following.retain(it => it.0 != resident)
   @told.retain(it => it.0 != resident)
   @inboxes[resident] = []
-  @change(resident, (state, tx) => accounts.forget_resident(edit state, edit tx, resident))
+  @change("", (state, tx) => {
+    saved_state.act_as(edit tx, resident)
+    accounts.forget_resident(edit state, edit tx, resident)
+  })
 }
 
 fn World.list(edit self, id: Str, quake: PlainQuake) {

@@ -241,13 +241,32 @@ pub State is saved_state.Stored {
       tx.keeps_rule("a withdrawal or a merge is saved with its notice", are_closings_announced)
     proved require kept_are_closings_announced
 
+    are_duplicates_kept = quakes.all_changes(before.quakes, (id, was, now) => {
+      quake = now else return false
+      (if was is some(earlier) { quake.has_duplicates_of(earlier) } else { true })
+        and if quake.standing is :merged(into) {
+          quakes.get(into) is some(kept)
+            and kept.standing is :listed
+            and kept.duplicates.has(id)
+            and kept.has_duplicates_of(quake)
+        } else {
+          true
+        }
+    })
+
+    kept_are_duplicates_kept = tx.keeps_rule(
+      "an earthquake keeps its duplicates, and a merge passes them on",
+      are_duplicates_kept,
+    )
+    proved require kept_are_duplicates_kept
+
     are_witnesses_kept = reports.all_changes(before.reports, ((resident, _), was, now) => {
       link = now?.link else return true
       was?.link == some(link) or witnesses.has((resident, link.quake))
     })
       and witnesses.all_changes(
         before.witnesses,
-        (key, was, _) => was is none or key.0 == tx.user_id,
+        (key, was, _) => was is none or is_forgetting(tx, key.0),
       )
 
     kept_are_witnesses_kept =
@@ -257,6 +276,15 @@ pub State is saved_state.Stored {
     only_own_follows = follows.all_changes(before.follows, (key, _, _) => key.0 == tx.user_id)
     kept_only_own_follows = tx.keeps_rule("only its resident changes a follow", only_own_follows)
     proved require kept_only_own_follows
+
+    are_follows_kept = follows.all_changes(before.follows, (key, was, now) => {
+      spell = was else return true
+      is_forgetting(tx, key.0) or (now is some(later) and after.goes_on_from(spell, later))
+    })
+
+    kept_are_follows_kept =
+      tx.keeps_rule("we remember when a resident followed a town", are_follows_kept)
+    proved require kept_are_follows_kept
 
     own_follows = follows.count_under(tx.user_id)
     tx.guard_rule(
@@ -277,6 +305,23 @@ pub State is saved_state.Stored {
       proved require if before.has_sound_links() { after.has_sound_links() }
     }
   }
+}
+
+// Whether this is the change that deletes the rows of a resident who has left. No request makes it.
+pub fn is_forgetting(tx: Tx, resident: Str) -> Bool {
+  resident == tx.user_id and tx.caller_id == "" and tx.members.get(resident) is none
+}
+
+// A spell may end at the latest notice, or go on again if there's been none since it ended.
+fn State.goes_on_from(self, was: Follow, now: Follow) -> Bool {
+  latest = @latest_notice()
+  now.town == was.town
+    and now.after == was.after
+    and (now.through else latest) == (was.through else latest)
+}
+
+fn Quake.has_duplicates_of(self, other: Quake) -> Bool {
+  other.duplicates.all(name => @duplicates.has(name))
 }
 
 // Whether the latest notice says that the earthquake has been merged or withdrawn, as it has.

@@ -1,5 +1,6 @@
 // These tests break each rule in `State.rules` on purpose. The routes never do, so nothing else
 // would notice if a rule were weakened or removed.
+import server/members
 import ./samples { plain_formulas, second, source_at }
 
 const norcia = Town { name: "Norcia", center: Point { latitude: 42.8, longitude: 13.1 } }
@@ -7,6 +8,7 @@ const norcia = Town { name: "Norcia", center: Point { latitude: 42.8, longitude:
 fn sample_state() -> State {
   var state = State {}
   state.quakes.put("a", Quake { source: source_at(0, 4) })
+  state.quakes.put("kept", Quake { source: source_at(0, 4), duplicates: ["twin"] })
   state.quakes.put("gone", Quake { source: source_at(0, 4), standing: :withdrawn, revision: 2 })
   state.reports.put(("ann", "1"), Report { ..report_of("a", 1), is_counted: true })
   state.notices.put(1, Notice {
@@ -22,6 +24,9 @@ fn sample_state() -> State {
   })
 
   for resident in ["ann", "bo"] { state.witnesses.put((resident, "a"), Witness {}) }
+  state.follows.put(("ann", "norcia", 0), Follow { town: "norcia", after: 0 })
+  state.follows.put(("ann", "visso", 0), Follow { town: "visso", after: 0, through: 1 })
+  state.follows.put(("ann", "milan", 0), Follow { town: "milan", after: 0, through: 0 })
   state
 }
 
@@ -40,9 +45,12 @@ fn edit_quake(edit state: State, id: Str, make_edit: fn(edit Quake)) {
 
 // Returns the rule that `user` would break by making this edit, or "" if it's allowed.
 fn broken_by(user: Str, make_edit: fn(edit State)) -> Text {
-  before = sample_state()
   role = if user == "chief" { staff_role } else { 0 }
-  var after = copy before, tx = saved_state.fake_tx(user, second(0), role)
+  broken_in(saved_state.fake_tx(user, second(0), role), sample_state(), make_edit)
+}
+
+fn broken_in(take tx: Tx, before: State, make_edit: fn(edit State)) -> Text {
+  var after = copy before
   make_edit(edit after)
   saved_state.run_rules(before, after, edit tx)
   if tx.broken_rule is some(rule) { "{rule.text()}" } else { "" }
@@ -115,7 +123,7 @@ test "a notice never changes, and a thread opens once" {
 
 test "a resident changes only their own follows, which are limited" {
   follow = Follow { town: "norcia", after: 0 }
-  expect broken_by("bo", state => state.follows.put(("ann", "norcia", 0), follow))
+  expect broken_by("bo", state => state.follows.put(("cy", "norcia", 0), follow))
     == "only its resident changes a follow"
 
   count = each(1_000, 1_001)
@@ -139,6 +147,70 @@ test "we remember whose reports an earthquake has had" {
   rule = "we remember whose reports an earthquake has had"
   expect broken_by("cy", state => state.reports.put(("cy", "1"), report_of("a", 1))) == rule
   expect broken_by("chief", state => state.witnesses.remove(("ann", "a"))) == rule
+  expect broken_by("ann", state => state.witnesses.remove(("ann", "a"))) == rule
+}
+
+// Returns the rule that Ann would break by editing her spell of following a town.
+fn broken_by_spell(town: Str, make_edit: fn(edit Follow)) -> Text {
+  broken_by("ann", state => _ = state.follows.update(("ann", town, 0), make_edit))
+}
+
+test "we remember when a resident followed a town" {
+  rule = "we remember when a resident followed a town"
+  expect broken_by_spell("norcia", it => it.through = 1) == ""
+  expect broken_by_spell("visso", it => it.through = none) == ""
+  expect broken_by_spell("milan", it => it.through = none) == rule
+
+  town = each("norcia", "visso")
+  expect broken_by("ann", state => state.follows.remove(("ann", town, 0))) == rule
+  expect broken_by_spell(town, it => it.through = 0) == rule
+  expect broken_by_spell(town, it => it.after = 1) == rule
+  expect broken_by_spell(town, it => it.town = "milan") == rule
+}
+
+test "what a resident was told is forgotten only once their account has gone" {
+  var tx = saved_state.fake_tx("", second(0)), before = State {}
+  id = members.add_account(edit tx, "di", members.no_password(), database).id
+  saved_state.act_as(edit tx, id)
+  has_left = each(false, true)
+  if has_left {
+    members.remove_account(edit tx, id, members.allowed_by_app(), database)
+  }
+
+  if each(false, true) {
+    before.witnesses.put((id, "a"), Witness {})
+  } else {
+    before.follows.put((id, "norcia", 0), Follow { town: "norcia", after: 0 })
+  }
+
+  broken = broken_in(tx, before, state => {
+    state.witnesses.remove((id, "a"))
+    state.follows.remove((id, "norcia", 0))
+  })
+
+  expect if has_left { broken == "" } else { broken.starts_with("we remember") }
+}
+
+// Returns the rule that's broken by merging "kept" into another, which is left with these
+// duplicates.
+fn broken_by_merge(into: Str, duplicates: List<Text>) -> Text {
+  broken_by("chief", state => {
+    edit_quake(edit state, "kept", it => it = Quake { ..it, standing: :merged(into), revision: 2 })
+    if into == "a" {
+      edit_quake(edit state, into, it => it.duplicates = duplicates)
+    }
+
+    state.notices.put(2, Notice { at: second(0), quake: "kept", news: :merged(into) })
+  })
+}
+
+test "an earthquake keeps its duplicates, and a merge passes them on" {
+  rule = "an earthquake keeps its duplicates, and a merge passes them on"
+  expect broken_by("chief", state => edit_quake(edit state, "kept", it => it.duplicates = []))
+    == rule
+  expect broken_by_merge("a", ["twin", "kept"]) == ""
+  expect broken_by_merge("a", [each("twin", "kept")]) == rule
+  expect broken_by_merge(each("gone", "z"), []) == rule
 }
 
 test "a report's posting time is our clock's" {
