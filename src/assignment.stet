@@ -1,7 +1,8 @@
 // Links each report to the earthquake that fits it best, and counts one report for each resident.
 import ./matching { Matcher, Shaking }
 import ./publishing
-import ./state { Link, Report, ReportKey, State, Witness }
+import ./specs/fits { is_best_link }
+import ./state { Link, Quake, Report, ReportKey, State, Witness }
 
 // Returns none until staff have supplied the formulas. No earthquake is listed before then.
 pub fn matcher_for(state: State) -> Matcher? {
@@ -21,19 +22,39 @@ pub fn remove_report(edit state: State, key: ReportKey) {
 // Brings a report up to date with the list, and returns how many earthquakes it tried.
 pub fn assign(edit state: State, matcher: Matcher, key: ReportKey) -> Int {
   claim only_relinks(old state, state)
+  claim state.reports.row(key) is some(linked) and is_best_link(state, matcher, linked, linked.link)
 
   report = state.report(key)
-  felt_at = report.shaking.felt_at
-  listed = state.quakes.all_by(it => it.listed)
-  candidates = listed.from(felt_at - matcher.window).through(felt_at + matcher.window).to_list()
-  sources = candidates.map(((_, quake)) => quake.source)
-  fit = matcher.best_fit(sources, state.town(report.town).center, report.shaking)
-  relink(edit state, key, fit.map(best => {
-    (id, quake) = candidates[best.position]
-    Link { quake: id, revision: quake.revision, mismatch: best.mismatch }
-  }))
-
+  candidates = quakes_near(state, report.shaking.felt_at, matcher.window)
+  relink(edit state, key, best_link(state, matcher, report, candidates))
   candidates.size
+}
+
+// The listed earthquakes that began within `window` of a time, in order of time and then of id.
+fn quakes_near(state: State, time: Moment, window: Duration) -> List<(Text, Quake)> {
+  claim are_quakes_near(state, time, window, result)
+
+  found = state.quakes.all_by(it => it.listed).from(time - window).through(time + window).to_list()
+  spec ids = found.map(row => row.0)
+  prove every id: Text {
+    if state.quakes.row(id) is some(quake)
+        and quake.standing is :listed
+        and time - window <= quake.source.began_at <= time + window {
+      ids.has(id)
+    }
+  }
+
+  found
+}
+
+fn best_link(state: State, matcher: Matcher, report: Report, candidates: [(Text, Quake)]) -> Link? {
+  proved require are_quakes_near(state, report.shaking.felt_at, matcher.window, candidates)
+  claim is_best_link(state, matcher, report, result)
+
+  sources = candidates.map(((_, quake)) => quake.source)
+  best = try matcher.best_fit(sources, state.town(report.town).center, report.shaking)
+  (id, quake) = candidates[best.position]
+  Link { quake: id, revision: quake.revision, mismatch: best.mismatch }
 }
 
 fn relink(edit state: State, key: ReportKey, link: Link?) {
@@ -42,6 +63,7 @@ fn relink(edit state: State, key: ReportKey, link: Link?) {
   }
 
   claim only_relinks(old state, state)
+  claim state.reports.row(key) is some(linked) and linked.link == link
 
   report = state.report(key)
   if report.link == link { return }
@@ -62,6 +84,9 @@ fn relink(edit state: State, key: ReportKey, link: Link?) {
 // Of a resident's reports of one earthquake, counts the one that fits best, and in a tie the first.
 fn count_best(edit state: State, resident: Str, link: Link) {
   claim only_relinks(old state, state)
+  claim every key: ReportKey {
+    state.reports.row(key)?.link == (old state).reports.row(key)?.link
+  }
 
   group = (link.quake, link.revision, copy resident)
   best = state.reports.all_by(it => it.by_fit).under(group).limit(1).keys().first()
@@ -94,4 +119,25 @@ spec fn is_relinked(state: State, key: ReportKey, before: Report?) -> Bool {
   link = now.link else return true
   was.link == now.link
     or (state.has_sound_link(now) and state.witnesses.row((key.0, link.quake)) is not none)
+}
+
+spec fn are_quakes_near(
+  state: State,
+  time: Moment,
+  window: Duration,
+  found: [(Text, Quake)],
+) -> Bool {
+  (every (id, quake) in found {
+    identical(state.quakes.row(id), some(quake)) and quake.standing is :listed
+  })
+    and (every id: Text {
+      if state.quakes.row(id) is some(quake)
+          and quake.standing is :listed
+          and time - window <= quake.source.began_at <= time + window {
+        found.map(row => row.0).has(id)
+      }
+    })
+    and (every j in 0..found.size {
+      every i in 0..j { found[i].1.source.began_at <= found[j].1.source.began_at }
+    })
 }

@@ -88,6 +88,9 @@ fn Matcher.score(self, magnitude: F64, depth: F64, distance: F64, seconds: F64, 
 pub fn Matcher.mismatch_with(self, source: Source, place: Point, shaking: Shaking) -> Int? {
   // No formula can overrule this.
   claim if result is not none { source.began_at <= shaking.posted_at }
+  claim if result is not none {
+    shaking.felt_at - @window <= source.began_at <= shaking.felt_at + @window
+  }
 
   if source.began_at > shaking.posted_at { return none }
 
