@@ -1,6 +1,7 @@
 // Links each report to the earthquake that fits it best, and counts one report for each resident.
 import ./matching { Matcher, Shaking }
 import ./publishing
+import ./specs/counts { counts_each_once, counts_once, Group }
 import ./specs/fits { is_best_link }
 import ./state { Link, Quake, Report, ReportKey, State, Witness }
 
@@ -10,7 +11,10 @@ pub fn matcher_for(state: State) -> Matcher? {
 }
 
 pub fn add_report(edit state: State, key: ReportKey, town: Str, shaking: Shaking) {
+  claim if counts_each_once(old state) { counts_each_once(state) }
+
   state.reports.insert(key, Report { town, shaking })
+  proof counts.unlinked_report_is_ignored(old state, state, key)
   if matcher_for(state) is some(matcher) { _ = assign(edit state, matcher, key) }
 }
 
@@ -22,6 +26,7 @@ pub fn remove_report(edit state: State, key: ReportKey) {
 // Brings a report up to date with the list, and returns how many earthquakes it tried.
 pub fn assign(edit state: State, matcher: Matcher, key: ReportKey) -> Int {
   claim only_relinks(old state, state)
+  claim if counts_each_once(old state) { counts_each_once(state) }
   claim state.reports.row(key) is some(linked) and is_best_link(state, matcher, linked, linked.link)
 
   report = state.report(key)
@@ -63,6 +68,7 @@ fn relink(edit state: State, key: ReportKey, link: Link?) {
   }
 
   claim only_relinks(old state, state)
+  claim if counts_each_once(old state) { counts_each_once(state) }
   claim state.reports.row(key) is some(linked) and linked.link == link
 
   report = state.report(key)
@@ -88,9 +94,26 @@ fn count_best(edit state: State, resident: Str, link: Link) {
     state.reports.row(key)?.link == (old state).reports.row(key)?.link
   }
 
+  spec own = Group { resident, quake: link.quake, revision: link.revision }
+  claim counts_once(state, own)
+  claim every key: ReportKey {
+    counts.is_in(old state, own, key) or state.reports.row(key) == (old state).reports.row(key)
+  }
+
   group = (link.quake, link.revision, copy resident)
   best = state.reports.all_by(it => it.by_fit).under(group).limit(1).keys().first()
   counted = state.reports.find(it => it.counted, group)?.0
+  prove if best is some(key) { counts.is_in(state, own, key) }
+  prove every key: ReportKey {
+    if counts.is_in(state, own, key) {
+      best is some(first) and counts.mismatch(state, first) <= counts.mismatch(state, key)
+    }
+  }
+
+  prove every key: ReportKey {
+    (counts.is_in(state, own, key) and counts.is_counted(state, key)) == (counted == some(key))
+  }
+
   if best == counted { return }
 
   if counted is some(key) { set_counted(edit state, key, link, false) }

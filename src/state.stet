@@ -5,6 +5,7 @@ import ./geo { Point }
 import ./matching { Formulas, Shaking, Source }
 import ./names { Label }
 import ./picture { Picture }
+import ./specs/counts { counts_each_once }
 
 pub const staff_role = 1
 pub const max_reports_each = 5_000
@@ -303,6 +304,9 @@ pub State is saved_state.Stored {
     // This covers the reports that a change doesn't touch, too.
     if not tx.skips_proof {
       proved require if before.has_sound_links() { after.has_sound_links() }
+      proved require if before.has_sound_links() and counts_each_once(before) {
+        counts_each_once(after)
+      }
     }
   }
 }

@@ -5,6 +5,7 @@
 import server/http
 import server/jobs
 import ./assignment { only_relinks }
+import ./specs/counts { counts_each_once }
 import ./state { database, Period, State, Sweep }
 
 // A batch's work is counted in earthquakes tried, and saving a report costs about ten of those.
@@ -25,6 +26,7 @@ pub fn run_in_background(edit router: http.Router<Text>) {
 // is at another.
 pub fn around(edit state: State, one: Moment, other: Moment, now: Moment, batch: Int) {
   claim only_relinks(old state, state)
+  claim if counts_each_once(old state) { counts_each_once(state) }
 
   window = (assignment.matcher_for(state) else return).window
   (first, last) = (min(one, other), max(one, other))
@@ -38,6 +40,7 @@ pub fn around(edit state: State, one: Moment, other: Moment, now: Moment, batch:
 
 pub fn everything(edit state: State, now: Moment, batch: Int = usual_batch) {
   claim only_relinks(old state, state)
+  claim if counts_each_once(old state) { counts_each_once(state) }
 
   first = state.reports.all_by(it => it.by_time).limit(1).values().first() else return
   last = state.reports.all_by(it => it.by_time).reversed().limit(1).values().first() else return
@@ -53,6 +56,7 @@ fn start(edit state: State, period: Period, now: Moment, batch: Int) {
 // Does one batch.
 pub fn advance(edit state: State, period: Period, now: Moment, batch: Int = usual_batch) {
   claim only_relinks(old state, state)
+  claim if counts_each_once(old state) { counts_each_once(state) }
 
   sweep = state.sweeps.get(period) else panic("the sweep is under way")
   state.sweeps.remove(period)
