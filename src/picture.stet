@@ -38,10 +38,20 @@ pub data Level { strength: Int, residents: Size }
 pub Level is Json
 
 pub fn average_strength(levels: [Level]) -> AverageStrength? {
+  claim is_average(result, levels)
+
   residents = levels.sum(level => level.residents)
   if residents == 0 { return none }
 
   total = levels.sum(level => level.strength * level.residents)
   tenths = (20 * total + residents) / (2 * residents)  // rounded half up
   AverageStrength.units(tenths)
+}
+
+// It's within half a tenth of the exact average, and is none only if there are no residents.
+pub spec fn is_average(average: AverageStrength?, levels: [Level]) -> Bool {
+  residents = levels.sum(level => level.residents)
+  total = levels.sum(level => level.strength * level.residents)
+  tenths = average?.units else return residents == 0
+  residents > 0 and (2 * tenths - 1) * residents <= 20 * total < (2 * tenths + 1) * residents
 }

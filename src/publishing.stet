@@ -2,6 +2,7 @@
 import server/http
 import server/jobs
 import ./picture { Level, Picture }
+import ./specs/summaries { is_summary }
 import ./state { database, News, Notice, Quake, Recheck, State, Thread, ThreadKey }
 
 // While reports pour in, a thread's notices are at least this far apart.
@@ -61,6 +62,9 @@ pub fn announce(edit state: State, quake: Str, news: News, now: Moment) -> Int {
 
 // The strengths that a town's counted reports give, weakest first.
 pub fn levels_in(state: State, town: Str, id: Str, quake: Quake) -> List<Level> {
+  proved require identical(state.quakes.row(id), some(quake))
+  claim is_summary(state, town, id, result)
+
   var levels = List<Level>()
   for strength in 1..=12 {
     residents = state.reports.count_by(it => it.by_level, (id, quake.revision, town, strength))

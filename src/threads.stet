@@ -10,6 +10,7 @@ import ./paging { Listing, Paging }
 import ./picture { AverageStrength, Level }
 import ./publishing
 import ./quakes { QuakeView }
+import ./specs/summaries { is_summary }
 import ./state { database, State }
 
 pub fn add_routes(edit router: http.Router<Text>) {
@@ -31,6 +32,10 @@ data ThreadView {
 ThreadView is Json { writes_null = true }
 
 fn view_of(state: State, town: Str, id: Str) -> ThreadView {
+  claim result.quake.id == id and is_summary(state, town, id, result.strengths)
+  claim result.residents == result.strengths.sum(level => level.residents)
+  claim picture.is_average(result.average_strength, result.strengths)
+
   quake = state.quake(id)
   strengths = publishing.levels_in(state, town, id, quake)
   summary = publishing.picture_of(quake, strengths)
