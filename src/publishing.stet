@@ -31,6 +31,20 @@ pub fn recheck_soon(edit state: State, key: ThreadKey) {
 }
 
 pub fn recheck(edit state: State, key: ThreadKey, now: Moment) {
+  // A sweep only puts it off.
+  claim if state.quakes.row(key.0)?.standing == some(:listed) {
+    if (old state).is_sweeping() {
+      state.rechecks.row(key) is not none
+    } else {
+      summaries.is_up_to_date(state, key)
+    }
+  }
+
+  // A notice gives the town's picture as it is.
+  claim if state.latest_notice() != (old state).latest_notice() {
+    state.threads.row(key) is some(thread) and summaries.is_picture(state, key, thread.told)
+  }
+
   state.rechecks.remove(key)
   (id, town) = key
   quake = state.quake(id)

@@ -100,6 +100,12 @@ pub type News =
 // Notices are numbered from 1. Each is stored once, however many people it's for.
 pub data Notice { at: Moment, quake: Text, news: News }
 
+// A merge's or a withdrawal's notice is about no one thread.
+pub fn Notice.thread(self) -> ThreadKey? {
+  (:opened(town, _) | :corrected(town, _, _)) = @news else return none
+  (@quake, town)
+}
+
 pub data NoticeIndexes { by_town: store.Index<Text>, closings: store.Index<Int> }
 
 pub NoticeIndexes is store.Indexes<Int, Notice> {
@@ -242,6 +248,21 @@ pub State is saved_state.Stored {
       tx.keeps_rule("a withdrawal or a merge is saved with its notice", are_closings_announced)
     proved require kept_are_closings_announced
 
+    is_news_true = notices.all_changes(before.notices, (number, _, now) => {
+      now is some(notice) and tells_of_change(before, after, number, notice)
+    })
+      and threads.all_changes(before.threads, (key, _, _) => {
+        notices.get(after.latest_notice()) is some(notice)
+          and not before.notices.has(after.latest_notice())
+          and notice.thread() == some(key)
+      })
+
+    kept_is_news_true = tx.keeps_rule(
+      "a thread changes with a notice, and a notice tells of a real change",
+      is_news_true,
+    )
+    proved require kept_is_news_true
+
     are_duplicates_kept = quakes.all_changes(before.quakes, (id, was, now) => {
       quake = now else return false
       (if was is some(earlier) { quake.has_duplicates_of(earlier) } else { true })
@@ -308,6 +329,22 @@ pub State is saved_state.Stored {
         counts_each_once(after)
       }
     }
+  }
+}
+
+// Whether a new notice says what has just happened. A correction has to be material.
+fn tells_of_change(before: State, after: State, number: Int, notice: Notice) -> Bool {
+  if before.quakes.get(notice.quake)?.standing != some(:listed) { return false }
+  standing = after.quakes.get(notice.quake)?.standing
+  match notice.news {
+    :opened(town, now) => not before.threads.has((notice.quake, town))
+      and after.threads.get((notice.quake, town))
+        == some(Thread { opened_by: number, told: now, told_at: notice.at })
+    :corrected(town, was, now) => before.threads.get((notice.quake, town))?.told == some(was)
+      and after.threads.get((notice.quake, town))?.told == some(now)
+      and picture.is_material_change(was, now)
+    :merged(into) => standing == some(:merged(into))
+    :withdrawn => standing == some(:withdrawn)
   }
 }
 

@@ -218,3 +218,33 @@ test "a report's posting time is our clock's" {
   expect broken_by("ann", state => state.reports.put(("ann", each("1", "2")), postdated))
     == "a report's posting time is our clock's"
 }
+
+// Returns the rule that a job would break by adding this notice of "a", and saving this picture in
+// a town's thread.
+fn broken_by_news(news: News, town: Str, told: Picture) -> Text {
+  broken_by("", state => {
+    state.notices.put(2, Notice { at: second(0), quake: "a", news })
+    opened_by = state.threads.get(("a", town))?.opened_by else 2
+    state.threads.put(("a", town), Thread { opened_by, told, told_at: second(0) })
+  })
+}
+
+test "a thread changes with a notice, and a notice tells of a real change" {
+  rule = "a thread changes with a notice, and a notice tells of a real change"
+  was = one_resident()
+  (slight, great) = (Picture { ..was, magnitude: 4.1 }, Picture { ..was, magnitude: 5 })
+  expect broken_by_news(:opened("visso", was), "visso", was) == ""
+  expect broken_by_news(:opened("visso", was), "visso", great) == rule
+  expect broken_by_news(:opened("norcia", great), "norcia", great) == rule
+
+  expect broken_by_news(:corrected("norcia", was, great), "norcia", great) == ""
+  expect broken_by_news(:corrected("norcia", was, great), "norcia", was) == rule
+  expect broken_by_news(:corrected("norcia", was, slight), "norcia", slight) == rule
+  expect broken_by_news(:corrected("norcia", slight, great), "norcia", great) == rule
+
+  expect broken_by_news(each(News.withdrawn, News.merged("kept")), "norcia", was) == rule
+  expect broken_by("", state => _ = state.threads.update(("a", "norcia"), it => it.told = great))
+    == rule
+  repeated = Notice { at: second(0), quake: "gone", news: :withdrawn }
+  expect broken_by("chief", state => state.notices.put(2, repeated)) == rule
+}

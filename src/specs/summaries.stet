@@ -1,6 +1,6 @@
 // What a town's summary of an earthquake has to say. Only proofs use this.
-import ../picture { Level }
-import ../state { Report, ReportKey, State }
+import ../picture { is_average, is_material_change, Level, Picture }
+import ../state { Report, ReportKey, State, ThreadKey }
 
 // It has each strength that the town's counted reports give, once, with the number that give it.
 pub spec fn is_summary(state: State, town: Text, id: Text, levels: [Level]) -> Bool {
@@ -16,6 +16,29 @@ pub spec fn is_summary(state: State, town: Text, id: Text, levels: [Level]) -> B
         any level in levels { level.strength == strength }
       }
     })
+}
+
+pub spec fn is_picture(state: State, key: ThreadKey, told: Picture) -> Bool {
+  source = state.quakes.row(key.0)?.source else return false
+  told.began_at == source.began_at
+    and told.magnitude == source.magnitude
+    and any levels: List<Level> {
+      is_summary(state, key.1, key.0, levels)
+        and told.residents == levels.sum(level => level.residents)
+        and is_average(told.average_strength, levels)
+    }
+}
+
+// The thread's last notice isn't materially wrong. If there's no thread, nobody counts in the town.
+pub spec fn is_up_to_date(state: State, key: ThreadKey) -> Bool {
+  any now: Picture {
+    is_picture(state, key, now)
+      and if state.threads.row(key) is some(thread) {
+        not is_material_change(thread.told, now)
+      } else {
+        now.residents == 0
+      }
+  }
 }
 
 // The store counts up to 2^50 rows, which is more than it can hold.
