@@ -2,26 +2,48 @@
 //
 // Nothing is copied to each follower. So a withdrawal reaches everyone in the change that makes it,
 // and a town of any size costs one row for each notice.
-import ./state { Follow, State }
+import ./specs/told { is_for }
+import ./state { Follow, FollowKey, State }
 
 // Returns the numbers of the resident's first `limit` notices after the one numbered `after`.
 pub fn numbers_for(state: State, resident: Str, after: Int, limit: Size) -> List<Int> {
-  follows = state.follows.all().under(resident).values()
-  var numbers = List<Int>()
-  for follow in follows {
-    local = state.notices.all_with_key(it => it.by_town, follow.town)
-    during =
-      local.after(max(after, follow.after)).through(follow.through else state.latest_notice())
-    numbers.append(during.limit(limit).keys())
+  claim every number in result { number > after and is_for(state, resident, number) }
+  claim result.is_sorted() and result.size <= limit
+
+  // None is left out, unless the page is full of earlier ones.
+  claim every number: Int {
+    if number > after and is_for(state, resident, number) { reaches(result, limit, number) }
   }
 
-  var closings = 0
-  for row in state.notices.all_by(it => it.closings).after(after) {
-    if closings == limit { break }
-    if was_told(state, resident, follows, row.value().quake, row.key()) {
-      numbers.push(row.key())
-      closings += 1
+  follows = follows_of(state, resident)
+  var numbers = closings_for(state, resident, follows, after, limit)
+  for done, follow in follows {
+    invariant every number in numbers { number > after and is_for(state, resident, number) }
+    invariant every number: Int {
+      if number > after and told.closes_for(state, resident, number) {
+        reaches(numbers, limit, number)
+      }
     }
+
+    invariant every number: Int {
+      every i in 0..done {
+        if number > after and told.is_during(state, follows[i], number) {
+          reaches(numbers, limit, number)
+        }
+      }
+    }
+
+    numbers.append(news_during(state, follow, after, limit))
+  }
+
+  first_of(numbers, limit)
+}
+
+fn first_of(take numbers: List<Int>, limit: Size) -> List<Int> {
+  claim result.is_sorted() and result.size <= limit
+  claim every number in result { (old numbers).has(number) }
+  claim every number: Int {
+    if reaches(old numbers, limit, number) { reaches(result, limit, number) }
   }
 
   numbers.sort()
@@ -29,9 +51,122 @@ pub fn numbers_for(state: State, resident: Str, after: Int, limit: Size) -> List
   numbers
 }
 
+spec fn reaches(numbers: [Int], limit: Int, number: Int) -> Bool {
+  numbers.has(number) or numbers.count(other => other < number) >= limit
+}
+
+fn follows_of(state: State, resident: Str) -> List<Follow> {
+  claim are_follows_of(state, resident, result)
+
+  state.follows.all().under(resident).values()
+}
+
+spec fn are_follows_of(state: State, resident: Text, follows: [Follow]) -> Bool {
+  (every follow in follows {
+    any key: FollowKey { told.spell(state, resident, key) == some(follow) }
+  })
+    and every key: FollowKey {
+      if told.spell(state, resident, key) is some(follow) { follows.has(follow) }
+    }
+}
+
+// The first openings and corrections that one spell of following covers.
+fn news_during(state: State, follow: Follow, after: Int, limit: Size) -> List<Int> {
+  claim every number in result { number > after and told.is_during(state, follow, number) }
+  claim every number: Int {
+    if number > after and told.is_during(state, follow, number) { reaches(result, limit, number) }
+  }
+
+  local = state.notices.all_with_key(it => it.by_town, follow.town)
+  during = local.after(max(after, follow.after)).through(follow.through else state.latest_notice())
+  spec rows = during.plan.rows
+  numbers = during.limit(limit).keys()
+  prove every number: Int {
+    if rows.has(number) {
+      state.notices.rows_with(it => it.by_town, follow.town).has(number)
+    }
+  }
+
+  prove every number: Int {
+    if rows.has(number) { number > after }
+  }
+
+  prove every number: Int {
+    if rows.has(number) { told.is_during(state, follow, number) }
+  }
+
+  prove every number: Int {
+    if number > after and told.is_during(state, follow, number) { rows.has(number) }
+  }
+
+  prove every number: Int {
+    if rows.has(number) and not numbers.has(number) { numbers.size == limit }
+  }
+
+  prove every number: Int {
+    if rows.has(number) and not numbers.has(number) {
+      every other in numbers { other < number }
+    }
+  }
+
+  numbers
+}
+
+// The first merges and withdrawals that are for the resident.
+fn closings_for(
+  state: State,
+  resident: Str,
+  follows: [Follow],
+  after: Int,
+  limit: Size,
+) -> List<Int> {
+  proved require are_follows_of(state, resident, follows)
+  claim every number in result { number > after and told.closes_for(state, resident, number) }
+  claim every number: Int {
+    if number > after and told.closes_for(state, resident, number) {
+      reaches(result, limit, number)
+    }
+  }
+
+  closings = closings_after(state, after)
+  var numbers = List<Int>()
+  for done, number in closings {
+    invariant every found in numbers { found > after and told.closes_for(state, resident, found) }
+    invariant every found in numbers {
+      every i in done..closings.size { found <= closings[i] }
+    }
+
+    invariant every i in 0..done {
+      if told.closes_for(state, resident, closings[i]) { numbers.has(closings[i]) }
+    }
+
+    if numbers.size == limit { break }
+    notice = state.notices.get(number) else panic("the notice was just found")
+    if was_told(state, resident, follows, notice.quake, number) { numbers.push(number) }
+  }
+
+  numbers
+}
+
+fn closings_after(state: State, after: Int) -> List<Int> {
+  claim every number: Int {
+    result.has(number)
+      == (number > after and state.notices.row(number)?.news is some(:merged(_) | :withdrawn))
+  }
+
+  claim every j in 0..result.size {
+    every i in 0..j { result[i] <= result[j] }
+  }
+
+  state.notices.all_by(it => it.closings).after(after).keys()
+}
+
 // Whether the resident was told of an earthquake, or of a duplicate of it, before the notice that
 // closed it. They were if a report of theirs was ever linked to it, or they could read its thread.
 fn was_told(state: State, resident: Str, follows: [Follow], id: Str, closed_by: Int) -> Bool {
+  proved require are_follows_of(state, resident, follows)
+  claim result == told.was_told(state, resident, id, closed_by)
+
   names = state.quake(id).duplicates + [id]
   names.any(name => {
     state.witnesses.has((resident, name)) or follows.any(follow => {
