@@ -6,7 +6,8 @@ import server/members
 import server/saved_state { Tx }
 import server/verbs { Verbs }
 import ./assignment
-import ./state { database, is_forgetting, staff_role, State }
+import ./specs/told
+import ./state { database, is_forgetting, ReportKey, staff_role, State }
 
 // The admin outranks staff, and so can dismiss them.
 pub const admin_role = staff_role + 1
@@ -49,10 +50,34 @@ fn leave(caller: SignedIn<Text>, request: Request) -> Response {
 // Deletes all that's kept about someone who has left. The library calls it as that member.
 pub fn forget_resident(edit state: State, edit tx: Tx, _member_id: Str) {
   require is_forgetting(tx, tx.user_id)
+  claim every key: ReportKey {
+    if key.0 == tx.user_id { state.reports.row(key) is none }
+  }
+
+  claim if told.is_in_order(old state) { told.is_in_order(state) }
 
   _ = state.witnesses.remove_range(:under(tx.user_id))
   _ = state.follows.remove_range(:under(tx.user_id))
-  for key in state.reports.keys_in(:under(tx.user_id)) { assignment.remove_report(edit state, key) }
+  keys = state.reports.keys_in(:under(tx.user_id))
+  for done, key in keys {
+    invariant every other: ReportKey {
+      if state.reports.row(other) is not none and other.0 == tx.user_id { keys[done..].has(other) }
+    }
+
+    invariant every other: ReportKey {
+      if state.reports.row(other) is some(left) {
+        (old state).reports.row(other) is some(was) and was.link == left.link
+      }
+    }
+
+    invariant every other: (Text, Text) {
+      if other.0 != tx.user_id and (old state).witnesses.row(other) is not none {
+        state.witnesses.row(other) is not none
+      }
+    }
+
+    assignment.remove_report(edit state, key)
+  }
 }
 
 fn appoint(caller: Staff<Text>, request: Request, name: Str) -> Response {

@@ -19,6 +19,13 @@ pub fn add_report(edit state: State, key: ReportKey, town: Str, shaking: Shaking
 }
 
 pub fn remove_report(edit state: State, key: ReportKey) {
+  claim state.reports.row(key) is none
+  claim every other: ReportKey {
+    if state.reports.row(other) is some(left) {
+      (old state).reports.row(other) is some(was) and was.link == left.link
+    }
+  }
+
   relink(edit state, key, none)
   state.reports.remove(key)
 }
@@ -70,6 +77,9 @@ fn relink(edit state: State, key: ReportKey, link: Link?) {
   claim only_relinks(old state, state)
   claim if counts_each_once(old state) { counts_each_once(state) }
   claim state.reports.row(key) is some(linked) and linked.link == link
+  claim every other: ReportKey {
+    other == key or state.reports.row(other)?.link == (old state).reports.row(other)?.link
+  }
 
   report = state.report(key)
   if report.link == link { return }

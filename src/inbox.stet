@@ -172,7 +172,7 @@ fn was_told(state: State, resident: Str, follows: [Follow], id: Str, closed_by: 
     state.witnesses.has((resident, name)) or follows.any(follow => {
       state.threads.get((name, follow.town)) is some(thread)
         and follow.after < closed_by
-        and thread.opened_by <= (follow.through else closed_by)
+        and thread.opened_by <= (follow.through else state.latest_notice())
     })
   })
 }

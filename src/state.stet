@@ -6,6 +6,7 @@ import ./matching { Formulas, Shaking, Source }
 import ./names { Label }
 import ./picture { Picture }
 import ./specs/counts { counts_each_once }
+import ./specs/told { is_in_order, only_adds }
 
 pub const staff_role = 1
 pub const max_reports_each = 5_000
@@ -328,6 +329,11 @@ pub State is saved_state.Stored {
       proved require if before.has_sound_links() and counts_each_once(before) {
         counts_each_once(after)
       }
+
+      proved require if is_in_order(before) { is_in_order(after) }
+      proved require every resident: Text {
+        if not is_forgetting(tx, resident) { only_adds(before, after, resident) }
+      }
     }
   }
 }
@@ -354,7 +360,7 @@ pub fn is_forgetting(tx: Tx, resident: Str) -> Bool {
 }
 
 // A spell may end at the latest notice, or go on again if there's been none since it ended.
-fn State.goes_on_from(self, was: Follow, now: Follow) -> Bool {
+pub fn State.goes_on_from(self, was: Follow, now: Follow) -> Bool {
   latest = @latest_notice()
   now.town == was.town
     and now.after == was.after
@@ -366,7 +372,7 @@ fn Quake.has_duplicates_of(self, other: Quake) -> Bool {
 }
 
 // Whether the latest notice says that the earthquake has been merged or withdrawn, as it has.
-fn State.has_just_announced(self, id: Str) -> Bool {
+pub fn State.has_just_announced(self, id: Str) -> Bool {
   notice = @notices.get(@latest_notice()) else return false
   notice.quake == id and match (@quakes.get(id)?.standing, notice.news) {
     (some(:withdrawn), :withdrawn) => true

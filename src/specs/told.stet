@@ -1,5 +1,5 @@
 // Who has been told of an earthquake, and so which notices are theirs. Only proofs use this.
-import ../state { Follow, FollowKey, State }
+import ../state { Follow, FollowKey, Quake, ReportKey, State, ThreadKey }
 
 // An opening or a correction is for those who were following its town. A merge or a withdrawal is
 // for those who had been told of its earthquake.
@@ -36,9 +36,145 @@ pub spec fn has_heard(state: State, resident: Text, id: Text, number: Int) -> Bo
 
 pub spec fn could_read(state: State, follow: Follow, id: Text, number: Int) -> Bool {
   thread = state.threads.row((id, follow.town)) else return false
-  follow.after < number and thread.opened_by <= (follow.through else number)
+  follow.after < number and thread.opened_by <= (follow.through else state.latest_notice())
 }
 
 pub spec fn spell(state: State, resident: Text, key: FollowKey) -> Follow? {
   if key.0 == resident { state.follows.row(key) } else { none }
+}
+
+pub spec fn knows_of(state: State, resident: Text, id: Text) -> Bool {
+  was_told(state, resident, id, state.latest_notice() + 1)
+}
+
+// What every change has to do for a resident who hasn't left.
+pub spec fn keeps_told(before: State, after: State, resident: Text) -> Bool {
+  (every number: Int {
+    if is_for(before, resident, number) { is_for(after, resident, number) }
+  })
+    and every id: Text {
+      if knows_of(before, resident, id) {
+        knows_of(after, resident, id) and hears_if_closed(before, after, resident, id)
+      }
+    }
+}
+
+spec fn hears_if_closed(before: State, after: State, resident: Text, id: Text) -> Bool {
+  standing = after.quakes.row(id)?.standing else return false
+  if before.quakes.row(id)?.standing == some(standing) { return true }
+  notice = after.notices.row(after.latest_notice()) else return false
+  notice.quake == id and is_for(after, resident, after.latest_notice()) and match standing {
+    :listed => false
+    :merged(into) => notice.news == :merged(into) and knows_of(after, resident, into)
+    :withdrawn => notice.news is :withdrawn
+  }
+}
+
+// The rows that say who was told agree with each other.
+pub spec fn is_in_order(state: State) -> Bool {
+  latest = state.latest_notice()
+  (every key: FollowKey {
+    if state.follows.row(key) is some(follow) { follow.town == key.1 and follow.after <= latest }
+  })
+    and (every key: ThreadKey {
+      if state.threads.row(key) is some(thread) { thread.opened_by <= latest }
+    })
+    and (every number: Int {
+      if state.notices.row(number) is some(notice) {
+        number <= latest
+          and state.quakes.row(notice.quake) is not none
+          and if notice.thread() is some(key) {
+            state.threads.row(key) is some(thread) and thread.opened_by <= number
+          }
+      }
+    })
+    and every key: ReportKey {
+      if state.reports.row(key)?.link is some(link) {
+        state.witnesses.row((key.0, link.quake)) is not none
+      }
+    }
+}
+
+pub proof fn new_state_is_in_order() { claim is_in_order(State {}) }
+
+pub proof fn a_notice_tells_of_its_earthquake(state: State, resident: Text, number: Int) {
+  require is_in_order(state), is_for(state, resident, number)
+  claim state.notices.row(number) is some(notice) and knows_of(state, resident, notice.quake)
+}
+
+// What `State.rules` asks of the rows that say what a resident was told.
+pub spec fn only_adds(before: State, after: State, resident: Text) -> Bool {
+  before.latest_notice() <= after.latest_notice()
+    and (every number: Int {
+      if before.notices.row(number) is some(notice) { after.notices.row(number) == some(notice) }
+    })
+    and (every key: ThreadKey {
+      if before.threads.row(key) is some(thread) {
+        after.threads.row(key)?.opened_by == some(thread.opened_by)
+      }
+    })
+    and (every id: Text {
+      if before.witnesses.row((resident, id)) is not none {
+        after.witnesses.row((resident, id)) is not none
+      }
+    })
+    and (every key: FollowKey {
+      if spell(before, resident, key) is some(was) {
+        after.follows.row(key) is some(now) and after.goes_on_from(was, now)
+      }
+    })
+    and every id: Text {
+      if before.quakes.row(id) is some(was) { is_passed_on(before, after, id, was) }
+    }
+}
+
+spec fn is_passed_on(before: State, after: State, id: Text, was: Quake) -> Bool {
+  now = after.quakes.row(id) else return false
+  if not every name in was.duplicates { now.duplicates.has(name) } { return false }
+  if now.standing == was.standing { return true }
+  before.latest_notice() < after.latest_notice()
+    and after.has_just_announced(id)
+    and if now.standing is :merged(into) {
+      after.quakes.row(into) is some(kept)
+        and kept.duplicates.has(id)
+        and every name in now.duplicates { kept.duplicates.has(name) }
+    }
+}
+
+pub proof fn adding_keeps_told(before: State, after: State, resident: Text) {
+  require only_adds(before, after, resident)
+  claim keeps_told(before, after, resident)
+
+  prove every key: FollowKey {
+    if spell(before, resident, key) is some(was) {
+      spell(after, resident, key) is some(now)
+        and now.town == was.town
+        and now.after == was.after
+        and (was.through else before.latest_notice()) <= (now.through else after.latest_notice())
+    }
+  }
+
+  prove every id: Text {
+    every number: Int {
+      every later: Int {
+        if number <= later and has_heard(before, resident, id, number) {
+          has_heard(after, resident, id, later)
+        }
+      }
+    }
+  }
+
+  prove every id: Text {
+    every number: Int {
+      every later: Int {
+        if number <= later and was_told(before, resident, id, number) {
+          was_told(after, resident, id, later)
+        }
+      }
+    }
+  }
+
+  prove every number: Int {
+    if is_for(before, resident, number) { is_for(after, resident, number) }
+  }
 }
