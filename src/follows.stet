@@ -13,13 +13,16 @@ pub fn add_routes(edit router: http.Router<Text>) {
   router.write("DELETE /follows/:town", remove)
 }
 
-data Followed is Json { towns: List<Text> }
+pub data Followed { towns: List<Text> }
+pub Followed is Json
 
 fn list(caller: SignedIn<Text>, request: Request) -> Followed {
-  database.read(request, state => {
-    follows = state.follows.all().under(caller.id).values()
-    Followed { towns: follows.filter(it => it.through is none).map(it => it.town) }
-  })
+  database.read(request, state => followed_by(state, caller.id))
+}
+
+pub fn followed_by(state: State, resident: Str) -> Followed {
+  follows = state.follows.all().under(resident).values()
+  Followed { towns: follows.filter(it => it.through is none).map(it => it.town) }
 }
 
 fn put(caller: SignedIn<Text>, request: Request, town: TownId) -> Response {

@@ -5,13 +5,13 @@ import server/verbs { Verbs }
 import ./inbox
 import ./paging { PageSize }
 import ./picture { Picture }
-import ./state { database, Notice }
+import ./state { State, database, Notice }
 
 pub fn add_routes(edit router: http.Router<Text>) { router.read("GET /notices", list) }
 
-type Kind = opened | corrected | merged | withdrawn
+pub type Kind = opened | corrected | merged | withdrawn
 
-data NoticeView is Json {
+pub data NoticeView is Json {
   number: Int,
   at: Moment,
   kind: Kind,
@@ -41,16 +41,21 @@ fn view_of(number: Int, notice: Notice) -> NoticeView {
 }
 
 // A client polls with the number of the last notice that it has.
-data Poll is http.Query { after: Int = 0, limit: PageSize = 50 }
-data Inbox is Json { items: List<NoticeView>, has_more: Bool }
+pub data Poll { after: Int = 0, limit: PageSize = 50 }
+pub Poll is http.Query
+
+pub data Inbox { items: List<NoticeView>, has_more: Bool }
+pub Inbox is Json
 
 fn list(caller: SignedIn<Text>, request: Request, poll: Poll) -> Inbox {
-  database.read(request, state => {
-    numbers = inbox.numbers_for(state, caller.id, poll.after, poll.limit + 1)
-    notices = state.notices.get_all(numbers.first_items(poll.limit))
-    Inbox {
-      items: notices.map(((number, notice)) => view_of(number, notice)),
-      has_more: numbers.size > poll.limit,
-    }
-  })
+  database.read(request, state => inbox_of(state, caller.id, poll))
+}
+
+pub fn inbox_of(state: State, resident: Str, poll: Poll) -> Inbox {
+  numbers = inbox.numbers_for(state, resident, poll.after, poll.limit + 1)
+  notices = state.notices.get_all(numbers.first_items(poll.limit))
+  Inbox {
+    items: notices.map(((number, notice)) => view_of(number, notice)),
+    has_more: numbers.size > poll.limit,
+  }
 }

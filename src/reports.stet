@@ -8,6 +8,7 @@ import ./assignment
 import ./matching { Shaking, Strength }
 import ./names { TownId }
 import ./paging { Listing, Paging }
+import ./specs/told { is_in_order, knows_of }
 import ./state { database, Report, State }
 import ./times
 
@@ -19,9 +20,9 @@ pub fn add_routes(edit router: http.Router<Text>) {
 }
 
 // A `pending` report has been freed by a change to the list, and is about to be matched again.
-type Status = counted | repeat | unexplained | pending
+pub type Status = counted | repeat | unexplained | pending
 
-data ReportView {
+pub data ReportView {
   id: Text,
   town: Text,
   felt_at: Moment,
@@ -31,7 +32,7 @@ data ReportView {
   quake: Text?,
 }
 
-ReportView is Json { writes_null = true }
+pub ReportView is Json { writes_null = true }
 
 fn view_of(state: State, id: Str, report: Report) -> ReportView {
   claim if state.has_sound_link(report) and result.quake is some(shown) {
@@ -52,15 +53,27 @@ fn view_of(state: State, id: Str, report: Report) -> ReportView {
 }
 
 fn list(caller: SignedIn<Text>, request: Request, paging: Paging) -> Listing<ReportView> {
-  database.read(request, state => {
-    own = state.reports.all().under(caller.id).reversed()
-    Listing(own.page(paging.cursor, paging.limit, ((_, id), report) => view_of(state, id, report)))
-  })
+  database.read(request, state => page_of(state, caller.id, paging))
 }
 
-fn show(caller: SignedIn<Text>, id: Str) -> ReportView {
-  state = database.state()
-  view_of(state, id, error.found(state.reports.get((caller.id, id))))
+pub fn page_of(state: State, resident: Str, paging: Paging) -> Listing<ReportView> {
+  claim every item in result.items {
+    state.reports.row((resident, item.id)) is some(report)
+      and item == view_of(state, item.id, report)
+  }
+
+  own = state.reports.all().under(resident).reversed()
+  Listing(own.page(paging.cursor, paging.limit, ((_, id), report) => view_of(state, id, report)))
+}
+
+fn show(caller: SignedIn<Text>, id: Str) -> ReportView { find(database.state(), caller.id, id) }
+
+pub fn find(state: State, resident: Str, id: Str) -> ReportView {
+  claim if succeeds and is_in_order(state) and result.quake is some(shown) {
+    knows_of(state, resident, shown)
+  }
+
+  view_of(state, id, error.found(state.reports.get((resident, id))))
 }
 
 // Without `felt_at`, it was felt just now.

@@ -11,6 +11,7 @@ import ./picture { AverageStrength, Level }
 import ./publishing
 import ./quakes { QuakeView }
 import ./specs/summaries { is_summary }
+import ./specs/told { is_in_order, knows_of }
 import ./state { database, State }
 
 pub fn add_routes(edit router: http.Router<Text>) {
@@ -20,7 +21,7 @@ pub fn add_routes(edit router: http.Router<Text>) {
 
 // The summary is of the reports as they are now, so it can be ahead of the thread's last notice.
 // While `is_updating`, reports are being matched again, and it may be missing some.
-data ThreadView {
+pub data ThreadView {
   quake: QuakeView,
   distance_km: F64,
   residents: Int,
@@ -29,10 +30,11 @@ data ThreadView {
   is_updating: Bool,
 }
 
-ThreadView is Json { writes_null = true }
+pub ThreadView is Json { writes_null = true }
 
 fn view_of(state: State, town: Str, id: Str) -> ThreadView {
-  claim result.quake.id == id and is_summary(state, town, id, result.strengths)
+  claim result.quake.id == id and state.quakes.row(id) is not none
+  claim is_summary(state, town, id, result.strengths)
   claim result.residents == result.strengths.sum(level => level.residents)
   claim picture.is_average(result.average_strength, result.strengths)
 
@@ -50,31 +52,42 @@ fn view_of(state: State, town: Str, id: Str) -> ThreadView {
 }
 
 fn check_follows(state: State, resident: Str, town: Str) {
+  claim if succeeds and is_in_order(state) { told.knows_of_threads(state, resident, town) }
+
   _ = error.found(state.towns.get(town))
   if not follows.is_following(state, resident, town) {
     fail error.forbidden("follow this town to see its threads", "not_following")
   }
 }
 
-// A duplicate's thread is left out, so that each tremor has one.
 fn list(
   caller: SignedIn<Text>,
   request: Request,
   town: TownId,
   paging: Paging,
 ) -> Listing<ThreadView> {
-  database.read(request, state => {
-    check_follows(state, caller.id, town)
-    latest_first = state.threads.all_by(it => it.by_town).under(town).reversed()
-    Listing(latest_first.page<ThreadView>(paging.cursor, paging.limit, ((id, _), _) => {
-      if state.quake(id).standing is :merged(_) { none } else { view_of(state, town, id) }
-    }))
-  })
+  database.read(request, state => page_of(state, caller.id, town, paging))
+}
+
+// A duplicate's thread is left out, so that each tremor has one.
+pub fn page_of(state: State, resident: Str, town: Str, paging: Paging) -> Listing<ThreadView> {
+  claim if succeeds and is_in_order(state) { told.knows_of_threads(state, resident, town) }
+
+  check_follows(state, resident, town)
+  latest_first = state.threads.all_by(it => it.by_town).under(town).reversed()
+  Listing(latest_first.page<ThreadView>(paging.cursor, paging.limit, ((id, _), _) => {
+    if state.quake(id).standing is :merged(_) { none } else { view_of(state, town, id) }
+  }))
 }
 
 fn show(caller: SignedIn<Text>, town: TownId, quake: QuakeId) -> ThreadView {
-  state = database.state()
-  check_follows(state, caller.id, town)
-  _ = error.found(state.threads.get((quake, town)))
-  view_of(state, town, quake)
+  find(database.state(), caller.id, town, quake)
+}
+
+pub fn find(state: State, resident: Str, town: Str, id: Str) -> ThreadView {
+  claim if succeeds and is_in_order(state) { knows_of(state, resident, result.quake.id) }
+
+  check_follows(state, resident, town)
+  _ = error.found(state.threads.get((id, town)))
+  view_of(state, town, id)
 }

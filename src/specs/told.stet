@@ -47,6 +47,14 @@ pub spec fn knows_of(state: State, resident: Text, id: Text) -> Bool {
   was_told(state, resident, id, state.latest_notice() + 1)
 }
 
+pub spec fn knows_of_threads(state: State, resident: Text, town: Text) -> Bool {
+  every id: Text {
+    if state.threads.row((id, town)) is not none and state.quakes.row(id) is not none {
+      knows_of(state, resident, id)
+    }
+  }
+}
+
 // What every change has to do for a resident who hasn't left.
 pub spec fn keeps_told(before: State, after: State, resident: Text) -> Bool {
   (every number: Int {
