@@ -5,6 +5,7 @@ import json { Json }
 import server/http { Request, Response, SignedIn }
 import server/verbs { Verbs }
 import ./names { TownId }
+import ./specs/told
 import ./state { database, Follow, FollowKey, State }
 
 pub fn add_routes(edit router: http.Router<Text>) {
@@ -13,14 +14,21 @@ pub fn add_routes(edit router: http.Router<Text>) {
   router.write("DELETE /follows/:town", remove)
 }
 
-pub data Followed { towns: List<Text> }
-pub Followed is Json
+data Followed is Json { towns: List<Text> }
 
 fn list(caller: SignedIn<Text>, request: Request) -> Followed {
   database.read(request, state => followed_by(state, caller.id))
 }
 
-pub fn followed_by(state: State, resident: Str) -> Followed {
+fn followed_by(state: State, resident: Str) -> Followed {
+  claim every town: Text {
+    result.towns.has(town) == any key: FollowKey {
+      told.spell(state, resident, key) is some(spell)
+        and spell.town == town
+        and spell.through is none
+    }
+  }
+
   follows = state.follows.all().under(resident).values()
   Followed { towns: follows.filter(it => it.through is none).map(it => it.town) }
 }
@@ -60,9 +68,24 @@ pub fn unfollow(edit state: State, resident: Str, town: Str) {
 }
 
 pub fn is_following(state: State, resident: Str, town: Str) -> Bool {
+  claim result == any key: FollowKey {
+    is_last(state, resident, town, key) and state.follows.row(key)?.through is none
+  }
+
   last_spell(state, resident, town) is some((_, last)) and last.through is none
 }
 
 fn last_spell(state: State, resident: Str, town: Str) -> (FollowKey, Follow)? {
   state.follows.all().under((resident, town)).reversed().limit(1).to_list().first()
+}
+
+spec fn is_last(state: State, resident: Text, town: Text, key: FollowKey) -> Bool {
+  key.0 == resident
+    and key.1 == town
+    and state.follows.row(key) is not none
+    and every other: FollowKey {
+      if other.0 == resident and other.1 == town and state.follows.row(other) is not none {
+        other.2 <= key.2
+      }
+    }
 }

@@ -17,6 +17,7 @@ import ./notices
 import ./publishing
 import ./quakes
 import ./reports
+import ./specs/privacy
 import ./state { database, staff_role }
 import ./sweeps
 import ./threads

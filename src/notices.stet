@@ -5,13 +5,14 @@ import server/verbs { Verbs }
 import ./inbox
 import ./paging { PageSize }
 import ./picture { Picture }
+import ./specs/told { is_for }
 import ./state { State, database, Notice }
 
 pub fn add_routes(edit router: http.Router<Text>) { router.read("GET /notices", list) }
 
-pub type Kind = opened | corrected | merged | withdrawn
+type Kind = opened | corrected | merged | withdrawn
 
-pub data NoticeView is Json {
+data NoticeView is Json {
   number: Int,
   at: Moment,
   kind: Kind,
@@ -41,17 +42,28 @@ fn view_of(number: Int, notice: Notice) -> NoticeView {
 }
 
 // A client polls with the number of the last notice that it has.
-pub data Poll { after: Int = 0, limit: PageSize = 50 }
-pub Poll is http.Query
-
-pub data Inbox { items: List<NoticeView>, has_more: Bool }
-pub Inbox is Json
+data Poll is http.Query { after: Int = 0, limit: PageSize = 50 }
+data Inbox is Json { items: List<NoticeView>, has_more: Bool }
 
 fn list(caller: SignedIn<Text>, request: Request, poll: Poll) -> Inbox {
   database.read(request, state => inbox_of(state, caller.id, poll))
 }
 
-pub fn inbox_of(state: State, resident: Str, poll: Poll) -> Inbox {
+fn inbox_of(state: State, resident: Str, poll: Poll) -> Inbox {
+  claim every item in result.items {
+    is_for(state, resident, item.number)
+      and state.notices.row(item.number) is some(notice)
+      and item == view_of(item.number, notice)
+  }
+
+  // A client that asks again while `has_more` misses none.
+  claim every number: Int {
+    if number > poll.after and is_for(state, resident, number) {
+      (any item in result.items { item.number == number })
+        or (result.has_more and every item in result.items { item.number < number })
+    }
+  }
+
   numbers = inbox.numbers_for(state, resident, poll.after, poll.limit + 1)
   notices = state.notices.get_all(numbers.first_items(poll.limit))
   Inbox {

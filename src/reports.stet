@@ -56,7 +56,7 @@ fn list(caller: SignedIn<Text>, request: Request, paging: Paging) -> Listing<Rep
   database.read(request, state => page_of(state, caller.id, paging))
 }
 
-pub fn page_of(state: State, resident: Str, paging: Paging) -> Listing<ReportView> {
+fn page_of(state: State, resident: Str, paging: Paging) -> Listing<ReportView> {
   claim every item in result.items {
     state.reports.row((resident, item.id)) is some(report)
       and item == view_of(state, item.id, report)

@@ -70,7 +70,7 @@ fn list(
 }
 
 // A duplicate's thread is left out, so that each tremor has one.
-pub fn page_of(state: State, resident: Str, town: Str, paging: Paging) -> Listing<ThreadView> {
+fn page_of(state: State, resident: Str, town: Str, paging: Paging) -> Listing<ThreadView> {
   claim if succeeds and is_in_order(state) { told.knows_of_threads(state, resident, town) }
 
   check_follows(state, resident, town)
