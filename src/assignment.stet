@@ -2,7 +2,7 @@
 import ./matching { Matcher, Shaking }
 import ./publishing
 import ./specs/counts { counts_each_once, counts_once, Group }
-import ./specs/fits { is_best_link }
+import ./specs/fits { is_best_link, is_matched }
 import ./state { Link, Quake, Report, ReportKey, State, Witness }
 
 // Returns none until staff have supplied the formulas. No earthquake is listed before then.
@@ -35,6 +35,10 @@ pub fn assign(edit state: State, matcher: Matcher, key: ReportKey) -> Int {
   claim only_relinks(old state, state)
   claim if counts_each_once(old state) { counts_each_once(state) }
   claim state.reports.row(key) is some(linked) and is_best_link(state, matcher, linked, linked.link)
+  claim if identical(matcher_for(state), some(matcher)) { is_matched(state, key) }
+  claim every other: ReportKey {
+    if other != key and is_matched(old state, other) { is_matched(state, other) }
+  }
 
   report = state.report(key)
   candidates = quakes_near(state, report.shaking.felt_at, matcher.window)

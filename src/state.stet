@@ -6,6 +6,7 @@ import ./matching { Formulas, Shaking, Source }
 import ./names { Label }
 import ./picture { Picture }
 import ./specs/counts { counts_each_once }
+import ./specs/fits { are_all_matched_or_waiting }
 import ./specs/told { is_in_order, only_adds }
 
 pub const staff_role = 1
@@ -330,6 +331,7 @@ pub State is saved_state.Stored {
         counts_each_once(after)
       }
 
+      proved require if are_all_matched_or_waiting(before) { are_all_matched_or_waiting(after) }
       proved require if is_in_order(before) { is_in_order(after) }
       proved require every resident: Text {
         if not is_forgetting(tx, resident) { only_adds(before, after, resident) }

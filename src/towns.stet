@@ -2,9 +2,12 @@
 import json { Json }
 import server/http { Anyone, Request, Response, Staff }
 import server/verbs { Verbs }
+import ./assignment { only_relinks }
 import ./geo { Latitude, Longitude, Point }
 import ./names { Label, TownId }
 import ./paging { Listing, Paging }
+import ./specs/counts { counts_each_once }
+import ./specs/fits { are_all_matched_or_waiting }
 import ./state { database, State, Town }
 import ./sweeps { usual_batch }
 
@@ -39,7 +42,15 @@ fn put(staff: Staff<Text>, request: Request, town: TownId, form: TownForm) -> Re
 
 // Adds a town, or corrects it. If it has moved, old reports are matched again.
 pub fn save(edit state: State, id: Str, town: Town, now: Moment, batch: Int = usual_batch) {
-  has_moved = state.towns.get(id) is some(was) and was.center != town.center
+  claim only_relinks(old state, state)
+  claim if counts_each_once(old state) { counts_each_once(state) }
+  claim if are_all_matched_or_waiting(old state) { are_all_matched_or_waiting(state) }
+
+  was = state.towns.get(id) else return state.towns.insert(id, town)
+  if was.center == town.center {
+    return state.towns.put(id, Town { ..town, center: was.center })
+  }
+
   state.towns.put(id, town)
-  if has_moved { sweeps.everything(edit state, now, batch) }
+  sweeps.everything(edit state, now, batch)
 }
