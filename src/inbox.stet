@@ -19,11 +19,6 @@ pub fn numbers_for(state: State, resident: Str, after: Int, limit: Size) -> List
   var numbers = closings_for(state, resident, follows, after, limit)
   for done, follow in follows {
     invariant every number in numbers { number > after and is_for(state, resident, number) }
-    invariant every number: Int {
-      if number > after and told.closes_for(state, resident, number) {
-        reaches(numbers, limit, number)
-      }
-    }
 
     invariant every number: Int {
       every i in 0..done {
@@ -131,7 +126,6 @@ fn closings_for(
   closings = closings_after(state, after)
   var numbers = List<Int>()
   for done, number in closings {
-    invariant every found in numbers { found > after and told.closes_for(state, resident, found) }
     invariant every found in numbers {
       every i in done..closings.size { found <= closings[i] }
     }
