@@ -46,6 +46,7 @@ fn first_of(take numbers: List<Int>, limit: Size) -> List<Int> {
   numbers
 }
 
+// The list has that number, or else a whole page of earlier ones.
 spec fn reaches(numbers: [Int], limit: Int, number: Int) -> Bool {
   numbers.has(number) or numbers.count(other => other < number) >= limit
 }

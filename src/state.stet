@@ -324,7 +324,7 @@ pub State is saved_state.Stored {
       message: "You have too many reports. Remove some old ones.",
     )
 
-    // This covers the reports that a change doesn't touch, too.
+    // These cover the rows that a change doesn't touch, too. src/specs says what they mean.
     if not tx.skips_proof {
       proved require if before.has_sound_links() { after.has_sound_links() }
       proved require if before.has_sound_links() and counts_each_once(before) {
@@ -333,6 +333,8 @@ pub State is saved_state.Stored {
 
       proved require if are_all_matched_or_waiting(before) { are_all_matched_or_waiting(after) }
       proved require if is_in_order(before) { is_in_order(after) }
+
+      // `told.adding_keeps_told` shows that this brings each resident their notices.
       proved require every resident: Text {
         if not is_forgetting(tx, resident) { only_adds(before, after, resident) }
       }
@@ -370,7 +372,8 @@ pub fn State.goes_on_from(self, was: Follow, now: Follow) -> Bool {
 }
 
 fn Quake.has_duplicates_of(self, other: Quake) -> Bool {
-  other.duplicates.all(name => @duplicates.has(name))
+  own = Set.of(@duplicates)
+  other.duplicates.all(name => own.has(name))
 }
 
 // Whether the latest notice says that the earthquake has been merged or withdrawn, as it has.

@@ -47,6 +47,8 @@ pub fn save(edit state: State, id: Str, town: Town, now: Moment, batch: Int = us
   claim if are_all_matched_or_waiting(old state) { are_all_matched_or_waiting(state) }
 
   was = state.towns.get(id) else return state.towns.insert(id, town)
+
+  // A proof needs the very same floats, and 0 is equal to -0.
   if was.center == town.center {
     return state.towns.put(id, Town { ..town, center: was.center })
   }

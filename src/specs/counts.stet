@@ -1,5 +1,5 @@
 // What it means for each resident to count once. Only proofs use this.
-import ../state { Link, ReportKey, State }
+import ../state { ReportKey, State }
 
 // Each resident whose reports are assigned to an earthquake counts for it exactly once, by the one
 // that fits best.

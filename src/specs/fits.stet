@@ -3,7 +3,7 @@ import ../assignment
 import ../matching { Matcher }
 import ../state { Link, Period, Report, ReportKey, State }
 
-// So once no sweep is under way, every report has the best link.
+// Once no sweep is under way, this leaves every report with its best link.
 pub spec fn are_all_matched_or_waiting(state: State) -> Bool {
   every key: ReportKey { is_matched_or_waiting(state, key) }
 }
@@ -33,7 +33,8 @@ pub spec fn was_felt_in(state: State, key: ReportKey, first: Moment, last: Momen
 }
 
 // The choice is the listed earthquake that fits the report best, or none if none fits. A tie
-// goes to the one that began first.
+// goes to the one that began first. `returns` leaves out a formula that panics, since `State.rules`
+// may only name calls that are known to return.
 pub spec fn is_best_link(state: State, matcher: Matcher, report: Report, choice: Link?) -> Bool {
   place = state.towns.row(report.town)?.center else return false
   (if choice is some(link) {

@@ -39,10 +39,12 @@ pub spec fn could_read(state: State, follow: Follow, id: Text, number: Int) -> B
   follow.after < number and thread.opened_by <= (follow.through else state.latest_notice())
 }
 
+// The spell of following that has this key, if it's the resident's.
 pub spec fn spell(state: State, resident: Text, key: FollowKey) -> Follow? {
   if key.0 == resident { state.follows.row(key) } else { none }
 }
 
+// The resident has been told of the earthquake by now.
 pub spec fn knows_of(state: State, resident: Text, id: Text) -> Bool {
   was_told(state, resident, id, state.latest_notice() + 1)
 }
@@ -55,7 +57,8 @@ pub spec fn knows_of_threads(state: State, resident: Text, town: Text) -> Bool {
   }
 }
 
-// What every change has to do for a resident who hasn't left.
+// What every change has to do for a resident who hasn't left: take no notice from them, forget
+// nothing that they were told, and give them the notice if it merges or withdraws any of that.
 pub spec fn keeps_told(before: State, after: State, resident: Text) -> Bool {
   (every number: Int {
     if is_for(before, resident, number) { is_for(after, resident, number) }
@@ -105,6 +108,7 @@ pub spec fn is_in_order(state: State) -> Bool {
 
 pub proof fn new_state_is_in_order() { claim is_in_order(State {}) }
 
+// Whoever has had a notice of an earthquake counts as told of it.
 pub proof fn a_notice_tells_of_its_earthquake(state: State, resident: Text, number: Int) {
   require is_in_order(state), is_for(state, resident, number)
   claim state.notices.row(number) is some(notice) and knows_of(state, resident, notice.quake)
