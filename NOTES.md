@@ -22,6 +22,8 @@
 6. I see one thread for each tremor in my town, and I'm corrected when its picture materially
    changes, and only then.
 7. Only staff change the list, the towns and the formulas, and only I can read or remove my reports.
+8. Nobody learns what I follow. Other residents learn of my reports only through a town's summaries
+   and notices, and staff also through clusters. None of those names me.
 
 ## Other rules
 
@@ -48,6 +50,8 @@ Threads and notices
   magnitude has moved by 0.5, or the time by a minute.
 - A thread's corrections are at least 30 seconds apart. Openings and corrections also wait while any
   reports are being matched again. A merge's or a withdrawal's notice never waits.
+- Anyone who has joined may follow any town, so a summary of one resident shows the strength that they
+  gave. Notices are numbered across all towns, so an inbox's numbers have gaps.
 - A follower gets the openings and corrections that are issued while they follow the town.
 - You count as told of an earthquake if you followed a town while it had a thread about it, or a report
   of yours was ever assigned to it. You then get one notice of its merge or withdrawal.
