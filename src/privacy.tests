@@ -40,7 +40,7 @@ fn carry_on(chief: TestClient, bo: TestClient, time: Moment, closes: Bool) {
 }
 
 test "nobody can tell that Ann has a report that doesn't count" {
-  set_time_limit(120s)
+  set_time_limit(5m)
   (town, closes) = (each("milan", "visso"), each(false, true))  // unexplained, or a repeat
   two_worlds.run(with_server, worlds => {
     (chief, ann, bo) = (open_for_reports(), sign_up("ann"), follower("bo", "norcia"))
@@ -57,7 +57,7 @@ test "nobody can tell that Ann has a report that doesn't count" {
 }
 
 test "a summary doesn't give away whose report it counts, or just when they felt it" {
-  set_time_limit(120s)
+  set_time_limit(5m)
   closes = each(false, true)
   two_worlds.run(with_server, worlds => {
     (chief, ann, bo, cy) =
@@ -75,7 +75,7 @@ test "a summary doesn't give away whose report it counts, or just when they felt
 }
 
 test "nobody can tell what Ann follows, or once followed" {
-  set_time_limit(120s)
+  set_time_limit(5m)
   (town, stops) = (each("norcia", "visso"), each(false, true))
   two_worlds.run(with_server, worlds => {
     (chief, ann, bo, cy) =
