@@ -92,3 +92,46 @@ test "a crowd is swept in batches, but a withdrawal frees all of it at once" {
   finish_sweeps(edit state)
   expect linked_to(state, "b") == 4_500
 }
+
+// A crowd has just felt "main", and it takes about 20 batches to match them all.
+const small_batch = 200
+
+fn state_with_crowd() -> State {
+  var state = empty_state()
+  for i in 0..300 {
+    shaking = Shaking { felt_at: second(i / 10), posted_at: second(30), strength: 4 }
+    assignment.add_report(edit state, ("{i}", "{i}"), "norcia", shaking)
+  }
+
+  catalog.list(edit state, "main", source_at(0, 4), second(999), small_batch)
+  state
+}
+
+fn list_aftershock(edit state: State, number: Int) {
+  source = source_at(100 + number, 2)
+  catalog.list(edit state, "after{number}", source, second(999), small_batch)
+}
+
+// Does a batch of the sweep that's due first, as the job does. Returns false if there's none.
+fn do_batch(edit state: State) -> Bool {
+  period = state.sweeps.all().to_list().min_by(it => it.1.due)?.0 else return false
+  advance(edit state, period, second(999), small_batch)
+  true
+}
+
+fn batches_left(edit state: State) -> Int {
+  var count = 0
+  while do_batch(edit state) { count += 1 }
+  count
+}
+
+test "a run of aftershocks doesn't have a crowd matched again for each of them" {
+  var state = state_with_crowd()
+  for number in 0..20 { list_aftershock(edit state, number) }
+  backlog = batches_left(edit state)
+  expect linked_to(state, "main") == 300
+
+  everything(edit state, second(999), small_batch)
+  one_pass = batches_left(edit state)
+  expect backlog <= 3 * one_pass
+}
