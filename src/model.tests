@@ -277,6 +277,14 @@ fn World.deliver(edit self) {
   }
 }
 
+// How many of the sweeps that are under way have yet to come to the report.
+fn World.sweeps_ahead_of(self, report: PlainReport) -> Int {
+  felt_at = second(report.felt)
+  @state.sweeps.all().to_list().count(((period, sweep)) => {
+    sweep.next <= (felt_at, copy report.id) and felt_at <= period.1
+  })
+}
+
 // What has to hold even halfway through a sweep.
 fn World.check_always(self) {
   var linked = Set<(Text, Text)>(), counted = Set<(Text, Text)>()
@@ -289,6 +297,9 @@ fn World.check_always(self) {
     linked.add((report.resident, link.quake))
     if stored.is_counted { expect counted.add((report.resident, link.quake)) }
   }
+
+  // Notices wait for the sweeps, so no number of changes may pile work up on one report.
+  for report in @reports { expect @sweeps_ahead_of(report) <= 2 }
 
   expect counted == linked and @state.threads.all().keys() == @threads.keys().sorted()
 
