@@ -77,8 +77,57 @@ fn start(edit state: State, period: Period, now: Moment, batch: Int) {
     }
   }
 
+  take_over(edit state, period)
+  spec rest = state
   state.sweeps.put(period, Sweep { next: (period.0, ""), due: now })
+  prove every key: ReportKey {
+    if was_felt_in(state, key, period.0, period.1) { fits.will_reach(state, period, key) }
+  }
+
+  prove fits.still_wait_outside(rest, state, period)
+  prove every key: ReportKey {
+    if fits.is_waiting(old state, key) { fits.is_waiting(state, key) }
+  }
+
   advance(edit state, period, now, batch)
+}
+
+// Takes a period out of the other sweeps, so that a run of changes doesn't have its reports matched
+// once for each. The sweep that's furthest on keeps it, or steady changes could keep us from ever
+// reaching the last reports.
+fn take_over(edit state: State, period: Period) {
+  claim fits.still_wait_outside(old state, state, period)
+
+  var overlapping = state.sweeps.all().to_list().filter(((other, sweep)) => {
+    other != period and sweep.next.0 <= period.1 and period.0 <= other.1
+  })
+
+  overlapping.sort_by(((_, sweep)) => sweep.next.0)
+  _ = overlapping.pop()
+  for (other, _) in overlapping {
+    invariant fits.still_wait_outside(old state, state, period)
+
+    cut_out(edit state, other, period)
+  }
+}
+
+// Leaves the sweep of `whole` with what comes before `part`, and what comes after it.
+fn cut_out(edit state: State, whole: Period, part: Period) {
+  claim fits.still_wait_outside(old state, state, part)
+
+  sweep = state.sweeps.get(whole) else panic("the sweep is under way")
+  state.sweeps.remove(whole)
+  if sweep.next.0 < part.0 { resume(edit state, (whole.0, part.0 - 1us), sweep) }
+  if part.1 < whole.1 {
+    first = part.1 + 1us
+    resume(edit state, (first, whole.1), Sweep { ..sweep, next: (first, "") })
+  }
+}
+
+// If that period has a sweep already, the one that has more left to do stays.
+fn resume(edit state: State, period: Period, sweep: Sweep) {
+  if state.sweeps.get(period) is some(other) and other.next <= sweep.next { return }
+  state.sweeps.put(period, sweep)
 }
 
 // Does one batch.

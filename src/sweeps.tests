@@ -135,3 +135,15 @@ test "a run of aftershocks doesn't have a crowd matched again for each of them" 
   one_pass = batches_left(edit state)
   expect backlog <= 3 * one_pass
 }
+
+test "the last of a crowd is reached, though an aftershock comes after every batch" {
+  var state = state_with_crowd()
+  for number in 0..50 {
+    list_aftershock(edit state, number)
+    for period in state.sweeps.all().keys() {
+      advance(edit state, period, second(999), small_batch)
+    }
+  }
+
+  expect state.is_sweeping() and linked_to(state, "main") == 300
+}

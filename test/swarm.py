@@ -111,6 +111,10 @@ try:
     timed("finish the sweep", lambda: wait_for(lambda: has_settled(ann, "main", RESIDENTS)))
     assert cluster_sizes(chief) == []
 
+    # Each of these has every report matched again, though none fits.
+    timed("list 100 aftershocks", lambda: [put_quake(chief, f"later{i}", 300 + i) for i in range(100)])
+    timed("finish their sweeps", lambda: wait_for(lambda: has_settled(ann, "main", RESIDENTS)))
+
     bo.call("DELETE", "/me")
     timed("forget a resident", lambda: wait_for(lambda: has_settled(ann, "main", RESIDENTS - 1)))
 

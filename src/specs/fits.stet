@@ -11,7 +11,20 @@ pub spec fn are_all_matched_or_waiting(state: State) -> Bool {
 pub proof fn new_state_is_matched() { claim are_all_matched_or_waiting(State {}) }
 
 pub spec fn is_matched_or_waiting(state: State, key: ReportKey) -> Bool {
-  is_matched(state, key) or any period: Period { will_reach(state, period, key) }
+  is_matched(state, key) or is_waiting(state, key)
+}
+
+pub spec fn is_waiting(state: State, key: ReportKey) -> Bool {
+  any period: Period { will_reach(state, period, key) }
+}
+
+// Each report that was waiting for a sweep still is, unless it was felt in that period.
+pub spec fn still_wait_outside(before: State, after: State, period: Period) -> Bool {
+  every key: ReportKey {
+    if is_waiting(before, key) and not was_felt_in(before, key, period.0, period.1) {
+      is_waiting(after, key)
+    }
+  }
 }
 
 pub spec fn is_matched(state: State, key: ReportKey) -> Bool {
