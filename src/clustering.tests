@@ -52,3 +52,21 @@ test "clusters agree with comparing every pair of reports" (unsorted: AllFelt) {
   expect clusters_of(all)
     == groups.filter(group => Set.of(group.map(i => all[i].resident)).size >= 3)
 }
+
+// Counts the reports in each cluster, when a different resident reports at once from each place.
+fn cluster_sizes(places: [Point]) -> List<Int> {
+  shaking = Shaking { felt_at: second(0), posted_at: second(0), strength: 3 }
+  sightings =
+    List.filled_by(places.size, i => Sighting { id: "{i}", resident: "{i}", town: "{i}", shaking })
+  clusters = clusters_in(sightings, town => places[town.to_int() else panic("it's a position")])
+  clusters.map(cluster => Int(cluster.size))
+}
+
+// There are as many as France has, and as far apart.
+test "a tremor that's felt in 35,000 towns can still be reviewed" {
+  places = List.filled_by(35_000, i => {
+    Point { latitude: 43.0 + 0.036 * F64(i / 187), longitude: 0.05 * F64(i % 187) }
+  })
+
+  expect cluster_sizes(places) == [35_000]
+}
