@@ -70,3 +70,19 @@ test "a tremor that's felt in 35,000 towns can still be reviewed" {
 
   expect cluster_sizes(places) == [35_000]
 }
+
+test "clustering takes no time for each pair of towns, however a map lays them out" {
+  // How many towns each row has, the degrees between rows and between towns, and the clusters.
+  (columns, north, east, clusters) = each(
+    (10, 0.03, 0.03, 1),     // a coast that runs north
+    (3_000, 0.03, 0.03, 1),  // one that runs east
+    (3_000, 1.0, 0.03, 10),  // valleys that are far apart
+    (300, 0.6, 0.6, 0),      // lone towns
+  )
+
+  places = List.filled_by(30_000, i => {
+    Point { latitude: north * F64(i / columns) - 30.0, longitude: east * F64(i % columns) }
+  })
+
+  expect cluster_sizes(places) == List.filled_by(clusters, _ => 30_000 / clusters)
+}
