@@ -3,7 +3,7 @@
 // Two reports are neighbors if they were felt close together in time, in towns that are close
 // together. A cluster is all the reports that neighbors connect, if enough residents posted them.
 import graph { UnionFind }
-import ./geo { Point }
+import ./geo { Cell, Point }
 import ./matching { Shaking }
 
 pub const max_gap = 2m
@@ -40,14 +40,22 @@ pub fn clusters_in(sightings: [Sighting], place_of: fn(Str) -> Point) -> List<Li
   groups.values().filter(group => residents_in(group) >= min_residents)
 }
 
-// Takes runs in the order that they began.
+// Takes runs in the order that they began. Each is compared only with recent ones in nearby cells.
 fn join_neighbors(runs: [Run]) -> UnionFind {
-  var joined = UnionFind()
+  var joined = UnionFind(), recent = Map<Cell, List<Size>>()
   for i, run in runs {
-    for j in i + 1..runs.size {
-      if runs[j].first - run.last > max_gap { break }
-      if run.place.km_to(runs[j].place) <= max_km { _ = joined.union(i, j) }
+    cell = run.place.cell(max_km)
+    for nearby in geo.cells_around(cell) {
+      edit others = recent.get(nearby) else continue
+      others.retain(j => run.first - runs[j].last <= max_gap)
+      for j in others {
+        if joined.find(i) != joined.find(j) and runs[j].place.km_to(run.place) <= max_km {
+          _ = joined.union(i, j)
+        }
+      }
     }
+
+    recent.get_or_insert(cell, []).push(i)
   }
 
   joined

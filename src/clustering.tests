@@ -86,3 +86,21 @@ test "clustering takes no time for each pair of towns, however a map lays them o
 
   expect cluster_sizes(places) == List.filled_by(clusters, _ => 30_000 / clusters)
 }
+
+type Offset = Int where -8 <= it <= 8
+
+test "towns are neighbors by their distance, anywhere on Earth" (
+  around: Point,
+  north: Offset,
+  east: Offset,
+) {
+  here = each(
+    around,
+    Point { ..around, latitude: each(-89.9, 89.9) },
+    Point { ..around, longitude: 179.9 },
+  )
+  latitude = (here.latitude + F64(north) / 16.0).clamp(-90.0, 90.0)
+  longitude = here.longitude + F64(east) / 16.0 / max(here.latitude.to_radians().cos(), 0.003)
+  there = Point { latitude, longitude: longitude - 360.0 * (longitude / 360.0).round() }
+  expect cluster_sizes([here, there, here]).is_empty() == (here.km_to(there) > 50.0)
+}
