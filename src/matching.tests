@@ -45,3 +45,10 @@ test "a resident's watch may be slow, but no formula reaches past the posting or
 test "an earthquake that the formulas have no value for doesn't fit" {
   expect chosen([source_at(0, 4), source_at(0, 3)], 0, 4, mismatch: "1 / (magnitude - 4)") == 1
 }
+
+test "the best fit isn't passed over when its mismatch is very far below 0" {
+  steep = "1 - exp(40 - abs(lag))"
+  expect chosen([source_at(0, 4)], felt: 0, strength: 4, mismatch: steep) == 0
+  expect chosen([source_at(0, 4), source_at(15, 4)], felt: 15, strength: 4, mismatch: steep) == 1
+  expect chosen([source_at(0, 4), source_at(5, 4)], felt: 5, strength: 4, mismatch: steep) == 1
+}
