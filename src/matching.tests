@@ -52,3 +52,13 @@ test "the best fit isn't passed over when its mismatch is very far below 0" {
   expect chosen([source_at(0, 4), source_at(15, 4)], felt: 15, strength: 4, mismatch: steep) == 1
   expect chosen([source_at(0, 4), source_at(5, 4)], felt: 5, strength: 4, mismatch: steep) == 1
 }
+
+type Power = Int where 0 <= it <= 900
+
+// Depth takes this mismatch from just under 1 down to -10^295.
+test "any mismatch up to 1 fits, and the lesser of two wins" (power: Power, other: Power) {
+  steep = "1 - 10^(depth / 3 - 5)"
+  powers = [power, each(other, min(power + 1, 900))]
+  sources = powers.map(it => Source { ..source_at(0, 4), depth_km: F64(it) })
+  expect chosen(sources, 0, 4, mismatch: steep) == if powers[1] > powers[0] { 1 } else { 0 }
+}
