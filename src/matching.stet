@@ -83,7 +83,7 @@ fn Matcher.score(self, magnitude: F64, depth: F64, distance: F64, seconds: F64, 
   @mismatch.evaluate([magnitude, depth, distance, lag, expected, felt])
 }
 
-// How badly the earthquake fits shaking in that place, in millionths. It's none if the earthquake
+// How badly the earthquake fits shaking in that place, as a `rank`. It's none if the earthquake
 // can't be the cause.
 pub fn Matcher.mismatch_with(self, source: Source, place: Point, shaking: Shaking) -> Int? {
   // No formula can overrule this.
@@ -101,7 +101,15 @@ pub fn Matcher.mismatch_with(self, source: Source, place: Point, shaking: Shakin
   distance = source.epicenter.km_to(place)
   score =
     try @score(magnitude, source.depth_km, distance, delay.float_seconds(), F64(shaking.strength))
-  if score <= 1.0 { (score * 1e6).round().to_int() } else { none }
+  if score <= 1.0 { rank(score) } else { none }
+}
+
+// Puts mismatches in order. It's in millionths, so that a float's error doesn't break a tie. Those
+// would overflow far below 0, so from there on it counts floats, whose bits are in order of size.
+fn rank(score: F64) -> Int {
+  far = 1e12
+  millionths = (max(score, -far) * 1e6).round().to_int() else panic("a fit is at most 1")
+  millionths - Int(max(-score, far).bits() - far.bits())
 }
 
 pub data Fit { position: Size, mismatch: Int }
