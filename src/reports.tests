@@ -52,3 +52,12 @@ test "a resident who reports three times at once counts once" with scenarios {
     expect ids.map(id => fate_of(ann, id)).sorted() == ["counted a", "repeat a", "repeat a"]
   })
 }
+
+test "a time that couldn't be sent back is refused" with scenarios {
+  with_server(() => {
+    (_, ann) = (open_for_reports(), sign_up("ann"))
+    reply =
+      ann.post("/reports", `{"town":"visso","strength":3,"felt_at":"0000-01-01T00:00:00+23:59"}`)
+    expect reply.status() == 400 and reply.text_at("field") == "felt_at"
+  })
+}
