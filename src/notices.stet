@@ -64,6 +64,10 @@ fn inbox_of(state: State, resident: Str, poll: Poll) -> Inbox {
     }
   }
 
+  // And it gets further each time.
+  claim every item in result.items { item.number > poll.after }
+  claim if result.has_more { result.items.size == poll.limit }
+
   numbers = inbox.numbers_for(state, resident, poll.after, poll.limit + 1)
   notices = state.notices.get_all(numbers.first_items(poll.limit))
   Inbox {
