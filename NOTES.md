@@ -10,6 +10,23 @@
   them.
 - **Can a withdrawal or a merge be undone?** Today it's final. Staff list the earthquake again under
   a new id, and its reports move to that.
+- **Should one region's rematch hold back every town's notices?** Today it does, for about 5 seconds
+  for each 100,000 reports, and for as long as changes come faster than that. We could hold back only
+  nearby earthquakes, or send a provisional picture after some time.
+- **Should there be a limit on how often, or how late, a resident reports?** Today there's none. One
+  account can report 1,000 old earthquakes and take it all back, which sends a town's followers 2,000
+  notices, and can do it again a minute later. One report also reopens a dismissed cluster.
+- **Should old reports and notices expire, or joining be restricted?** Today neither. Each account
+  can fill about 2 MB of memory. Once it's full, reports are refused with 507, a withdrawal may be
+  too, and a rematch may stall. An inbox that follows 1,000 towns also takes 0.1 s to read for each
+  1,000 merges and withdrawals.
+- **Should a merge give the duplicate's towns a thread about the earthquake that's kept?** Today it
+  does only where a report fits that one. Elsewhere the tremor drops out of the town's list, and the
+  merge's notice names an earthquake that has no thread there.
+- **Should a summary of very few residents be hidden?** Today it isn't, so anyone who follows a small
+  town, and knows who reported, learns the strength that they gave.
+- **Should the 1,000 follows be for life?** Today they are, so a client that follows wherever its
+  owner goes will one day be refused for good. Old follows are kept to know who was told.
 
 ## Rules that must always hold
 
@@ -33,7 +50,7 @@ Reports
   others are repeats, which go neither to another earthquake nor into a cluster.
 - If two earthquakes fit equally well, the report goes to the one that began first, and then by id.
 - A report may say that it was felt before its earthquake began, since watches are wrong. `felt_at` and
-  `began_at` may be up to a minute ahead of our clock.
+  `began_at` may be up to a minute ahead of our clock, and as far back as the year 0.
 - A merged earthquake's reports are matched again like any others, so not all need go to the one
   that's kept.
 - New formulas, or a town's new position, apply to old reports too.
