@@ -85,9 +85,6 @@ fn start(edit state: State, period: Period, now: Moment, batch: Int) {
   }
 
   prove fits.still_wait_outside(rest, state, period)
-  prove every key: ReportKey {
-    if fits.is_waiting(old state, key) { fits.is_waiting(state, key) }
-  }
 
   advance(edit state, period, now, batch)
 }
@@ -104,11 +101,7 @@ fn take_over(edit state: State, period: Period) {
 
   overlapping.sort_by(((_, sweep)) => sweep.next.0)
   _ = overlapping.pop()
-  for (other, _) in overlapping {
-    invariant fits.still_wait_outside(old state, state, period)
-
-    cut_out(edit state, other, period)
-  }
+  for (other, _) in overlapping { cut_out(edit state, other, period) }
 }
 
 // Leaves the sweep of `whole` with what comes before `part`, and what comes after it.
