@@ -147,3 +147,13 @@ test "the last of a crowd is reached, though an aftershock comes after every bat
 
   expect state.is_sweeping() and linked_to(state, "main") == 300
 }
+
+test "the last of a crowd is reached, though its earthquake is revised after every batch" {
+  var state = state_with_crowd()
+  for number in 0..50 {
+    catalog.list(edit state, "main", source_at(0, 4, F64(number) / 1e4), second(999), small_batch)
+    _ = do_batch(edit state)
+  }
+
+  expect state.witnesses.has(("299", "main"))
+}
