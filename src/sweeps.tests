@@ -1,9 +1,12 @@
 import server/scenarios { wait }
 import ./catalog
+import ./formulas
 import ./matching { Formulas, Shaking }
-import ./samples { empty_state, finish_sweeps, plain_formulas, second, source_at }
+import ./samples { empty_state, finish_sweeps, place_at, plain_formulas, second, source_at }
 import ./scenes { fate_of, merge_quake, open_for_reports, put_formulas, put_quake, put_town }
 import ./scenes { report, sign_up, with_server, withdraw_quake }
+import ./state { Town }
+import ./towns
 
 test "a report follows the list as it changes" with scenarios {
   with_server(() => {
@@ -156,4 +159,48 @@ test "the last of a crowd is reached, though its earthquake is revised after eve
   }
 
   expect state.witnesses.has(("299", "main"))
+}
+
+type Change = revision(Offset) | town_move | new_formulas
+type Offset = Int where -3 <= it <= 3  // in steps of 5 minutes from "main"
+type Round = List<Change> where 1 <= it.size <= 4
+
+// Every report fits whatever is within the window.
+fn easy_formulas(version: Int) -> Formulas {
+  Formulas { ..plain_formulas(), mismatch: "0 * {version}" }
+}
+
+fn make_change(edit state: State, change: Change, number: Int) {
+  (latitude, now) = (F64(number + 1) / 1e4, second(999))
+  match change {
+    :revision(offset) => {
+      source = source_at(300 * offset, 4, latitude)
+      catalog.list(edit state, "q{offset}", source, now, small_batch)
+    }
+    :town_move => {
+      town = Town { name: "Norcia", center: place_at(latitude) }
+      towns.save(edit state, "norcia", town, now, small_batch)
+    }
+    :new_formulas => formulas.save(edit state, easy_formulas(number + 1), now, small_batch)
+  }
+}
+
+test "whatever changes keep coming, a rematch reaches every report" (round: Round) {
+  set_time_limit(120s)
+  var state = State { ..empty_state(), formulas: easy_formulas(0) }
+  seconds_apart = each(0, 8)
+  for i in 0..150 {
+    felt_at = second((i - 75) * seconds_apart)
+    shaking = Shaking { felt_at, posted_at: second(999), strength: 4 }
+    assignment.add_report(edit state, ("{i}", "{i}"), "norcia", shaking)
+  }
+
+  // One pass takes about 15 batches.
+  catalog.list(edit state, "main", source_at(0, 4), second(999), small_batch)
+  for number in 0..40 {
+    make_change(edit state, round[number % round.size], number)
+    _ = do_batch(edit state)
+  }
+
+  for i in 0..150 { expect state.witnesses.count_under("{i}") > 0 }
 }
