@@ -277,10 +277,11 @@ fn World.deliver(edit self) {
   }
 }
 
-// How many of the sweeps that are under way have yet to come to the report.
+// How many of the sweeps that are under way or queued have yet to come to the report.
 fn World.sweeps_ahead_of(self, report: PlainReport) -> Int {
   felt_at = second(report.felt)
-  @state.sweeps.all().to_list().count(((period, sweep)) => {
+  queued = @state.queued_sweeps.all().keys().count(((first, last)) => first <= felt_at <= last)
+  queued + @state.sweeps.all().to_list().count(((period, sweep)) => {
     sweep.next <= (felt_at, copy report.id) and felt_at <= period.1
   })
 }

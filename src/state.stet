@@ -64,14 +64,21 @@ pub ReportIndexes is store.Indexes<ReportKey, Report> {
 
 pub type Period = (Moment, Moment)  // It includes both ends.
 
+pub fn overlap(one: Period, other: Period) -> Bool { one.0 <= other.1 and other.0 <= one.1 }
+
+pub type Place = (Moment, Text)  // in the order of `by_time`
+
 // The reports that were felt in some period are being matched again, in the order of `by_time`.
-pub data Sweep { next: (Moment, Text), due: Moment }
+pub data Sweep { next: Place, due: Moment }
 
 pub data SweepIndexes { due: store.Due }
 
 pub SweepIndexes is store.Indexes<Period, Sweep> {
   fn add_keys(edit self, _period: Period, sweep: Sweep) { @due.add(sweep.due) }
 }
+
+// A period is to be swept once the sweeps that overlap it have ended.
+pub data QueuedSweep {}
 
 pub type ThreadKey = (Text, Text)  // the quake, and the town
 
@@ -138,6 +145,7 @@ pub type State {
   pub quakes: store.Table<Text, Quake, store.InMemory, QuakeIndexes> = store.Table(),
   pub reports: store.Table<ReportKey, Report, store.InMemory, ReportIndexes> = store.Table(),
   pub sweeps: store.Table<Period, Sweep, store.InMemory, SweepIndexes> = store.Table(),
+  pub queued_sweeps: store.Table<Period, QueuedSweep> = store.Table(),
   pub threads: store.Table<ThreadKey, Thread, store.InMemory, ThreadIndexes> = store.Table(),
   pub rechecks: store.Table<ThreadKey, Recheck, store.InMemory, RecheckIndexes> = store.Table(),
   pub notices: store.Table<Int, Notice, store.InMemory, NoticeIndexes> = store.Table(),
@@ -189,6 +197,7 @@ pub State is saved_state.Stored {
       quakes,
       reports,
       sweeps: _,
+      queued_sweeps: _,
       threads,
       rechecks: _,
       notices,

@@ -2,12 +2,15 @@
 //
 // A large earthquake has more reports than one change should touch. So the change that starts a
 // sweep does its first batch, which is usually all of it, and the rest follow in the background.
+//
+// A sweep that has begun is never cut short or started over, so it ends however many changes come.
+// One that overlaps it is queued until then.
 import server/http
 import server/jobs
 import ./assignment { only_relinks }
 import ./specs/counts { counts_each_once }
 import ./specs/fits { are_all_matched_or_waiting, is_matched, is_matched_or_waiting, was_felt_in }
-import ./state { database, Period, ReportKey, State, Sweep }
+import ./state { database, overlap, Period, Place, QueuedSweep, ReportKey, State, Sweep }
 
 // A batch's work is counted in earthquakes tried, and saving a report costs about ten of those.
 pub const usual_batch = 20_000
@@ -67,7 +70,6 @@ fn whole_period(state: State) -> Period? {
   (state.report(first).shaking.felt_at, state.report(last).shaking.felt_at)
 }
 
-// If the same period is already being swept, that sweep starts over.
 fn start(edit state: State, period: Period, now: Moment, batch: Int) {
   claim only_relinks(old state, state)
   claim if counts_each_once(old state) { counts_each_once(state) }
@@ -77,55 +79,44 @@ fn start(edit state: State, period: Period, now: Moment, batch: Int) {
     }
   }
 
-  take_over(edit state, period)
-  spec rest = state
-  state.sweeps.put(period, Sweep { next: (period.0, ""), due: now })
-  prove every key: ReportKey {
-    if was_felt_in(state, key, period.0, period.1) { fits.will_reach(state, period, key) }
-  }
-
-  prove fits.still_wait_outside(rest, state, period)
-
-  advance(edit state, period, now, batch)
-}
-
-// Takes a period out of the other sweeps, so that a run of changes doesn't have its reports matched
-// once for each. The sweep that's furthest on keeps it, or steady changes could keep us from ever
-// reaching the last reports.
-fn take_over(edit state: State, period: Period) {
-  claim fits.still_wait_outside(old state, state, period)
-
-  var overlapping = state.sweeps.all().to_list().filter(((other, sweep)) => {
-    other != period and sweep.next.0 <= period.1 and period.0 <= other.1
-  })
-
-  overlapping.sort_by(((_, sweep)) => sweep.next.0)
-  _ = overlapping.pop()
-  for (other, _) in overlapping { cut_out(edit state, other, period) }
-}
-
-// Leaves the sweep of `whole` with what comes before `part`, and what comes after it.
-fn cut_out(edit state: State, whole: Period, part: Period) {
-  claim fits.still_wait_outside(old state, state, part)
-
-  sweep = state.sweeps.get(whole) else panic("the sweep is under way")
-  state.sweeps.remove(whole)
-  if sweep.next.0 < part.0 { resume(edit state, (whole.0, part.0 - 1us), sweep) }
-  if part.1 < whole.1 {
-    first = part.1 + 1us
-    resume(edit state, (first, whole.1), Sweep { ..sweep, next: (first, "") })
+  next = match_batch(edit state, (period.0, ""), period.1, batch) else return
+  rest = (next.0, period.1)
+  if is_under_way(state, rest) or not queued_in(state, rest).is_empty() {
+    enqueue(edit state, rest)
+  } else {
+    state.sweeps.insert(rest, Sweep { next, due: now + 1ms })
   }
 }
 
-// If that period has a sweep already, the one that has more left to do stays.
-fn resume(edit state: State, period: Period, sweep: Sweep) {
-  if state.sweeps.get(period) is some(other) and other.next <= sweep.next { return }
-  state.sweeps.put(period, sweep)
+// Whether a sweep of any part of the period has begun.
+fn is_under_way(state: State, period: Period) -> Bool {
+  state.sweeps.all().keys().any(other => overlap(other, period))
+}
+
+fn queued_in(state: State, period: Period) -> List<Period> {
+  state.queued_sweeps.all().keys().filter(other => overlap(other, period))
+}
+
+// Queued sweeps that overlap become one, so that a run of changes doesn't have its reports matched
+// once for each.
+fn enqueue(edit state: State, period: Period) {
+  claim every time: Moment {
+    if fits.is_queued(old state, time) or period.0 <= time <= period.1 {
+      fits.is_queued(state, time)
+    }
+  }
+
+  var whole = period
+  for other in queued_in(state, period) {
+    state.queued_sweeps.remove(other)
+    whole = (min(whole.0, other.0), max(whole.1, other.1))
+  }
+
+  state.queued_sweeps.put(whole, QueuedSweep {})
 }
 
 // Does one batch.
 pub fn advance(edit state: State, period: Period, now: Moment, batch: Int = usual_batch) {
-  require batch > 0
   claim only_relinks(old state, state)
   claim if counts_each_once(old state) { counts_each_once(state) }
   claim every key: ReportKey {
@@ -133,11 +124,47 @@ pub fn advance(edit state: State, period: Period, now: Moment, batch: Int = usua
   }
 
   sweep = state.sweeps.get(period) else panic("the sweep is under way")
-  state.sweeps.remove(period)
-  matcher = assignment.matcher_for(state) else return
+  if match_batch(edit state, sweep.next, period.1, batch) is some(next) {
+    state.sweeps.put(period, Sweep { next, due: max(now, sweep.due) + 1ms })
+  } else {
+    state.sweeps.remove(period)
+    begin_queued(edit state, period, now)
+  }
+}
+
+// Begins the sweeps that were only waiting for that of the period `ended`.
+fn begin_queued(edit state: State, ended: Period, now: Moment) {
+  claim every key: ReportKey {
+    if fits.is_waiting(old state, key) { fits.is_waiting(state, key) }
+  }
+
+  for period in queued_in(state, ended) {
+    if is_under_way(state, period) { continue }
+    state.queued_sweeps.remove(period)
+    state.sweeps.insert(period, Sweep { next: (period.0, ""), due: now + 1ms })
+  }
+}
+
+// Matches the reports from `first` on, of those felt by `last`. If the batch runs out before they
+// do, it returns where the next one starts.
+fn match_batch(edit state: State, first: Place, last: Moment, batch: Int) -> Place? {
+  require batch > 0
+  claim only_relinks(old state, state)
+  claim if counts_each_once(old state) { counts_each_once(state) }
+  claim every key: ReportKey {
+    if is_matched(old state, key) { is_matched(state, key) }
+  }
+
+  claim every key: ReportKey {
+    if first <= place_of(state, key) and place_of(state, key).0 <= last {
+      is_matched(state, key) or (result is some(next) and next <= place_of(state, key))
+    }
+  }
+
+  matcher = try assignment.matcher_for(state)
 
   // This takes one more than the batch can do, which is where the next one starts.
-  keys = next_reports(state, sweep.next, period.1, u32(batch.ceil_div(work_per_report) + 1))
+  keys = next_reports(state, first, last, u32(batch.ceil_div(work_per_report) + 1))
   var work = 0
   for done, key in keys {
     invariant work >= done * work_per_report
@@ -147,18 +174,15 @@ pub fn advance(edit state: State, period: Period, now: Moment, batch: Int = usua
       if is_matched(old state, other) { is_matched(state, other) }
     }
 
-    if work >= batch {
-      next = (state.report(key).shaking.felt_at, key.1)
-      state.sweeps.put(period, Sweep { next, due: max(now, sweep.due) + 1ms })
-      return
-    }
-
+    if work >= batch { return (state.report(key).shaking.felt_at, key.1) }
     work += work_per_report + assignment.assign(edit state, matcher, key)
   }
+
+  none
 }
 
-// The first `limit` reports from a place in the order of `by_time`, of those felt by `last`.
-fn next_reports(state: State, next: (Moment, Text), last: Moment, limit: u32) -> List<ReportKey> {
+// The first `limit` reports from `next` on, of those felt by `last`.
+fn next_reports(state: State, next: Place, last: Moment, limit: u32) -> List<ReportKey> {
   claim result.size <= limit and every key in result { state.reports.row(key) is not none }
   claim every j in 0..result.size {
     every i in 0..j { place_of(state, result[i]) <= place_of(state, result[j]) }
@@ -177,6 +201,6 @@ fn next_reports(state: State, next: (Moment, Text), last: Moment, limit: u32) ->
   state.reports.all_by(it => it.by_time).from(next).through(last).limit(limit).keys()
 }
 
-spec fn place_of(state: State, key: ReportKey) -> (Moment, Text) {
+spec fn place_of(state: State, key: ReportKey) -> Place {
   (state.reports.row(key)?.shaking.felt_at else Moment.epoch(), key.1)
 }

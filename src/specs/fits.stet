@@ -3,7 +3,7 @@ import ../assignment
 import ../matching { Matcher }
 import ../state { Link, Period, Report, ReportKey, State }
 
-// Once no sweep is under way, this leaves every report with its best link.
+// Once no sweep is under way or queued, this leaves every report with its best link.
 pub spec fn are_all_matched_or_waiting(state: State) -> Bool {
   every key: ReportKey { is_matched_or_waiting(state, key) }
 }
@@ -15,15 +15,13 @@ pub spec fn is_matched_or_waiting(state: State, key: ReportKey) -> Bool {
 }
 
 pub spec fn is_waiting(state: State, key: ReportKey) -> Bool {
-  any period: Period { will_reach(state, period, key) }
+  (any period: Period { will_reach(state, period, key) })
+    or (state.reports.row(key) is some(report) and is_queued(state, report.shaking.felt_at))
 }
 
-// Each report that was waiting for a sweep still is, unless it was felt in that period.
-pub spec fn still_wait_outside(before: State, after: State, period: Period) -> Bool {
-  every key: ReportKey {
-    if is_waiting(before, key) and not was_felt_in(before, key, period.0, period.1) {
-      is_waiting(after, key)
-    }
+pub spec fn is_queued(state: State, time: Moment) -> Bool {
+  any period: Period {
+    state.queued_sweeps.row(period) is not none and period.0 <= time <= period.1
   }
 }
 
