@@ -10,11 +10,12 @@ import ./formulas
 import ./geo { Latitude }
 import ./inbox
 import ./matching { Formulas, Shaking }
-import ./picture { AverageStrength, Picture }
+import ./picture { AverageStrength, Level, Picture }
 import ./publishing
 import ./samples { place_at, second, source_at }
-import ./state { staff_role, Notice, State, Town }
+import ./state { staff_role, Notice, Report, State, Town }
 import ./sweeps
+import ./threads
 import ./towns
 
 const residents: List<Text> = ["ann", "bo", "cy"]
@@ -43,6 +44,12 @@ type World {
   threads: Map<(Text, Text), PlainThread> = Map(),  // by quake and town
   inboxes: Map<Text, List<Int>> = Map(),
   delivered: Int = 0,
+  openings: Map<(Text, Text), Int> = Map(),  // when each was first looked at
+
+  // What has changed since there was last no sweep: when those earthquakes began, and whether a
+  // town or the formulas have.
+  changed_times: List<Int> = [],
+  has_general_change: Bool = false,
 }
 
 // Makes one change to the server's state, which has to pass its rules. A job's user is "".
@@ -52,7 +59,14 @@ fn World.change(edit self, user: Str, make_edit: fn(edit State, edit Tx)) {
   make_edit(edit @state, edit tx)
   saved_state.run_rules(before, @state, edit tx)
   expect tx.broken_rule is none
+  if not @state.is_sweeping() { (@changed_times, @has_general_change) = ([], false) }
   @deliver()
+}
+
+// Whether a rematch that could change the earthquake's counts may still be under way.
+fn World.may_be_updating(self, quake: Str) -> Bool {
+  began = @quakes[quake].began
+  @has_general_change or @changed_times.any(time => (time - began).abs() <= 2 * @window)
 }
 
 // With distance, each spot on the way delays the shaking by 5 seconds, and takes half a level off.
@@ -65,7 +79,7 @@ fn World.mismatch(self, report: PlainReport, quake: PlainQuake) -> Int? {
 }
 
 fn World.set_formulas(edit self, window: Int, uses_distance: Bool) {
-  (@window, @uses_distance) = (window, uses_distance)
+  (@window, @uses_distance, @has_general_change) = (window, uses_distance, true)
 
   // A distance isn't exact, so with one the limit lies between two whole mismatches.
   (way, limit) = if uses_distance { ("distance / 4", "40.5") } else { ("0", "40") }
@@ -81,6 +95,7 @@ fn World.set_formulas(edit self, window: Int, uses_distance: Bool) {
 
 fn World.place_town(edit self, id: Str, spot: Int) {
   @spots[id] = spot
+  @has_general_change = true
   town = Town { name: id, center: place_at(latitude_of(spot)) }
   @change("chief", (state, tx) => towns.save(edit state, id, town, tx.now, tiny_batch))
 }
@@ -106,8 +121,24 @@ fn World.strengths(self, quake: Str, town: Str) -> List<Int> {
   local.filter(it => @counts(it)).map(it => it.strength).sorted()
 }
 
+// The town's reports that the server has as counted for any revision of an earthquake.
+fn World.stored_counts(self, quake: Str, town: Str) -> List<Report> {
+  @state.reports.all().values().filter(it => {
+    it.is_counted and it.town == town and it.link?.quake == some(copy quake)
+  })
+}
+
 fn World.picture(self, quake: Str, town: Str) -> Picture {
-  strengths = @strengths(quake, town)
+  @picture_of(quake, @strengths(quake, town))
+}
+
+// This may be missing reports that a sweep has yet to come to.
+fn World.picture_so_far(self, quake: Str, town: Str) -> Picture {
+  counted = @stored_counts(quake, town).filter(it => @state.current_link(it) is not none)
+  @picture_of(quake, counted.map(it => it.shaking.strength))
+}
+
+fn World.picture_of(self, quake: Str, strengths: [Int]) -> Picture {
   tenths = (10.0 * F64(strengths.sum()) / F64(strengths.size)).round().to_int()
   Picture {
     began_at: second(@quakes[quake].began),
@@ -163,6 +194,8 @@ fn World.leave(edit self, resident: Str) {
 }
 
 fn World.list(edit self, id: Str, quake: PlainQuake) {
+  if @quakes.get(id) is some(was) { @changed_times.push(was.began) }
+  @changed_times.push(quake.began)
   @quakes[id] = quake
   magnitude = matching.Magnitude.units(100 * quake.magnitude)
   source = source_at(quake.began, magnitude, latitude_of(quake.spot))
@@ -172,6 +205,7 @@ fn World.list(edit self, id: Str, quake: PlainQuake) {
 // Merges an earthquake into another, or withdraws it if they're the same.
 fn World.close(edit self, id: Str, into: Str) {
   @quakes[id].is_listed = false
+  @changed_times.push(@quakes[id].began)
   @change("chief", (state, tx) => if id == into {
     catalog.withdraw(edit state, id, tx.now, tiny_batch)
   } else {
@@ -192,11 +226,34 @@ fn World.recheck(edit self) -> Bool {
   due = @state.rechecks.all().to_list().filter(it => it.1.due <= second(@clock))
   if due.is_empty() { return false }
   key = sim.one_of(due).0
+  if not @openings.has(key) { @openings[key] = @clock }
   @change("", (state, tx) => publishing.recheck(edit state, key, tx.now))
+
+  // News is put off only by a rematch that could change it, and an opening by 10 seconds at most.
+  (quake, town) = key
+  if @has_news(quake, town) { expect @may_be_updating(quake) }
+  if @awaits_opening(quake, town) {
+    deadline = @openings[key] + 10
+    expect @clock < deadline
+    expect @state.rechecks.get(key) is some(again) and again.due <= second(deadline)
+  } else {
+    _ = @openings.swap_remove(key)
+  }
+
   true
 }
 
-fn World.step(edit self, number: Int) {
+// A report has counted in the town, and no rematch has found otherwise, but there's no thread yet.
+fn World.awaits_opening(self, quake: Str, town: Str) -> Bool {
+  @quakes[quake].is_listed and not @threads.has((quake, town)) and @has_reason_to_open(quake, town)
+}
+
+fn World.has_reason_to_open(self, quake: Str, town: Str) -> Bool {
+  not @stored_counts(quake, town).is_empty()
+}
+
+// In a busy history, the sweeps are never given time to catch up.
+fn World.step(edit self, number: Int, is_busy: Bool) {
   @clock += 5 * Sim.below(3)
   (resident, town) = (sim.one_of(residents), sim.one_of(town_ids))
   (time, level, spot) = (@clock - 5 * Sim.below(12), 3 + Sim.below(3), Sim.below(3))
@@ -217,7 +274,11 @@ fn World.step(edit self, number: Int) {
     27 => @place_town(town, spot)
     28 | 29 => @sweep()
     30..=34 => _ = @recheck()
-    else => @settle()
+    else => if is_busy {
+      while @recheck() {}
+    } else {
+      @settle()
+    }
   }
 }
 
@@ -229,12 +290,17 @@ fn World.settle(edit self) {
   @check_settled()
 }
 
-// An opening or a correction has to be owed, in its time, and true.
+// An opening or a correction has to be owed, in its time, and true. Only an opening that has waited
+// for 10 seconds may be half done.
 fn World.check_news(edit self, notice: Notice) {
   (:opened(town, now) | :corrected(town, _, now)) = notice.news else return
   thread = @threads.get((notice.quake, town))
-  expect @has_news(notice.quake, town) and not @state.is_sweeping()
-  expect now == @picture(notice.quake, town)
+  if thread is none and @clock >= @openings[(notice.quake, town)] + 10 {
+    expect @awaits_opening(notice.quake, town) and now == @picture_so_far(notice.quake, town)
+  } else {
+    expect @has_news(notice.quake, town) and now == @picture(notice.quake, town)
+  }
+
   if thread is some(last) {
     expect notice.news == :corrected(town, last.told, now) and @clock >= last.at + 30
   } else {
@@ -304,11 +370,25 @@ fn World.check_always(self) {
 
   expect counted == linked and @state.threads.all().keys() == @threads.keys().sorted()
 
+  for (quake, town) in @threads.keys() {
+    reader = residents.first_where(it => @following.has((it, town))) else continue
+    shown = threads.find(@state, reader, town, quake)
+    if shown.is_updating {
+      expect @may_be_updating(quake)
+    } else {
+      expect strengths_in(shown.strengths) == @strengths(quake, town)
+    }
+  }
+
   for resident in residents {
     expected = @inboxes.get(resident) else []
     expect inbox.numbers_for(@state, resident, 0, 999) == expected
     expect inbox.numbers_for(@state, resident, 2, 2) == expected.filter(n => n > 2).first_items(2)
   }
+}
+
+fn strengths_in(levels: [Level]) -> List<Int> {
+  levels.flat_map(it => List.filled(it.residents, it.strength))
 }
 
 fn World.check_settled(self) {
@@ -321,7 +401,7 @@ fn World.check_settled(self) {
   for id in @quakes.keys() {
     for town in town_ids {
       levels = publishing.levels_in(@state, town, id, @state.quake(id))
-      expect levels.flat_map(it => List.filled(it.residents, it.strength)) == @strengths(id, town)
+      expect strengths_in(levels) == @strengths(id, town)
 
       // Only the quiet time after a thread's last notice holds news back.
       is_quiet = @threads.get((id, town)) is some(last) and @clock < last.at + 30
@@ -330,15 +410,16 @@ fn World.check_settled(self) {
   }
 }
 
-type Steps = Int where 20 <= it <= 80
+type Steps = Int where 20 <= it <= 160
 
 test "any history agrees with the plain model, and breaks no rule" (steps: Steps, _seed: u32) {
   set_time_limit(120s)
   var world = World {}
+  is_busy = each(false, true)
   world.set_formulas(30, uses_distance: Sim.below(2) == 1)
   for spot, town in town_ids { world.place_town(town, spot) }
   for number in 0..steps {
-    world.step(number)
+    world.step(number, is_busy)
     world.check_always()
   }
 
