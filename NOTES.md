@@ -10,9 +10,6 @@
   them.
 - **Can a withdrawal or a merge be undone?** Today it's final. Staff list the earthquake again under
   a new id, and its reports move to that.
-- **Should one region's rematch hold back every town's notices?** Today it does, for about 5 seconds
-  for each 100,000 reports, and for as long as changes come faster than that. We could hold back only
-  nearby earthquakes, or send a provisional picture after some time.
 - **Should there be a limit on how often, or how late, a resident reports?** Today there's none. One
   account can report 1,000 old earthquakes and take it all back, which sends a town's followers 2,000
   notices, and can do it again a minute later. One report also reopens a dismissed cluster.
@@ -41,6 +38,8 @@
 7. Only staff change the list, the towns and the formulas, and only I can read or remove my reports.
 8. Nobody learns what I follow. Other residents learn of my reports only through a town's summaries
    and notices, and staff also through clusters. None of those names me.
+9. However busy the list is, my town's thread opens, and no correction's new counts are ones that a
+   rematch has left half done.
 
 ## Other rules
 
@@ -65,8 +64,13 @@ Threads and notices
 - A change is material if, since the thread's last notice, the average strength has moved by a level,
   the number of residents has doubled or halved and by at least 10, it has gone to or from none, the
   magnitude has moved by 0.5, or the time by a minute.
-- A thread's corrections are at least 30 seconds apart. Openings and corrections also wait while any
-  reports are being matched again. A merge's or a withdrawal's notice never waits.
+- A thread's corrections are at least 30 seconds apart. A merge's or a withdrawal's notice never waits.
+- A correction also waits, and a thread shows `is_updating`, during a rematch that could change its
+  earthquake's counts. That's one for new formulas, a town's move, or a change to an earthquake that
+  began within twice `window_seconds` of it, before or after the change.
+- An opening waits for those rematches too, but for 10 seconds at most from when a report first counts.
+  It then gives the picture as it stands, which has no residents if a revision has just freed them all.
+- A rematch that overlaps one under way does its first batch at once, and the rest when that one ends.
 - Anyone who has joined may follow any town, so a summary of one resident shows the strength that they
   gave. Notices are numbered across all towns, so an inbox's numbers have gaps.
 - A follower gets the openings and corrections that are issued while they follow the town.

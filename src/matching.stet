@@ -28,6 +28,8 @@ pub data Formulas {
 
 pub Formulas is Json
 
+pub fn Formulas.window(self) -> Duration { Duration.from_seconds(@window_seconds) }
+
 const path_names: [Str] = ["magnitude", "depth", "distance"]
 const fit_names: [Str] = ["magnitude", "depth", "distance", "lag", "expected", "felt"]
 
@@ -47,7 +49,7 @@ pub fn Matcher.new(formulas: Formulas) -> Matcher {
     travel_seconds: parse_field("travel_seconds", formulas.travel_seconds, path_names),
     expected_strength: parse_field("expected_strength", formulas.expected_strength, path_names),
     mismatch: parse_field("mismatch", formulas.mismatch, fit_names),
-    window: Duration.from_seconds(formulas.window_seconds),
+    window: formulas.window(),
   }
 }
 

@@ -12,7 +12,7 @@ import ./inbox
 import ./matching { Formulas, Shaking }
 import ./picture { AverageStrength, Level, Picture }
 import ./publishing
-import ./samples { place_at, second, source_at }
+import ./samples { is_sweeping, place_at, second, source_at }
 import ./state { staff_role, Notice, Report, State, Town }
 import ./sweeps
 import ./threads
@@ -59,7 +59,7 @@ fn World.change(edit self, user: Str, make_edit: fn(edit State, edit Tx)) {
   make_edit(edit @state, edit tx)
   saved_state.run_rules(before, @state, edit tx)
   expect tx.broken_rule is none
-  if not @state.is_sweeping() { (@changed_times, @has_general_change) = ([], false) }
+  if not is_sweeping(@state) { (@changed_times, @has_general_change) = ([], false) }
   @deliver()
 }
 
@@ -236,20 +236,18 @@ fn World.recheck(edit self) -> Bool {
     deadline = @openings[key] + 10
     expect @clock < deadline
     expect @state.rechecks.get(key) is some(again) and again.due <= second(deadline)
-  } else {
-    _ = @openings.swap_remove(key)
   }
 
+  if not @state.rechecks.has(key) { _ = @openings.swap_remove(key) }
   true
 }
 
-// A report has counted in the town, and no rematch has found otherwise, but there's no thread yet.
+// A report has counted in the town, and may still, but there's no thread yet.
 fn World.awaits_opening(self, quake: Str, town: Str) -> Bool {
-  @quakes[quake].is_listed and not @threads.has((quake, town)) and @has_reason_to_open(quake, town)
-}
-
-fn World.has_reason_to_open(self, quake: Str, town: Str) -> Bool {
-  not @stored_counts(quake, town).is_empty()
+  PlainQuake { began, is_listed, .. } = @quakes[quake]
+  is_listed and not @threads.has((quake, town)) and @stored_counts(quake, town).any(it => {
+    second(began - @window) <= it.shaking.felt_at <= second(began + @window)
+  })
 }
 
 // In a busy history, the sweeps are never given time to catch up.
@@ -284,7 +282,7 @@ fn World.step(edit self, number: Int, is_busy: Bool) {
 
 // Lets the jobs catch up. A recheck that met a sweep is due again a second later.
 fn World.settle(edit self) {
-  while @state.is_sweeping() { @sweep() }
+  while is_sweeping(@state) { @sweep() }
   if @state.rechecks.size() > 0 { @clock += 5 }
   while @recheck() {}
   @check_settled()
@@ -296,7 +294,8 @@ fn World.check_news(edit self, notice: Notice) {
   (:opened(town, now) | :corrected(town, _, now)) = notice.news else return
   thread = @threads.get((notice.quake, town))
   if thread is none and @clock >= @openings[(notice.quake, town)] + 10 {
-    expect @awaits_opening(notice.quake, town) and now == @picture_so_far(notice.quake, town)
+    expect not @stored_counts(notice.quake, town).is_empty()
+    expect now == @picture_so_far(notice.quake, town)
   } else {
     expect @has_news(notice.quake, town) and now == @picture(notice.quake, town)
   }

@@ -2,11 +2,16 @@
 import server/http
 import server/jobs
 import ./picture { Level, Picture }
+import ./specs/fits
 import ./specs/summaries { is_summary }
-import ./state { database, News, Notice, Quake, Recheck, State, Thread, ThreadKey }
+import ./state { database, News, Notice, Quake, Recheck, ReportKey, State, Thread, ThreadKey }
+import ./sweeps
 
 // While reports pour in, a thread's notices are at least this far apart.
 const quiet_time = 30s
+
+// An opening may wait 10 seconds for sweeps. This leaves one for the job to be late.
+const longest_wait = 9s
 
 pub fn run_in_background(edit router: http.Router<Text>) {
   router.background(() => {
@@ -31,13 +36,18 @@ pub fn recheck_soon(edit state: State, key: ThreadKey) {
 }
 
 pub fn recheck(edit state: State, key: ThreadKey, now: Moment) {
-  // A sweep only puts it off.
-  claim if state.quakes.row(key.0)?.standing == some(:listed) {
-    if (old state).is_sweeping() {
-      state.rechecks.row(key) is not none
-    } else {
-      summaries.is_up_to_date(state, key)
-    }
+  // A sweep only puts it off, and only one that could change the counts.
+  claim if state.quakes.row(key.0) is some(quake) and quake.standing is :listed {
+    summaries.is_up_to_date(state, key)
+      or (sweeps.could_change(old state, quake) and state.rechecks.row(key) is not none)
+  }
+
+  // It puts an opening off until 10 seconds after it first did, at most.
+  claim if state.quakes.row(key.0)?.standing == some(:listed)
+      and state.threads.row(key) is none
+      and state.rechecks.row(key) is some(again) {
+    since = (old state).rechecks.row(key)?.waiting_since else now
+    again.waiting_since == some(since) and now < again.due <= since + 10s
   }
 
   // A notice gives the town's picture as it is.
@@ -45,26 +55,46 @@ pub fn recheck(edit state: State, key: ThreadKey, now: Moment) {
     state.threads.row(key) is some(thread) and summaries.is_picture(state, key, thread.told)
   }
 
+  // No correction is made while a report that the earthquake could explain waits to be matched.
+  claim if state.latest_notice() != (old state).latest_notice()
+      and (old state).threads.row(key) is not none
+      and state.quakes.row(key.0) is some(quake) {
+    every report: ReportKey {
+      if fits.is_near(old state, report, quake.source.began_at) {
+        not fits.is_waiting(old state, report)
+      }
+    }
+  }
+
+  waiting_since = state.rechecks.get(key)?.waiting_since else now
   state.rechecks.remove(key)
   (id, town) = key
   quake = state.quake(id)
   if quake.standing is not :listed { return }
 
-  // Halfway through a sweep, the counts would call for a correction that's soon taken back.
-  if state.is_sweeping() {
-    state.rechecks.insert(key, Recheck { due: now + 1s })
-    return
-  }
-
+  is_updating = sweeps.could_change(state, quake)
   latest = picture_of(quake, levels_in(state, town, id, quake))
   if state.threads.get(key) is some(thread) {
+    // Halfway through a sweep, the counts would call for a correction that's soon taken back.
+    if is_updating { return state.rechecks.insert(key, Recheck { due: now + 1s }) }
     if not picture.is_material_change(thread.told, latest) { return }
     _ = announce(edit state, id, :corrected(town, thread.told, latest), now)
     state.threads.put(key, Thread { ..thread, told: latest, told_at: now })
-  } else if latest.residents > 0 {
+  } else if latest.residents > 0 or (is_updating and has_counted(state, key)) {
+    deadline = waiting_since + longest_wait
+    if is_updating and now < deadline {
+      return state.rechecks.insert(key, Recheck { due: min(now + 1s, deadline), waiting_since })
+    }
+
     opened_by = announce(edit state, id, :opened(town, latest), now)
     state.threads.insert(key, Thread { opened_by, told: latest, told_at: now })
   }
+}
+
+// Whether a report counts in the town, or did until a revision that it has yet to be matched with.
+// Under steady revisions, it may never be counted just when we look.
+fn has_counted(state: State, key: ThreadKey) -> Bool {
+  not state.reports.all_by(it => it.by_level).under(key).limit(1).keys().is_empty()
 }
 
 // Adds a notice, and returns its number.
@@ -81,7 +111,7 @@ pub fn levels_in(state: State, town: Str, id: Str, quake: Quake) -> List<Level> 
 
   var levels = List<Level>()
   for strength in 1..=12 {
-    residents = state.reports.count_by(it => it.by_level, (id, quake.revision, town, strength))
+    residents = state.reports.count_by(it => it.by_level, (id, town, quake.revision, strength))
     if residents > 0 { levels.push(Level { strength, residents }) }
   }
 

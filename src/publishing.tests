@@ -1,7 +1,8 @@
 import ./assignment
 import ./catalog
-import ./matching { Shaking, Strength }
-import ./samples { empty_state, finish_sweeps, second, source_at }
+import ./formulas
+import ./matching { Formulas, Shaking, Strength }
+import ./samples { empty_state, finish_sweeps, is_sweeping, plain_formulas, second, source_at }
 
 fn add_report(edit state: State, resident: Str, town: Str = "norcia", strength: Strength = 4) {
   shaking = Shaking { felt_at: second(0), posted_at: second(0), strength }
@@ -70,7 +71,73 @@ test "a small revision of a large earthquake corrects nothing, though its sweep 
   for i in 0..4_500 { add_report(edit state, "{i}") }
   _ = publish(edit state, at: 0)
   catalog.list(edit state, "a", source_at(-1, 4.1), second(60))
-  expect state.is_sweeping() and publish(edit state, at: 60) == []
+  expect is_sweeping(state) and publish(edit state, at: 60) == []
   finish_sweeps(edit state)
   expect publish(edit state, at: 70) == [] and state.rechecks.size() == 0
+}
+
+// This matches one report.
+const tiny_batch = 1
+
+// Norcia is owed a correction of "a". Then "big" is listed under Milan, where three have felt
+// something, and its sweep has yet to end.
+fn state_with_sweep(began: Int, felt: Int) -> State {
+  var state = state_with_quake()
+  shaking = Shaking { felt_at: second(felt), posted_at: second(9_999), strength: 4 }
+  for resident in ["x", "y", "z"] {
+    assignment.add_report(edit state, (resident, resident), "milan", shaking)
+  }
+
+  add_report(edit state, "ann")
+  _ = publish(edit state, at: 0)
+  catalog.list(edit state, "a", source_at(0, 4.5), second(60))
+  catalog.list(edit state, "big", source_at(began, 4, 5.0), second(60), tiny_batch)
+  state
+}
+
+test "a correction waits for an earthquake that's twice the window away, and no further" {
+  seconds = each(1_200, 1_201)
+  var state = state_with_sweep(began: seconds, felt: seconds - 600)
+  expect is_sweeping(state)
+  expect publish(edit state, at: 60).is_empty() == (seconds == 1_200)
+}
+
+test "a correction waits for the reports that a narrower window leaves out" {
+  var state = state_with_quake()
+  for (resident, felt) in [("ann", 0), ("bo", 30), ("cy", 30)] {
+    shaking = Shaking { felt_at: second(felt), posted_at: second(30), strength: 4 }
+    assignment.add_report(edit state, (resident, resident), "norcia", shaking)
+  }
+
+  _ = publish(edit state, at: 30)
+  catalog.list(edit state, "a", source_at(0, 4.5), second(60))
+  narrower = Formulas { ..plain_formulas(), window_seconds: 10 }
+  formulas.save(edit state, narrower, second(60), tiny_batch)
+  expect publish(edit state, at: 60) == []
+  finish_sweeps(edit state)
+  expect publish(edit state, at: 61) == ["a in norcia: 3 to 1"]
+}
+
+test "an opening waits 10 seconds at most, though a revision has just freed the town's report" {
+  var state = state_with_quake()
+  add_report(edit state, "ann")
+  add_report(edit state, "bo", "visso")
+  var notices = List<Text>()
+  for at in 0..=10 {
+    catalog.list(edit state, "a", source_at(0, 4, F64(at + 1) / 1e4), second(at), tiny_batch)
+    notices.append(publish(edit state, at))
+    if at < 9 { expect notices == [] }
+  }
+
+  expect notices == ["a in norcia: 1", "a in visso: 0"]
+  finish_sweeps(edit state)
+  expect publish(edit state, at: 38) == [] and publish(edit state, at: 40) == ["a in visso: 0 to 1"]
+}
+
+test "no thread opens for a report that's removed while its opening waits" {
+  var state = state_with_sweep(began: 0, felt: 0)
+  add_report(edit state, "bo", "visso")
+  expect publish(edit state, at: 60) == []
+  assignment.remove_report(edit state, ("bo", "bo visso"))
+  expect not publish(edit state, at: 99).any(it => it.contains("visso"))
 }

@@ -37,6 +37,8 @@ pub fn empty_state() -> State {
   state
 }
 
+pub fn is_sweeping(state: State) -> Bool { state.sweeps.size() > 0 }
+
 pub fn finish_sweeps(edit state: State) {
   while state.sweeps.all().keys().first() is some(period) {
     sweeps.advance(edit state, period, second(0))

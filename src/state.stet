@@ -46,7 +46,7 @@ pub data ReportIndexes {
   unexplained: store.Index<(Moment, Text)>,       // the same, if it has no link
   by_fit: store.Index<(Text, Int, Text, Int)>,    // quake, revision, resident and mismatch
   counted: store.Index<(Text, Int, Text)>,        // quake, revision and resident
-  by_level: store.Index<(Text, Int, Text, Int)>,  // quake, revision, town and strength, if counted
+  by_level: store.Index<(Text, Text, Int, Int)>,  // quake, town, revision and strength, if counted
 }
 
 pub ReportIndexes is store.Indexes<ReportKey, Report> {
@@ -58,7 +58,7 @@ pub ReportIndexes is store.Indexes<ReportKey, Report> {
 
     // The store refuses any change that would count a resident twice.
     @counted.add_unique((link.quake, link.revision, key.0))
-    @by_level.add((link.quake, link.revision, report.town, report.shaking.strength))
+    @by_level.add((link.quake, report.town, link.revision, report.shaking.strength))
   }
 }
 
@@ -69,7 +69,8 @@ pub fn overlap(one: Period, other: Period) -> Bool { one.0 <= other.1 and other.
 pub type Place = (Moment, Text)  // in the order of `by_time`
 
 // The reports that were felt in some period are being matched again, in the order of `by_time`.
-pub data Sweep { next: Place, due: Moment }
+// It `is_general` if the formulas or a town have changed, and not just an earthquake.
+pub data Sweep { next: Place, due: Moment, is_general: Bool = true }
 
 pub data SweepIndexes { due: store.Due }
 
@@ -78,7 +79,7 @@ pub SweepIndexes is store.Indexes<Period, Sweep> {
 }
 
 // A period is to be swept once the sweeps that overlap it have ended.
-pub data QueuedSweep {}
+pub data QueuedSweep { is_general: Bool = true }
 
 pub type ThreadKey = (Text, Text)  // the quake, and the town
 
@@ -92,7 +93,10 @@ pub ThreadIndexes is store.Indexes<ThreadKey, Thread> {
 }
 
 // A town's picture may have changed since its thread was last looked at.
-pub data Recheck { due: Moment }
+pub data Recheck {
+  due: Moment,
+  waiting_since: Moment? = none,  // when a sweep first put off the thread's opening
+}
 
 pub data RecheckIndexes { due: store.Due }
 
@@ -168,8 +172,6 @@ pub fn State.quake(self, id: Str) -> Quake {
 pub fn State.report(self, key: ReportKey) -> Report {
   @reports.get(key) else panic("the report was just found")
 }
-
-pub fn State.is_sweeping(self) -> Bool { @sweeps.size() > 0 }
 
 pub fn State.latest_notice(self) -> Int { @notices.size() }
 

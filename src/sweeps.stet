@@ -10,7 +10,7 @@ import server/jobs
 import ./assignment { only_relinks }
 import ./specs/counts { counts_each_once }
 import ./specs/fits { are_all_matched_or_waiting, is_matched, is_matched_or_waiting, was_felt_in }
-import ./state { database, overlap, Period, Place, QueuedSweep, ReportKey, State, Sweep }
+import ./state { database, overlap, Period, Place, Quake, QueuedSweep, ReportKey, State, Sweep }
 
 // A batch's work is counted in earthquakes tried, and saving a report costs about ten of those.
 pub const usual_batch = 20_000
@@ -24,6 +24,26 @@ pub fn run_in_background(edit router: http.Router<Text>) {
       (state, tx, period) => { advance(edit state, period, tx.now) },
     )
   })
+}
+
+// Whether a sweep that has yet to end could change the earthquake's counts. A general one always
+// could, since the earthquake may still have reports from a wider window than today's.
+pub fn could_change(state: State, quake: Quake) -> Bool {
+  claim if quake.standing is :listed and not result {
+    every key: ReportKey {
+      if fits.is_near(state, key, quake.source.began_at) { not fits.is_waiting(state, key) }
+    }
+  }
+
+  if quake.standing is not :listed { return false }
+  window = (state.formulas else return false).window()
+  near = (quake.source.began_at - window, quake.source.began_at + window)
+  state.sweeps.all()
+      .to_list()
+      .any(((period, sweep)) => { sweep.is_general or overlap((sweep.next.0, period.1), near) })
+    or state.queued_sweeps.all()
+      .to_list()
+      .any(((period, queued)) => { queued.is_general or overlap(period, near) })
 }
 
 // Sweeps the reports that an earthquake could explain, which was said to begin at one time, and now
@@ -42,10 +62,10 @@ pub fn around(edit state: State, one: Moment, other: Moment, now: Moment, batch:
   window = (assignment.matcher_for(state) else return).window
   (first, last) = (min(one, other), max(one, other))
   if last - first <= window * 2 {
-    start(edit state, (first - window, last + window), now, batch)
+    start(edit state, (first - window, last + window), is_general: false, now, batch)
   } else {
-    start(edit state, (first - window, first + window), now, batch)
-    start(edit state, (last - window, last + window), now, batch)
+    start(edit state, (first - window, first + window), is_general: false, now, batch)
+    start(edit state, (last - window, last + window), is_general: false, now, batch)
   }
 }
 
@@ -54,7 +74,7 @@ pub fn everything(edit state: State, now: Moment, batch: Int = usual_batch) {
   claim if counts_each_once(old state) { counts_each_once(state) }
   claim are_all_matched_or_waiting(state)
 
-  start(edit state, whole_period(state) else return, now, batch)
+  start(edit state, whole_period(state) else return, is_general: true, now, batch)
 }
 
 // From when the first report was felt until the last was.
@@ -70,7 +90,7 @@ fn whole_period(state: State) -> Period? {
   (state.report(first).shaking.felt_at, state.report(last).shaking.felt_at)
 }
 
-fn start(edit state: State, period: Period, now: Moment, batch: Int) {
+fn start(edit state: State, period: Period, is_general: Bool, now: Moment, batch: Int) {
   claim only_relinks(old state, state)
   claim if counts_each_once(old state) { counts_each_once(state) }
   claim every key: ReportKey {
@@ -82,9 +102,9 @@ fn start(edit state: State, period: Period, now: Moment, batch: Int) {
   next = match_batch(edit state, (period.0, ""), period.1, batch) else return
   rest = (next.0, period.1)
   if is_under_way(state, rest) or not queued_in(state, rest).is_empty() {
-    enqueue(edit state, rest)
+    enqueue(edit state, rest, is_general)
   } else {
-    state.sweeps.insert(rest, Sweep { next, due: now + 1ms })
+    state.sweeps.insert(rest, Sweep { next, due: now + 1ms, is_general })
   }
 }
 
@@ -93,26 +113,27 @@ fn is_under_way(state: State, period: Period) -> Bool {
   state.sweeps.all().keys().any(other => overlap(other, period))
 }
 
-fn queued_in(state: State, period: Period) -> List<Period> {
-  state.queued_sweeps.all().keys().filter(other => overlap(other, period))
+fn queued_in(state: State, period: Period) -> List<(Period, QueuedSweep)> {
+  state.queued_sweeps.all().to_list().filter(((other, _)) => overlap(other, period))
 }
 
 // Queued sweeps that overlap become one, so that a run of changes doesn't have its reports matched
 // once for each.
-fn enqueue(edit state: State, period: Period) {
+fn enqueue(edit state: State, period: Period, is_general: Bool) {
   claim every time: Moment {
     if fits.is_queued(old state, time) or period.0 <= time <= period.1 {
       fits.is_queued(state, time)
     }
   }
 
-  var whole = period
-  for other in queued_in(state, period) {
+  var whole = period, joined = QueuedSweep { is_general }
+  for (other, queued) in queued_in(state, period) {
     state.queued_sweeps.remove(other)
     whole = (min(whole.0, other.0), max(whole.1, other.1))
+    if queued.is_general { joined.is_general = true }
   }
 
-  state.queued_sweeps.put(whole, QueuedSweep {})
+  state.queued_sweeps.put(whole, joined)
 }
 
 // Does one batch.
@@ -125,7 +146,7 @@ pub fn advance(edit state: State, period: Period, now: Moment, batch: Int = usua
 
   sweep = state.sweeps.get(period) else panic("the sweep is under way")
   if match_batch(edit state, sweep.next, period.1, batch) is some(next) {
-    state.sweeps.put(period, Sweep { next, due: max(now, sweep.due) + 1ms })
+    state.sweeps.put(period, Sweep { ..sweep, next, due: max(now, sweep.due) + 1ms })
   } else {
     state.sweeps.remove(period)
     begin_queued(edit state, period, now)
@@ -138,10 +159,10 @@ fn begin_queued(edit state: State, ended: Period, now: Moment) {
     if fits.is_waiting(old state, key) { fits.is_waiting(state, key) }
   }
 
-  for period in queued_in(state, ended) {
+  for (period, QueuedSweep { is_general }) in queued_in(state, ended) {
     if is_under_way(state, period) { continue }
     state.queued_sweeps.remove(period)
-    state.sweeps.insert(period, Sweep { next: (period.0, ""), due: now + 1ms })
+    state.sweeps.insert(period, Sweep { next: (period.0, ""), due: now + 1ms, is_general })
   }
 }
 

@@ -2,7 +2,9 @@ import server/scenarios { wait }
 import ./catalog
 import ./formulas
 import ./matching { Formulas, Shaking }
-import ./samples { empty_state, finish_sweeps, place_at, plain_formulas, second, source_at }
+import ./samples {
+  empty_state, finish_sweeps, is_sweeping, place_at, plain_formulas, second, source_at,
+}
 import ./scenes { fate_of, merge_quake, open_for_reports, put_formulas, put_quake, put_town }
 import ./scenes { report, sign_up, with_server, withdraw_quake }
 import ./state { Town }
@@ -148,7 +150,7 @@ test "the last of a crowd is reached, though an aftershock comes after every bat
     }
   }
 
-  expect state.is_sweeping() and linked_to(state, "main") == 300
+  expect is_sweeping(state) and linked_to(state, "main") == 300
 }
 
 test "the last of a crowd is reached, though its earthquake is revised after every batch" {

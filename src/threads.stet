@@ -13,6 +13,7 @@ import ./quakes { QuakeView }
 import ./specs/summaries { is_summary }
 import ./specs/told { is_in_order, knows_of }
 import ./state { database, State }
+import ./sweeps
 
 pub fn add_routes(edit router: http.Router<Text>) {
   router.read("GET /towns/:town/threads", list)
@@ -20,7 +21,7 @@ pub fn add_routes(edit router: http.Router<Text>) {
 }
 
 // The summary is of the reports as they are now, so it can be ahead of the thread's last notice.
-// While `is_updating`, reports are being matched again, and it may be missing some.
+// While `is_updating`, reports that could change it are being matched again.
 pub data ThreadView {
   quake: QuakeView,
   distance_km: F64,
@@ -47,7 +48,7 @@ fn view_of(state: State, town: Str, id: Str) -> ThreadView {
     residents: summary.residents,
     average_strength: summary.average_strength,
     strengths,
-    is_updating: quake.standing is :listed and state.is_sweeping(),
+    is_updating: sweeps.could_change(state, quake),
   }
 }
 

@@ -48,7 +48,7 @@ spec fn tally(state: State, town: Text, id: Text, strength: Int) -> Int {
 
 spec fn tallied(state: State, town: Text, id: Text, strength: Int) -> SpecMap<ReportKey, Report> {
   revision = state.quakes.row(id)?.revision else 0
-  state.reports.rows_with(it => it.by_level, (id, revision, town, strength))
+  state.reports.rows_with(it => it.by_level, (id, town, revision, strength))
 }
 
 // `tallied` goes by an index, so this says which reports it has without one.
