@@ -18,9 +18,13 @@ README_FORMULAS = {
 }
 
 
+class Full(Exception):
+    """A call got 507."""
+
+
 class Client:
     def __init__(self, name=None, route="/login"):
-        self.headers = {"content-type": "application/json"}
+        self.name, self.headers = name, {"content-type": "application/json"}
         self.connection = http.client.HTTPConnection("127.0.0.1", int(os.environ["PORT"]))
         token = self.call("POST", route, {"name": name, "password": PASSWORD})["token"]
         self.headers["authorization"] = "Bearer " + token
@@ -33,6 +37,8 @@ class Client:
 
     def call(self, method, path, body=None, status=None):
         got, reply = self.send(method, path, body)
+        if got == 507:
+            raise Full(path, reply)
         assert got == status if status else got < 300, (path, got, reply)
         return reply
 
