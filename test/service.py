@@ -37,7 +37,7 @@ class Client:
 
     def call(self, method, path, body=None, status=None):
         got, reply = self.send(method, path, body)
-        if got == 507:
+        if got == 507 and status != 507:
             raise Full(path, reply)
         assert got == status if status else got < 300, (path, got, reply)
         return reply
