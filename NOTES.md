@@ -13,10 +13,6 @@
 - **Should there be a limit on how often, or how late, a resident reports?** Today there's none. One
   account can report 1,000 old earthquakes and take it all back, which sends a town's followers 2,000
   notices, and can do it again a minute later. One report also reopens a dismissed cluster.
-- **Should old reports and notices expire, or joining be restricted?** Today neither. Each account
-  can fill about 2 MB of memory. Once it's full, reports are refused with 507, a withdrawal may be
-  too, and a rematch may stall. An inbox that follows 1,000 towns also takes 0.1 s to read for each
-  1,000 merges and withdrawals.
 - **Should a merge give the duplicate's towns a thread about the earthquake that's kept?** Today it
   does only where a report fits that one. Elsewhere the tremor drops out of the town's list, and the
   merge's notice names an earthquake that has no thread there.
@@ -40,6 +36,8 @@
    and notices, and staff also through clusters. None of those names me.
 9. However busy the list is, my town's thread opens, and no correction's new counts are ones that a
    rematch has left half done.
+10. If I was told of an earthquake, staff can withdraw it and I'm told, however much residents have
+    posted.
 
 ## Other rules
 

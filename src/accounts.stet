@@ -6,6 +6,7 @@ import server/members
 import server/saved_state { Tx }
 import server/verbs { Verbs }
 import ./assignment
+import ./room
 import ./specs/told
 import ./state { database, is_forgetting, ReportKey, staff_role, State }
 
@@ -30,6 +31,7 @@ pub fn add_routes(edit router: http.Router<Text>) {
 // server/members limits these two itself. Give any other route that lets anyone write a rate limit
 // (`stet doc http.Limit`).
 fn join(_: Anyone<NoLimit>, request: Request) -> Response {
+  if room.is_full_for_followers() { fail room.refusal() }
   members.sign_up_by_name(request, database)
 }
 

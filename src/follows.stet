@@ -3,8 +3,10 @@
 import error
 import json { Json }
 import server/http { Request, Response, SignedIn }
+import server/rules
 import server/verbs { Verbs }
 import ./names { TownId }
+import ./room
 import ./specs/told
 import ./state { database, Follow, FollowKey, State }
 
@@ -34,19 +36,27 @@ fn followed_by(state: State, resident: Str) -> Followed {
 }
 
 fn put(caller: SignedIn<Text>, request: Request, town: TownId) -> Response {
-  database.write(request, caller, (state, tx) => {
+  is_full = room.is_full_for_followers()
+  database.write(request, author(caller, is_full), (state, tx) => {
     _ = error.found(state.towns.get(town))
+    if is_full and not is_following(state, tx.user_id, town) { fail room.refusal() }
     follow(edit state, tx.user_id, town)
     http.empty(204)
   })
 }
 
 fn remove(caller: SignedIn<Text>, request: Request, town: TownId) -> Response {
-  database.write(request, caller, (state, tx) => {
+  database.write(request, author(caller, room.is_full_for_followers()), (state, tx) => {
     _ = error.found(state.towns.get(town))
     unfollow(edit state, tx.user_id, town)
     http.empty(204)
   })
+}
+
+// These requests succeed even if they change nothing, so their idempotency keys alone could fill the
+// memory. They're safe to repeat without one.
+fn author(caller: SignedIn<Text>, is_full: Bool) -> rules.Actor<Text> {
+  if is_full { rules.caller(caller).ignore_idempotency_key() } else { rules.caller(caller) }
 }
 
 pub fn follow(edit state: State, resident: Str, town: Str) {

@@ -8,6 +8,7 @@ import ./geo { Latitude, Longitude, Point }
 import ./matching { Depth, Magnitude, Source }
 import ./names { QuakeId }
 import ./paging { Listing, Paging }
+import ./room
 import ./state { database, Quake, State }
 import ./times
 
@@ -76,10 +77,11 @@ data QuakeForm is Json {
 fn put(staff: Staff<Text>, request: Request, quake: QuakeId, form: QuakeForm) -> Response {
   QuakeForm { began_at, latitude, longitude, depth_km, magnitude } = form
   source = Source { began_at, epicenter: Point { latitude, longitude }, depth_km, magnitude }
+  batch = room.first_batch()
   database.write(request, staff, (state, tx) => {
     times.check_has_passed("began_at", began_at, tx.now)
     is_new = not state.quakes.has(quake)
-    catalog.list(edit state, quake, source, tx.now)
+    catalog.list(edit state, quake, source, tx.now, batch)
     http.json_of(if is_new { 201 } else { 200 }, view_of(state, quake))
   })
 }
@@ -87,15 +89,19 @@ fn put(staff: Staff<Text>, request: Request, quake: QuakeId, form: QuakeForm) ->
 data MergeForm is Json { into: QuakeId }
 
 fn merge(staff: Staff<Text>, request: Request, quake: QuakeId, form: MergeForm) -> Response {
+  batch = room.first_batch()
   database.write(request, staff, (state, tx) => {
-    catalog.merge(edit state, quake, form.into, tx.now)
+    catalog.merge(edit state, quake, form.into, tx.now, batch)
     http.json_of(200, view_of(state, quake))
   })
 }
 
+// Jobs stop short of the store's last reserve, which leaves it for this.
 fn withdraw(staff: Staff<Text>, request: Request, quake: QuakeId) -> Response {
+  batch = room.first_batch()
   database.write(request, staff, (state, tx) => {
-    catalog.withdraw(edit state, quake, tx.now)
+    tx.allow_when_full()
+    catalog.withdraw(edit state, quake, tx.now, batch)
     http.json_of(200, view_of(state, quake))
   })
 }

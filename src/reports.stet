@@ -8,6 +8,7 @@ import ./assignment
 import ./matching { Shaking, Strength }
 import ./names { TownId }
 import ./paging { Listing, Paging }
+import ./room
 import ./specs/told { is_in_order, knows_of }
 import ./state { database, Report, State }
 import ./times
@@ -80,6 +81,7 @@ pub fn find(state: State, resident: Str, id: Str) -> ReportView {
 data ReportForm is Json { town: TownId, strength: Strength, felt_at: Moment? }
 
 fn post(caller: SignedIn<Text>, request: Request, form: ReportForm) -> Response {
+  is_full = room.is_full_for_reports()
   database.write(request, caller, (state, tx) => {
     _ = error.check_field("town", state.towns.get(form.town), "isn't a known town")
     shaking = Shaking {
@@ -89,6 +91,7 @@ fn post(caller: SignedIn<Text>, request: Request, form: ReportForm) -> Response 
     }
 
     times.check_has_passed("felt_at", shaking.felt_at, tx.now)
+    if is_full { fail room.refusal() }
 
     id = tx.new_id()
     assignment.add_report(edit state, (tx.user_id, id), form.town, shaking)
