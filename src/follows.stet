@@ -53,8 +53,8 @@ fn remove(caller: SignedIn<Text>, request: Request, town: TownId) -> Response {
   })
 }
 
-// These requests succeed even if they change nothing, so their idempotency keys alone could fill the
-// memory. They're safe to repeat without one.
+// These requests succeed even if they change nothing, so their idempotency keys alone could fill
+// the memory. They're safe to repeat without one.
 fn author(caller: SignedIn<Text>, is_full: Bool) -> rules.Actor<Text> {
   if is_full { rules.caller(caller).ignore_idempotency_key() } else { rules.caller(caller) }
 }

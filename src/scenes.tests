@@ -37,12 +37,18 @@ pub fn open_for_reports() -> TestClient {
   chief
 }
 
-// Lists an earthquake under Norcia.
-pub fn put_quake(staff: TestClient, id: Str, began_at: Moment, magnitude: Magnitude) -> Reply {
+// Lists an earthquake, which is under Norcia unless it's given a latitude.
+pub fn put_quake(
+  staff: TestClient,
+  id: Str,
+  began_at: Moment,
+  magnitude: Magnitude,
+  latitude: F64 = 0.0,
+) -> Reply {
   quake = json.object().put("began_at", began_at).put("magnitude", magnitude)
   staff.put(
     "/quakes/{id}",
-    quake.put("latitude", 0).put("longitude", 0).put("depth_km", 10).finish(),
+    quake.put("latitude", latitude).put("longitude", 0).put("depth_km", 10).finish(),
   )
 }
 

@@ -1,6 +1,6 @@
-import server/scenarios { wait }
+import server/scenarios { TestClient, wait }
 import ./scenes { follower, merge_quake, open_for_reports, put_quake, report, sign_up }
-import ./scenes { with_server, withdraw_quake }
+import ./scenes { notices_of, with_server, withdraw_quake }
 
 test "only a town's followers read its threads" with scenarios {
   with_server(() => {
@@ -64,5 +64,60 @@ test "two threads become one when their earthquakes are merged, which a withdraw
     left = ann.get("/towns/norcia/threads")
     expect left.text_at("items.0.quake.status") == "withdrawn"
       and left.int_at("items.0.residents") == 0
+  })
+}
+
+// Ann has felt "dup" in Norcia, and its thread has opened. "kept" is at this latitude. Fan follows
+// Norcia and Milan.
+fn with_duplicate(latitude: F64, scene: fn(TestClient, TestClient, TestClient, Moment)) {
+  with_server(() => {
+    (chief, ann, fan) = (open_for_reports(), sign_up("ann"), follower("fan", "norcia"))
+    time = Clock.now() - 1h
+    _ = fan.put("/follows/milan", "")
+    _ = put_quake(chief, "dup", time, 4)
+    _ = put_quake(chief, "kept", time, 4, latitude)
+    _ = report(ann, "norcia", time, 4)
+    wait(1s)
+    expect merge_quake(chief, "dup", into: "kept").status() == 200
+    wait(1s)
+    scene(chief, ann, fan, time)
+  })
+}
+
+test "a merge opens a thread about what's kept, though no local report fits it" with scenarios {
+  with_duplicate(3.0, (chief, ann, fan, time) => {
+    expect ann.get("/reports").text_at("items.0.status") == "unexplained"
+    expect notices_of(fan) == ["opened dup", "merged dup", "opened kept"]
+    opening = fan.get("/notices")
+    expect opening.int_at("items.2.picture.residents") == 0
+    expect opening.json_at("items.2.picture.average_strength") == "null"
+    listed = fan.get("/towns/norcia/threads")
+    expect listed.int_at("items.size") == 1 and listed.text_at("items.0.quake.id") == "kept"
+    expect fan.get("/towns/milan/threads").int_at("items.size") == 0
+
+    _ = put_quake(chief, "kept", time, 4)
+    expect ann.get("/reports").text_at("items.0.status") == "counted"
+    wait(28s)
+    expect notices_of(fan).size == 3
+    wait(1m)
+    correction = fan.get("/notices")
+    expect correction.int_at("items.3.was.residents") == 0
+    expect correction.int_at("items.3.picture.residents") == 1
+    expect correction.json_at("items.3.picture.average_strength") == "4.0"
+
+    _ = withdraw_quake(chief, "kept")
+    expect notices_of(fan)[3..] == ["corrected kept", "withdrawn kept"]
+    expect notices_of(ann) == ["merged dup", "withdrawn kept"]
+    left = fan.get("/towns/norcia/threads")
+    expect left.int_at("items.size") == 1 and left.text_at("items.0.quake.status") == "withdrawn"
+  })
+}
+
+test "a merge opens one thread, with its resident, if a local report fits what's kept"
+    with scenarios {
+  with_duplicate(0.1, (_, _, fan, _) => {
+    wait(1h)
+    expect notices_of(fan) == ["opened dup", "merged dup", "opened kept"]
+    expect fan.get("/notices").int_at("items.2.picture.residents") == 1
   })
 }
