@@ -44,7 +44,8 @@ type World {
   threads: Map<(Text, Text), PlainThread> = Map(),  // by quake and town
   inboxes: Map<Text, List<Int>> = Map(),
   delivered: Int = 0,
-  openings: Map<(Text, Text), Int> = Map(),  // when each was first looked at
+  promised: Set<(Text, Text)> = Set(),       // the threads that merges have called for
+  openings: Map<(Text, Text), Int> = Map(),  // when each began to wait
 
   // What has changed since there was last no sweep: when those earthquakes began, and whether a
   // town or the formulas have.
@@ -153,7 +154,8 @@ fn World.picture_of(self, quake: Str, strengths: [Int]) -> Picture {
 fn World.has_news(self, quake: Str, town: Str) -> Bool {
   if not @quakes[quake].is_listed { return false }
   now = @picture(quake, town)
-  told = (@threads.get((quake, town)) else return now.residents > 0).told
+  told =
+    (@threads.get((quake, town)) else return now.residents > 0 or @promised.has((quake, town))).told
   (was, strength) = (told.average_strength?.units else 0, now.average_strength?.units else 0)
   (was - strength).abs() >= 10
     or (told.magnitude.units - now.magnitude.units).abs() >= 50
@@ -206,11 +208,23 @@ fn World.list(edit self, id: Str, quake: PlainQuake) {
 fn World.close(edit self, id: Str, into: Str) {
   @quakes[id].is_listed = false
   @changed_times.push(@quakes[id].began)
+  for town in town_ids {
+    if id != into { @pass_on((id, town), (into, town)) }
+  }
+
   @change("chief", (state, tx) => if id == into {
     catalog.withdraw(edit state, id, tx.now, tiny_batch)
   } else {
     catalog.merge(edit state, id, into, tx.now, tiny_batch)
   })
+}
+
+// An opening that's passed on doesn't start to wait afresh.
+fn World.pass_on(edit self, duplicate: (Text, Text), kept: (Text, Text)) {
+  if not @threads.has(duplicate) and not @promised.has(duplicate) { return }
+  since = if @threads.has(duplicate) { @clock } else { @openings[duplicate] }
+  @openings[kept] = min(since, @openings.get(kept) else since)
+  @promised.add(kept)
 }
 
 // Does a batch of any one sweep.
@@ -242,10 +256,11 @@ fn World.recheck(edit self) -> Bool {
   true
 }
 
-// A report has counted in the town, and may still, but there's no thread yet.
+// There's no thread yet, though a merge calls for one, or a report has counted and may still.
 fn World.awaits_opening(self, quake: Str, town: Str) -> Bool {
   PlainQuake { began, is_listed, .. } = @quakes[quake]
-  is_listed and not @threads.has((quake, town)) and @stored_counts(quake, town).any(it => {
+  if not is_listed or @threads.has((quake, town)) { return false }
+  @promised.has((quake, town)) or @stored_counts(quake, town).any(it => {
     second(began - @window) <= it.shaking.felt_at <= second(began + @window)
   })
 }
@@ -294,7 +309,7 @@ fn World.check_news(edit self, notice: Notice) {
   (:opened(town, now) | :corrected(town, _, now)) = notice.news else return
   thread = @threads.get((notice.quake, town))
   if thread is none and @clock >= @openings[(notice.quake, town)] + 10 {
-    expect not @stored_counts(notice.quake, town).is_empty()
+    expect @promised.has((notice.quake, town)) or not @stored_counts(notice.quake, town).is_empty()
     expect now == @picture_so_far(notice.quake, town)
   } else {
     expect @has_news(notice.quake, town) and now == @picture(notice.quake, town)
@@ -391,6 +406,13 @@ fn strengths_in(levels: [Level]) -> List<Int> {
 }
 
 fn World.check_settled(self) {
+  // No town loses a tremor that it has had a thread about, unless that's withdrawn.
+  for (quake, town) in @threads.keys() {
+    var last = copy quake
+    while @state.quake(last).standing is :merged(into) { last = into }
+    expect @threads.has((last, town)) or @state.quake(last).standing is :withdrawn
+  }
+
   for report in @reports {
     stored = @state.report((report.resident, report.id))
     expect stored.link == @state.current_link(stored)
