@@ -13,9 +13,6 @@
 - **Should there be a limit on how often, or how late, a resident reports?** Today there's none. One
   account can report 1,000 old earthquakes and take it all back, which sends a town's followers 2,000
   notices, and can do it again a minute later. One report also reopens a dismissed cluster.
-- **Should a merge give the duplicate's towns a thread about the earthquake that's kept?** Today it
-  does only where a report fits that one. Elsewhere the tremor drops out of the town's list, and the
-  merge's notice names an earthquake that has no thread there.
 - **Should a summary of very few residents be hidden?** Today it isn't, so anyone who follows a small
   town, and knows who reported, learns the strength that they gave.
 - **Should the 1,000 follows be for life?** Today they are, so a client that follows wherever its
@@ -38,6 +35,7 @@
    rematch has left half done.
 10. If I was told of an earthquake, staff can withdraw it and I'm told, however much residents have
     posted.
+11. A merge leaves my town with exactly one thread for the tremor, unless it's withdrawn.
 
 ## Other rules
 
@@ -59,6 +57,9 @@ Reports
 Threads and notices
 - A thread opens with the first report that counts in its town. A duplicate's thread drops out of the
   list, and a withdrawn earthquake's stays, marked as withdrawn.
+- A merge opens a thread about the earthquake that's kept in each town that has one about the duplicate,
+  even if no resident counts there. If that's merged before it opens, the last one kept gets it, and if
+  it's withdrawn first, none opens. Merges from before this rule are left as they were.
 - A change is material if, since the thread's last notice, the average strength has moved by a level,
   the number of residents has doubled or halved and by at least 10, it has gone to or from none, the
   magnitude has moved by 0.5, or the time by a minute.
@@ -66,8 +67,9 @@ Threads and notices
 - A correction also waits, and a thread shows `is_updating`, during a rematch that could change its
   earthquake's counts. That's one for new formulas, a town's move, or a change to an earthquake that
   began within twice `window_seconds` of it, before or after the change.
-- An opening waits for those rematches too, but for 10 seconds at most from when a report first counts.
-  It then gives the picture as it stands, which has no residents if a revision has just freed them all.
+- An opening waits for those rematches too, but for 10 seconds at most from when a report first counts,
+  or from the merge. It then gives the picture as it stands, which has no residents if a revision has
+  just freed them all.
 - A rematch that overlaps one under way does its first batch at once, and the rest when that one ends.
 - Anyone who has joined may follow any town, so a summary of one resident shows the strength that they
   gave. Notices are numbered across all towns, so an inbox's numbers have gaps.

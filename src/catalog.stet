@@ -45,6 +45,7 @@ pub fn merge(edit state: State, id: Str, into: Str, now: Moment, batch: Int = us
   survivor = listed_quake(state, into)
   duplicates = survivor.duplicates + listed_quake(state, id).duplicates + [id]
   state.quakes.put(into, Quake { ..survivor, duplicates })
+  publishing.pass_threads_on(edit state, id, into, now)
   close(edit state, id, :merged(into), now, batch)
   _ = publishing.announce(edit state, id, :merged(into), now)
 }

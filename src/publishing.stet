@@ -35,6 +35,26 @@ pub fn recheck_soon(edit state: State, key: ThreadKey) {
   state.rechecks.insert(key, Recheck { due })
 }
 
+// Each town that has a thread about a duplicate, or was promised one, is to have one about `into`.
+pub fn pass_threads_on(edit state: State, duplicate: Str, into: Str, now: Moment) {
+  for (_, town) in state.threads.keys_in(:under(duplicate)) {
+    promise(edit state, (into, town), now)
+  }
+
+  for ((_, town), waiting) in state.rechecks.all().under(duplicate).to_list() {
+    if waiting.is_promised {
+      promise(edit state, (into, town), waiting.waiting_since else now)
+    }
+  }
+}
+
+// An opening that was waiting already doesn't start to wait afresh.
+fn promise(edit state: State, key: ThreadKey, since: Moment) {
+  if state.threads.has(key) { return }
+  waiting_since = min(since, state.rechecks.get(key)?.waiting_since else since)
+  state.rechecks.put(key, Recheck { due: Moment.epoch(), waiting_since, is_promised: true })
+}
+
 pub fn recheck(edit state: State, key: ThreadKey, now: Moment) {
   // A sweep only puts it off, and only one that could change the counts.
   claim if state.quakes.row(key.0) is some(quake) and quake.standing is :listed {
@@ -66,7 +86,7 @@ pub fn recheck(edit state: State, key: ThreadKey, now: Moment) {
     }
   }
 
-  waiting_since = state.rechecks.get(key)?.waiting_since else now
+  waiting = state.rechecks.get(key) else panic("the recheck is due")
   state.rechecks.remove(key)
   (id, town) = key
   quake = state.quake(id)
@@ -80,10 +100,14 @@ pub fn recheck(edit state: State, key: ThreadKey, now: Moment) {
     if not picture.is_material_change(thread.told, latest) { return }
     _ = announce(edit state, id, :corrected(town, thread.told, latest), now)
     state.threads.put(key, Thread { ..thread, told: latest, told_at: now })
-  } else if latest.residents > 0 or (is_updating and has_counted(state, key)) {
+  } else if waiting.is_promised
+      or latest.residents > 0
+      or (is_updating and has_counted(state, key)) {
+    waiting_since = waiting.waiting_since else now
     deadline = waiting_since + longest_wait
     if is_updating and now < deadline {
-      return state.rechecks.insert(key, Recheck { due: min(now + 1s, deadline), waiting_since })
+      due = min(now + 1s, deadline)
+      return state.rechecks.insert(key, Recheck { ..waiting, due, waiting_since })
     }
 
     opened_by = announce(edit state, id, :opened(town, latest), now)

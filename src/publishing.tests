@@ -141,3 +141,18 @@ test "no thread opens for a report that's removed while its opening waits" {
   assignment.remove_report(edit state, ("bo", "bo visso"))
   expect not publish(edit state, at: 99).any(it => it.contains("visso"))
 }
+
+test "a thread that a merge calls for goes to the last one kept, unless that's withdrawn first" {
+  var state = state_with_quake()
+  add_report(edit state, "ann")
+  _ = publish(edit state, at: 0)
+  for id in ["b", "c"] {
+    catalog.list(edit state, id, source_at(0, 4, 9.0), second(0))
+  }
+
+  catalog.merge(edit state, "a", into: "b", second(1))
+  catalog.merge(edit state, "b", into: "c", second(1))
+  is_withdrawn = each(false, true)
+  if is_withdrawn { catalog.withdraw(edit state, "c", second(1)) }
+  expect publish(edit state, at: 1).join(", ") == if is_withdrawn { "" } else { "c in norcia: 0" }
+}

@@ -95,7 +95,8 @@ pub ThreadIndexes is store.Indexes<ThreadKey, Thread> {
 // A town's picture may have changed since its thread was last looked at.
 pub data Recheck {
   due: Moment,
-  waiting_since: Moment? = none,  // when a sweep first put off the thread's opening
+  waiting_since: Moment? = none,  // when the thread's opening began to wait
+  is_promised: Bool = false,  // A merge has called for the thread, even if no resident counts.
 }
 
 pub data RecheckIndexes { due: store.Due }
