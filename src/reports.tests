@@ -1,6 +1,7 @@
 import tasks
 import server/scenarios { wait }
 import ./scenes { fate_of, open_for_reports, post_report, put_quake, report, sign_up, with_server }
+import ./scenes { with_settings }
 
 test "a report goes to the earthquake that explains it, if one does" with scenarios {
   with_server(() => {
@@ -59,5 +60,28 @@ test "a time that couldn't be sent back is refused" with scenarios {
     reply =
       ann.post("/reports", `{"town":"visso","strength":3,"felt_at":"0000-01-01T00:00:00+23:59"}`)
     expect reply.status() == 400 and reply.text_at("field") == "felt_at"
+  })
+}
+
+test "a resident may post 60 reports an hour, counting those since removed" with scenarios {
+  with_server(() => {
+    (_, ann, now) = (open_for_reports(), sign_up("ann"), Clock.now())
+    for _ in 0..59 { expect post_report(ann, "norcia", now, 4).status() == 201 }
+    retrying = ann.with_header("idempotency-key", "the last")
+    last = report(retrying, "norcia", now, 4)
+    expect report(retrying, "norcia", now, 4) == last
+
+    expect ann.delete("/reports/{last}").status() == 204
+    expect post_report(ann, "norcia", now, 4).status() == 429
+    expect ann.get("/reports?limit=200").int_at("items.size") == 59
+    expect post_report(sign_up("bob"), "norcia", now, 4).status() == 201
+  })
+}
+
+test "the hourly limit is a setting, and holds for reports that come at once" with scenarios {
+  with_settings(["REPORTS_PER_HOUR=2"], () => {
+    (_, ann, now) = (open_for_reports(), sign_up("ann"), Clock.now())
+    replies = simulate(only: [], () => tasks.map_index(3, _ => post_report(ann, "norcia", now, 4)))
+    expect replies.map(it => it.status()).sorted() == [201, 201, 429]
   })
 }

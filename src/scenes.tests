@@ -5,8 +5,11 @@ import ./main
 import ./matching { Formulas, Magnitude, Strength }
 import ./samples { plain_formulas, towns }
 
-pub fn with_server(scene: fn()) {
-  scenarios.run(main.main, settings: ["ADMIN_NAME=chief", "ADMIN_PASSWORD=chief password"], scene)
+pub fn with_server(scene: fn()) { with_settings([], scene) }
+
+pub fn with_settings(more: [Str], scene: fn()) {
+  admin: List<Str> = ["ADMIN_NAME=chief", "ADMIN_PASSWORD=chief password"]
+  scenarios.run(main.main, settings: admin + more, scene)
 }
 
 pub fn sign_up(name: Str) -> TestClient {
