@@ -1,3 +1,4 @@
+import sim
 import tasks
 import server/scenarios { wait }
 import ./scenes { fate_of, open_for_reports, post_report, put_quake, report, sign_up, with_server }
@@ -83,5 +84,45 @@ test "the hourly limit is a setting, and holds for reports that come at once" wi
     (_, ann, now) = (open_for_reports(), sign_up("ann"), Clock.now())
     replies = simulate(only: [], () => tasks.map_index(3, _ => post_report(ann, "norcia", now, 4)))
     expect replies.map(it => it.status()).sorted() == [201, 201, 429]
+  })
+}
+
+test "a report is refused just if its resident has posted their limit in the last hour" (_seed: u32)
+    with scenarios {
+  set_time_limit(120s)
+  with_settings(["REPORTS_PER_HOUR=2"], () => {
+    (_, felt_at) = (open_for_reports(), Clock.now())
+    residents = [sign_up("ann"), sign_up("bo")]
+    var posted = List<(Int, Moment, Text)>()  // by whom, when, and with which idempotency key
+    for number in 0..60 {
+      who = Sim.below(2)
+      (resident, own) = (residents[who], posted.filter(it => it.0 == who))
+      kept = resident.get("/reports")
+      var change = 0
+      match Sim.below(10) {
+        0..=4 => {
+          keyed = resident.with_header("idempotency-key", "{number}")
+          has_room = own.count(it => it.1 > Clock.now() - 1h) < 2
+          expect post_report(keyed, "norcia", felt_at, 4).status()
+            == if has_room { 201 } else { 429 }
+          if has_room {
+            posted.push((who, Clock.now(), "{number}"))
+            change = 1
+          }
+        }
+        5 => expect post_report(resident, "atlantis", felt_at, 4).status() == 400
+        6 => if own.last() is some((_, _, key)) {
+          keyed = resident.with_header("idempotency-key", key)
+          expect post_report(keyed, "norcia", felt_at, 4).status() == 201
+        }
+        7 => if kept.int_at("items.size") > 0 {
+          expect resident.delete("/reports/{kept.text_at("items.0.id")}").status() == 204
+          change = -1
+        }
+        else => wait(21m)  // So no two reports are just an hour apart.
+      }
+
+      expect resident.get("/reports").int_at("items.size") == kept.int_at("items.size") + change
+    }
   })
 }
