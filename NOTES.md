@@ -10,9 +10,6 @@
   them.
 - **Can a withdrawal or a merge be undone?** Today it's final. Staff list the earthquake again under
   a new id, and its reports move to that.
-- **Should there be a limit on how often, or how late, a resident reports?** Today there's none. One
-  account can report 1,000 old earthquakes and take it all back, which sends a town's followers 2,000
-  notices, and can do it again a minute later. One report also reopens a dismissed cluster.
 - **Should a summary of very few residents be hidden?** Today it isn't, so anyone who follows a small
   town, and knows who reported, learns the strength that they gave.
 - **Should the 1,000 follows be for life?** Today they are, so a client that follows wherever its

@@ -10,6 +10,7 @@ import server/http
 import server/members
 import server/saved_state
 import ./accounts
+import ./allowance
 import ./clusters
 import ./follows
 import ./formulas
@@ -46,11 +47,12 @@ fn main() {
   system.private_file_modes()  // so that this machine's other users can't read what it saves
   host = settings.host("HOST") else "127.0.0.1"
   port = settings.port("PORT") else 8080
+  reports_allowed = allowance.from_settings()
   http_config = http.Config { max_body: 65_536, staff_role }
 
   // Check the settings first, since opening the data may upgrade it, and that can't be undone.
   http_config.validate(host)
-  with saved_state.Store = database.open() {
+  with saved_state.Store = database.open(), settings.Given = settings.give(reports_allowed) {
     members.add_admin_from_env("ADMIN_NAME", "ADMIN_PASSWORD", database, role: accounts.admin_role)
     cores.each(config.core_count(port), _ => {
       http.serve(

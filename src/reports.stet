@@ -2,8 +2,10 @@
 // reach anyone else's.
 import error
 import json { Json }
+import settings
 import server/http { Request, Response, SignedIn }
 import server/verbs { Verbs }
+import ./allowance { Allowance }
 import ./assignment
 import ./matching { Shaking, Strength }
 import ./names { TownId }
@@ -81,6 +83,7 @@ pub fn find(state: State, resident: Str, id: Str) -> ReportView {
 data ReportForm is Json { town: TownId, strength: Strength, felt_at: Moment? }
 
 fn post(caller: SignedIn<Text>, request: Request, form: ReportForm) -> Response {
+  allowance = settings.Given<Allowance>.get()
   is_full = room.is_full_for_reports()
   database.write(request, caller, (state, tx) => {
     _ = error.check_field("town", state.towns.get(form.town), "isn't a known town")
@@ -94,6 +97,7 @@ fn post(caller: SignedIn<Text>, request: Request, form: ReportForm) -> Response 
     if is_full { fail room.refusal() }
 
     id = tx.new_id()
+    allowance.spend(edit state, (tx.user_id, id), tx.now)
     assignment.add_report(edit state, (tx.user_id, id), form.town, shaking)
     http.json_of(201, view_of(state, id, state.report((tx.user_id, id))))
   })

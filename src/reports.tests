@@ -126,3 +126,15 @@ test "a report is refused just if its resident has posted their limit in the las
     }
   })
 }
+
+test "a refused resident is told when to try again, which is an hour after their oldest report"
+    with scenarios {
+  with_settings(["REPORTS_PER_HOUR=1"], () => {
+    (_, ann, now) = (open_for_reports(), sign_up("ann"), Clock.now())
+    _ = report(ann, "norcia", now, 4)
+    wait(59m + 58s)
+    expect post_report(ann, "norcia", now, 4).header("retry-after") == "2"
+    wait(2s)
+    expect post_report(ann, "norcia", now, 4).status() == 201
+  })
+}

@@ -62,6 +62,10 @@ pub ReportIndexes is store.Indexes<ReportKey, Report> {
   }
 }
 
+// A resident posted a report, which may since have been removed. Its key is the resident, the time
+// and the report's id. Those that are an hour old go when the resident next posts.
+pub data Posting {}
+
 pub type Period = (Moment, Moment)  // It includes both ends.
 
 pub fn overlap(one: Period, other: Period) -> Bool { one.0 <= other.1 and other.0 <= one.1 }
@@ -149,6 +153,7 @@ pub type State {
   pub formulas: Formulas? = none,
   pub quakes: store.Table<Text, Quake, store.InMemory, QuakeIndexes> = store.Table(),
   pub reports: store.Table<ReportKey, Report, store.InMemory, ReportIndexes> = store.Table(),
+  pub postings: store.Table<(Text, Moment, Text), Posting, store.Unsaved> = store.Table(),
   pub sweeps: store.Table<Period, Sweep, store.InMemory, SweepIndexes> = store.Table(),
   pub queued_sweeps: store.Table<Period, QueuedSweep> = store.Table(),
   pub threads: store.Table<ThreadKey, Thread, store.InMemory, ThreadIndexes> = store.Table(),
@@ -199,6 +204,7 @@ pub State is saved_state.Stored {
       formulas,
       quakes,
       reports,
+      postings: _,
       sweeps: _,
       queued_sweeps: _,
       threads,
