@@ -38,3 +38,16 @@ test "a resident's reports and follows go when they leave, and nobody else's do"
     expect stored_rows("witnesses").size == 1
   })
 }
+
+test "the only admin can't leave, but their staff can" with scenarios {
+  with_server(() => {
+    (chief, ann) = (open_for_reports(), sign_up("ann"))
+    expect chief.put("/staff/ann", "").status() == 204
+    expect chief.call("DELETE", "/me", `{"password":"chief password"}`).status() == 409
+    for session in [chief, scenes.log_in("chief")] {
+      expect put_quake(session, "a", Clock.now() - 5s, 4).status() < 300
+    }
+
+    expect ann.call("DELETE", "/me", `{"password":"ann password"}`).status() == 204
+  })
+}
