@@ -1,4 +1,5 @@
-import server/scenarios { day, stored_rows, wait }
+import tasks
+import server/scenarios { day, kill, start, stored_rows, wait }
 import ./scenes { follower, open_for_reports, put_quake, put_town, report, sign_up, with_server }
 
 test "only an admin appoints and dismisses staff" with scenarios {
@@ -49,5 +50,33 @@ test "the only admin can't leave, but their staff can" with scenarios {
     }
 
     expect ann.call("DELETE", "/me", `{"password":"ann password"}`).status() == 204
+  })
+}
+
+test "however many admins try to leave at once, just one stays" with scenarios {
+  set_time_limit(120s)
+  names = ["chief", "deputy", "third"].first_items(each(1..=3))
+  with_server(() => {
+    for name in names[1..] {
+      kill()
+      start(["ADMIN_NAME={name}", "ADMIN_PASSWORD={name} password"])
+    }
+
+    (admins, _) = (names.map(name => scenes.log_in(name)), sign_up("ann"))
+    expect admins[0].put("/staff/ann", "").status() == 204
+
+    // Nor is there another way to lose the role.
+    for name in names {
+      for method in ["PUT", "DELETE"] {
+        expect admins[0].call(method, "/staff/{name}", "").status() == 403
+      }
+    }
+
+    replies = simulate(only: [], () => tasks.map(admins, admin => admin.delete("/me")))
+    statuses = replies.map(it => it.status())
+    expect statuses.sorted() == List.filled(names.size - 1, 204) + [409]
+    for i, admin in admins {
+      expect admin.delete("/staff/ann").status() == if statuses[i] == 409 { 204 } else { 401 }
+    }
   })
 }
