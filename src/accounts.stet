@@ -3,6 +3,7 @@ import error
 import server/account
 import server/http { Anyone, NoLimit, Request, Response, SignedIn, Staff }
 import server/members
+import server/rules
 import server/saved_state { Tx }
 import server/verbs { Verbs }
 import ./assignment
@@ -46,7 +47,25 @@ fn log_out(caller: SignedIn<Text>, request: Request) -> Response {
 // Ten minutes after logging in, a member has to send their password to do this.
 fn leave(caller: SignedIn<Text>, request: Request) -> Response {
   password = account.password_if_sent(request)
-  members.delete_account(request, caller, password, database, password_grace: 600s)
+  members.confirm_caller(request, caller, password, database, grace: 600s)
+  database.write(request, rules.caller(caller).ignore_idempotency_key(), (_, tx) => {
+    if tx.role >= admin_role and not has_other_admin(tx) {
+      fail error.conflict("the last admin can't leave", "last_admin")
+    }
+
+    members.remove_account(edit tx, tx.user_id, members.as_self(), database)
+    http.empty(204)
+  })
+}
+
+// This goes a page at a time, since a copy of every member could be too large for a request.
+fn has_other_admin(tx: Tx) -> Bool {
+  var cursor = ""
+  loop {
+    page = tx.members.list(cursor, limit: 1_000)
+    if page.items.any(it => it.role >= admin_role and it.id != tx.user_id) { return true }
+    cursor = page.next else return false
+  }
 }
 
 // Deletes all that's kept about someone who has left. The library calls it as that member.

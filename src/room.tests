@@ -17,5 +17,6 @@ test "in a full store, a resident can retry and remove, but adds nothing" with s
     expect ann.with_header("idempotency-key", "2").delete("/follows/norcia").status() == 204
     expect stored_rows().size == rows
     expect ann.delete("/reports/{id}").status() == 204
+    expect ann.delete("/me").status() == 204
   })
 }
