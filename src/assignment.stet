@@ -3,6 +3,7 @@ import ./matching { Matcher, Shaking }
 import ./publishing
 import ./specs/counts { counts_each_once, counts_once, Group }
 import ./specs/fits { is_best_link, is_matched }
+import ./specs/promises
 import ./state { Link, Quake, Report, ReportKey, State, Witness }
 
 // Returns none until staff have supplied the formulas. No earthquake is listed before then.
@@ -140,9 +141,11 @@ fn set_counted(edit state: State, key: ReportKey, link: Link, is_counted: Bool) 
   publishing.recheck_soon(edit state, (link.quake, report.town))
 }
 
-// All that matching may do: give reports sound links, and remember each resident who gets one.
+// All that matching may do: give reports sound links, and remember each resident who gets one. It
+// drops no thread that a merge has promised.
 pub spec fn only_relinks(before: State, after: State) -> Bool {
   identical(after.quakes, before.quakes)
+    and promises.are_kept(before, after)
     and (every key: ReportKey { is_relinked(after, key, before.reports.row(key)) })
     and (every key: (Text, Text) {
       if before.witnesses.row(key) is not none { after.witnesses.row(key) is not none }

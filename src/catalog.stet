@@ -2,12 +2,21 @@
 import error
 import ./matching { Source }
 import ./publishing
+import ./specs/counts { counts_each_once }
+import ./specs/fits { are_all_matched_or_waiting }
+import ./specs/promises
+import ./specs/told { is_in_order }
 import ./state { Quake, Standing, State }
 import ./sweeps { usual_batch }
 
 // Adds an earthquake, or revises it. The same details again change nothing, so a feed can be sent
 // twice.
 pub fn list(edit state: State, id: Str, source: Source, now: Moment, batch: Int = usual_batch) {
+  claim if (old state).has_sound_links() and counts_each_once(old state) { counts_each_once(state) }
+  claim if are_all_matched_or_waiting(old state) { are_all_matched_or_waiting(state) }
+  claim if is_in_order(old state) { is_in_order(state) }
+  claim promises.are_kept(old state, state)
+
   if state.formulas is none {
     fail error.conflict("supply the formulas first", "no_formulas")
   }

@@ -3,6 +3,7 @@ import server/http
 import server/jobs
 import ./picture { Level, Picture }
 import ./specs/fits
+import ./specs/promises { is_open_or_promised }
 import ./specs/summaries { is_summary }
 import ./state { database, News, Notice, Quake, Recheck, ReportKey, State, Thread, ThreadKey }
 import ./sweeps
@@ -37,19 +38,42 @@ pub fn recheck_soon(edit state: State, key: ThreadKey) {
 
 // Each town that has a thread about a duplicate, or was promised one, is to have one about `into`.
 pub fn pass_threads_on(edit state: State, duplicate: Str, into: Str, now: Moment) {
-  for (_, town) in state.threads.keys_in(:under(duplicate)) {
+  claim promises.are_kept(old state, state)
+  claim every town: Text {
+    if is_open_or_promised(old state, (duplicate, town)) {
+      is_open_or_promised(state, (into, town))
+    }
+  }
+
+  opened = state.threads.keys_in(:under(duplicate))
+  for done, (_, town) in opened {
+    invariant promises.are_kept(old state, state)
+    invariant every i in 0..done { is_open_or_promised(state, (into, opened[i].1)) }
+
     promise(edit state, (into, town), now)
   }
 
-  for ((_, town), waiting) in state.rechecks.all().under(duplicate).to_list() {
+  spec halfway = state
+  rechecked = state.rechecks.keys_in(:under(duplicate))
+  for done, key in rechecked {
+    invariant promises.are_kept(halfway, state)
+    invariant every i in 0..done {
+      if halfway.rechecks.row(rechecked[i])?.is_promised == some(true) {
+        is_open_or_promised(state, (into, rechecked[i].1))
+      }
+    }
+
+    waiting = state.rechecks.get(key) else panic("the recheck was just found")
     if waiting.is_promised {
-      promise(edit state, (into, town), waiting.waiting_since else now)
+      promise(edit state, (into, key.1), waiting.waiting_since else now)
     }
   }
 }
 
 // An opening that was waiting already doesn't start to wait afresh.
 fn promise(edit state: State, key: ThreadKey, since: Moment) {
+  claim is_open_or_promised(state, key) and promises.are_kept(old state, state)
+
   if state.threads.has(key) { return }
   waiting_since = min(since, state.rechecks.get(key)?.waiting_since else since)
   state.rechecks.put(key, Recheck { due: Moment.epoch(), waiting_since, is_promised: true })

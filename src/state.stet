@@ -7,6 +7,7 @@ import ./names { Label }
 import ./picture { Picture }
 import ./specs/counts { counts_each_once }
 import ./specs/fits { are_all_matched_or_waiting }
+import ./specs/promises { loses_no_tremor }
 import ./specs/told { is_in_order, only_adds }
 
 pub const staff_role = 1
@@ -100,7 +101,7 @@ pub ThreadIndexes is store.Indexes<ThreadKey, Thread> {
 pub data Recheck {
   due: Moment,
   waiting_since: Moment? = none,  // when the thread's opening began to wait
-  is_promised: Bool = false,  // A merge has called for the thread, even if no resident counts.
+  is_promised: Bool = false,      // A merge has called for the thread, even if no resident counts.
 }
 
 pub data RecheckIndexes { due: store.Due }
@@ -351,6 +352,7 @@ pub State is saved_state.Stored {
 
       proved require if are_all_matched_or_waiting(before) { are_all_matched_or_waiting(after) }
       proved require if is_in_order(before) { is_in_order(after) }
+      proved require loses_no_tremor(before, after)
 
       // `told.adding_keeps_told` shows that this brings each resident their notices.
       proved require every resident: Text {

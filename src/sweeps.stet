@@ -128,6 +128,12 @@ fn enqueue(edit state: State, period: Period, is_general: Bool) {
 
   var whole = period, joined = QueuedSweep { is_general }
   for (other, queued) in queued_in(state, period) {
+    invariant every time: Moment {
+      if fits.is_queued(old state, time) or period.0 <= time <= period.1 {
+        fits.is_queued(state, time) or whole.0 <= time <= whole.1
+      }
+    }
+
     state.queued_sweeps.remove(other)
     whole = (min(whole.0, other.0), max(whole.1, other.1))
     if queued.is_general { joined.is_general = true }
