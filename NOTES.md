@@ -64,9 +64,9 @@ Threads and notices
 - A correction also waits, and a thread shows `is_updating`, during a rematch that could change its
   earthquake's counts. That's one for new formulas, a town's move, or a change to an earthquake that
   began within twice `window_seconds` of it, before or after the change.
-- An opening waits for those rematches too, but for 10 seconds at most from when a report first counts,
-  or from the merge. It then gives the picture as it stands, which has no residents if a revision has
-  just freed them all.
+- An opening waits for those rematches too, but for 10 seconds at most from the change that began them.
+  It then gives the picture as it stands, which has no residents if a revision has just freed them all.
+  A thread that rests on a report which the rematch has yet to reach opens when it does.
 - A rematch that overlaps one under way does its first batch at once, and the rest when that one ends.
 - Anyone who has joined may follow any town, so a summary of one resident shows the strength that they
   gave. Notices are numbered across all towns, so an inbox's numbers have gaps.

@@ -48,7 +48,8 @@ type World {
   openings: Map<(Text, Text), Int> = Map(),  // when each began to wait
 
   // What has changed since there was last no sweep: when those earthquakes began, and whether a
-  // town or the formulas have.
+  // town or the formulas have. `busy_since` is when that was.
+  busy_since: Int? = none,
   changed_times: List<Int> = [],
   has_general_change: Bool = false,
 }
@@ -61,6 +62,7 @@ fn World.change(edit self, user: Str, make_edit: fn(edit State, edit Tx)) {
   saved_state.run_rules(before, @state, edit tx)
   expect tx.broken_rule is none
   if not is_sweeping(@state) { (@changed_times, @has_general_change) = ([], false) }
+  @busy_since = if is_sweeping(@state) { @busy_since else @clock } else { none }
   @deliver()
 }
 
@@ -303,12 +305,13 @@ fn World.settle(edit self) {
   @check_settled()
 }
 
-// An opening or a correction has to be owed, in its time, and true. Only an opening that has waited
-// for 10 seconds may be half done.
+// An opening or a correction has to be owed, in its time, and true. Only an opening may be half
+// done, once it has waited for 10 seconds, or the sweeps have gone on for that long.
 fn World.check_news(edit self, notice: Notice) {
   (:opened(town, now) | :corrected(town, _, now)) = notice.news else return
   thread = @threads.get((notice.quake, town))
-  if thread is none and @clock >= @openings[(notice.quake, town)] + 10 {
+  since = @openings[(notice.quake, town)]
+  if thread is none and @clock >= min(since, @busy_since else since) + 10 {
     expect @promised.has((notice.quake, town)) or not @stored_counts(notice.quake, town).is_empty()
     expect now == @picture_so_far(notice.quake, town)
   } else {

@@ -83,7 +83,8 @@ pub fn recheck(edit state: State, key: ThreadKey, now: Moment) {
   // A sweep only puts it off, and only one that could change the counts.
   claim if state.quakes.row(key.0) is some(quake) and quake.standing is :listed {
     summaries.is_up_to_date(state, key)
-      or (sweeps.could_change(old state, quake) and state.rechecks.row(key) is not none)
+      or (sweeps.updating_since(old state, quake) is not none
+        and state.rechecks.row(key) is not none)
   }
 
   // It puts an opening off until 10 seconds after it first did, at most.
@@ -91,7 +92,7 @@ pub fn recheck(edit state: State, key: ThreadKey, now: Moment) {
       and state.threads.row(key) is none
       and state.rechecks.row(key) is some(again) {
     since = (old state).rechecks.row(key)?.waiting_since else now
-    again.waiting_since == some(since) and now < again.due <= since + 10s
+    again.waiting_since is some(kept) and kept <= since and now < again.due <= since + 10s
   }
 
   // A notice gives the town's picture as it is.
@@ -116,7 +117,8 @@ pub fn recheck(edit state: State, key: ThreadKey, now: Moment) {
   quake = state.quake(id)
   if quake.standing is not :listed { return }
 
-  is_updating = sweeps.could_change(state, quake)
+  updating_since = sweeps.updating_since(state, quake)
+  is_updating = updating_since is not none
   latest = picture_of(quake, levels_in(state, town, id, quake))
   if state.threads.get(key) is some(thread) {
     // Halfway through a sweep, the counts would call for a correction that's soon taken back.
@@ -127,7 +129,8 @@ pub fn recheck(edit state: State, key: ThreadKey, now: Moment) {
   } else if waiting.is_promised
       or latest.residents > 0
       or (is_updating and has_counted(state, key)) {
-    waiting_since = waiting.waiting_since else now
+    // The time that a sweep took to reach the town's first report is part of the wait.
+    waiting_since = waiting.waiting_since else min(updating_since else now, now)
     deadline = waiting_since + longest_wait
     if is_updating and now < deadline {
       due = min(now + 1s, deadline)

@@ -3,6 +3,7 @@ import ./catalog
 import ./formulas
 import ./matching { Formulas, Shaking, Strength }
 import ./samples { empty_state, finish_sweeps, is_sweeping, plain_formulas, second, source_at }
+import ./sweeps
 
 fn add_report(edit state: State, resident: Str, town: Str = "norcia", strength: Strength = 4) {
   shaking = Shaking { felt_at: second(0), posted_at: second(0), strength }
@@ -155,4 +156,16 @@ test "a thread that a merge calls for goes to the last one kept, unless that's w
   is_withdrawn = each(false, true)
   if is_withdrawn { catalog.withdraw(edit state, "c", second(1)) }
   expect publish(edit state, at: 1).join(", ") == if is_withdrawn { "" } else { "c in norcia: 0" }
+}
+
+test "an opening's 10 seconds include the time that a sweep took to reach the town" {
+  var state = empty_state()
+  for (resident, town) in [("ann", "norcia"), ("bo", "visso"), ("cy", "visso")] {
+    add_report(edit state, resident, town)
+  }
+
+  catalog.list(edit state, "a", source_at(0, 4), second(0), tiny_batch)
+  sweeps.advance(edit state, state.sweeps.all().keys()[0], second(8), tiny_batch)
+  expect publish(edit state, at: 8) == []
+  expect publish(edit state, at: 10) == ["a in norcia: 1", "a in visso: 1"]
 }

@@ -74,8 +74,9 @@ pub fn overlap(one: Period, other: Period) -> Bool { one.0 <= other.1 and other.
 pub type Place = (Moment, Text)  // in the order of `by_time`
 
 // The reports that were felt in some period are being matched again, in the order of `by_time`.
-// It `is_general` if the formulas or a town have changed, and not just an earthquake.
-pub data Sweep { next: Place, due: Moment, is_general: Bool = true }
+// It `is_general` if the formulas or a town have changed, and not just an earthquake. `since` is when
+// the first change that called for it was made.
+pub data Sweep { next: Place, due: Moment, is_general: Bool = true, since: Moment = Moment.epoch() }
 
 pub data SweepIndexes { due: store.Due }
 
@@ -84,7 +85,7 @@ pub SweepIndexes is store.Indexes<Period, Sweep> {
 }
 
 // A period is to be swept once the sweeps that overlap it have ended.
-pub data QueuedSweep { is_general: Bool = true }
+pub data QueuedSweep { is_general: Bool = true, since: Moment = Moment.epoch() }
 
 pub type ThreadKey = (Text, Text)  // the quake, and the town
 

@@ -26,24 +26,28 @@ pub fn run_in_background(edit router: http.Router<Text>) {
   })
 }
 
-// Whether a sweep that has yet to end could change the earthquake's counts. A general one always
-// could, since the earthquake may still have reports from a wider window than today's.
-pub fn could_change(state: State, quake: Quake) -> Bool {
-  claim if quake.standing is :listed and not result {
+// If sweeps that have yet to end could change the earthquake's counts, this is when the first was
+// called for. A general one always could, since the earthquake may still have reports from a wider
+// window than today's.
+pub fn updating_since(state: State, quake: Quake) -> Moment? {
+  claim if quake.standing is :listed and result is none {
     every key: ReportKey {
       if fits.is_near(state, key, quake.source.began_at) { not fits.is_waiting(state, key) }
     }
   }
 
-  if quake.standing is not :listed { return false }
-  window = (state.formulas else return false).window()
+  if quake.standing is not :listed { return none }
+  window = (try state.formulas).window()
   near = (quake.source.began_at - window, quake.source.began_at + window)
-  state.sweeps.all()
-      .to_list()
-      .any(((period, sweep)) => { sweep.is_general or overlap((sweep.next.0, period.1), near) })
-    or state.queued_sweeps.all()
-      .to_list()
-      .any(((period, queued)) => { queued.is_general or overlap(period, near) })
+  begun = state.sweeps.all()
+    .to_list()
+    .filter(((period, sweep)) => { sweep.is_general or overlap((sweep.next.0, period.1), near) })
+
+  queued = state.queued_sweeps.all()
+    .to_list()
+    .filter(((period, sweep)) => { sweep.is_general or overlap(period, near) })
+
+  (begun.map(it => it.1.since) + queued.map(it => it.1.since)).min()
 }
 
 // Sweeps the reports that an earthquake could explain, which was said to begin at one time, and now
@@ -102,9 +106,9 @@ fn start(edit state: State, period: Period, is_general: Bool, now: Moment, batch
   next = match_batch(edit state, (period.0, ""), period.1, batch) else return
   rest = (next.0, period.1)
   if is_under_way(state, rest) or not queued_in(state, rest).is_empty() {
-    enqueue(edit state, rest, is_general)
+    enqueue(edit state, rest, QueuedSweep { is_general, since: now })
   } else {
-    state.sweeps.insert(rest, Sweep { next, due: now + 1ms, is_general })
+    state.sweeps.insert(rest, Sweep { next, due: now + 1ms, is_general, since: now })
   }
 }
 
@@ -119,14 +123,14 @@ fn queued_in(state: State, period: Period) -> List<(Period, QueuedSweep)> {
 
 // Queued sweeps that overlap become one, so that a run of changes doesn't have its reports matched
 // once for each.
-fn enqueue(edit state: State, period: Period, is_general: Bool) {
+fn enqueue(edit state: State, period: Period, sweep: QueuedSweep) {
   claim every time: Moment {
     if fits.is_queued(old state, time) or period.0 <= time <= period.1 {
       fits.is_queued(state, time)
     }
   }
 
-  var whole = period, joined = QueuedSweep { is_general }
+  var whole = period, joined = sweep
   for (other, queued) in queued_in(state, period) {
     invariant every time: Moment {
       if fits.is_queued(old state, time) or period.0 <= time <= period.1 {
@@ -137,6 +141,7 @@ fn enqueue(edit state: State, period: Period, is_general: Bool) {
     state.queued_sweeps.remove(other)
     whole = (min(whole.0, other.0), max(whole.1, other.1))
     if queued.is_general { joined.is_general = true }
+    joined.since = min(joined.since, queued.since)
   }
 
   state.queued_sweeps.put(whole, joined)
@@ -165,10 +170,10 @@ fn begin_queued(edit state: State, ended: Period, now: Moment) {
     if fits.is_waiting(old state, key) { fits.is_waiting(state, key) }
   }
 
-  for (period, QueuedSweep { is_general }) in queued_in(state, ended) {
+  for (period, QueuedSweep { is_general, since }) in queued_in(state, ended) {
     if is_under_way(state, period) { continue }
     state.queued_sweeps.remove(period)
-    state.sweeps.insert(period, Sweep { next: (period.0, ""), due: now + 1ms, is_general })
+    state.sweeps.insert(period, Sweep { next: (period.0, ""), due: now + 1ms, is_general, since })
   }
 }
 

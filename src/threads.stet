@@ -48,7 +48,7 @@ fn view_of(state: State, town: Str, id: Str) -> ThreadView {
     residents: summary.residents,
     average_strength: summary.average_strength,
     strengths,
-    is_updating: sweeps.could_change(state, quake),
+    is_updating: sweeps.updating_since(state, quake) is not none,
   }
 }
 
