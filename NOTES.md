@@ -2,18 +2,10 @@
 
 ## Open questions
 
-- **Should followers hear of shaking that no listed earthquake explains?** Today they don't. Only
-  staff see such a cluster, and a thread opens once an earthquake is listed.
-- **Is an inbox enough to "notify" someone?** The spec names no mail or push service, so notices
-  wait in an inbox that a client polls.
-- **What is a material change?** The spec doesn't say. The thresholds are ours, and staff can't set
-  them.
-- **Can a withdrawal or a merge be undone?** Today it's final. Staff list the earthquake again under
-  a new id, and its reports move to that.
-- **Should a summary of very few residents be hidden?** Today it isn't, so anyone who follows a small
-  town, and knows who reported, learns the strength that they gave.
-- **Should the 1,000 follows be for life?** Today they are, so a client that follows wherever its
-  owner goes will one day be refused for good. Old follows are kept to know who was told.
+- **Should staff be able to stop a correction's wait?** Today it has no limit. While an earthquake with
+  many reports is revised without a pause, it and those within twice the window get no correction.
+- **Is a quarter of the memory enough for reports?** It's what lets all of them come to count at once
+  with the longest ids. With short ids, or if most reports count as they're posted, more would be safe.
 
 ## Rules that must always hold
 
@@ -37,7 +29,7 @@
 ## Other rules
 
 Reports
-- Anyone may join, and report from any town. A resident is an account, so someone with two counts twice.
+- Nothing expires. Anyone may join, and report from any town. A resident is an account, so someone with two counts twice.
 - Of a resident's reports of one earthquake, the one that fits best counts, and in a tie the first. The
   others are repeats, which go neither to another earthquake nor into a cluster.
 - If two earthquakes fit equally well, the report goes to the one that began first, and then by id.
@@ -52,6 +44,8 @@ Reports
 - When a resident leaves, their reports go, and the summaries change. Old notices stay as they were.
 
 Threads and notices
+- Notices wait in an inbox that a client polls. Followers hear only of listed earthquakes.
+- A merge or a withdrawal is final. Staff may list the earthquake again under a new id.
 - A thread opens with the first report that counts in its town. A duplicate's thread drops out of the
   list, and a withdrawn earthquake's stays, marked as withdrawn.
 - A merge opens a thread about the earthquake that's kept in each town that has one about the duplicate,
@@ -77,6 +71,6 @@ Threads and notices
 Clusters
 - Unexplained reports are neighbors if they were felt within 2 minutes, in towns within 50 km. A cluster
   is all that neighbors connect, if at least 3 residents posted them.
-- A dismissal covers exactly the reports that were in the cluster, so it comes back for review if they
-  change. Dismissed reports are still matched to an earthquake that's listed later.
+- A dismissal covers exactly the reports that were in the cluster, so it comes back for review if even
+  one changes. Dismissed reports are still matched to an earthquake that's listed later.
 - A page of clusters can be over its `limit`, since it ends only at a lull in the reports.
