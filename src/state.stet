@@ -74,8 +74,8 @@ pub fn overlap(one: Period, other: Period) -> Bool { one.0 <= other.1 and other.
 pub type Place = (Moment, Text)  // in the order of `by_time`
 
 // The reports that were felt in some period are being matched again, in the order of `by_time`.
-// It `is_general` if the formulas or a town have changed, and not just an earthquake. `since` is when
-// the first change that called for it was made.
+// It `is_general` if the formulas or a town have changed, and not just an earthquake. `since` is
+// when the first change that called for it was made.
 pub data Sweep { next: Place, due: Moment, is_general: Bool = true, since: Moment = Moment.epoch() }
 
 pub data SweepIndexes { due: store.Due }

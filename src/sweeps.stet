@@ -30,6 +30,12 @@ pub fn run_in_background(edit router: http.Router<Text>) {
 // called for. A general one always could, since the earthquake may still have reports from a wider
 // window than today's.
 pub fn updating_since(state: State, quake: Quake) -> Moment? {
+  claim if result is not none {
+    any period: Period {
+      state.sweeps.row(period) is not none or state.queued_sweeps.row(period) is not none
+    }
+  }
+
   claim if quake.standing is :listed and result is none {
     every key: ReportKey {
       if fits.is_near(state, key, quake.source.began_at) { not fits.is_waiting(state, key) }
@@ -47,6 +53,8 @@ pub fn updating_since(state: State, quake: Quake) -> Moment? {
     .to_list()
     .filter(((period, sweep)) => { sweep.is_general or overlap(period, near) })
 
+  prove if not begun.is_empty() { state.sweeps.row(begun[0].0) is not none }
+  prove if not queued.is_empty() { state.queued_sweeps.row(queued[0].0) is not none }
   (begun.map(it => it.1.since) + queued.map(it => it.1.since)).min()
 }
 
