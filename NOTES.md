@@ -29,7 +29,8 @@
 ## Other rules
 
 Reports
-- Nothing expires. Anyone may join, and report from any town. A resident is an account, so someone with two counts twice.
+- Nothing expires. Anyone may join, and report from any town. A resident is an account, so someone
+  with two counts twice.
 - Of a resident's reports of one earthquake, the one that fits best counts, and in a tie the first. The
   others are repeats, which go neither to another earthquake nor into a cluster.
 - If two earthquakes fit equally well, the report goes to the one that began first, and then by id.
