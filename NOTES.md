@@ -2,10 +2,9 @@
 
 ## Open questions
 
-- **Should staff be able to stop a correction's wait?** Today it has no limit. While an earthquake with
-  many reports is revised without a pause, it and those within twice the window get no correction.
-- **Is a quarter of the memory enough for reports?** It's what lets all of them come to count at once
-  with the longest ids. With short ids, or if most reports count as they're posted, more would be safe.
+- **Should an earthquake's thread that has yet to open stop an unconfirmed one?** Today it does if a
+  merge or a confirmation has called for it, or rule 11 would break. One that only a report has called
+  for doesn't, so for the 10 seconds that it may wait, unexplained reports can open a second thread.
 
 ## Rules that must always hold
 
@@ -15,16 +14,22 @@
 4. When an earthquake is withdrawn, it keeps none of our reports.
 5. If I was told of an earthquake, I'm told when it's withdrawn, even if I've stopped following the
    town, or heard of it as a duplicate that was merged into it.
-6. I see one thread for each tremor in my town, and I'm corrected when its picture materially
-   changes, and only then.
-7. Only staff change the list, the towns and the formulas, and only I can read or remove my reports.
+6. I see one thread for each earthquake in my town, and I'm corrected when a thread's picture
+   materially changes, and only then. Unconfirmed threads can only guess at what's one tremor.
+7. Only staff change the list, the towns and the formulas, or retract a thread, and only I can read or
+   remove my reports.
 8. Nobody learns what I follow. Other residents learn of my reports only through a town's summaries
-   and notices, and staff also through clusters. None of those names me.
+   and notices, and staff also through clusters and unconfirmed threads. None of those names me or
+   my report.
 9. However busy the list is, my town's thread opens, and no correction's new counts are ones that a
    rematch has left half done.
-10. If I was told of an earthquake, staff can withdraw it and I'm told, however much residents have
-    posted.
-11. A merge leaves my town with exactly one thread for the tremor, unless it's withdrawn.
+10. If I was told of an earthquake or of unconfirmed shaking, staff can withdraw or retract it and
+    I'm told, however much residents have posted.
+11. A merge or a confirmation leaves my town with exactly one thread for the earthquake, unless it's
+    withdrawn.
+12. If I was told of unconfirmed shaking, I'm told once when it's confirmed or retracted, and again if
+    its earthquake is withdrawn, even if I've stopped following the town.
+13. No report is in two threads' summaries at once.
 
 ## Other rules
 
@@ -45,7 +50,7 @@ Reports
 - When a resident leaves, their reports go, and the summaries change. Old notices stay as they were.
 
 Threads and notices
-- Notices wait in an inbox that a client polls. Followers hear only of listed earthquakes.
+- Notices wait in an inbox that a client polls.
 - A merge or a withdrawal is final. Staff may list the earthquake again under a new id.
 - A thread opens with the first report that counts in its town. A duplicate's thread drops out of the
   list, and a withdrawn earthquake's stays, marked as withdrawn.
@@ -58,7 +63,7 @@ Threads and notices
 - A thread's corrections are at least 30 seconds apart. A merge's or a withdrawal's notice never waits.
 - A correction also waits, and a thread shows `is_updating`, during a rematch that could change its
   earthquake's counts. That's one for new formulas, a town's move, or a change to an earthquake that
-  began within twice `window_seconds` of it, before or after the change.
+  began within twice `window_seconds` of it, before or after the change. That wait has no limit.
 - An opening waits for those rematches too, but for 10 seconds at most from the change that began them.
   It then gives the picture as it stands, which has no residents if a revision has just freed them all.
   A thread that rests on a report which the rematch has yet to reach opens when it does.
@@ -66,8 +71,30 @@ Threads and notices
 - Anyone who has joined may follow any town, so a summary of one resident shows the strength that they
   gave. Notices are numbered across all towns, so an inbox's numbers have gaps.
 - A follower gets the openings and corrections that are issued while they follow the town.
-- You count as told of an earthquake if you followed a town while it had a thread about it, or a report
-  of yours was ever assigned to it. You then get one notice of its merge or withdrawal.
+- You count as told of an earthquake if you followed a town while it had a thread about it, you got a
+  `confirmed` that names it, or a report of yours was ever assigned to it. You then get one notice of
+  its merge or withdrawal.
+
+Unconfirmed threads ("within" means before or after, and includes the limit)
+- Only posting a report opens one, and at once. The report has to be unexplained, uncovered and felt
+  within an hour of its posting. Counting it, 3 residents need unexplained, uncovered reports from that
+  town, felt within 2 minutes of it. A `pending` report isn't unexplained.
+- None opens if the town has a thread about a listed or withdrawn earthquake that began within 5 minutes
+  of when the report was felt, or a merge or a confirmation has called for one.
+- A thread keeps that report's `felt_at`. It covers the town's reports that were felt within 5 minutes
+  of that, whenever they're posted, even after it has ended. Where two could, the first opened does.
+- Its summary counts each resident once, by their strongest unexplained report that it covers. Its
+  corrections have the same thresholds for residents and strength as any, and the same 30 seconds.
+- It's confirmed once more than half of the residents whose reports it covers have one of those assigned
+  to any earthquake, even as a repeat. Its earthquake has the most of them, with ties settled as for a
+  report. It drops out of the list, and the town gets that earthquake's thread, as after a merge.
+- Corrections and confirmations wait, and it shows `is_updating`, while a rematch has yet to finish
+  with the times that it covers. A confirmation doesn't wait the 30 seconds.
+- Staff retract it, or dismiss a cluster that has its town and whose first and last reports span its
+  `felt_at`. It then stays in the list, with no residents. Either ending is final, even if the cluster
+  is reopened. Removing reports retracts nothing.
+- `unconfirmed` notices go to those who follow the town then. `confirmed` and `retracted` go to everyone
+  who followed it while the thread was unconfirmed.
 
 Clusters
 - Unexplained reports are neighbors if they were felt within 2 minutes, in towns within 50 km. A cluster
