@@ -137,7 +137,7 @@ fn closings_for(
 
     if numbers.size == limit { break }
     notice = state.notices.get(number) else panic("the notice was just found")
-    if was_told(state, resident, follows, notice.quake, number) { numbers.push(number) }
+    if was_told(state, resident, follows, notice.subject, number) { numbers.push(number) }
   }
 
   numbers

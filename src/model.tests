@@ -309,13 +309,14 @@ fn World.settle(edit self) {
 // done, once it has waited for 10 seconds, or the sweeps have gone on for that long.
 fn World.check_news(edit self, notice: Notice) {
   (:opened(town, now) | :corrected(town, _, now)) = notice.news else return
-  thread = @threads.get((notice.quake, town))
-  since = @openings[(notice.quake, town)]
+  thread = @threads.get((notice.subject, town))
+  since = @openings[(notice.subject, town)]
   if thread is none and @clock >= min(since, @busy_since else since) + 10 {
-    expect @promised.has((notice.quake, town)) or not @stored_counts(notice.quake, town).is_empty()
-    expect now == @picture_so_far(notice.quake, town)
+    expect @promised.has((notice.subject, town))
+      or not @stored_counts(notice.subject, town).is_empty()
+    expect now == @picture_so_far(notice.subject, town)
   } else {
-    expect @has_news(notice.quake, town) and now == @picture(notice.quake, town)
+    expect @has_news(notice.subject, town) and now == @picture(notice.subject, town)
   }
 
   if thread is some(last) {
@@ -324,7 +325,7 @@ fn World.check_news(edit self, notice: Notice) {
     expect notice.news is :opened(_, _)
   }
 
-  @threads[(notice.quake, town)] = PlainThread { told: now, at: @clock }
+  @threads[(notice.subject, town)] = PlainThread { told: now, at: @clock }
 }
 
 // Copies new notices to those who should get them, and notes what each person could now have seen.
@@ -335,7 +336,7 @@ fn World.deliver(edit self) {
     for resident in residents {
       is_theirs = match notice.news {
         :opened(town, _) | :corrected(town, _, _) => @following.has((resident, town))
-        :merged(_) | :withdrawn => @told.has((resident, notice.quake))
+        :merged(_) | :withdrawn => @told.has((resident, notice.subject))
       }
 
       if is_theirs { @inboxes.get_or_insert(resident, []).push(number) }

@@ -24,7 +24,7 @@ data NoticeView is Json {
 }
 
 fn view_of(number: Int, notice: Notice) -> NoticeView {
-  Notice { at, quake, news } = notice
+  Notice { at, subject: quake, news } = notice
   match news {
     :opened(town, picture) => NoticeView { number, at, kind: :opened, quake, town, picture }
     :corrected(town, was, picture) => NoticeView {

@@ -149,9 +149,9 @@ fn has_counted(state: State, key: ThreadKey) -> Bool {
 }
 
 // Adds a notice, and returns its number.
-pub fn announce(edit state: State, quake: Str, news: News, now: Moment) -> Int {
+pub fn announce(edit state: State, subject: Str, news: News, now: Moment) -> Int {
   number = state.latest_notice() + 1
-  state.notices.insert(number, Notice { at: now, quake, news })
+  state.notices.insert(number, Notice { at: now, subject, news })
   number
 }
 

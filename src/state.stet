@@ -92,12 +92,6 @@ pub type ThreadKey = (Text, Text)  // the quake, and the town
 // `opened_by` is the number of its first notice, and `told` is the picture in its latest.
 pub data Thread { opened_by: Int, told: Picture, told_at: Moment }
 
-pub data ThreadIndexes { by_town: store.Index<(Text, Int)> }
-
-pub ThreadIndexes is store.Indexes<ThreadKey, Thread> {
-  fn add_keys(edit self, key: ThreadKey, thread: Thread) { @by_town.add((key.1, thread.opened_by)) }
-}
-
 // A town's picture may have changed since its thread was last looked at.
 pub data Recheck {
   due: Moment,
@@ -118,15 +112,21 @@ pub type News =
   | withdrawn
 
 // Notices are numbered from 1. Each is stored once, however many people it's for.
-pub data Notice { at: Moment, quake: Text, news: News }
+// `subject` is the id of what it's about.
+pub data Notice { at: Moment, subject: Text, news: News }
+pub Notice is store.Row { subject as "quake" }
 
 // A merge's or a withdrawal's notice is about no one thread.
 pub fn Notice.thread(self) -> ThreadKey? {
   (:opened(town, _) | :corrected(town, _, _)) = @news else return none
-  (@quake, town)
+  (@subject, town)
 }
 
-pub data NoticeIndexes { by_town: store.Index<Text>, closings: store.Index<Int> }
+pub data NoticeIndexes {
+  by_town: store.Index<Text>,
+  openings: store.Index<Text>,  // by town, if it opened a thread
+  closings: store.Index<Int>,
+}
 
 pub NoticeIndexes is store.Indexes<Int, Notice> {
   fn add_keys(edit self, number: Int, notice: Notice) {
@@ -134,6 +134,8 @@ pub NoticeIndexes is store.Indexes<Int, Notice> {
       :opened(town, _) | :corrected(town, _, _) => @by_town.add(town)
       :merged(_) | :withdrawn => @closings.add(number)
     }
+
+    if notice.news is :opened(town, _) { @openings.add(town) }
   }
 }
 
@@ -158,7 +160,7 @@ pub type State {
   pub postings: store.Table<(Text, Moment, Text), Posting, store.Unsaved> = store.Table(),
   pub sweeps: store.Table<Period, Sweep, store.InMemory, SweepIndexes> = store.Table(),
   pub queued_sweeps: store.Table<Period, QueuedSweep> = store.Table(),
-  pub threads: store.Table<ThreadKey, Thread, store.InMemory, ThreadIndexes> = store.Table(),
+  pub threads: store.Table<ThreadKey, Thread> = store.Table(),
   pub rechecks: store.Table<ThreadKey, Recheck, store.InMemory, RecheckIndexes> = store.Table(),
   pub notices: store.Table<Int, Notice, store.InMemory, NoticeIndexes> = store.Table(),
   pub follows: store.Table<FollowKey, Follow> = store.Table(),
@@ -365,14 +367,14 @@ pub State is saved_state.Stored {
 
 // Whether a new notice says what has just happened. A correction has to be material.
 fn tells_of_change(before: State, after: State, number: Int, notice: Notice) -> Bool {
-  if before.quakes.get(notice.quake)?.standing != some(:listed) { return false }
-  standing = after.quakes.get(notice.quake)?.standing
+  if before.quakes.get(notice.subject)?.standing != some(:listed) { return false }
+  standing = after.quakes.get(notice.subject)?.standing
   match notice.news {
-    :opened(town, now) => not before.threads.has((notice.quake, town))
-      and after.threads.get((notice.quake, town))
+    :opened(town, now) => not before.threads.has((notice.subject, town))
+      and after.threads.get((notice.subject, town))
         == some(Thread { opened_by: number, told: now, told_at: notice.at })
-    :corrected(town, was, now) => before.threads.get((notice.quake, town))?.told == some(was)
-      and after.threads.get((notice.quake, town))?.told == some(now)
+    :corrected(town, was, now) => before.threads.get((notice.subject, town))?.told == some(was)
+      and after.threads.get((notice.subject, town))?.told == some(now)
       and picture.is_material_change(was, now)
     :merged(into) => standing == some(:merged(into))
     :withdrawn => standing == some(:withdrawn)
@@ -400,7 +402,7 @@ fn Quake.has_duplicates_of(self, other: Quake) -> Bool {
 // Whether the latest notice says that the earthquake has been merged or withdrawn, as it has.
 pub fn State.has_just_announced(self, id: Str) -> Bool {
   notice = @notices.get(@latest_notice()) else return false
-  notice.quake == id and match (@quakes.get(id)?.standing, notice.news) {
+  notice.subject == id and match (@quakes.get(id)?.standing, notice.news) {
     (some(:withdrawn), :withdrawn) => true
     (some(:merged(into)), :merged(announced)) => into == announced
     else => false

@@ -13,7 +13,7 @@ fn sample_state() -> State {
   state.reports.put(("ann", "1"), Report { ..report_of("a", 1), is_counted: true })
   state.notices.put(1, Notice {
     at: second(0),
-    quake: "a",
+    subject: "a",
     news: :opened("norcia", one_resident()),
   })
 
@@ -136,7 +136,7 @@ test "a withdrawal or a merge is saved with its notice" {
   (quake, news) = each(("a", News.withdrawn), ("gone", News.withdrawn), ("a", News.merged("b")))
   broken = broken_by("chief", state => {
     state.quakes.put("a", Quake { source: source_at(0, 4), standing: :withdrawn, revision: 2 })
-    state.notices.put(2, Notice { at: second(0), quake, news })
+    state.notices.put(2, Notice { at: second(0), subject: quake, news })
   })
 
   is_right = quake == "a" and news is :withdrawn
@@ -200,7 +200,7 @@ fn broken_by_merge(into: Str, duplicates: List<Text>) -> Text {
       edit_quake(edit state, into, it => it.duplicates = duplicates)
     }
 
-    state.notices.put(2, Notice { at: second(0), quake: "kept", news: :merged(into) })
+    state.notices.put(2, Notice { at: second(0), subject: "kept", news: :merged(into) })
   })
 }
 
@@ -223,7 +223,7 @@ test "a report's posting time is our clock's" {
 // a town's thread.
 fn broken_by_news(news: News, town: Str, told: Picture) -> Text {
   broken_by("", state => {
-    state.notices.put(2, Notice { at: second(0), quake: "a", news })
+    state.notices.put(2, Notice { at: second(0), subject: "a", news })
     opened_by = state.threads.get(("a", town))?.opened_by else 2
     state.threads.put(("a", town), Thread { opened_by, told, told_at: second(0) })
   })
@@ -245,6 +245,6 @@ test "a thread changes with a notice, and a notice tells of a real change" {
   expect broken_by_news(each(News.withdrawn, News.merged("kept")), "norcia", was) == rule
   expect broken_by("", state => _ = state.threads.update(("a", "norcia"), it => it.told = great))
     == rule
-  repeated = Notice { at: second(0), quake: "gone", news: :withdrawn }
+  repeated = Notice { at: second(0), subject: "gone", news: :withdrawn }
   expect broken_by("chief", state => state.notices.put(2, repeated)) == rule
 }

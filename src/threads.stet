@@ -75,8 +75,9 @@ fn page_of(state: State, resident: Str, town: Str, paging: Paging) -> Listing<Th
   claim if succeeds and is_in_order(state) { told.knows_of_threads(state, resident, town) }
 
   check_follows(state, resident, town)
-  latest_first = state.threads.all_by(it => it.by_town).under(town).reversed()
-  Listing(latest_first.page<ThreadView>(paging.cursor, paging.limit, ((id, _), _) => {
+  latest_first = state.notices.all_with_key(it => it.openings, town).reversed()
+  Listing(latest_first.page<ThreadView>(paging.cursor, paging.limit, (_, opening) => {
+    id = opening.subject
     if state.quake(id).standing is :merged(_) { none } else { view_of(state, town, id) }
   }))
 }

@@ -54,6 +54,10 @@ test "two threads become one when their earthquakes are merged, which a withdraw
 
     both = ann.get("/towns/norcia/threads")
     expect both.text_at("items.0.quake.id") == "b" and both.text_at("items.1.quake.id") == "a"
+    first = ann.get("/towns/norcia/threads?limit=1")
+    rest = ann.get("/towns/norcia/threads?limit=1&cursor={first.text_at("next")}")
+    expect first.json_at("items.0") == both.json_at("items.0")
+    expect rest.json_at("items.0") == both.json_at("items.1") and rest.json_at("next") == "null"
 
     _ = merge_quake(chief, "b", into: "a")
     merged = ann.get("/towns/norcia/threads")

@@ -17,7 +17,7 @@ pub spec fn is_during(state: State, follow: Follow, number: Int) -> Bool {
 
 pub spec fn closes_for(state: State, resident: Text, number: Int) -> Bool {
   notice = state.notices.row(number) else return false
-  notice.news is :merged(_) | :withdrawn and was_told(state, resident, notice.quake, number)
+  notice.news is :merged(_) | :withdrawn and was_told(state, resident, notice.subject, number)
 }
 
 // The resident was told of the earthquake, or of a duplicate of it, before the notice `number`.
@@ -74,7 +74,7 @@ spec fn hears_if_closed(before: State, after: State, resident: Text, id: Text) -
   standing = after.quakes.row(id)?.standing else return false
   if before.quakes.row(id)?.standing == some(standing) { return true }
   notice = after.notices.row(after.latest_notice()) else return false
-  notice.quake == id and is_for(after, resident, after.latest_notice()) and match standing {
+  notice.subject == id and is_for(after, resident, after.latest_notice()) and match standing {
     :listed => false
     :merged(into) => notice.news == :merged(into) and knows_of(after, resident, into)
     :withdrawn => notice.news is :withdrawn
@@ -93,7 +93,7 @@ pub spec fn is_in_order(state: State) -> Bool {
     and (every number: Int {
       if state.notices.row(number) is some(notice) {
         number <= latest
-          and state.quakes.row(notice.quake) is not none
+          and state.quakes.row(notice.subject) is not none
           and if notice.thread() is some(key) {
             state.threads.row(key) is some(thread) and thread.opened_by <= number
           }
@@ -111,7 +111,7 @@ pub proof fn new_state_is_in_order() { claim is_in_order(State {}) }
 // Whoever has had a notice of an earthquake counts as told of it.
 pub proof fn a_notice_tells_of_its_earthquake(state: State, resident: Text, number: Int) {
   require is_in_order(state), is_for(state, resident, number)
-  claim state.notices.row(number) is some(notice) and knows_of(state, resident, notice.quake)
+  claim state.notices.row(number) is some(notice) and knows_of(state, resident, notice.subject)
 }
 
 // What `State.rules` asks of the rows that say what a resident was told.
