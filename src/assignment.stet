@@ -5,6 +5,7 @@ import ./specs/counts { counts_each_once, counts_once, Group }
 import ./specs/fits { is_best_link, is_matched }
 import ./specs/promises
 import ./state { Link, Quake, Report, ReportKey, State, Witness }
+import ./tallies
 
 // Returns none until staff have supplied the formulas. No earthquake is listed before then.
 pub fn matcher_for(state: State) -> Matcher? {
@@ -15,6 +16,7 @@ pub fn add_report(edit state: State, key: ReportKey, town: Str, shaking: Shaking
   claim if counts_each_once(old state) { counts_each_once(state) }
 
   state.reports.insert(key, Report { town, shaking })
+  tallies.update(edit state, key.0, none, Report { town, shaking })
   proof counts.unlinked_report_is_ignored(old state, state, key)
   if matcher_for(state) is some(matcher) { _ = assign(edit state, matcher, key) }
 }
@@ -28,6 +30,7 @@ pub fn remove_report(edit state: State, key: ReportKey) {
   }
 
   relink(edit state, key, none)
+  tallies.update(edit state, key.0, state.report(key), none)
   state.reports.remove(key)
 }
 
@@ -90,6 +93,7 @@ fn relink(edit state: State, key: ReportKey, link: Link?) {
   if report.link == link { return }
 
   state.reports.put(key, Report { ..report, link, is_counted: false })
+  tallies.update(edit state, key.0, report, Report { ..report, link })
   if state.current_link(report) is some(left) and report.is_counted {
     publishing.recheck_soon(edit state, (left.quake, report.town))
     count_best(edit state, key.0, left)

@@ -335,7 +335,8 @@ fn World.deliver(edit self) {
     @check_news(notice)
     for resident in residents {
       is_theirs = match notice.news {
-        :opened(town, _) | :corrected(town, _, _) => @following.has((resident, town))
+        :opened(town, _) | :corrected(town, _, _) | :unconfirmed(town, _, _) =>
+          @following.has((resident, town))
         :merged(_) | :withdrawn => @told.has((resident, notice.subject))
       }
 

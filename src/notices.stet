@@ -3,41 +3,78 @@ import json { Json }
 import server/http { Request, SignedIn }
 import server/verbs { Verbs }
 import ./inbox
+import ./matching { Magnitude }
 import ./paging { PageSize }
-import ./picture { Picture }
+import ./picture { AverageStrength, Picture, TremorPicture }
 import ./specs/told { is_for }
 import ./state { State, database, Notice }
 
 pub fn add_routes(edit router: http.Router<Text>) { router.read("GET /notices", list) }
 
-type Kind = opened | corrected | merged | withdrawn
+type Kind = opened | corrected | merged | withdrawn | unconfirmed
+
+// An earthquake's has `began_at` and `magnitude`, and a tremor's has `felt_at`.
+data PictureView is Json {
+  began_at: Moment? = none,
+  magnitude: Magnitude? = none,
+  felt_at: Moment? = none,
+  residents: Size,
+  average_strength: AverageStrength??,  // It's null, and not left out, if nobody counts.
+}
+
+fn of_quake(picture: Picture) -> PictureView {
+  Picture { began_at, magnitude, residents, average_strength } = picture
+  PictureView { began_at, magnitude, residents, average_strength: some(average_strength) }
+}
+
+fn of_tremor(picture: TremorPicture) -> PictureView {
+  TremorPicture { felt_at, residents, average_strength } = picture
+  PictureView { felt_at, residents, average_strength: some(average_strength) }
+}
 
 data NoticeView is Json {
   number: Int,
   at: Moment,
   kind: Kind,
-  quake: Text,
+  quake: Text? = none,
+  tremor: Text? = none,
   town: Text? = none,
-  picture: Picture? = none,
-  was: Picture? = none,
+  picture: PictureView? = none,
+  was: PictureView? = none,
   merged_into: Text? = none,
 }
 
 fn view_of(number: Int, notice: Notice) -> NoticeView {
-  Notice { at, subject: quake, news } = notice
+  Notice { at, subject, news } = notice
   match news {
-    :opened(town, picture) => NoticeView { number, at, kind: :opened, quake, town, picture }
-    :corrected(town, was, picture) => NoticeView {
+    :opened(town, now) => NoticeView {
+      number,
+      at,
+      kind: :opened,
+      quake: subject,
+      town,
+      picture: of_quake(now),
+    }
+    :corrected(town, was, now) => NoticeView {
       number,
       at,
       kind: :corrected,
-      quake,
+      quake: subject,
       town,
-      picture,
-      was,
+      picture: of_quake(now),
+      was: of_quake(was),
     }
-    :merged(into) => NoticeView { number, at, kind: :merged, quake, merged_into: into }
-    :withdrawn => NoticeView { number, at, kind: :withdrawn, quake }
+    :merged(into) => NoticeView { number, at, kind: :merged, quake: subject, merged_into: into }
+    :withdrawn => NoticeView { number, at, kind: :withdrawn, quake: subject }
+    :unconfirmed(town, was, now) => NoticeView {
+      number,
+      at,
+      kind: :unconfirmed,
+      tremor: subject,
+      town,
+      picture: of_tremor(now),
+      was: was.map(it => of_tremor(it)),
+    }
   }
 }
 

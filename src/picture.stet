@@ -11,7 +11,8 @@ pub data Picture {
   average_strength: AverageStrength?,  // none if no resident counts
 }
 
-pub Picture is Json { writes_null = true }
+// The same, of shaking that isn't confirmed.
+pub data TremorPicture { felt_at: Moment, residents: Size, average_strength: AverageStrength? }
 
 // `told` is the picture in the last notice, so small changes add up until they're material.
 pub fn is_material_change(told: Picture, now: Picture) -> Bool {

@@ -20,7 +20,7 @@ fn publish(edit state: State, at: Int) -> List<Text> {
   state.notices.all().after(earlier).values().map(notice => match notice.news {
     :opened(town, now) => "{notice.subject} in {town}: {now.residents}"
     :corrected(town, was, now) => "{notice.subject} in {town}: {was.residents} to {now.residents}"
-    :merged(_) | :withdrawn => "{notice.subject} closed"
+    else => "{notice.subject} closed"
   })
 }
 

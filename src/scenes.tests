@@ -87,10 +87,12 @@ pub fn follower(name: Str, town: Str) -> TestClient {
   resident
 }
 
-// Each of a resident's notices, as its kind and its earthquake.
+// Each of a resident's notices, as its kind and its earthquake, or else its town.
 pub fn notices_of(resident: TestClient) -> List<Text> {
   reply = resident.get("/notices?limit=200")
   List.filled_by(reply.int_at("items.size"), i => {
-    "{reply.text_at("items.{i}.kind")} {reply.text_at("items.{i}.quake")}"
+    kind = reply.text_at("items.{i}.kind")
+    if kind is "unconfirmed" | "retracted" { return "{kind} in {reply.text_at("items.{i}.town")}" }
+    "{kind} {reply.text_at("items.{i}.quake")}"
   })
 }

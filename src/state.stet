@@ -4,7 +4,7 @@ import server/store
 import ./geo { Point }
 import ./matching { Formulas, Shaking, Source }
 import ./names { Label }
-import ./picture { Picture }
+import ./picture { Picture, TremorPicture }
 import ./specs/counts { counts_each_once }
 import ./specs/fits { are_all_matched_or_waiting }
 import ./specs/promises { loses_no_tremor }
@@ -25,11 +25,12 @@ pub data Quake {
   duplicates: List<Text> = [],  // Those merged into this one, directly or not.
 }
 
-pub data QuakeIndexes { listed: store.Index<Moment> }
+pub data QuakeIndexes { listed: store.Index<Moment>, unmerged: store.Index<Moment> }
 
 pub QuakeIndexes is store.Indexes<Text, Quake> {
   fn add_keys(edit self, _id: Text, quake: Quake) {
     if quake.standing is :listed { @listed.add(quake.source.began_at) }
+    if quake.standing is not :merged(_) { @unmerged.add(quake.source.began_at) }
   }
 }
 
@@ -48,12 +49,26 @@ pub data ReportIndexes {
   by_fit: store.Index<(Text, Int, Text, Int)>,    // quake, revision, resident and mismatch
   counted: store.Index<(Text, Int, Text)>,        // quake, revision and resident
   by_level: store.Index<(Text, Text, Int, Int)>,  // quake, town, revision and strength, if counted
+
+  // Each report is in just one of these, to spare memory.
+  unexplained_by_town: store.Index<(Text, Int, Text, Moment)>,  // town, slot, resident and time
+  linked_by_town: store.Index<(Text, Moment)>,
 }
+
+// Groups times, so that a resident's reports from a few seconds are next to each other.
+pub fn slot_of(time: Moment) -> Int { time.ms().floor_div(10_000) }
 
 pub ReportIndexes is store.Indexes<ReportKey, Report> {
   fn add_keys(edit self, key: ReportKey, report: Report) {
-    @by_time.add((report.shaking.felt_at, key.1))
-    link = report.link else return @unexplained.add((report.shaking.felt_at, key.1))
+    felt_at = report.shaking.felt_at
+    @by_time.add((felt_at, key.1))
+    link = report.link else {
+      @unexplained.add((felt_at, key.1))
+      @unexplained_by_town.add((report.town, slot_of(felt_at), key.0, felt_at))
+      return
+    }
+
+    @linked_by_town.add((report.town, felt_at))
     @by_fit.add((link.quake, link.revision, key.0, link.mismatch))
     if not report.is_counted { return }
 
@@ -105,21 +120,61 @@ pub RecheckIndexes is store.Indexes<ThreadKey, Recheck> {
   fn add_keys(edit self, _key: ThreadKey, recheck: Recheck) { @due.add(recheck.due) }
 }
 
+// A town's thread about shaking that no listed earthquake explained. Its key is its own id.
+// `opened_by` and `told_by` are the numbers of its first and latest notices.
+pub data Tremor {
+  town: Text,
+  covers: Period,
+  opened_by: Int,
+  told: TremorPicture,
+  told_by: Int,
+  told_at: Moment,
+}
+
+pub data TremorIndexes { by_start: store.Index<(Text, Moment)> }  // the town, and `covers.0`
+
+pub TremorIndexes is store.Indexes<Text, Tremor> {
+  fn add_keys(edit self, _id: Text, tremor: Tremor) {
+    @by_start.add((tremor.town, tremor.covers.0))
+  }
+}
+
+// How many of a resident's reports a tremor covers, by their strength if they're unexplained, and
+// otherwise by the earthquake that they're linked to. No count is 0, and no tally is empty.
+pub data Tally { unexplained: Map<Int, Int> = Map(), assigned: Map<Text, Int> = Map() }
+
+pub type TallyKey = (Text, Text)  // the tremor, and the resident
+
+pub fn Tally.strongest(self) -> Int? { @unexplained.keys().max() }
+
+pub data TallyIndexes { by_level: store.Index<(Text, Int)> }  // the tremor, and the strongest
+
+pub TallyIndexes is store.Indexes<TallyKey, Tally> {
+  fn add_keys(edit self, key: TallyKey, tally: Tally) {
+    if tally.strongest() is some(strength) { @by_level.add((key.0, strength)) }
+  }
+}
+
 pub type News =
   | opened(town: Text, picture: Picture)
   | corrected(town: Text, was: Picture, picture: Picture)
   | merged(into: Text)
   | withdrawn
+  | unconfirmed(town: Text, was: TremorPicture?, picture: TremorPicture)
 
 // Notices are numbered from 1. Each is stored once, however many people it's for.
-// `subject` is the id of what it's about.
+// `subject` is the id of the earthquake or the tremor that it's about.
 pub data Notice { at: Moment, subject: Text, news: News }
 pub Notice is store.Row { subject as "quake" }
 
-// A merge's or a withdrawal's notice is about no one thread.
+// The earthquake's thread that it opens or corrects.
 pub fn Notice.thread(self) -> ThreadKey? {
   (:opened(town, _) | :corrected(town, _, _)) = @news else return none
   (@subject, town)
+}
+
+pub fn Notice.tremor(self) -> Text? {
+  if @news is :unconfirmed(_, _, _) { @subject } else { none }
 }
 
 pub data NoticeIndexes {
@@ -131,7 +186,7 @@ pub data NoticeIndexes {
 pub NoticeIndexes is store.Indexes<Int, Notice> {
   fn add_keys(edit self, number: Int, notice: Notice) {
     match notice.news {
-      :opened(town, _) | :corrected(town, _, _) => @by_town.add(town)
+      :opened(town, _) | :corrected(town, _, _) | :unconfirmed(town, _, _) => @by_town.add(town)
       :merged(_) | :withdrawn => @closings.add(number)
     }
 
@@ -162,6 +217,8 @@ pub type State {
   pub queued_sweeps: store.Table<Period, QueuedSweep> = store.Table(),
   pub threads: store.Table<ThreadKey, Thread> = store.Table(),
   pub rechecks: store.Table<ThreadKey, Recheck, store.InMemory, RecheckIndexes> = store.Table(),
+  pub tremors: store.Table<Text, Tremor, store.InMemory, TremorIndexes> = store.Table(),
+  pub tallies: store.Table<TallyKey, Tally, store.InMemory, TallyIndexes> = store.Table(),
   pub notices: store.Table<Int, Notice, store.InMemory, NoticeIndexes> = store.Table(),
   pub follows: store.Table<FollowKey, Follow> = store.Table(),
   pub witnesses: store.Table<(Text, Text), Witness> = store.Table(),
@@ -213,6 +270,8 @@ pub State is saved_state.Stored {
       queued_sweeps: _,
       threads,
       rechecks: _,
+      tremors,
+      tallies: _,
       notices,
       follows,
       witnesses,
@@ -259,6 +318,10 @@ pub State is saved_state.Stored {
       and threads.all_changes(before.threads, (_, was, now) => {
         was is none or was?.opened_by == now?.opened_by
       })
+      and tremors.all_changes(before.tremors, (_, was, now) => {
+        earlier = was else return true
+        now is some(later) and later.goes_on_from(earlier)
+      })
 
     kept_is_history_kept =
       tx.keeps_rule("a notice never changes, and a thread opens once", is_history_kept)
@@ -279,6 +342,11 @@ pub State is saved_state.Stored {
         notices.get(after.latest_notice()) is some(notice)
           and not before.notices.has(after.latest_notice())
           and notice.thread() == some(key)
+      })
+      and tremors.all_changes(before.tremors, (id, _, now) => {
+        now is some(tremor)
+          and not before.notices.has(tremor.told_by)
+          and notices.get(tremor.told_by)?.tremor() == some(id)
       })
 
     kept_is_news_true = tx.keeps_rule(
@@ -367,6 +435,11 @@ pub State is saved_state.Stored {
 
 // Whether a new notice says what has just happened. A correction has to be material.
 fn tells_of_change(before: State, after: State, number: Int, notice: Notice) -> Bool {
+  if notice.tremor() is some(id) {
+    tremor = after.tremors.get(id) else return false
+    return tremor.told_by == number and tells_of_tremor(before.tremors.get(id), tremor, notice)
+  }
+
   if before.quakes.get(notice.subject)?.standing != some(:listed) { return false }
   standing = after.quakes.get(notice.subject)?.standing
   match notice.news {
@@ -378,7 +451,22 @@ fn tells_of_change(before: State, after: State, number: Int, notice: Notice) -> 
       and picture.is_material_change(was, now)
     :merged(into) => standing == some(:merged(into))
     :withdrawn => standing == some(:withdrawn)
+    else => false
   }
+}
+
+fn tells_of_tremor(was: Tremor?, now: Tremor, notice: Notice) -> Bool {
+  was is none
+    and now.opened_by == now.told_by
+    and notice.news == :unconfirmed(now.town, none, now.told)
+}
+
+// A thread keeps its town, its time and what it covers for good.
+pub fn Tremor.goes_on_from(self, was: Tremor) -> Bool {
+  @town == was.town
+    and @covers == was.covers
+    and @opened_by == was.opened_by
+    and @told.felt_at == was.told.felt_at
 }
 
 // Whether this is the change that deletes the rows of a resident who has left. No request makes it.

@@ -248,3 +248,56 @@ test "a thread changes with a notice, and a notice tells of a real change" {
   repeated = Notice { at: second(0), subject: "gone", news: :withdrawn }
   expect broken_by("chief", state => state.notices.put(2, repeated)) == rule
 }
+
+// It was opened by notice 2.
+fn sample_tremor() -> Tremor {
+  Tremor {
+    town: "norcia",
+    covers: (second(-300), second(300)),
+    opened_by: 2,
+    told: TremorPicture { felt_at: second(0), residents: 3, average_strength: 4.0 },
+    told_by: 2,
+    told_at: second(0),
+  }
+}
+
+fn save_tremor(edit state: State, tremor: Tremor, news: News) {
+  state.notices.put(state.latest_notice() + 1, Notice { at: second(0), subject: "t", news })
+  state.tremors.put("t", tremor)
+}
+
+// Returns the rule that `user` would break by editing the sample tremor, with this notice.
+fn broken_by_tremor(user: Str, news: News, make_edit: fn(edit Tremor)) -> Text {
+  var before = sample_state(), tremor = Tremor { ..sample_tremor(), told_by: 3 }
+  save_tremor(edit before, sample_tremor(), :unconfirmed("norcia", none, tremor.told))
+  make_edit(edit tremor)
+  tx = saved_state.fake_tx(user, second(0), if user == "chief" { staff_role } else { 0 })
+  broken_in(tx, before, state => save_tremor(edit state, tremor, news))
+}
+
+test "an unconfirmed thread opens once, with a notice that gives its picture" {
+  rule = "a thread changes with a notice, and a notice tells of a real change"
+  tremor = sample_tremor()
+  opening = News.unconfirmed("norcia", none, tremor.told)
+  expect broken_by("ann", state => save_tremor(edit state, tremor, opening)) == ""
+  expect broken_by("ann", state => state.tremors.put("t", tremor)) == rule
+  wrong = each(
+    Tremor { ..tremor, town: "visso" },
+    Tremor { ..tremor, opened_by: 1 },
+    Tremor { ..tremor, told: TremorPicture { ..tremor.told, residents: 4 } },
+  )
+  expect broken_by("ann", state => save_tremor(edit state, wrong, opening)) == rule
+  expect broken_by_tremor("ann", opening, _ => {}) == rule
+}
+
+test "an unconfirmed thread keeps its town, its time and what it covers" {
+  part = each(0..4)
+  broken = broken_by_tremor("chief", :withdrawn, it => match part {
+    0 => it.town = "visso"
+    1 => it.told.felt_at = second(1)
+    2 => it.covers.1 = second(301)
+    else => it.opened_by = 3
+  })
+
+  expect broken == "a notice never changes, and a thread opens once"
+}

@@ -10,7 +10,8 @@ pub spec fn is_for(state: State, resident: Text, number: Int) -> Bool {
 }
 
 pub spec fn is_during(state: State, follow: Follow, number: Int) -> Bool {
-  state.notices.row(number)?.news is some(:opened(town, _) | :corrected(town, _, _))
+  news = state.notices.row(number)?.news else return false
+  news is :opened(town, _) | :corrected(town, _, _) | :unconfirmed(town, _, _)
     and follow.town == town
     and follow.after < number <= (follow.through else state.latest_notice())
 }

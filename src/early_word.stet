@@ -1,0 +1,58 @@
+// Opens a town's thread about shaking that no listed earthquake explains.
+import server/saved_state { Tx }
+import ./coverage
+import ./publishing { announce }
+import ./state { Period, ReportKey, slot_of, State, Tremor }
+import ./tallies
+
+// An opening takes this many residents, who felt it within `agreement` of the report that opens it.
+const min_residents = 3
+const agreement = 2m
+
+// A report that's posted later than this opens nothing.
+const freshness = 1h
+
+// Nor does one that was felt this close to an earthquake that its town has a thread about.
+const known_quake_reach = 5m
+
+// Call this in the change that posts the report, once it has been matched.
+pub fn open_if_due(edit state: State, edit tx: Tx, key: ReportKey) {
+  report = state.report(key)
+  (town, felt_at) = (report.town, report.shaking.felt_at)
+  if report.link is not none or report.shaking.posted_at - felt_at > freshness { return }
+
+  covers = coverage.uncovered_around(state, town, felt_at) else return
+  close_by = (max(covers.0, felt_at - agreement), min(covers.1, felt_at + agreement))
+  if knows_of_quake(state, town, felt_at) or not have_enough_felt(state, town, close_by) { return }
+
+  id = tx.new_id()
+  tallies.fill(edit state, id, town, covers)
+  told = tallies.picture_of(felt_at, tallies.levels_in(state, id))
+  opened_by = announce(edit state, id, :unconfirmed(town, none, told), tx.now)
+  tremor = Tremor { town, covers, opened_by, told, told_by: opened_by, told_at: tx.now }
+  state.tremors.insert(id, tremor)
+}
+
+// A thread that has been promised counts too, or a merge could leave a moment for a second to open.
+fn knows_of_quake(state: State, town: Str, time: Moment) -> Bool {
+  near = state.quakes.all_by(it => it.unmerged).from(time - known_quake_reach)
+  near.through(time + known_quake_reach).keys().any(id => {
+    state.threads.has((id, town)) or state.rechecks.get((id, town))?.is_promised == some(true)
+  })
+}
+
+// Whether enough residents have unexplained reports from that period. This looks at each resident
+// once for each slot, since one or two may have posted thousands.
+fn have_enough_felt(state: State, town: Str, period: Period) -> Bool {
+  (first, last) = period
+  var residents = Set<Text>(), slot = slot_of(first), resident = ""
+  while residents.size < min_residents {
+    ahead = state.reports.all_by(it => it.unexplained_by_town).after((town, slot, resident))
+    (key, next) = ahead.through((town, slot_of(last))).limit(1).to_list().first() else return false
+    (slot, resident) = (slot_of(next.shaking.felt_at), key.0)
+    own = state.reports.all_by(it => it.unexplained_by_town).from((town, slot, resident, first))
+    if own.through((town, slot, resident, last)).count() > 0 { residents.add(resident) }
+  }
+
+  true
+}

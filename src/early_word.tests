@@ -1,0 +1,104 @@
+// The numbered cases are those of the ticket that asked for unconfirmed threads.
+import json
+import tasks
+import server/scenarios { kill, start, TestClient, wait }
+import ./scenes { fate_of, follower, merge_quake, notices_of, put_quake, report, sign_up }
+import ./scenes { withdraw_quake }
+import ./valley { report_all, Valley, with_valley }
+
+with scenarios
+
+test "case 1: the third resident's report opens a thread, which outlasts a restart" {
+  with_valley(valley => {
+    Valley { chief, fan, ann, bob, cy, dee, t } = valley
+    ids = [
+      (ann, report(ann, "a", t, 3)),
+      (ann, report(ann, "a", t + 5s, 5)),
+      (bob, report(bob, "a", t + 10s, 4)),
+      (dee, report(dee, "b", t + 10s, 4)),
+    ]
+
+    wait(1s)
+    expect notices_of(fan) == []
+    last = report(cy, "a", t + 20s, 4)
+    expect notices_of(fan) == ["unconfirmed in a"]
+    notices = fan.get("/notices")
+    expect notices.json_at("items.0.picture")
+      == `{"felt_at":` + json.encode(t + 20s) + `,"residents":3,"average_strength":4.3}`
+    expect not notices.contains("quake") and not notices.contains(`"was"`)
+
+    for (resident, id) in ids { expect fate_of(resident, id) == "unexplained" }
+    expect fate_of(cy, last) == "unexplained"
+    clusters = chief.get("/clusters")
+    expect clusters.int_at("items.size") == 1 and clusters.int_at("items.0.reports") == 5
+
+    kill()
+    start([])
+    wait(1m)
+    expect fan.get("/notices").body == notices.body
+  })
+}
+
+test "case 2: a thread takes 3 residents within 2 minutes, and covers 5" {
+  with_valley(valley => {
+    Valley { fan, ann, bob, cy, dee, t, .. } = valley
+    report_all([ann, bob], t)
+    report_all([cy], t + 121s)
+    expect notices_of(fan) == []
+
+    report_all([dee], t + 120s)
+    expect fan.get("/notices").json_at("items.0.picture.felt_at") == json.encode(t + 120s)
+    expect fan.get("/notices").int_at("items.0.picture.residents") == 4
+
+    report_all([sign_up("eve")], t + 420s)
+    report_all([ann, bob], t + 421s)
+    expect notices_of(fan).size == 1
+    report_all([cy], t + 421s)
+    expect fan.get("/notices").int_at("items.1.picture.residents") == 3
+
+    report_all([ann, bob, cy], t - 2h, town: "far")
+    expect notices_of(fan) == ["unconfirmed in a", "unconfirmed in a"]
+  })
+}
+
+test "case 7: nothing opens within 5 minutes of an earthquake that the town has a thread about" {
+  with_valley(valley => {
+    Valley { chief, fan, ann, bob, cy, dee, t } = valley
+    valley.list_q()
+    report_all([ann], t)
+    wait(1s)
+    if each(false, true) { _ = withdraw_quake(chief, "q") }
+    earlier = notices_of(fan)
+    expect earlier[0] == "opened q"
+
+    for resident in [bob, cy, dee] {
+      expect fate_of(resident, report(resident, "a", t + 300s, 4)) == "unexplained"
+    }
+
+    expect notices_of(fan) == earlier
+    report_all([sign_up("eve")], t + 301s)
+    expect notices_of(fan) == earlier + ["unconfirmed in a"]
+    expect fan.get("/notices").int_at("items.{earlier.size}.picture.residents") == 4
+  })
+}
+
+test "a report opens a thread only if it's posted within an hour" {
+  with_valley(valley => {
+    Valley { fan, ann, bob, cy, .. } = valley
+    felt_at = Clock.now() - 1h
+    report_all([ann, bob, cy], felt_at - 1s)
+    expect notices_of(fan) == []
+    report_all([ann], felt_at + 10s)
+    expect notices_of(fan) == ["unconfirmed in a"]
+  })
+}
+
+test "residents who report at the same time open one thread" {
+  with_valley(valley => {
+    Valley { fan, ann, bob, cy, dee, t, .. } = valley
+    crowd = [ann, bob, cy, dee, fan]
+    _ = simulate(only: [], () => tasks.map_index(5, i => report(crowd[i], "a", t + 1s * i, 4)))
+    expect notices_of(fan) == ["unconfirmed in a"]
+    expect fan.get("/notices").int_at("items.0.picture.residents") == 3
+  })
+}

@@ -1,0 +1,75 @@
+// Keeps count of each resident's reports that an unconfirmed thread covers. So neither posting a
+// report nor reading the thread has to go through the others.
+import ./coverage
+import ./picture { Level, TremorPicture }
+import ./state { Period, Report, slot_of, State, Tally }
+
+// Counts the reports that a new thread covers.
+pub fn fill(edit state: State, id: Str, town: Str, covers: Period) {
+  (first, last) = covers
+  var found = Map<Text, Tally>()
+  unexplained = state.reports.all_by(it => it.unexplained_by_town)
+  for row in unexplained.from((town, slot_of(first))).through((town, slot_of(last))) {
+    report = row.value()
+    if first <= report.shaking.felt_at <= last {
+      count(edit found.get_or_insert(row.key().0, Tally {}), report, 1)
+    }
+  }
+
+  linked = state.reports.all_by(it => it.linked_by_town)
+  for row in linked.from((town, first)).through((town, last)) {
+    count(edit found.get_or_insert(row.key().0, Tally {}), row.value(), 1)
+  }
+
+  for resident, tally in found { state.tallies.insert((id, resident), tally) }
+}
+
+// Call this whenever a report is added, removed or given another link.
+pub fn update(edit state: State, resident: Str, was: Report?, now: Report?) {
+  if was is some(before) and now is some(after) and before.link?.quake == after.link?.quake {
+    return
+  }
+
+  report = (was else now) else return
+  (id, _) = coverage.thread_at(state, report.town, report.shaking.felt_at) else return
+  var tally = state.tallies.get((id, resident)) else Tally {}
+  if was is some(before) { count(edit tally, before, -1) }
+  if now is some(after) { count(edit tally, after, 1) }
+  if tally == Tally {} {
+    state.tallies.remove((id, resident))
+  } else {
+    state.tallies.put((id, resident), tally)
+  }
+}
+
+fn count(edit tally: Tally, report: Report, change: Int) {
+  if report.link is some(link) {
+    add_to(edit tally.assigned, copy link.quake, change)
+  } else {
+    add_to(edit tally.unexplained, Int(report.shaking.strength), change)
+  }
+}
+
+fn add_to<K: Key + Copy + Owned>(edit counts: Map<K, Int>, key: K, change: Int) {
+  total = (counts.get(key) else 0) + change
+  if total == 0 { _ = counts.swap_remove(key) } else { counts[key] = total }
+}
+
+// The strengths of each resident's strongest unexplained report, weakest first.
+pub fn levels_in(state: State, id: Str) -> List<Level> {
+  var levels = List<Level>()
+  for strength in 1..=12 {
+    residents = state.tallies.count_by(it => it.by_level, (id, strength))
+    if residents > 0 { levels.push(Level { strength, residents }) }
+  }
+
+  levels
+}
+
+pub fn picture_of(felt_at: Moment, levels: [Level]) -> TremorPicture {
+  TremorPicture {
+    felt_at,
+    residents: levels.sum(level => level.residents),
+    average_strength: picture.average_strength(levels),
+  }
+}

@@ -1,0 +1,53 @@
+// The setting of the scenes about unconfirmed threads. It has README.md's formulas, the neighbors
+// "a" and "b", and a town that's "far" away.
+import json
+import server/scenarios { TestClient }
+import ./matching { Formulas, Strength }
+import ./scenes { follower, log_in, put_formulas, put_town, report, sign_up, with_server }
+
+// Fan follows "a" and "far". `t` is a whole second, 10 minutes ago.
+pub data Valley {
+  chief: TestClient,
+  fan: TestClient,
+  ann: TestClient,
+  bob: TestClient,
+  cy: TestClient,
+  dee: TestClient,
+  t: Moment,
+}
+
+pub fn with_valley(scene: fn(Valley)) {
+  with_server(() => {
+    chief = log_in("chief")
+    _ = put_formulas(chief, Formulas {
+      travel_seconds: "sqrt(distance^2 + depth^2) / 3.5",
+      expected_strength: "1.5 + 1.5 * magnitude - 3 * log10(sqrt(distance^2 + depth^2) + 10)",
+      mismatch: "abs(lag) / 120 + abs(felt - expected) / 4",
+      window_seconds: 600,
+    })
+
+    for (town, latitude) in [("a", 0.0), ("b", 0.1)] { _ = put_town(chief, town, latitude) }
+    _ = chief.put("/towns/far", `{"name":"Far","latitude":40,"longitude":40}`)
+    fan = follower("fan", "a")
+    _ = fan.put("/follows/far", "")
+    (ann, bob, cy, dee) = (sign_up("ann"), sign_up("bob"), sign_up("cy"), sign_up("dee"))
+    t = Moment.from_seconds(Clock.now().seconds()) - 10m
+    scene(Valley { chief, fan, ann, bob, cy, dee, t })
+  })
+}
+
+// Lists "q", which began under "a" at `t`.
+pub fn Valley.list_q(self) {
+  quake = json.object().put("began_at", @t).put("latitude", 0).put("longitude", 0)
+  expect @chief.put("/quakes/q", quake.put("depth_km", 9).put("magnitude", 4).finish()).status()
+    == 201
+}
+
+pub fn report_all(
+  residents: [TestClient],
+  felt_at: Moment,
+  strength: Strength = 4,
+  town: Str = "a",
+) {
+  for resident in residents { _ = report(resident, town, felt_at, strength) }
+}
