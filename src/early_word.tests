@@ -4,7 +4,7 @@ import tasks
 import server/scenarios { kill, start, TestClient, wait }
 import ./scenes { fate_of, follower, merge_quake, notices_of, put_quake, report, sign_up }
 import ./scenes { withdraw_quake }
-import ./valley { report_all, Valley, with_valley }
+import ./valley { report_all, threads_in, threads_of_a, Valley, with_valley }
 
 with scenarios
 
@@ -27,7 +27,18 @@ test "case 1: the third resident's report opens a thread, which outlasts a resta
       == `{"felt_at":` + json.encode(t + 20s) + `,"residents":3,"average_strength":4.3}`
     expect not notices.contains("quake") and not notices.contains(`"was"`)
 
-    for (resident, id) in ids { expect fate_of(resident, id) == "unexplained" }
+    id = notices.text_at("items.0.tremor")
+    thread = `"tremor":{"id":"`
+      + id
+      + `","felt_at":`
+      + json.encode(t + 20s)
+      + `,"status":"unconfirmed"},"residents":3,"average_strength":4.3,"strengths":`
+      + `[{"strength":4,"residents":2},{"strength":5,"residents":1}],"is_updating":false}]`
+    expect fan.get("/towns/a/threads").json_at("items") == `[{` + thread
+    expect chief.get("/tremors").json_at("items") == `[{"town":"a",` + thread
+    expect ann.get("/tremors").status() == 403
+
+    for (resident, own) in ids { expect fate_of(resident, own) == "unexplained" }
     expect fate_of(cy, last) == "unexplained"
     clusters = chief.get("/clusters")
     expect clusters.int_at("items.size") == 1 and clusters.int_at("items.0.reports") == 5
@@ -36,6 +47,7 @@ test "case 1: the third resident's report opens a thread, which outlasts a resta
     start([])
     wait(1m)
     expect fan.get("/notices").body == notices.body
+    expect fan.get("/towns/a/threads").json_at("items") == `[{` + thread
   })
 }
 
@@ -51,10 +63,12 @@ test "case 2: a thread takes 3 residents within 2 minutes, and covers 5" {
     expect fan.get("/notices").int_at("items.0.picture.residents") == 4
 
     report_all([sign_up("eve")], t + 420s)
+    expect threads_of_a(fan) == ["unconfirmed 5 4.0"]
     report_all([ann, bob], t + 421s)
     expect notices_of(fan).size == 1
     report_all([cy], t + 421s)
     expect fan.get("/notices").int_at("items.1.picture.residents") == 3
+    expect threads_of_a(fan) == ["unconfirmed 3 4.0", "unconfirmed 5 4.0"]
 
     report_all([ann, bob, cy], t - 2h, town: "far")
     expect notices_of(fan) == ["unconfirmed in a", "unconfirmed in a"]
@@ -100,5 +114,28 @@ test "residents who report at the same time open one thread" {
     _ = simulate(only: [], () => tasks.map_index(5, i => report(crowd[i], "a", t + 1s * i, 4)))
     expect notices_of(fan) == ["unconfirmed in a"]
     expect fan.get("/notices").int_at("items.0.picture.residents") == 3
+    expect threads_of_a(fan) == ["unconfirmed 5 4.0"]
+  })
+}
+
+test "a town's list has both kinds of thread by when they opened, and staff's has every town's" {
+  with_valley(valley => {
+    Valley { chief, fan, ann, bob, cy, t, .. } = valley
+    report_all([ann, bob, cy], t + 6m, 5)
+    valley.list_q()
+    report_all([ann], t)
+    wait(1s)
+    report_all([ann, bob, cy], t, 6, town: "far")
+    report_all([ann, bob, cy], t - 6m, 7)
+    expect threads_of_a(fan) == ["unconfirmed 3 7.0", "q 1 4.0", "unconfirmed 3 5.0"]
+    expect threads_in(chief.get("/tremors"))
+      == ["unconfirmed 3 7.0", "unconfirmed 3 6.0", "unconfirmed 3 5.0"]
+
+    for (reader, path) in [(fan, "/towns/a/threads"), (chief, "/tremors")] {
+      first = reader.get("{path}?limit=2")
+      rest = reader.get("{path}?cursor={first.text_at("next")}")
+      expect threads_in(first) + threads_in(rest) == threads_in(reader.get(path))
+      expect rest.int_at("items.size") == 1 and rest.json_at("next") == "null"
+    }
   })
 }

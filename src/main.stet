@@ -23,6 +23,7 @@ import ./state { database, staff_role }
 import ./sweeps
 import ./threads
 import ./towns
+import ./tremors
 
 fn add_routes(edit router: http.Router<Text>) {
   accounts.add_routes(edit router)
@@ -34,6 +35,7 @@ fn add_routes(edit router: http.Router<Text>) {
   threads.add_routes(edit router)
   notices.add_routes(edit router)
   clusters.add_routes(edit router)
+  tremors.add_routes(edit router)
   router.health("/healthz", () => true)
   sweeps.run_in_background(edit router)
   publishing.run_in_background(edit router)

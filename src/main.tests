@@ -27,6 +27,7 @@ fn set_up_customer(name: Str) -> Customer {
     staff: [chief],
     staff_only: [
       "PUT /towns/:town", "/staff/*", "PUT /formulas", "PUT POST /quakes/*", "/clusters/*",
+      "/tremors/*",
     ],
     leavers: [(spare, spare.new_request("POST", "/logout", ""))],
   }

@@ -120,22 +120,29 @@ pub RecheckIndexes is store.Indexes<ThreadKey, Recheck> {
   fn add_keys(edit self, _key: ThreadKey, recheck: Recheck) { @due.add(recheck.due) }
 }
 
+pub type TremorStatus = unconfirmed | confirmed | retracted
+
 // A town's thread about shaking that no listed earthquake explained. Its key is its own id.
 // `opened_by` and `told_by` are the numbers of its first and latest notices.
 pub data Tremor {
   town: Text,
   covers: Period,
+  status: TremorStatus = :unconfirmed,
   opened_by: Int,
   told: TremorPicture,
   told_by: Int,
   told_at: Moment,
 }
 
-pub data TremorIndexes { by_start: store.Index<(Text, Moment)> }  // the town, and `covers.0`
+pub data TremorIndexes {
+  by_start: store.Index<(Text, Moment)>,  // the town, and `covers.0`
+  unconfirmed: store.Index<Int>,          // by `opened_by`
+}
 
 pub TremorIndexes is store.Indexes<Text, Tremor> {
   fn add_keys(edit self, _id: Text, tremor: Tremor) {
     @by_start.add((tremor.town, tremor.covers.0))
+    if tremor.status is :unconfirmed { @unconfirmed.add(tremor.opened_by) }
   }
 }
 
@@ -190,7 +197,7 @@ pub NoticeIndexes is store.Indexes<Int, Notice> {
       :merged(_) | :withdrawn => @closings.add(number)
     }
 
-    if notice.news is :opened(town, _) { @openings.add(town) }
+    if notice.news is :opened(town, _) | :unconfirmed(town, none, _) { @openings.add(town) }
   }
 }
 
@@ -234,6 +241,10 @@ pub fn State.town(self, id: Str) -> Town { @towns.get(id) else panic("towns are 
 
 pub fn State.quake(self, id: Str) -> Quake {
   @quakes.get(id) else panic("quakes are never removed")
+}
+
+pub fn State.tremor(self, id: Str) -> Tremor {
+  @tremors.get(id) else panic("tremors are never removed")
 }
 
 pub fn State.report(self, key: ReportKey) -> Report {
@@ -457,6 +468,7 @@ fn tells_of_change(before: State, after: State, number: Int, notice: Notice) -> 
 
 fn tells_of_tremor(was: Tremor?, now: Tremor, notice: Notice) -> Bool {
   was is none
+    and now.status is :unconfirmed
     and now.opened_by == now.told_by
     and notice.news == :unconfirmed(now.town, none, now.told)
 }

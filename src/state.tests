@@ -284,6 +284,7 @@ test "an unconfirmed thread opens once, with a notice that gives its picture" {
   wrong = each(
     Tremor { ..tremor, town: "visso" },
     Tremor { ..tremor, opened_by: 1 },
+    Tremor { ..tremor, status: :confirmed },
     Tremor { ..tremor, told: TremorPicture { ..tremor.told, residents: 4 } },
   )
   expect broken_by("ann", state => save_tremor(edit state, wrong, opening)) == rule

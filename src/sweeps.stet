@@ -58,6 +58,18 @@ pub fn updating_since(state: State, quake: Quake) -> Moment? {
   (begun.map(it => it.1.since) + queued.map(it => it.1.since)).min()
 }
 
+// Whether a sweep has yet to finish with the reports that were felt in that period.
+pub fn will_rematch(state: State, felt: Period) -> Bool {
+  claim if not result {
+    every key: ReportKey {
+      if was_felt_in(state, key, felt.0, felt.1) { not fits.is_waiting(state, key) }
+    }
+  }
+
+  state.sweeps.all().to_list().any(((period, sweep)) => overlap((sweep.next.0, period.1), felt))
+    or not queued_in(state, felt).is_empty()
+}
+
 // Sweeps the reports that an earthquake could explain, which was said to begin at one time, and now
 // is at another.
 pub fn around(edit state: State, one: Moment, other: Moment, now: Moment, batch: Int) {

@@ -12,32 +12,39 @@ import ./publishing
 import ./quakes { QuakeView }
 import ./specs/summaries { is_summary }
 import ./specs/told { is_in_order, knows_of }
-import ./state { database, State }
+import ./state { database, State, Tremor, TremorStatus }
 import ./sweeps
+import ./tallies
 
 pub fn add_routes(edit router: http.Router<Text>) {
   router.read("GET /towns/:town/threads", list)
   router.read("GET /towns/:town/threads/:quake", show)
 }
 
+pub data TremorView { id: Text, felt_at: Moment, status: TremorStatus }
+
+// It has `quake` and `distance_km`, or else `tremor`. Only staff's list needs `town`.
+//
 // The summary is of the reports as they are now, so it can be ahead of the thread's last notice.
 // While `is_updating`, reports that could change it are being matched again.
 pub data ThreadView {
-  quake: QuakeView,
-  distance_km: F64,
+  town: Text? = none,
+  quake: QuakeView? = none,
+  distance_km: F64? = none,
+  tremor: TremorView? = none,
   residents: Int,
-  average_strength: AverageStrength?,
+  average_strength: AverageStrength??,  // It's null, and not left out, if nobody counts.
   strengths: List<Level>,
   is_updating: Bool,
 }
 
-pub ThreadView is Json { writes_null = true }
+pub ThreadView is Json
 
 fn view_of(state: State, town: Str, id: Str) -> ThreadView {
-  claim result.quake.id == id and state.quakes.row(id) is not none
+  claim result.quake is some(shown) and shown.id == id and state.quakes.row(id) is not none
   claim is_summary(state, town, id, result.strengths)
   claim result.residents == result.strengths.sum(level => level.residents)
-  claim picture.is_average(result.average_strength, result.strengths)
+  claim result.average_strength is some(average) and picture.is_average(average, result.strengths)
 
   quake = state.quake(id)
   strengths = publishing.levels_in(state, town, id, quake)
@@ -46,9 +53,22 @@ fn view_of(state: State, town: Str, id: Str) -> ThreadView {
     quake: QuakeView(id, quake),
     distance_km: quake.source.epicenter.km_to(state.town(town).center).round(),
     residents: summary.residents,
-    average_strength: summary.average_strength,
+    average_strength: some(summary.average_strength),
     strengths,
     is_updating: sweeps.updating_since(state, quake) is not none,
+  }
+}
+
+pub fn tremor_view_of(state: State, id: Str) -> ThreadView {
+  Tremor { covers, status, told, .. } = state.tremor(id)
+  strengths = tallies.levels_in(state, id)
+  summary = tallies.picture_of(told.felt_at, strengths)
+  ThreadView {
+    tremor: TremorView { id, felt_at: told.felt_at, status },
+    residents: summary.residents,
+    average_strength: some(summary.average_strength),
+    strengths,
+    is_updating: sweeps.will_rematch(state, covers),
   }
 }
 
@@ -78,6 +98,7 @@ fn page_of(state: State, resident: Str, town: Str, paging: Paging) -> Listing<Th
   latest_first = state.notices.all_with_key(it => it.openings, town).reversed()
   Listing(latest_first.page<ThreadView>(paging.cursor, paging.limit, (_, opening) => {
     id = opening.subject
+    if opening.news is :unconfirmed(_, _, _) { return tremor_view_of(state, id) }
     if state.quake(id).standing is :merged(_) { none } else { view_of(state, town, id) }
   }))
 }
@@ -87,7 +108,9 @@ fn show(caller: SignedIn<Text>, town: TownId, quake: QuakeId) -> ThreadView {
 }
 
 pub fn find(state: State, resident: Str, town: Str, id: Str) -> ThreadView {
-  claim if succeeds and is_in_order(state) { knows_of(state, resident, result.quake.id) }
+  claim if succeeds and is_in_order(state) {
+    result.quake is some(shown) and knows_of(state, resident, shown.id)
+  }
 
   check_follows(state, resident, town)
   _ = error.found(state.threads.get((id, town)))

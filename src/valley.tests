@@ -1,7 +1,7 @@
 // The setting of the scenes about unconfirmed threads. It has README.md's formulas, the neighbors
 // "a" and "b", and a town that's "far" away.
 import json
-import server/scenarios { TestClient }
+import server/scenarios { Reply, TestClient }
 import ./matching { Formulas, Strength }
 import ./scenes { follower, log_in, put_formulas, put_town, report, sign_up, with_server }
 
@@ -42,6 +42,17 @@ pub fn Valley.list_q(self) {
   expect @chief.put("/quakes/q", quake.put("depth_km", 9).put("magnitude", 4).finish()).status()
     == 201
 }
+
+// Each thread in a list, as its earthquake or its status, its residents and their average.
+pub fn threads_in(list: Reply) -> List<Text> {
+  List.filled_by(list.int_at("items.size"), i => {
+    is_tremor = list.json_at("items.{i}").contains(`"tremor"`)
+    about = list.text_at(if is_tremor { "items.{i}.tremor.status" } else { "items.{i}.quake.id" })
+    "{about} {list.int_at("items.{i}.residents")} {list.json_at("items.{i}.average_strength")}"
+  })
+}
+
+pub fn threads_of_a(reader: TestClient) -> List<Text> { threads_in(reader.get("/towns/a/threads")) }
 
 pub fn report_all(
   residents: [TestClient],
