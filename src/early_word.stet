@@ -1,8 +1,12 @@
-// Opens a town's thread about shaking that no listed earthquake explains.
+// Opens a town's thread about shaking that no listed earthquake explains, and corrects it.
+import server/http
+import server/jobs
 import server/saved_state { Tx }
 import ./coverage
-import ./publishing { announce }
-import ./state { Period, ReportKey, slot_of, State, Tremor }
+import ./picture
+import ./publishing { announce, quiet_time }
+import ./state { database, Period, ReportKey, slot_of, State, Tremor, TremorRecheck }
+import ./sweeps
 import ./tallies
 
 // An opening takes this many residents, who felt it within `agreement` of the report that opens it.
@@ -14,6 +18,16 @@ const freshness = 1h
 
 // Nor does one that was felt this close to an earthquake that its town has a thread about.
 const known_quake_reach = 5m
+
+pub fn run_in_background(edit router: http.Router<Text>) {
+  router.background(() => {
+    jobs.when_due(
+      database,
+      state => state.tremor_rechecks.times(it => it.due),
+      (state, tx, id) => { recheck(edit state, id, tx.now) },
+    )
+  })
+}
 
 // Call this in the change that posts the report, once it has been matched.
 pub fn open_if_due(edit state: State, edit tx: Tx, key: ReportKey) {
@@ -55,4 +69,26 @@ fn have_enough_felt(state: State, town: Str, period: Period) -> Bool {
   }
 
   true
+}
+
+// Call this in any change that may alter the thread's picture.
+pub fn recheck_soon(edit state: State, id: Str, tremor: Tremor) {
+  if tremor.status is not :unconfirmed or state.tremor_rechecks.has(id) { return }
+  state.tremor_rechecks.insert(id, TremorRecheck { due: tremor.told_at + quiet_time })
+}
+
+pub fn recheck(edit state: State, id: Str, now: Moment) {
+  state.tremor_rechecks.remove(id)
+  tremor = state.tremor(id)
+  if tremor.status is not :unconfirmed { return }
+
+  // Halfway through a sweep, the tallies would call for news that's soon wrong.
+  if sweeps.will_rematch(state, tremor.covers) {
+    return state.tremor_rechecks.insert(id, TremorRecheck { due: now + 1s })
+  }
+
+  told = tallies.picture_of(tremor.told.felt_at, tallies.levels_in(state, id))
+  if not picture.is_material_for_tremor(tremor.told, told) { return }
+  told_by = announce(edit state, id, :unconfirmed(tremor.town, tremor.told, told), now)
+  state.tremors.put(id, Tremor { ..tremor, told, told_by, told_at: now })
 }

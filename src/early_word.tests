@@ -139,3 +139,28 @@ test "a town's list has both kinds of thread by when they opened, and staff's ha
     }
   })
 }
+
+test "small changes add up to a correction, 30 seconds on, and removing reports retracts nothing" {
+  with_valley(valley => {
+    Valley { fan, ann, bob, cy, t, .. } = valley
+    report_all([ann, bob, cy], t)
+    report_all([ann], t, 6)
+    wait(1m)
+    expect notices_of(fan).size == 1
+    report_all([bob], t, 5)
+    wait(1s)
+    correction = fan.get("/notices")
+    expect correction.json_at("items.1.was") == correction.json_at("items.0.picture")
+    expect correction.json_at("items.1.picture.average_strength") == "5.0"
+    expect correction.text_at("items.1.tremor") == correction.text_at("items.0.tremor")
+
+    _ = ann.delete("/reports/{ann.get("/reports").text_at("items.0.id")}")
+    expect threads_of_a(fan) == ["unconfirmed 3 4.3"]
+    for resident in [ann, bob, cy] { expect resident.delete("/me").status() == 204 }
+    wait(27s)
+    expect notices_of(fan).size == 2
+    wait(5s)
+    expect fan.get("/notices").json_at("items.2.picture.average_strength") == "null"
+    expect threads_of_a(fan) == ["unconfirmed 0 null"]
+  })
+}

@@ -20,18 +20,31 @@ pub fn is_material_change(told: Picture, now: Picture) -> Bool {
   claim if told == now { not result }
   claim if (told.average_strength is none) != (now.average_strength is none) { result }
 
-  (fewer, more) = (min(told.residents, now.residents), max(told.residents, now.residents))
-  is_crowd_different = more >= 2 * fewer and more - fewer >= 10
-  is_strength_different = match (told.average_strength, now.average_strength) {
+  is_crowd_different(told.residents, now.residents)
+    or is_strength_different(told.average_strength, now.average_strength)
+    or max(told.magnitude, now.magnitude) - min(told.magnitude, now.magnitude) >= 0.5
+    or max(told.began_at, now.began_at) - min(told.began_at, now.began_at) >= 1m
+}
+
+pub fn is_material_for_tremor(told: TremorPicture, now: TremorPicture) -> Bool {
+  claim if told == now { not result }
+  claim if (told.average_strength is none) != (now.average_strength is none) { result }
+
+  is_crowd_different(told.residents, now.residents)
+    or is_strength_different(told.average_strength, now.average_strength)
+}
+
+fn is_crowd_different(told: Size, now: Size) -> Bool {
+  (fewer, more) = (min(told, now), max(told, now))
+  more >= 2 * fewer and more - fewer >= 10
+}
+
+fn is_strength_different(told: AverageStrength?, now: AverageStrength?) -> Bool {
+  match (told, now) {
     (some(a), some(b)) => max(a, b) - min(a, b) >= 1
     (none, none) => false
     else => true
   }
-
-  is_crowd_different
-    or is_strength_different
-    or max(told.magnitude, now.magnitude) - min(told.magnitude, now.magnitude) >= 0.5
-    or max(told.began_at, now.began_at) - min(told.began_at, now.began_at) >= 1m
 }
 
 // How many residents felt one strength.

@@ -10,6 +10,17 @@ fn is_material(now: Picture) -> Bool {
   is_material_change(told, now)
 }
 
+fn of_tremor(picture: Picture) -> TremorPicture {
+  Picture { began_at, residents, average_strength, .. } = picture
+  TremorPicture { felt_at: began_at, residents, average_strength }
+}
+
+test "an unconfirmed thread has the same thresholds for residents and strength" {
+  average_strength = each(none, some(AverageStrength.units(49)), some(AverageStrength.units(50)))
+  now = Picture { ..told, residents: each(10, 11, 39, 40), average_strength }
+  expect is_material_for_tremor(of_tremor(told), of_tremor(now)) == is_material(now)
+}
+
 test "each part of the picture has its threshold, in both directions" {
   expect not is_material(told)
   expect not is_material(Picture { ..told, residents: each(11, 39) })

@@ -9,7 +9,7 @@ import ./state { database, News, Notice, Quake, Recheck, ReportKey, State, Threa
 import ./sweeps
 
 // While reports pour in, a thread's notices are at least this far apart.
-const quiet_time = 30s
+pub const quiet_time = 30s
 
 // An opening may wait 10 seconds for sweeps. This leaves one for the job to be late.
 const longest_wait = 9s

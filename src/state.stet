@@ -162,6 +162,15 @@ pub TallyIndexes is store.Indexes<TallyKey, Tally> {
   }
 }
 
+// A tremor's tallies have changed since it was last looked at. Its key is the tremor's id.
+pub data TremorRecheck { due: Moment }
+
+pub data TremorRecheckIndexes { due: store.Due }
+
+pub TremorRecheckIndexes is store.Indexes<Text, TremorRecheck> {
+  fn add_keys(edit self, _id: Text, recheck: TremorRecheck) { @due.add(recheck.due) }
+}
+
 pub type News =
   | opened(town: Text, picture: Picture)
   | corrected(town: Text, was: Picture, picture: Picture)
@@ -226,6 +235,8 @@ pub type State {
   pub rechecks: store.Table<ThreadKey, Recheck, store.InMemory, RecheckIndexes> = store.Table(),
   pub tremors: store.Table<Text, Tremor, store.InMemory, TremorIndexes> = store.Table(),
   pub tallies: store.Table<TallyKey, Tally, store.InMemory, TallyIndexes> = store.Table(),
+  pub tremor_rechecks: store.Table<Text, TremorRecheck, store.InMemory, TremorRecheckIndexes> =
+    store.Table(),
   pub notices: store.Table<Int, Notice, store.InMemory, NoticeIndexes> = store.Table(),
   pub follows: store.Table<FollowKey, Follow> = store.Table(),
   pub witnesses: store.Table<(Text, Text), Witness> = store.Table(),
@@ -283,6 +294,7 @@ pub State is saved_state.Stored {
       rechecks: _,
       tremors,
       tallies: _,
+      tremor_rechecks: _,
       notices,
       follows,
       witnesses,
@@ -467,10 +479,15 @@ fn tells_of_change(before: State, after: State, number: Int, notice: Notice) -> 
 }
 
 fn tells_of_tremor(was: Tremor?, now: Tremor, notice: Notice) -> Bool {
-  was is none
+  is_due = if was is some(earlier) {
+    picture.is_material_for_tremor(earlier.told, now.told)
+  } else {
+    now.opened_by == now.told_by
+  }
+
+  is_due
     and now.status is :unconfirmed
-    and now.opened_by == now.told_by
-    and notice.news == :unconfirmed(now.town, none, now.told)
+    and notice.news == :unconfirmed(now.town, was?.told, now.told)
 }
 
 // A thread keeps its town, its time and what it covers for good.

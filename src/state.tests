@@ -302,3 +302,13 @@ test "an unconfirmed thread keeps its town, its time and what it covers" {
 
   expect broken == "a notice never changes, and a thread opens once"
 }
+
+test "an unconfirmed thread's correction is material, and says what it was" {
+  rule = "a thread changes with a notice, and a notice tells of a real change"
+  was = sample_tremor().told
+  (slight, great) = (TremorPicture { ..was, residents: 4 }, TremorPicture { ..was, residents: 13 })
+  expect broken_by_tremor("", :unconfirmed("norcia", was, great), it => it.told = great) == ""
+  expect broken_by_tremor("", :unconfirmed("norcia", was, slight), it => it.told = slight) == rule
+  expect broken_by_tremor("", :unconfirmed("norcia", slight, great), it => it.told = great) == rule
+  expect broken_by_tremor("", :unconfirmed("norcia", none, great), it => it.told = great) == rule
+}

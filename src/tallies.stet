@@ -1,6 +1,7 @@
 // Keeps count of each resident's reports that an unconfirmed thread covers. So neither posting a
 // report nor reading the thread has to go through the others.
 import ./coverage
+import ./early_word
 import ./picture { Level, TremorPicture }
 import ./state { Period, Report, slot_of, State, Tally }
 
@@ -31,8 +32,9 @@ pub fn update(edit state: State, resident: Str, was: Report?, now: Report?) {
   }
 
   report = (was else now) else return
-  (id, _) = coverage.thread_at(state, report.town, report.shaking.felt_at) else return
+  (id, tremor) = coverage.thread_at(state, report.town, report.shaking.felt_at) else return
   var tally = state.tallies.get((id, resident)) else Tally {}
+  earlier = say_of(tally)
   if was is some(before) { count(edit tally, before, -1) }
   if now is some(after) { count(edit tally, after, 1) }
   if tally == Tally {} {
@@ -40,7 +42,12 @@ pub fn update(edit state: State, resident: Str, was: Report?, now: Report?) {
   } else {
     state.tallies.put((id, resident), tally)
   }
+
+  if say_of(tally) != earlier { early_word.recheck_soon(edit state, id, tremor) }
 }
+
+// All that a resident's tally adds to the thread. Most of their repeats leave it as it is.
+fn say_of(tally: Tally) -> Int? { tally.strongest() }
 
 fn count(edit tally: Tally, report: Report, change: Int) {
   if report.link is some(link) {
