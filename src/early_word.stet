@@ -1,4 +1,5 @@
-// Opens a town's thread about shaking that no listed earthquake explains, and corrects it.
+// Opens a town's thread about shaking that no listed earthquake explains, corrects it, and
+// confirms it once an earthquake does.
 import server/http
 import server/jobs
 import server/saved_state { Tx }
@@ -45,6 +46,9 @@ pub fn open_if_due(edit state: State, edit tx: Tx, key: ReportKey) {
   opened_by = announce(edit state, id, :unconfirmed(town, none, told), tx.now)
   tremor = Tremor { town, covers, opened_by, told, told_by: opened_by, told_at: tx.now }
   state.tremors.insert(id, tremor)
+
+  // Most of those whom it covers may be assigned already.
+  if tallies.is_mostly_assigned(state, id) { recheck_soon(edit state, id, tremor) }
 }
 
 // A thread that has been promised counts too, or a merge could leave a moment for a second to open.
@@ -71,10 +75,17 @@ fn have_enough_felt(state: State, town: Str, period: Period) -> Bool {
   true
 }
 
-// Call this in any change that may alter the thread's picture.
+// Call this in any change that may alter the thread's picture, or confirm it.
 pub fn recheck_soon(edit state: State, id: Str, tremor: Tremor) {
-  if tremor.status is not :unconfirmed or state.tremor_rechecks.has(id) { return }
-  state.tremor_rechecks.insert(id, TremorRecheck { due: tremor.told_at + quiet_time })
+  if tremor.status is not :unconfirmed { return }
+  due = if tallies.is_mostly_assigned(state, id) {
+    Moment.epoch()
+  } else {
+    tremor.told_at + quiet_time
+  }
+
+  if state.tremor_rechecks.get(id) is some(waiting) and waiting.due <= due { return }
+  state.tremor_rechecks.put(id, TremorRecheck { due })
 }
 
 pub fn recheck(edit state: State, id: Str, now: Moment) {
@@ -87,8 +98,22 @@ pub fn recheck(edit state: State, id: Str, now: Moment) {
     return state.tremor_rechecks.insert(id, TremorRecheck { due: now + 1s })
   }
 
+  if tallies.is_mostly_assigned(state, id) { return confirm(edit state, id, tremor, now) }
+
   told = tallies.picture_of(tremor.told.felt_at, tallies.levels_in(state, id))
   if not picture.is_material_for_tremor(tremor.told, told) { return }
+
+  // It was looked at early, for a confirmation that has come to nothing.
+  if now < tremor.told_at + quiet_time { return recheck_soon(edit state, id, tremor) }
   told_by = announce(edit state, id, :unconfirmed(tremor.town, tremor.told, told), now)
   state.tremors.put(id, Tremor { ..tremor, told, told_by, told_at: now })
+}
+
+fn confirm(edit state: State, id: Str, tremor: Tremor, now: Moment) {
+  quake = tallies.leading_quake(state, id) else panic("most of the residents are assigned")
+  if state.quake(quake).standing is not :listed { panic("a sweep frees a closed quake's reports") }
+
+  told_by = announce(edit state, id, :confirmed(tremor.town, quake), now)
+  state.tremors.put(id, Tremor { ..tremor, status: :confirmed, told_by, told_at: now })
+  publishing.promise(edit state, (quake, tremor.town), now)
 }

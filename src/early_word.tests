@@ -164,3 +164,75 @@ test "small changes add up to a correction, 30 seconds on, and removing reports 
     expect threads_of_a(fan) == ["unconfirmed 0 null"]
   })
 }
+
+test "case 3: a confirmation reaches past followers, who then hear of the withdrawal" {
+  with_valley(valley => {
+    Valley { chief, fan, t, .. } = valley
+    (id, gus) = (valley.open_thread(), valley.swap_followers())
+    valley.list_q()
+    wait(1s)
+    expect notices_of(fan) == ["unconfirmed in a", "confirmed q"]
+    expect fan.get("/notices").text_at("items.1.tremor") == id
+    expect fan.get("/notices").text_at("items.1.town") == "a"
+    expect notices_of(gus).sorted() == ["confirmed q", "opened q"]
+    expect gus.get("/notices").contains(`"residents":3,"average_strength":3.7`)
+    expect threads_of_a(gus) == ["q 3 3.7"] and threads_in(chief.get("/tremors")) == []
+
+    latecomer = follower("latecomer", "a")
+    _ = withdraw_quake(chief, "q")
+    report_all([sign_up("eve")], t + 30s)
+    wait(1m)
+    expect notices_of(fan)[2..] == ["withdrawn q"] and notices_of(gus)[2..] == ["withdrawn q"]
+    expect notices_of(latecomer) == ["withdrawn q"] and threads_of_a(gus) == ["q 0 null"]
+  })
+}
+
+test "case 4: half of the residents aren't enough to confirm a thread" {
+  with_valley(valley => {
+    Valley { fan, ann, bob, cy, dee, t, .. } = valley
+    report_all([ann, bob], t)
+    report_all([cy], t, 9)
+    expect threads_of_a(fan) == ["unconfirmed 3 5.7"]
+    doubtful = report(dee, "a", t, 9)
+    valley.list_q()
+    wait(28s)
+    expect threads_of_a(fan) == ["q 2 4.0", "unconfirmed 2 9.0"]
+    expect notices_of(fan) == ["unconfirmed in a", "opened q"]
+
+    wait(3s)
+    correction = fan.get("/notices")
+    expect correction.json_at("items.2.was").ends_with(`"residents":3,"average_strength":5.7}`)
+    expect correction.json_at("items.2.picture").ends_with(`"residents":2,"average_strength":9.0}`)
+
+    _ = dee.delete("/reports/{doubtful}")
+    wait(1s)
+    expect notices_of(fan) == ["unconfirmed in a", "opened q", "unconfirmed in a", "confirmed q"]
+    expect threads_of_a(fan) == ["q 2 4.0"]
+  })
+}
+
+test "repeats confirm a thread, and the town gets the earthquake's though nobody counts there" {
+  with_valley(valley => {
+    Valley { fan, ann, bob, cy, t, .. } = valley
+    report_all([ann, bob, cy], t + 1m)
+    report_all([ann, bob, cy], t + 4s, 3, town: "b")
+    valley.list_q()
+    wait(2s)  // a second for each of the two jobs
+    expect ann.get("/reports").text_at("items.1.status") == "repeat"
+    expect notices_of(fan) == ["unconfirmed in a", "confirmed q", "opened q"]
+    expect threads_of_a(fan) == ["q 0 null"]
+  })
+}
+
+test "whoever got a confirmation hears what becomes of its earthquake, through a merge" {
+  with_valley(valley => {
+    Valley { chief, fan, t, .. } = valley
+    _ = (valley.open_thread(), valley.swap_followers())
+    valley.list_q()
+    wait(1s)
+    _ = put_quake(chief, "kept", t, 4)
+    _ = merge_quake(chief, "q", into: "kept")
+    _ = withdraw_quake(chief, "kept")
+    expect notices_of(fan) == ["unconfirmed in a", "confirmed q", "merged q", "withdrawn kept"]
+  })
+}

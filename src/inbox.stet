@@ -108,7 +108,7 @@ fn news_during(state: State, follow: Follow, after: Int, limit: Size) -> List<In
   numbers
 }
 
-// The first merges and withdrawals that are for the resident.
+// The first merges, withdrawals and endings of unconfirmed threads that are for the resident.
 fn closings_for(
   state: State,
   resident: Str,
@@ -124,7 +124,7 @@ fn closings_for(
     }
   }
 
-  closings = closings_after(state, after)
+  closings = closings_after(state, follows, after)
   var numbers = List<Int>()
   for done, number in closings {
     invariant every found in numbers {
@@ -137,27 +137,52 @@ fn closings_for(
 
     if numbers.size == limit { break }
     notice = state.notices.get(number) else panic("the notice was just found")
-    if was_told(state, resident, follows, notice.subject, number) { numbers.push(number) }
+    is_theirs = if notice.news is :merged(_) | :withdrawn {
+      was_told(state, resident, follows, notice.subject, number)
+    } else {
+      follows.any(follow => followed_unconfirmed(state, follow, number))
+    }
+
+    if is_theirs { numbers.push(number) }
   }
 
   numbers
 }
 
-fn closings_after(state: State, after: Int) -> List<Int> {
+// Every merge and withdrawal, and the endings in just the towns that have been followed.
+fn closings_after(state: State, follows: [Follow], after: Int) -> List<Int> {
+  claim every number in result { number > after and told.may_close(state, follows, number) }
   claim every number: Int {
-    result.has(number)
-      == (number > after and state.notices.row(number)?.news is some(:merged(_) | :withdrawn))
+    if number > after and told.may_close(state, follows, number) { result.has(number) }
   }
 
   claim every j in 0..result.size {
     every i in 0..j { result[i] <= result[j] }
   }
 
-  state.notices.all_by(it => it.closings).after(after).keys()
+  var numbers = state.notices.all_by(it => it.closings).after(after).keys()
+  for town in Set.of(follows.map(it => it.town)).keys() {
+    numbers.append(state.notices.all_with_key(it => it.endings, town).after(after).keys())
+  }
+
+  numbers.sort()
+  numbers
+}
+
+// Whether a spell of following overlaps the unconfirmed thread that this notice ended.
+fn followed_unconfirmed(state: State, follow: Follow, ended_by: Int) -> Bool {
+  claim result == told.ends_for(state, follow, ended_by)
+
+  notice = state.notices.get(ended_by) else panic("the notice was just found")
+  notice.news is :confirmed(town, _)
+    and town == follow.town
+    and follow.after < ended_by
+    and state.tremor(notice.subject).opened_by <= (follow.through else state.latest_notice())
 }
 
 // Whether the resident was told of an earthquake, or of a duplicate of it, before the notice that
-// closed it. They were if a report of theirs was ever linked to it, or they could read its thread.
+// closed it. They were if a report of theirs was ever linked to it, they could read its thread, or
+// they were told that a thread was confirmed as it.
 fn was_told(state: State, resident: Str, follows: [Follow], id: Str, closed_by: Int) -> Bool {
   proved require are_follows_of(state, resident, follows)
   claim result == told.was_told(state, resident, id, closed_by)
@@ -165,9 +190,15 @@ fn was_told(state: State, resident: Str, follows: [Follow], id: Str, closed_by: 
   names = state.quake(id).duplicates + [id]
   names.any(name => {
     state.witnesses.has((resident, name)) or follows.any(follow => {
-      state.threads.get((name, follow.town)) is some(thread)
+      could_read = state.threads.get((name, follow.town)) is some(thread)
         and follow.after < closed_by
         and thread.opened_by <= (follow.through else state.latest_notice())
+      could_read or got_confirmation(state, follow, name)
     })
   })
+}
+
+fn got_confirmation(state: State, follow: Follow, quake: Str) -> Bool {
+  confirmations = state.notices.all_with_key(it => it.confirmations, (quake, follow.town)).keys()
+  confirmations.any(number => followed_unconfirmed(state, follow, number))
 }

@@ -11,7 +11,7 @@ import ./state { State, database, Notice }
 
 pub fn add_routes(edit router: http.Router<Text>) { router.read("GET /notices", list) }
 
-type Kind = opened | corrected | merged | withdrawn | unconfirmed
+type Kind = opened | corrected | merged | withdrawn | unconfirmed | confirmed
 
 // An earthquake's has `began_at` and `magnitude`, and a tremor's has `felt_at`.
 data PictureView is Json {
@@ -74,6 +74,14 @@ fn view_of(number: Int, notice: Notice) -> NoticeView {
       town,
       picture: of_tremor(now),
       was: was.map(it => of_tremor(it)),
+    }
+    :confirmed(town, quake) => NoticeView {
+      number,
+      at,
+      kind: :confirmed,
+      quake,
+      tremor: subject,
+      town,
     }
   }
 }

@@ -71,7 +71,7 @@ pub fn pass_threads_on(edit state: State, duplicate: Str, into: Str, now: Moment
 }
 
 // An opening that was waiting already doesn't start to wait afresh.
-fn promise(edit state: State, key: ThreadKey, since: Moment) {
+pub fn promise(edit state: State, key: ThreadKey, since: Moment) {
   claim is_open_or_promised(state, key) and promises.are_kept(old state, state)
 
   if state.threads.has(key) { return }

@@ -111,7 +111,7 @@ pub data Thread { opened_by: Int, told: Picture, told_at: Moment }
 pub data Recheck {
   due: Moment,
   waiting_since: Moment? = none,  // when the thread's opening began to wait
-  is_promised: Bool = false,      // A merge has called for the thread, even if no resident counts.
+  is_promised: Bool = false,      // by a merge or a confirmation, even if no resident counts
 }
 
 pub data RecheckIndexes { due: store.Due }
@@ -154,11 +154,15 @@ pub type TallyKey = (Text, Text)  // the tremor, and the resident
 
 pub fn Tally.strongest(self) -> Int? { @unexplained.keys().max() }
 
-pub data TallyIndexes { by_level: store.Index<(Text, Int)> }  // the tremor, and the strongest
+pub data TallyIndexes {
+  by_level: store.Index<(Text, Int)>,  // the tremor, and the strongest
+  assigned: store.Index<Text>,         // the tremor, if any report is assigned
+}
 
 pub TallyIndexes is store.Indexes<TallyKey, Tally> {
   fn add_keys(edit self, key: TallyKey, tally: Tally) {
     if tally.strongest() is some(strength) { @by_level.add((key.0, strength)) }
+    if not tally.assigned.is_empty() { @assigned.add(key.0) }
   }
 }
 
@@ -177,6 +181,7 @@ pub type News =
   | merged(into: Text)
   | withdrawn
   | unconfirmed(town: Text, was: TremorPicture?, picture: TremorPicture)
+  | confirmed(town: Text, quake: Text)
 
 // Notices are numbered from 1. Each is stored once, however many people it's for.
 // `subject` is the id of the earthquake or the tremor that it's about.
@@ -190,13 +195,15 @@ pub fn Notice.thread(self) -> ThreadKey? {
 }
 
 pub fn Notice.tremor(self) -> Text? {
-  if @news is :unconfirmed(_, _, _) { @subject } else { none }
+  if @news is :unconfirmed(_, _, _) | :confirmed(_, _) { @subject } else { none }
 }
 
 pub data NoticeIndexes {
   by_town: store.Index<Text>,
   openings: store.Index<Text>,  // by town, if it opened a thread
   closings: store.Index<Int>,
+  endings: store.Index<Text>,  // by town, if it ended an unconfirmed thread
+  confirmations: store.Index<ThreadKey>,
 }
 
 pub NoticeIndexes is store.Indexes<Int, Notice> {
@@ -204,9 +211,11 @@ pub NoticeIndexes is store.Indexes<Int, Notice> {
     match notice.news {
       :opened(town, _) | :corrected(town, _, _) | :unconfirmed(town, _, _) => @by_town.add(town)
       :merged(_) | :withdrawn => @closings.add(number)
+      :confirmed(town, _) => @endings.add(town)
     }
 
     if notice.news is :opened(town, _) | :unconfirmed(town, none, _) { @openings.add(town) }
+    if notice.news is :confirmed(town, quake) { @confirmations.add((quake, town)) }
   }
 }
 
@@ -460,7 +469,8 @@ pub State is saved_state.Stored {
 fn tells_of_change(before: State, after: State, number: Int, notice: Notice) -> Bool {
   if notice.tremor() is some(id) {
     tremor = after.tremors.get(id) else return false
-    return tremor.told_by == number and tells_of_tremor(before.tremors.get(id), tremor, notice)
+    return tremor.told_by == number
+      and after.tells_of_tremor(before.tremors.get(id), tremor, notice.news)
   }
 
   if before.quakes.get(notice.subject)?.standing != some(:listed) { return false }
@@ -478,21 +488,26 @@ fn tells_of_change(before: State, after: State, number: Int, notice: Notice) -> 
   }
 }
 
-fn tells_of_tremor(was: Tremor?, now: Tremor, notice: Notice) -> Bool {
-  is_due = if was is some(earlier) {
-    picture.is_material_for_tremor(earlier.told, now.told)
-  } else {
-    now.opened_by == now.told_by
-  }
+fn State.tells_of_tremor(self, was: Tremor?, now: Tremor, news: News) -> Bool {
+  earlier = was
+    else return now.status is :unconfirmed
+      and now.opened_by == now.told_by
+      and news == :unconfirmed(now.town, none, now.told)
 
-  is_due
-    and now.status is :unconfirmed
-    and notice.news == :unconfirmed(now.town, was?.told, now.told)
+  match now.status {
+    :unconfirmed => news == :unconfirmed(now.town, earlier.told, now.told)
+      and picture.is_material_for_tremor(earlier.told, now.told)
+    :confirmed => news is :confirmed(town, quake)
+      and town == now.town
+      and @quakes.get(quake)?.standing == some(:listed)
+    :retracted => false
+  }
 }
 
-// A thread keeps its town, its time and what it covers for good.
+// A thread keeps its town, its time and what it covers for good, and an ending is final.
 pub fn Tremor.goes_on_from(self, was: Tremor) -> Bool {
-  @town == was.town
+  was.status is :unconfirmed
+    and @town == was.town
     and @covers == was.covers
     and @opened_by == was.opened_by
     and @told.felt_at == was.told.felt_at

@@ -312,3 +312,21 @@ test "an unconfirmed thread's correction is material, and says what it was" {
   expect broken_by_tremor("", :unconfirmed("norcia", slight, great), it => it.told = great) == rule
   expect broken_by_tremor("", :unconfirmed("norcia", none, great), it => it.told = great) == rule
 }
+
+test "a confirmation is saved with its notice, which names a listed earthquake" {
+  rule = "a thread changes with a notice, and a notice tells of a real change"
+  expect broken_by_tremor("", :confirmed("norcia", "a"), it => it.status = :confirmed) == ""
+  expect broken_by_tremor("", :confirmed("norcia", "a"), _ => {}) == rule
+  wrong = each(News.confirmed("norcia", "gone"), News.confirmed("visso", "a"), News.withdrawn)
+  expect broken_by_tremor("", wrong, it => it.status = :confirmed) == rule
+}
+
+test "an unconfirmed thread's ending is final" {
+  var before = sample_state()
+  status = each(TremorStatus.confirmed, TremorStatus.retracted)
+  save_tremor(edit before, Tremor { ..sample_tremor(), status }, :confirmed("norcia", "a"))
+  again = Tremor { ..sample_tremor(), status: each(TremorStatus.all), told_by: 3 }
+  tx = saved_state.fake_tx("chief", second(0), staff_role)
+  expect broken_in(tx, before, state => save_tremor(edit state, again, :confirmed("norcia", "a")))
+    == "a notice never changes, and a thread opens once"
+}

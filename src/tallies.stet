@@ -47,7 +47,7 @@ pub fn update(edit state: State, resident: Str, was: Report?, now: Report?) {
 }
 
 // All that a resident's tally adds to the thread. Most of their repeats leave it as it is.
-fn say_of(tally: Tally) -> Int? { tally.strongest() }
+fn say_of(tally: Tally) -> (Int?, Bool) { (tally.strongest(), tally.assigned.is_empty()) }
 
 fn count(edit tally: Tally, report: Report, change: Int) {
   if report.link is some(link) {
@@ -79,4 +79,19 @@ pub fn picture_of(felt_at: Moment, levels: [Level]) -> TremorPicture {
     residents: levels.sum(level => level.residents),
     average_strength: picture.average_strength(levels),
   }
+}
+
+// Whether more than half of the thread's residents have a report in it that's assigned.
+pub fn is_mostly_assigned(state: State, id: Str) -> Bool {
+  2 * state.tallies.count_by(it => it.assigned, id) > state.tallies.count_under(id)
+}
+
+// The earthquake that has the most of the thread's residents. A tie is settled as for a report.
+pub fn leading_quake(state: State, id: Str) -> Text? {
+  var residents = Map<Text, Int>()
+  for row in state.tallies.all_with_key(it => it.assigned, id) {
+    for quake, _ in row.value().assigned { residents.increment(quake) }
+  }
+
+  residents.map((quake, total) => (-total, state.quake(quake).source.began_at, copy quake)).min()?.2
 }

@@ -90,7 +90,7 @@ fn list(
   database.read(request, state => page_of(state, caller.id, town, paging))
 }
 
-// A duplicate's thread is left out, so that each tremor has one.
+// A duplicate's thread is left out, and so is a confirmed one, so that each tremor has one.
 fn page_of(state: State, resident: Str, town: Str, paging: Paging) -> Listing<ThreadView> {
   claim if succeeds and is_in_order(state) { told.knows_of_threads(state, resident, town) }
 
@@ -98,8 +98,11 @@ fn page_of(state: State, resident: Str, town: Str, paging: Paging) -> Listing<Th
   latest_first = state.notices.all_with_key(it => it.openings, town).reversed()
   Listing(latest_first.page<ThreadView>(paging.cursor, paging.limit, (_, opening) => {
     id = opening.subject
-    if opening.news is :unconfirmed(_, _, _) { return tremor_view_of(state, id) }
-    if state.quake(id).standing is :merged(_) { none } else { view_of(state, town, id) }
+    if opening.news is :unconfirmed(_, _, _) {
+      if state.tremor(id).status is :confirmed { none } else { tremor_view_of(state, id) }
+    } else {
+      if state.quake(id).standing is :merged(_) { none } else { view_of(state, town, id) }
+    }
   }))
 }
 

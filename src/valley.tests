@@ -54,6 +54,22 @@ pub fn threads_in(list: Reply) -> List<Text> {
 
 pub fn threads_of_a(reader: TestClient) -> List<Text> { threads_in(reader.get("/towns/a/threads")) }
 
+// Case 1, which opens a thread in "a". Returns its id.
+pub fn Valley.open_thread(self) -> Text {
+  report_all([@ann], @t, 3)
+  report_all([@ann], @t + 5s, 5)
+  report_all([@bob], @t + 10s)
+  report_all([@dee], @t + 10s, town: "b")
+  report_all([@cy], @t + 20s)
+  @fan.get("/notices").text_at("items.0.tremor")
+}
+
+// Fan stops following "a", and Gus, who is returned, starts.
+pub fn Valley.swap_followers(self) -> TestClient {
+  _ = @fan.delete("/follows/a")
+  follower("gus", "a")
+}
+
 pub fn report_all(
   residents: [TestClient],
   felt_at: Moment,

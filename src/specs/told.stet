@@ -2,7 +2,8 @@
 import ../state { Follow, FollowKey, Quake, ReportKey, State, ThreadKey }
 
 // An opening or a correction is for those who were following its town. A merge or a withdrawal is
-// for those who had been told of its earthquake.
+// for those who had been told of its earthquake. An unconfirmed thread's ending is for those who
+// followed its town meanwhile.
 pub spec fn is_for(state: State, resident: Text, number: Int) -> Bool {
   closes_for(state, resident, number) or any key: FollowKey {
     spell(state, resident, key) is some(follow) and is_during(state, follow, number)
@@ -18,7 +19,32 @@ pub spec fn is_during(state: State, follow: Follow, number: Int) -> Bool {
 
 pub spec fn closes_for(state: State, resident: Text, number: Int) -> Bool {
   notice = state.notices.row(number) else return false
-  notice.news is :merged(_) | :withdrawn and was_told(state, resident, notice.subject, number)
+  if notice.news is :merged(_) | :withdrawn {
+    return was_told(state, resident, notice.subject, number)
+  }
+
+  any key: FollowKey {
+    spell(state, resident, key) is some(follow) and ends_for(state, follow, number)
+  }
+}
+
+// The notice ends a thread, which was unconfirmed at some time in that spell.
+pub spec fn ends_for(state: State, follow: Follow, number: Int) -> Bool {
+  notice = state.notices.row(number) else return false
+  tremor = state.tremors.row(notice.subject) else return false
+  notice.news is :confirmed(town, _)
+    and follow.town == town
+    and follow.after < number
+    and tremor.opened_by <= (follow.through else state.latest_notice())
+}
+
+// The notice is a merge, a withdrawal, or an ending in one of these spells' towns.
+pub spec fn may_close(state: State, follows: [Follow], number: Int) -> Bool {
+  match state.notices.row(number)?.news {
+    some(:merged(_) | :withdrawn) => true
+    some(:confirmed(town, _)) => any follow in follows { follow.town == town }
+    else => false
+  }
 }
 
 // The resident was told of the earthquake, or of a duplicate of it, before the notice `number`.
@@ -28,10 +54,19 @@ pub spec fn was_told(state: State, resident: Text, id: Text, number: Int) -> Boo
     or any name in quake.duplicates { has_heard(state, resident, name, number) }
 }
 
-// A report of theirs has been assigned to it, or they followed a town that had a thread about it.
+// A report of theirs has been assigned to it, they followed a town that had a thread about it, or
+// they got a notice that confirmed a thread as it.
 pub spec fn has_heard(state: State, resident: Text, id: Text, number: Int) -> Bool {
   state.witnesses.row((resident, id)) is not none or any key: FollowKey {
-    spell(state, resident, key) is some(follow) and could_read(state, follow, id, number)
+    spell(state, resident, key) is some(follow)
+      and (could_read(state, follow, id, number) or got_confirmation(state, follow, id))
+  }
+}
+
+pub spec fn got_confirmation(state: State, follow: Follow, id: Text) -> Bool {
+  any number: Int {
+    state.notices.row(number)?.news == some(:confirmed(follow.town, id))
+      and ends_for(state, follow, number)
   }
 }
 
