@@ -7,6 +7,7 @@ import sha256
 import server/http { Request, Response, Staff }
 import server/verbs { Verbs }
 import ./clustering { Sighting }
+import ./early_word
 import ./names { Label }
 import ./paging { Listing, Paging }
 import ./state { database, Dismissal, State }
@@ -102,12 +103,14 @@ fn dismiss(staff: Staff<Text>, request: Request, id: Str, form: DismissalForm) -
   // This search is too long for a change. If the cluster grows meanwhile, its new id isn't
   // dismissed.
   found = database.read(request, state => page_of(state, Paging { limit: 1 }, it => it.id == id))
-  if found.items.is_empty() {
-    fail error.not_found("there's no such cluster, or it has changed")
-  }
+  cluster =
+    found.items.first() else fail error.not_found("there's no such cluster, or it has changed")
 
-  database.write(request, staff, (state, _) => {
+  towns = cluster.towns.map(it => it.town)
+  felt = (cluster.first_felt_at, cluster.last_felt_at)
+  database.write(request, staff, (state, tx) => {
     state.dismissals.put(id, Dismissal { reason: form.reason })
+    early_word.retract_all(edit state, towns, felt, tx.now)
     http.empty(204)
   })
 }

@@ -26,3 +26,12 @@ pub fn uncovered_around(state: State, town: Str, time: Moment) -> Period? {
 
   (first, last)
 }
+
+// The ids of a town's threads whose own `felt_at` is in the period.
+pub fn threads_felt_in(state: State, town: Str, felt: Period) -> List<Text> {
+  nearby = state.tremors.all_by(it => it.by_start).from((town, felt.0 - reach))
+  nearby.through((town, felt.1))
+    .to_list()
+    .filter(((_, tremor)) => felt.0 <= tremor.told.felt_at <= felt.1)
+    .map(it => it.0)
+}

@@ -1,5 +1,6 @@
-// Opens a town's thread about shaking that no listed earthquake explains, corrects it, and
-// confirms it once an earthquake does.
+// Opens a town's thread about shaking that no listed earthquake explains, and corrects it until
+// an earthquake confirms it or staff retract it.
+import error
 import server/http
 import server/jobs
 import server/saved_state { Tx }
@@ -116,4 +117,27 @@ fn confirm(edit state: State, id: Str, tremor: Tremor, now: Moment) {
   told_by = announce(edit state, id, :confirmed(tremor.town, quake), now)
   state.tremors.put(id, Tremor { ..tremor, status: :confirmed, told_by, told_at: now })
   publishing.promise(edit state, (quake, tremor.town), now)
+}
+
+// A second retraction changes nothing.
+pub fn retract(edit state: State, id: Str, now: Moment) {
+  tremor = error.found(state.tremors.get(id))
+  if tremor.status is :confirmed {
+    fail error.conflict("that shaking has been confirmed", "confirmed")
+  }
+
+  retract_if_unconfirmed(edit state, id, now)
+}
+
+// Retracts each of these towns' unconfirmed threads whose `felt_at` is in the period.
+pub fn retract_all(edit state: State, towns: [Text], felt: Period, now: Moment) {
+  ids = towns.flat_map(town => coverage.threads_felt_in(state, town, felt))
+  for id in ids { retract_if_unconfirmed(edit state, id, now) }
+}
+
+fn retract_if_unconfirmed(edit state: State, id: Str, now: Moment) {
+  tremor = state.tremor(id)
+  if tremor.status is not :unconfirmed { return }
+  told_by = announce(edit state, id, :retracted(tremor.town), now)
+  state.tremors.put(id, Tremor { ..tremor, status: :retracted, told_by, told_at: now })
 }

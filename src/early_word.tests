@@ -1,5 +1,6 @@
 // The numbered cases are those of the ticket that asked for unconfirmed threads.
 import json
+import runtime
 import tasks
 import server/scenarios { kill, start, TestClient, wait }
 import ./scenes { fate_of, follower, merge_quake, notices_of, put_quake, report, sign_up }
@@ -177,6 +178,7 @@ test "case 3: a confirmation reaches past followers, who then hear of the withdr
     expect notices_of(gus).sorted() == ["confirmed q", "opened q"]
     expect gus.get("/notices").contains(`"residents":3,"average_strength":3.7`)
     expect threads_of_a(gus) == ["q 3 3.7"] and threads_in(chief.get("/tremors")) == []
+    expect valley.retract(id).status() == 409
 
     latecomer = follower("latecomer", "a")
     _ = withdraw_quake(chief, "q")
@@ -234,5 +236,84 @@ test "whoever got a confirmation hears what becomes of its earthquake, through a
     _ = merge_quake(chief, "q", into: "kept")
     _ = withdraw_quake(chief, "kept")
     expect notices_of(fan) == ["unconfirmed in a", "confirmed q", "merged q", "withdrawn kept"]
+  })
+}
+
+test "case 5: a retraction is final, and its thread goes on covering" {
+  with_valley(valley => {
+    Valley { chief, fan, ann, dee, t, .. } = valley
+    (id, gus) = (valley.open_thread(), valley.swap_followers())
+    expect ann.post("/tremors/{id}/retract", "").status() == 403
+    for _ in 0..2 { expect valley.retract(id).status() == 200 }
+    expect notices_of(fan) == ["unconfirmed in a", "retracted in a"]
+    expect notices_of(gus) == ["retracted in a"]
+    expect gus.get("/notices").text_at("items.0.tremor") == id
+
+    report_all([dee, sign_up("eve"), sign_up("hal")], t + 30s)
+    expect threads_of_a(gus) == ["retracted 0 null"] and threads_in(chief.get("/tremors")) == []
+    valley.list_q()
+    wait(1m)
+    expect notices_of(gus) == ["retracted in a", "opened q"] and notices_of(fan).size == 2
+    expect gus.get("/notices").int_at("items.1.picture.residents") == 5
+    expect valley.retract("unknown").status() == 404
+  })
+}
+
+test "case 6: dismissing a cluster retracts its own towns' threads, for good" {
+  with_valley(valley => {
+    Valley { chief, fan, ann, bob, cy, t, .. } = valley
+    _ = valley.open_thread()
+    report_all([ann, bob, cy], t, town: "far")
+    clusters = chief.get("/clusters")
+    position = if clusters.text_at("items.0.towns.0.town") == "a" { 0 } else { 1 }
+    dismissal = "/clusters/{clusters.text_at("items.{position}.id")}/dismissal"
+    for _ in 0..2 {
+      expect chief.put(dismissal, `{"reason":"thunder"}`).status() == 204
+    }
+
+    expect notices_of(fan) == ["unconfirmed in a", "unconfirmed in far", "retracted in a"]
+    left = chief.get("/tremors")
+    expect left.int_at("items.size") == 1 and left.text_at("items.0.town") == "far"
+
+    expect chief.delete(dismissal).status() == 204
+    expect threads_of_a(fan) == ["retracted 0 null"]
+  })
+}
+
+test "a dismissal retracts the threads from its cluster's first report to its last, and no others" {
+  with_valley(valley => {
+    Valley { chief, fan, ann, bob, cy, t, .. } = valley
+    for minutes in [-12, -6, 0, 6] { report_all([ann, bob, cy], t + 1m * minutes) }
+    for minutes in [-4, -2] { report_all([ann], t + 1m * minutes, town: "b") }
+    dismissal = "/clusters/{chief.get("/clusters").text_at("items.1.id")}/dismissal"
+    expect chief.put(dismissal, `{"reason":"thunder"}`).status() == 204
+    expect threads_of_a(fan)
+      == ["unconfirmed 3 4.0", "retracted 0 null", "retracted 0 null", "unconfirmed 3 4.0"]
+  })
+}
+
+test "staff can retract when the memory is full" {
+  with_valley(valley => {
+    id = valley.open_thread()
+    runtime.simulate_memory_shortage(true)
+    expect valley.retract(id).status() == 200
+    expect notices_of(valley.fan) == ["unconfirmed in a", "retracted in a"]
+  })
+}
+
+test "whatever fails, a thread that's retracted as its earthquake is listed ends just once" {
+  set_time_limit(120s)
+  with_valley(valley => {
+    id = valley.open_thread()
+    pause = each(0s, 1s)
+    _ = simulate(() => tasks.map_index(2, i => {
+      if i == 0 { return put_quake(valley.chief, "q", valley.t, 4) }
+      wait(pause)
+      valley.retract(id)
+    }))
+
+    ending = if valley.retract(id).status() == 409 { "confirmed q" } else { "retracted in a" }
+    wait(1m)
+    expect notices_of(valley.fan).filter(it => it != "opened q") == ["unconfirmed in a", ending]
   })
 }

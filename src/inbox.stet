@@ -174,7 +174,7 @@ fn followed_unconfirmed(state: State, follow: Follow, ended_by: Int) -> Bool {
   claim result == told.ends_for(state, follow, ended_by)
 
   notice = state.notices.get(ended_by) else panic("the notice was just found")
-  notice.news is :confirmed(town, _)
+  notice.news is :confirmed(town, _) | :retracted(town)
     and town == follow.town
     and follow.after < ended_by
     and state.tremor(notice.subject).opened_by <= (follow.through else state.latest_notice())

@@ -15,7 +15,7 @@ fn set_up_customer(name: Str) -> Customer {
   _ = merge_quake(chief, twin, into: main_shock)
   _ = withdraw_quake(chief, phantom)
   for witness in [resident, sign_up("{name}-2"), sign_up("{name}-3")] {
-    _ = report(witness, "milan", now - 1h, 3)
+    for felt_at in [now - 50m, now - 30m] { _ = report(witness, "milan", felt_at, 3) }
   }
 
   dismissal = "/clusters/{chief.get("/clusters").text_at("items.0.id")}/dismissal"

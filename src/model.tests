@@ -338,7 +338,7 @@ fn World.deliver(edit self) {
         :opened(town, _) | :corrected(town, _, _) | :unconfirmed(town, _, _) =>
           @following.has((resident, town))
         :merged(_) | :withdrawn => @told.has((resident, notice.subject))
-        :confirmed(_, _) => false
+        :confirmed(_, _) | :retracted(_) => false
       }
 
       if is_theirs { @inboxes.get_or_insert(resident, []).push(number) }

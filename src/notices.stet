@@ -11,7 +11,7 @@ import ./state { State, database, Notice }
 
 pub fn add_routes(edit router: http.Router<Text>) { router.read("GET /notices", list) }
 
-type Kind = opened | corrected | merged | withdrawn | unconfirmed | confirmed
+type Kind = opened | corrected | merged | withdrawn | unconfirmed | confirmed | retracted
 
 // An earthquake's has `began_at` and `magnitude`, and a tremor's has `felt_at`.
 data PictureView is Json {
@@ -83,6 +83,7 @@ fn view_of(number: Int, notice: Notice) -> NoticeView {
       tremor: subject,
       town,
     }
+    :retracted(town) => NoticeView { number, at, kind: :retracted, tremor: subject, town }
   }
 }
 

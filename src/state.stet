@@ -182,6 +182,7 @@ pub type News =
   | withdrawn
   | unconfirmed(town: Text, was: TremorPicture?, picture: TremorPicture)
   | confirmed(town: Text, quake: Text)
+  | retracted(town: Text)
 
 // Notices are numbered from 1. Each is stored once, however many people it's for.
 // `subject` is the id of the earthquake or the tremor that it's about.
@@ -195,7 +196,7 @@ pub fn Notice.thread(self) -> ThreadKey? {
 }
 
 pub fn Notice.tremor(self) -> Text? {
-  if @news is :unconfirmed(_, _, _) | :confirmed(_, _) { @subject } else { none }
+  if @news is :unconfirmed(_, _, _) | :confirmed(_, _) | :retracted(_) { @subject } else { none }
 }
 
 pub data NoticeIndexes {
@@ -211,7 +212,7 @@ pub NoticeIndexes is store.Indexes<Int, Notice> {
     match notice.news {
       :opened(town, _) | :corrected(town, _, _) | :unconfirmed(town, _, _) => @by_town.add(town)
       :merged(_) | :withdrawn => @closings.add(number)
-      :confirmed(town, _) => @endings.add(town)
+      :confirmed(town, _) | :retracted(town) => @endings.add(town)
     }
 
     if notice.news is :opened(town, _) | :unconfirmed(town, none, _) { @openings.add(town) }
@@ -314,6 +315,7 @@ pub State is saved_state.Stored {
       and towns.all_changes(before.towns, (_, _, _) => false)
       and quakes.all_changes(before.quakes, (_, _, _) => false)
       and dismissals.all_changes(before.dismissals, (_, _, _) => false)
+      and tremors.all_changes(before.tremors, (_, _, now) => now?.status != some(:retracted))
 
     tx.guard_rule("only staff change what's official", tx.role >= staff_role or is_same_list)
 
@@ -500,7 +502,7 @@ fn State.tells_of_tremor(self, was: Tremor?, now: Tremor, news: News) -> Bool {
     :confirmed => news is :confirmed(town, quake)
       and town == now.town
       and @quakes.get(quake)?.standing == some(:listed)
-    :retracted => false
+    :retracted => news == :retracted(now.town)
   }
 }
 

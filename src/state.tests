@@ -330,3 +330,12 @@ test "an unconfirmed thread's ending is final" {
   expect broken_in(tx, before, state => save_tremor(edit state, again, :confirmed("norcia", "a")))
     == "a notice never changes, and a thread opens once"
 }
+
+test "only staff retract a thread, and with a notice" {
+  retraction = News.retracted("norcia")
+  expect broken_by_tremor("chief", retraction, it => it.status = :retracted) == ""
+  expect broken_by_tremor(each("ann", ""), retraction, it => it.status = :retracted)
+    == "only staff change what's official"
+  expect broken_by_tremor("chief", :confirmed("norcia", "a"), it => it.status = :retracted)
+    == "a thread changes with a notice, and a notice tells of a real change"
+}

@@ -61,14 +61,14 @@ fn view_of(state: State, town: Str, id: Str) -> ThreadView {
 
 pub fn tremor_view_of(state: State, id: Str) -> ThreadView {
   Tremor { covers, status, told, .. } = state.tremor(id)
-  strengths = tallies.levels_in(state, id)
+  strengths = if status is :unconfirmed { tallies.levels_in(state, id) } else { List<Level>() }
   summary = tallies.picture_of(told.felt_at, strengths)
   ThreadView {
     tremor: TremorView { id, felt_at: told.felt_at, status },
     residents: summary.residents,
     average_strength: some(summary.average_strength),
     strengths,
-    is_updating: sweeps.will_rematch(state, covers),
+    is_updating: status is :unconfirmed and sweeps.will_rematch(state, covers),
   }
 }
 

@@ -64,6 +64,8 @@ pub fn Valley.open_thread(self) -> Text {
   @fan.get("/notices").text_at("items.0.tremor")
 }
 
+pub fn Valley.retract(self, id: Str) -> Reply { @chief.post("/tremors/{id}/retract", "") }
+
 // Fan stops following "a", and Gus, who is returned, starts.
 pub fn Valley.swap_followers(self) -> TestClient {
   _ = @fan.delete("/follows/a")

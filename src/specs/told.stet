@@ -32,7 +32,7 @@ pub spec fn closes_for(state: State, resident: Text, number: Int) -> Bool {
 pub spec fn ends_for(state: State, follow: Follow, number: Int) -> Bool {
   notice = state.notices.row(number) else return false
   tremor = state.tremors.row(notice.subject) else return false
-  notice.news is :confirmed(town, _)
+  notice.news is :confirmed(town, _) | :retracted(town)
     and follow.town == town
     and follow.after < number
     and tremor.opened_by <= (follow.through else state.latest_notice())
@@ -42,7 +42,7 @@ pub spec fn ends_for(state: State, follow: Follow, number: Int) -> Bool {
 pub spec fn may_close(state: State, follows: [Follow], number: Int) -> Bool {
   match state.notices.row(number)?.news {
     some(:merged(_) | :withdrawn) => true
-    some(:confirmed(town, _)) => any follow in follows { follow.town == town }
+    some(:confirmed(town, _) | :retracted(town)) => any follow in follows { follow.town == town }
     else => false
   }
 }
