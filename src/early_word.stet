@@ -3,7 +3,6 @@
 import error
 import server/http
 import server/jobs
-import server/saved_state { Tx }
 import ./coverage
 import ./picture
 import ./publishing { announce, quiet_time }
@@ -32,7 +31,7 @@ pub fn run_in_background(edit router: http.Router<Text>) {
 }
 
 // Call this in the change that posts the report, once it has been matched.
-pub fn open_if_due(edit state: State, edit tx: Tx, key: ReportKey) {
+pub fn open_if_due(edit state: State, key: ReportKey, now: Moment, new_id: fn() -> Text) {
   report = state.report(key)
   (town, felt_at) = (report.town, report.shaking.felt_at)
   if report.link is not none or report.shaking.posted_at - felt_at > freshness { return }
@@ -41,11 +40,11 @@ pub fn open_if_due(edit state: State, edit tx: Tx, key: ReportKey) {
   close_by = (max(covers.0, felt_at - agreement), min(covers.1, felt_at + agreement))
   if knows_of_quake(state, town, felt_at) or not have_enough_felt(state, town, close_by) { return }
 
-  id = tx.new_id()
+  id = new_id()
   tallies.fill(edit state, id, town, covers)
   told = tallies.picture_of(felt_at, tallies.levels_in(state, id))
-  opened_by = announce(edit state, id, :unconfirmed(town, none, told), tx.now)
-  tremor = Tremor { town, covers, opened_by, told, told_by: opened_by, told_at: tx.now }
+  opened_by = announce(edit state, id, :unconfirmed(town, none, told), now)
+  tremor = Tremor { town, covers, opened_by, told, told_by: opened_by, told_at: now }
   state.tremors.insert(id, tremor)
 
   // Most of those whom it covers may be assigned already.

@@ -3,8 +3,13 @@ import json
 import runtime
 import tasks
 import server/scenarios { kill, start, TestClient, wait }
+import ./assignment
+import ./catalog
+import ./matching { Shaking, Strength }
+import ./samples { empty_state, finish_sweeps, second, source_at }
 import ./scenes { fate_of, follower, merge_quake, notices_of, put_quake, report, sign_up }
 import ./scenes { withdraw_quake }
+import ./state { News }
 import ./valley { report_all, threads_in, threads_of_a, Valley, with_valley }
 
 with scenarios
@@ -316,4 +321,60 @@ test "whatever fails, a thread that's retracted as its earthquake is listed ends
     wait(1m)
     expect notices_of(valley.fan).filter(it => it != "opened q") == ["unconfirmed in a", ending]
   })
+}
+
+// The rest call the jobs themselves, so as to stop between them. A thread's id is its last
+// resident.
+fn post_all(edit state: State, residents: [Str], felt: Int = 0, strength: Strength = 4) {
+  shaking = Shaking { felt_at: second(felt), posted_at: second(felt), strength }
+  for resident in residents {
+    key = (copy resident, "{resident} {felt} {strength}")
+    assignment.add_report(edit state, key, "norcia", shaking)
+    open_if_due(edit state, key, second(felt), () => resident)
+  }
+}
+
+// Runs the rechecks that are due, and returns their news.
+fn publish(edit state: State, at: Int) -> List<News> {
+  earlier = state.latest_notice()
+  for (id, waiting) in state.tremor_rechecks.all().to_list() {
+    if waiting.due <= second(at) { recheck(edit state, id, second(at)) }
+  }
+
+  state.notices.all().after(earlier).values().map(it => it.news)
+}
+
+test "a rematch holds back a confirmation, but not an opening" {
+  var state = empty_state()
+  post_all(edit state, ["ann", "bo"])
+  post_all(edit state, ["ann", "bo"], felt: 1)
+  catalog.list(edit state, "q", source_at(0, 4), second(1), batch: 1)
+  post_all(edit state, ["cy"], felt: 1, strength: 9)
+  expect state.tremors.has("cy")
+
+  sweeps.advance(edit state, state.sweeps.all().keys()[0], second(1), batch: 1)
+  expect tallies.is_mostly_assigned(state, "cy") and publish(edit state, at: 99) == []
+  finish_sweeps(edit state)
+  expect publish(edit state, at: 100) == [:confirmed("norcia", "q")]
+}
+
+test "a confirmation that comes to nothing doesn't bring a correction forward" {
+  var state = empty_state()
+  post_all(edit state, ["ann", "bo", "cy"])
+  post_all(edit state, ["cy"], strength: 9)
+  catalog.list(edit state, "q", source_at(0, 4), second(1))
+  catalog.withdraw(edit state, "q", second(1))
+  expect publish(edit state, at: 1) == [] and publish(edit state, at: 29) == []
+  expect publish(edit state, at: 30) is [:unconfirmed(_, some(_), _)]
+}
+
+test "nothing opens while a merge's thread is still to open" {
+  var state = empty_state()
+  catalog.list(edit state, "dup", source_at(0, 4), second(0))
+  catalog.list(edit state, "kept", source_at(0, 4, 9.0), second(0))
+  post_all(edit state, ["ann"])
+  publishing.recheck(edit state, ("dup", "norcia"), second(0))
+  catalog.merge(edit state, "dup", into: "kept", second(0))
+  post_all(edit state, ["bo", "cy", "di"])
+  expect state.tremors.size() == 0
 }

@@ -5,20 +5,21 @@ import server/saved_state { Tx }
 import ./accounts
 import ./assignment
 import ./catalog
+import ./early_word
 import ./follows
 import ./formulas
 import ./geo { Latitude }
 import ./inbox
 import ./matching { Formulas, Shaking }
-import ./picture { AverageStrength, Level, Picture }
+import ./picture { AverageStrength, Level, Picture, TremorPicture }
 import ./publishing
 import ./samples { is_sweeping, place_at, second, source_at }
-import ./state { staff_role, Notice, Report, State, Town }
+import ./state { staff_role, News, Notice, Report, State, Town, TremorStatus }
 import ./sweeps
 import ./threads
 import ./towns
 
-const residents: List<Text> = ["ann", "bo", "cy"]
+const residents: List<Text> = ["ann", "bo", "cy", "di"]
 const town_ids: List<Text> = ["norcia", "visso"]
 
 // Small enough that most sweeps are still under way when the next step comes.
@@ -31,6 +32,16 @@ data PlainQuake { began: Int, magnitude: Int, spot: Int, is_listed: Bool = true 
 data PlainReport { id: Text, resident: Text, town: Text, felt: Int, posted: Int, strength: Int }
 data PlainThread { told: Picture, at: Int }
 
+// `audience` is those who have followed the town while it was unconfirmed.
+data PlainTremor {
+  town: Text,
+  felt: Int,
+  status: TremorStatus = :unconfirmed,
+  told: TremorPicture,
+  at: Int,
+  audience: Set<Text> = Set(),
+}
+
 type World {
   state: State = State {},
   clock: Int = 100,
@@ -42,9 +53,10 @@ type World {
   following: Set<(Text, Text)> = Set(),             // resident and town
   told: Set<(Text, Text)> = Set(),                  // resident and quake
   threads: Map<(Text, Text), PlainThread> = Map(),  // by quake and town
+  tremors: Map<Text, PlainTremor> = Map(),          // in the order that they opened
   inboxes: Map<Text, List<Int>> = Map(),
   delivered: Int = 0,
-  promised: Set<(Text, Text)> = Set(),       // the threads that merges have called for
+  promised: Set<(Text, Text)> = Set(),       // the threads that merges or confirmations called for
   openings: Map<(Text, Text), Int> = Map(),  // when each began to wait
 
   // What has changed since there was last no sweep: when those earthquakes began, and whether a
@@ -142,16 +154,90 @@ fn World.picture_so_far(self, quake: Str, town: Str) -> Picture {
 }
 
 fn World.picture_of(self, quake: Str, strengths: [Int]) -> Picture {
-  tenths = (10.0 * F64(strengths.sum()) / F64(strengths.size)).round().to_int()
   Picture {
     began_at: second(@quakes[quake].began),
     magnitude: matching.Magnitude.units(100 * @quakes[quake].magnitude),
     residents: strengths.size,
-    average_strength: tenths.map(it => AverageStrength.units(it)),
+    average_strength: average_of(strengths),
   }
 }
 
-// Whether the town's followers are owed an opening or a correction. Three residents are too few for
+fn average_of(strengths: [Int]) -> AverageStrength? {
+  tenths = (10.0 * F64(strengths.sum()) / F64(strengths.size)).round().to_int()
+  tenths.map(it => AverageStrength.units(it))
+}
+
+// The first thread to open of those that could cover the report.
+fn World.cover_of(self, report: PlainReport) -> Text? {
+  @tremors.keys().first_where(id => {
+    @tremors[id].town == report.town and (@tremors[id].felt - report.felt).abs() <= 300
+  })
+}
+
+fn World.covered_by(self, id: Str) -> List<PlainReport> {
+  @reports.filter(it => @cover_of(it) == some(copy id))
+}
+
+// Whether its resident would be shown it as unexplained, even if a sweep has yet to come to it.
+fn World.is_unexplained_so_far(self, report: PlainReport) -> Bool {
+  @state.report((report.resident, report.id)).link is none
+}
+
+fn World.calls_for_tremor(self, report: PlainReport) -> Bool {
+  free = @reports.filter(it => @is_unexplained_so_far(it) and @cover_of(it) is none)
+  close_by = free.filter(it => it.town == report.town and (it.felt - report.felt).abs() <= 120)
+  is_known = (@threads.keys() + @promised.keys()).any(((quake, town)) => {
+    town == report.town
+      and @state.quake(quake).standing is not :merged(_)
+      and (@threads.has((quake, town)) or @state.rechecks.has((quake, town)))
+      and (@quakes[quake].began - report.felt).abs() <= 300
+  })
+
+  free.has(report)
+    and (report.posted - report.felt).abs() <= 3_600
+    and Set.of(close_by.map(it => it.resident)).size >= 3
+    and not is_known
+}
+
+fn strongest_of_each(reports: [PlainReport]) -> List<Int> {
+  residents
+    .filter_map(name => reports.filter(it => it.resident == name).map(it => it.strength).max())
+    .sorted()
+}
+
+fn World.tremor_strengths(self, id: Str) -> List<Int> {
+  strongest_of_each(@covered_by(id).filter(it => @cause_of(it) is none))
+}
+
+fn World.tremor_strengths_so_far(self, id: Str) -> List<Int> {
+  strongest_of_each(@covered_by(id).filter(it => @is_unexplained_so_far(it)))
+}
+
+fn tremor_picture(felt: Int, strengths: [Int]) -> TremorPicture {
+  TremorPicture {
+    felt_at: second(felt),
+    residents: strengths.size,
+    average_strength: average_of(strengths),
+  }
+}
+
+fn World.is_owed_correction(self, id: Str) -> Bool {
+  (was, now) = (@tremors[id].told.average_strength, average_of(@tremor_strengths(id)))
+  ((was?.units else 0) - (now?.units else 0)).abs() >= 10 and @clock >= @tremors[id].at + 30
+}
+
+// The earthquake that the thread should be confirmed as.
+fn World.confirmation_of(self, id: Str) -> Text? {
+  covered = @covered_by(id)
+  causes = Set.of(covered.filter_map(it => (copy it.resident, (try @cause_of(it)).2))).keys()
+  assigned = Set.of(causes.map(it => it.0))
+  if 2 * assigned.size <= Set.of(covered.map(it => it.resident)).size { return none }
+  causes
+    .map(((_, quake)) => (-causes.count(it => it.1 == quake), @quakes[quake].began, copy quake))
+    .min()?.2
+}
+
+// Whether the town's followers are owed an opening or a correction. Four residents are too few for
 // their number alone to be material.
 fn World.has_news(self, quake: Str, town: Str) -> Bool {
   if not @quakes[quake].is_listed { return false }
@@ -168,7 +254,25 @@ fn World.post(edit self, report: PlainReport) {
   @reports.push(report)
   PlainReport { id, resident, town, felt, posted, strength } = report
   shaking = Shaking { felt_at: second(felt), posted_at: second(posted), strength }
-  @change(resident, (state, _) => assignment.add_report(edit state, (resident, id), town, shaking))
+  @change(resident, (state, tx) => {
+    assignment.add_report(edit state, (resident, id), town, shaking)
+    early_word.open_if_due(edit state, (resident, id), tx.now, () => "t{id}")
+  })
+
+  // If it called for one, it's covered by now.
+  expect not @calls_for_tremor(report)
+}
+
+// Retracts as a dismissal does, for a cluster in one town.
+fn World.retract(edit self, town: Str, first: Int, last: Int) {
+  wanted = @tremors.map((_, it) => {
+    is_inside = it.town == town and first <= it.felt <= last
+    if is_inside and it.status is :unconfirmed { TremorStatus.retracted } else { it.status }
+  })
+
+  felt = (second(first), second(last))
+  @change("chief", (state, tx) => early_word.retract_all(edit state, [town], felt, tx.now))
+  expect @tremors.map((_, it) => it.status) == wanted
 }
 
 fn World.remove_oldest_report(edit self, resident: Str) {
@@ -191,6 +295,7 @@ fn World.leave(edit self, resident: Str) {
   @following.retain(it => it.0 != resident)
   @told.retain(it => it.0 != resident)
   @inboxes[resident] = []
+  for id in @tremors.keys() { _ = @tremors[id].audience.swap_remove(resident) }
   @change("", (state, tx) => {
     saved_state.act_as(edit tx, resident)
     accounts.forget_resident(edit state, edit tx, resident)
@@ -237,8 +342,32 @@ fn World.sweep(edit self) {
   @change("", (state, tx) => sweeps.advance(edit state, period, tx.now, tiny_batch))
 }
 
-// Runs any one recheck that's due, as the job may, even in the middle of a sweep.
+// Runs any one recheck that's due, as the jobs may, even in the middle of a sweep.
 fn World.recheck(edit self) -> Bool {
+  if Sim.below(2) == 0 { return @recheck_quake() or @recheck_tremor() }
+  @recheck_tremor() or @recheck_quake()
+}
+
+fn World.recheck_tremor(edit self) -> Bool {
+  due = @state.tremor_rechecks.all().to_list().filter(it => it.1.due <= second(@clock))
+  if due.is_empty() { return false }
+  id = sim.one_of(due).0
+  @change("", (state, tx) => early_word.recheck(edit state, id, tx.now))
+  if @has_tremor_news(id) { expect @may_be_updating_tremor(id) }
+  true
+}
+
+fn World.has_tremor_news(self, id: Str) -> Bool {
+  @tremors[id].status is :unconfirmed
+    and (@confirmation_of(id) is not none or @is_owed_correction(id))
+}
+
+fn World.may_be_updating_tremor(self, id: Str) -> Bool {
+  felt = @tremors[id].felt
+  @has_general_change or @changed_times.any(time => (time - felt).abs() <= 300 + @window)
+}
+
+fn World.recheck_quake(edit self) -> Bool {
   due = @state.rechecks.all().to_list().filter(it => it.1.due <= second(@clock))
   if due.is_empty() { return false }
   key = sim.one_of(due).0
@@ -267,16 +396,24 @@ fn World.awaits_opening(self, quake: Str, town: Str) -> Bool {
   })
 }
 
-// In a busy history, the sweeps are never given time to catch up.
-fn World.step(edit self, number: Int, is_busy: Bool) {
+// In a busy history, the sweeps are never given time to catch up. One with an `age` suits
+// unconfirmed threads: its times are on or just after whole minutes, from that many minutes ago.
+fn World.step(edit self, number: Int, is_busy: Bool, age: Int?) {
   @clock += 5 * Sim.below(3)
-  (resident, town) = (sim.one_of(residents), sim.one_of(town_ids))
-  (time, level, spot) = (@clock - 5 * Sim.below(12), 3 + Sim.below(3), Sim.below(3))
+  resident = sim.one_of(residents.first_items(if age is none { 3 } else { 4 }))
+  town = sim.one_of(town_ids)
+  time = if age is some(minutes) {
+    60 * (@clock / 60 - minutes - sim.one_of([1, 1, 1, 3, 3, 6, 6, 6, 8, 11])) + Sim.below(2)
+  } else {
+    @clock - 5 * Sim.below(12)
+  }
+
+  (level, spot) = (3 + Sim.below(3), Sim.below(3))
   listed = @quakes.keys().filter(id => @quakes[id].is_listed)
   quake = listed.get(Sim.below(listed.size + 1)) else "q{number}"
 
-  match Sim.below(40) {
-    0..=9 => {
+  match Sim.below(if age is none { 40 } else { 71 }) {
+    0..=9 | 40..=69 => {
       id = number.zero_pad(3)
       @post(PlainReport { id, resident, town, felt: time, posted: @clock, strength: level })
     }
@@ -289,6 +426,7 @@ fn World.step(edit self, number: Int, is_busy: Bool) {
     27 => @place_town(town, spot)
     28 | 29 => @sweep()
     30..=34 => _ = @recheck()
+    70 => @retract(town, time, time + 60 * Sim.below(6))
     else => if is_busy {
       while @recheck() {}
     } else {
@@ -300,7 +438,7 @@ fn World.step(edit self, number: Int, is_busy: Bool) {
 // Lets the jobs catch up. A recheck that met a sweep is due again a second later.
 fn World.settle(edit self) {
   while is_sweeping(@state) { @sweep() }
-  if @state.rechecks.size() > 0 { @clock += 5 }
+  if @state.rechecks.size() + @state.tremor_rechecks.size() > 0 { @clock += 5 }
   while @recheck() {}
   @check_settled()
 }
@@ -328,20 +466,55 @@ fn World.check_news(edit self, notice: Notice) {
   @threads[(notice.subject, town)] = PlainThread { told: now, at: @clock }
 }
 
+// Only an opening may rest on what a sweep has left half done.
+fn World.check_tremor_news(edit self, id: Str, news: News) {
+  match news {
+    :unconfirmed(town, none, now) => {
+      report = @reports[@reports.size - 1]
+      expect @calls_for_tremor(report) and town == report.town
+      @tremors[id] = PlainTremor { town, felt: report.felt, told: now, at: @clock }
+      expect now == tremor_picture(report.felt, @tremor_strengths_so_far(id))
+    }
+    :unconfirmed(_, was, now) => {
+      expect @is_owed_correction(id) and @confirmation_of(id) is none
+      expect was == some(@tremors[id].told)
+      expect now == tremor_picture(@tremors[id].felt, @tremor_strengths(id))
+      @tremors[id] = PlainTremor { ..@tremors[id], told: now, at: @clock }
+    }
+    :confirmed(town, quake) => {
+      expect @confirmation_of(id) == some(quake)
+      @tremors[id].status = :confirmed
+      @openings[(quake, town)] = min(@clock, @openings.get((quake, town)) else @clock)
+      @promised.add((quake, town))
+    }
+    :retracted(_) => @tremors[id].status = :retracted
+    else => {}
+  }
+}
+
 // Copies new notices to those who should get them, and notes what each person could now have seen.
 fn World.deliver(edit self) {
   for (number, notice) in @state.notices.all().after(@delivered).to_list() {
     @delivered = number
     @check_news(notice)
+    @check_tremor_news(notice.subject, notice.news)
     for resident in residents {
       is_theirs = match notice.news {
         :opened(town, _) | :corrected(town, _, _) | :unconfirmed(town, _, _) =>
           @following.has((resident, town))
         :merged(_) | :withdrawn => @told.has((resident, notice.subject))
-        :confirmed(_, _) | :retracted(_) => false
+        :confirmed(_, _) | :retracted(_) => @tremors[notice.subject].audience.has(resident)
       }
 
       if is_theirs { @inboxes.get_or_insert(resident, []).push(number) }
+      if is_theirs and notice.news is :confirmed(_, quake) { @told.add((resident, quake)) }
+    }
+  }
+
+  for (resident, town) in @following.keys() {
+    for id in @tremors.keys() {
+      edit tremor = @tremors[id]
+      if tremor.town == town and tremor.status is :unconfirmed { tremor.audience.add(resident) }
     }
   }
 
@@ -400,6 +573,23 @@ fn World.check_always(self) {
     }
   }
 
+  for id, tremor in @tremors {
+    shown = threads.tremor_view_of(@state, id)
+    expect shown.tremor?.status == some(tremor.status)
+    if tremor.status is not :unconfirmed {
+      expect shown.residents == 0 and not shown.is_updating
+    } else if shown.is_updating {
+      expect @may_be_updating_tremor(id)
+      expect strengths_in(shown.strengths) == @tremor_strengths_so_far(id)
+    } else {
+      expect strengths_in(shown.strengths) == @tremor_strengths(id)
+    }
+
+    // Nothing is kept of a resident who has no reports in it.
+    expect @state.tallies.keys_in(:under(id)).map(it => it.1)
+      == Set.of(@covered_by(id).map(it => it.resident)).keys().sorted()
+  }
+
   for resident in residents {
     expected = @inboxes.get(resident) else []
     expect inbox.numbers_for(@state, resident, 0, 999) == expected
@@ -412,6 +602,8 @@ fn strengths_in(levels: [Level]) -> List<Int> {
 }
 
 fn World.check_settled(self) {
+  for id in @tremors.keys() { expect not @has_tremor_news(id) }
+
   // No town loses a tremor that it has had a thread about, unless that's withdrawn.
   for (quake, town) in @threads.keys() {
     var last = copy quake
@@ -441,16 +633,25 @@ type Steps = Int where 20 <= it <= 160
 
 test "any history agrees with the plain model, and breaks no rule" (steps: Steps, _seed: u32) {
   set_time_limit(120s)
+  play(steps, age: none)
+}
+
+test "so does one that's spread over minutes, or is about an hour old" (steps: Steps, _seed: u32) {
+  set_time_limit(120s)
+  play(steps, age: sim.one_of([0, 0, 52]))
+}
+
+fn play(steps: Int, age: Int?) {
   var world = World {}
   is_busy = each(false, true)
   world.set_formulas(30, uses_distance: Sim.below(2) == 1)
   for spot, town in town_ids { world.place_town(town, spot) }
   for number in 0..steps {
-    world.step(number, is_busy)
+    world.step(number, is_busy, age)
     world.check_always()
   }
 
   world.clock += 30
   world.settle()
-  expect world.state.rechecks.size() == 0
+  expect world.state.rechecks.size() == 0 and world.state.tremor_rechecks.size() == 0
 }

@@ -92,3 +92,22 @@ test "nobody can tell what Ann follows, or once followed" {
     worlds.also_get(pages)
   })
 }
+
+test "an unconfirmed thread doesn't give away whose report opened it" {
+  set_time_limit(5m)
+  two_worlds.run(with_server, worlds => {
+    (chief, ann, bo, cy) =
+      (open_for_reports(), sign_up("ann"), follower("bo", "norcia"), sign_up("cy"))
+    time = Clock.now() - 5m
+    for resident in [bo, sign_up("di")] { _ = report(resident, "norcia", time, 4) }
+
+    _ = worlds.secretly_either(
+      owner: ann,
+      outsiders: [bo, anonymous(), chief],
+      () => post_report(ann, "norcia", time, 6),
+      () => post_report(cy, "norcia", time, 6),
+    )
+    expect chief.get("/tremors").int_at("items.size") == 1
+    worlds.also_get(pages)
+  })
+}

@@ -100,7 +100,7 @@ fn post(caller: SignedIn<Text>, request: Request, form: ReportForm) -> Response 
     id = tx.new_id()
     allowance.spend(edit state, (tx.user_id, id), tx.now)
     assignment.add_report(edit state, (tx.user_id, id), form.town, shaking)
-    early_word.open_if_due(edit state, edit tx, (tx.user_id, id))
+    early_word.open_if_due(edit state, (tx.user_id, id), tx.now, () => tx.new_id())
     http.json_of(201, view_of(state, id, state.report((tx.user_id, id))))
   })
 }
