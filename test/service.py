@@ -57,7 +57,7 @@ class Client:
         while page["has_more"]:
             page = self.call("GET", f"/notices?limit=200&after={found[-1]['number'] if found else 0}")
             found += page["items"]
-        return [it for it in found if (it["kind"], it["quake"]) == (kind, quake)]
+        return [it for it in found if (it["kind"], it.get("quake")) == (kind, quake)]
 
 
 def moment(seconds):

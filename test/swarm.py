@@ -29,7 +29,7 @@ def post_reports(number):
 
 def has_settled(resident, quake, residents):
     threads = resident.call("GET", "/towns/t0/threads")["items"]
-    thread = next((it for it in threads if it["quake"]["id"] == quake), None)
+    thread = next((it for it in threads if "quake" in it and it["quake"]["id"] == quake), None)
     return thread and not thread["is_updating"] and thread["residents"] == residents
 
 
