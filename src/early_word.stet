@@ -6,6 +6,8 @@ import server/jobs
 import ./coverage
 import ./picture
 import ./publishing { announce, quiet_time }
+import ./specs/fits
+import ./specs/told { only_retracts }
 import ./state { database, Period, ReportKey, slot_of, State, Tremor, TremorRecheck }
 import ./sweeps
 import ./tallies
@@ -89,6 +91,16 @@ pub fn recheck_soon(edit state: State, id: Str, tremor: Tremor) {
 }
 
 pub fn recheck(edit state: State, id: Str, now: Moment) {
+  // It's neither corrected nor confirmed while a report from its period waits to be matched.
+  claim if state.latest_notice() != (old state).latest_notice()
+      and (old state).tremors.row(id) is some(was) {
+    every key: ReportKey {
+      if fits.was_felt_in(old state, key, was.covers.0, was.covers.1) {
+        not fits.is_waiting(old state, key)
+      }
+    }
+  }
+
   state.tremor_rechecks.remove(id)
   tremor = state.tremor(id)
   if tremor.status is not :unconfirmed { return }
@@ -120,6 +132,9 @@ fn confirm(edit state: State, id: Str, tremor: Tremor, now: Moment) {
 
 // A second retraction changes nothing.
 pub fn retract(edit state: State, id: Str, now: Moment) {
+  claim if (old state).tremors.row(id)?.status is some(:unconfirmed | :retracted) { succeeds }
+  claim if succeeds { state.tremors.row(id)?.status == some(:retracted) }
+
   tremor = error.found(state.tremors.get(id))
   if tremor.status is :confirmed {
     fail error.conflict("that shaking has been confirmed", "confirmed")
@@ -130,8 +145,14 @@ pub fn retract(edit state: State, id: Str, now: Moment) {
 
 // Retracts each of these towns' unconfirmed threads whose `felt_at` is in the period.
 pub fn retract_all(edit state: State, towns: [Text], felt: Period, now: Moment) {
+  claim only_retracts(old state, state)
+
   ids = towns.flat_map(town => coverage.threads_felt_in(state, town, felt))
-  for id in ids { retract_if_unconfirmed(edit state, id, now) }
+  for id in ids {
+    invariant only_retracts(old state, state)
+
+    retract_if_unconfirmed(edit state, id, now)
+  }
 }
 
 fn retract_if_unconfirmed(edit state: State, id: Str, now: Moment) {

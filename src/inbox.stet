@@ -124,7 +124,7 @@ fn closings_for(
     }
   }
 
-  closings = closings_after(state, follows, after)
+  closings = closings_after(state, towns_of(follows), after)
   var numbers = List<Int>()
   for done, number in closings {
     invariant every found in numbers {
@@ -149,11 +149,16 @@ fn closings_for(
   numbers
 }
 
-// Every merge and withdrawal, and the endings in just the towns that have been followed.
-fn closings_after(state: State, follows: [Follow], after: Int) -> List<Int> {
-  claim every number in result { number > after and told.may_close(state, follows, number) }
+fn towns_of(follows: [Follow]) -> List<Text> {
+  claim every follow in follows { result.has(follow.town) }
+
+  Set.of(follows.map(it => it.town)).keys()
+}
+
+// Every merge and withdrawal, and the endings in just these towns.
+fn closings_after(state: State, towns: [Text], after: Int) -> List<Int> {
   claim every number: Int {
-    if number > after and told.may_close(state, follows, number) { result.has(number) }
+    result.has(number) == (number > after and told.may_close(state, towns, number))
   }
 
   claim every j in 0..result.size {
@@ -161,12 +166,24 @@ fn closings_after(state: State, follows: [Follow], after: Int) -> List<Int> {
   }
 
   var numbers = state.notices.all_by(it => it.closings).after(after).keys()
-  for town in Set.of(follows.map(it => it.town)).keys() {
-    numbers.append(state.notices.all_with_key(it => it.endings, town).after(after).keys())
+  for done, town in towns {
+    invariant every number: Int {
+      numbers.has(number) == (number > after and told.may_close(state, towns[..done], number))
+    }
+
+    numbers.append(endings_after(state, town, after))
   }
 
   numbers.sort()
   numbers
+}
+
+fn endings_after(state: State, town: Str, after: Int) -> List<Int> {
+  claim every number: Int {
+    result.has(number) == (number > after and told.ends_in(state, town, number))
+  }
+
+  state.notices.all_with_key(it => it.endings, town).after(after).keys()
 }
 
 // Whether a spell of following overlaps the unconfirmed thread that this notice ended.
@@ -199,6 +216,8 @@ fn was_told(state: State, resident: Str, follows: [Follow], id: Str, closed_by: 
 }
 
 fn got_confirmation(state: State, follow: Follow, quake: Str) -> Bool {
+  claim result == told.got_confirmation(state, follow, quake)
+
   confirmations = state.notices.all_with_key(it => it.confirmations, (quake, follow.town)).keys()
   confirmations.any(number => followed_unconfirmed(state, follow, number))
 }

@@ -6,6 +6,7 @@ import ./matching { Formulas, Shaking, Source }
 import ./names { Label }
 import ./picture { Picture, TremorPicture }
 import ./specs/counts { counts_each_once }
+import ./specs/covers { are_apart }
 import ./specs/fits { are_all_matched_or_waiting }
 import ./specs/promises { loses_no_tremor }
 import ./specs/told { is_in_order, only_adds }
@@ -457,6 +458,7 @@ pub State is saved_state.Stored {
 
       proved require if are_all_matched_or_waiting(before) { are_all_matched_or_waiting(after) }
       proved require if is_in_order(before) { is_in_order(after) }
+      proved require if are_apart(before) { are_apart(after) }
       proved require loses_no_tremor(before, after)
 
       // `told.adding_keeps_told` shows that this brings each resident their notices.
@@ -502,6 +504,7 @@ fn State.tells_of_tremor(self, was: Tremor?, now: Tremor, news: News) -> Bool {
     :confirmed => news is :confirmed(town, quake)
       and town == now.town
       and @quakes.get(quake)?.standing == some(:listed)
+      and (@threads.has((quake, town)) or @rechecks.get((quake, town))?.is_promised == some(true))
     :retracted => news == :retracted(now.town)
   }
 }

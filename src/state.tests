@@ -313,11 +313,16 @@ test "an unconfirmed thread's correction is material, and says what it was" {
   expect broken_by_tremor("", :unconfirmed("norcia", none, great), it => it.told = great) == rule
 }
 
-test "a confirmation is saved with its notice, which names a listed earthquake" {
+test "a confirmation is saved with its notice, and leaves the town a listed earthquake's thread" {
   rule = "a thread changes with a notice, and a notice tells of a real change"
   expect broken_by_tremor("", :confirmed("norcia", "a"), it => it.status = :confirmed) == ""
   expect broken_by_tremor("", :confirmed("norcia", "a"), _ => {}) == rule
-  wrong = each(News.confirmed("norcia", "gone"), News.confirmed("visso", "a"), News.withdrawn)
+  wrong = each(
+    News.confirmed("norcia", "gone"),
+    News.confirmed("norcia", "kept"),
+    News.confirmed("visso", "a"),
+    News.withdrawn,
+  )
   expect broken_by_tremor("", wrong, it => it.status = :confirmed) == rule
 }
 

@@ -72,3 +72,14 @@ pub fn thread_hides_followers(
   after = outcome(() => threads.find(state, resident, town, id))
   proof_only(identical(before, after))
 }
+
+// Nor does an unconfirmed thread, in the town's list or in staff's.
+pub fn tremor_hides_followers(edit state: State, id: Str, row: Row) -> ProofOnly<Bool>
+    fails nothing {
+  claim result
+
+  if row is :report(_, _) { return proof_only(true) }
+  before = threads.tremor_view_of(state, id)
+  row.save(edit state)
+  proof_only(identical(before, threads.tremor_view_of(state, id)))
+}

@@ -1,5 +1,5 @@
 // Who has been told of an earthquake, and so which notices are theirs. Only proofs use this.
-import ../state { Follow, FollowKey, Quake, ReportKey, State, ThreadKey }
+import ../state { Follow, FollowKey, Notice, Quake, ReportKey, State, ThreadKey, Tremor }
 
 // An opening or a correction is for those who were following its town. A merge or a withdrawal is
 // for those who had been told of its earthquake. An unconfirmed thread's ending is for those who
@@ -38,13 +38,15 @@ pub spec fn ends_for(state: State, follow: Follow, number: Int) -> Bool {
     and tremor.opened_by <= (follow.through else state.latest_notice())
 }
 
-// The notice is a merge, a withdrawal, or an ending in one of these spells' towns.
-pub spec fn may_close(state: State, follows: [Follow], number: Int) -> Bool {
-  match state.notices.row(number)?.news {
-    some(:merged(_) | :withdrawn) => true
-    some(:confirmed(town, _) | :retracted(town)) => any follow in follows { follow.town == town }
-    else => false
-  }
+// The notice is a merge, a withdrawal, or an ending in one of these towns.
+pub spec fn may_close(state: State, towns: [Text], number: Int) -> Bool {
+  state.notices.row(number)?.news is some(:merged(_) | :withdrawn)
+    or any town in towns { ends_in(state, town, number) }
+}
+
+pub spec fn ends_in(state: State, town: Text, number: Int) -> Bool {
+  state.notices.row(number)?.news is some(:confirmed(place, _) | :retracted(place))
+    and place == town
 }
 
 // The resident was told of the earthquake, or of a duplicate of it, before the notice `number`.
@@ -93,17 +95,48 @@ pub spec fn knows_of_threads(state: State, resident: Text, town: Text) -> Bool {
   }
 }
 
+// The thread is unconfirmed, and the resident has followed its town at some time since it opened.
+pub spec fn awaits_ending(state: State, resident: Text, id: Text) -> Bool {
+  tremor = state.tremors.row(id) else return false
+  latest = state.latest_notice()
+  tremor.status is :unconfirmed and any key: FollowKey {
+    spell(state, resident, key) is some(follow)
+      and follow.town == tremor.town
+      and follow.after <= latest
+      and tremor.opened_by <= (follow.through else latest)
+  }
+}
+
 // What every change has to do for a resident who hasn't left: take no notice from them, forget
-// nothing that they were told, and give them the notice if it merges or withdraws any of that.
+// nothing that they were told, and give them the notice if it merges, withdraws, confirms or
+// retracts any of that.
 pub spec fn keeps_told(before: State, after: State, resident: Text) -> Bool {
   (every number: Int {
     if is_for(before, resident, number) { is_for(after, resident, number) }
   })
-    and every id: Text {
+    and (every id: Text {
       if knows_of(before, resident, id) {
         knows_of(after, resident, id) and hears_if_closed(before, after, resident, id)
       }
+    })
+    and every id: Text {
+      if awaits_ending(before, resident, id) {
+        awaits_ending(after, resident, id)
+          or (after.tremors.row(id) is some(tremor)
+            and announces_ending(before, after, id, tremor)
+            and is_for(after, resident, tremor.told_by))
+      }
     }
+}
+
+// A new notice says that the thread has ended, as it has.
+spec fn announces_ending(before: State, after: State, id: Text, tremor: Tremor) -> Bool {
+  notice = after.notices.row(tremor.told_by) else return false
+  before.latest_notice() < tremor.told_by and notice.subject == id and match notice.news {
+    :confirmed(town, _) => town == tremor.town and tremor.status is :confirmed
+    :retracted(town) => town == tremor.town and tremor.status is :retracted
+    else => false
+  }
 }
 
 spec fn hears_if_closed(before: State, after: State, resident: Text, id: Text) -> Bool {
@@ -126,10 +159,14 @@ pub spec fn is_in_order(state: State) -> Bool {
     and (every key: ThreadKey {
       if state.threads.row(key) is some(thread) { thread.opened_by <= latest }
     })
+    and (every id: Text {
+      if state.tremors.row(id) is some(tremor) { tremor.opened_by <= latest }
+    })
     and (every number: Int {
       if state.notices.row(number) is some(notice) {
         number <= latest
-          and state.quakes.row(notice.subject) is not none
+          and (if quake_of(notice) is some(id) { state.quakes.row(id) is not none })
+          and agrees_with_tremor(state, number, notice)
           and if notice.thread() is some(key) {
             state.threads.row(key) is some(thread) and thread.opened_by <= number
           }
@@ -142,12 +179,54 @@ pub spec fn is_in_order(state: State) -> Bool {
     }
 }
 
+// A thread's ending is its last notice, so it has only one.
+spec fn agrees_with_tremor(state: State, number: Int, notice: Notice) -> Bool {
+  if notice.tremor() is none { return true }
+  tremor = state.tremors.row(notice.subject) else return false
+  tremor.opened_by <= number
+    and if notice.news is :unconfirmed(town, _, _) {
+      town == tremor.town
+    } else {
+      tremor.status is not :unconfirmed and tremor.told_by == number
+    }
+}
+
+// The earthquake that a notice names.
+pub spec fn quake_of(notice: Notice) -> Text? {
+  match notice.news {
+    :opened(_, _) | :corrected(_, _, _) | :merged(_) | :withdrawn => notice.subject
+    :confirmed(_, quake) => quake
+    :unconfirmed(_, _, _) | :retracted(_) => none
+  }
+}
+
 pub proof fn new_state_is_in_order() { claim is_in_order(State {}) }
 
 // Whoever has had a notice of an earthquake counts as told of it.
 pub proof fn a_notice_tells_of_its_earthquake(state: State, resident: Text, number: Int) {
   require is_in_order(state), is_for(state, resident, number)
-  claim state.notices.row(number) is some(notice) and knows_of(state, resident, notice.subject)
+  claim state.notices.row(number) is some(notice)
+    and if quake_of(notice) is some(id) { knows_of(state, resident, id) }
+}
+
+// Whoever has had word of unconfirmed shaking is owed its ending, until it comes.
+pub proof fn a_notice_is_owed_its_ending(state: State, resident: Text, number: Int) {
+  require is_in_order(state), is_for(state, resident, number)
+  claim if state.notices.row(number) is some(notice) and notice.news is :unconfirmed(_, _, _) {
+    state.tremors.row(notice.subject) is some(tremor)
+      and (tremor.status is not :unconfirmed or awaits_ending(state, resident, notice.subject))
+  }
+}
+
+pub proof fn a_thread_ends_once(state: State, one: Int, other: Int) {
+  require is_in_order(state)
+  claim if state.notices.row(one) is some(first)
+      and state.notices.row(other) is some(second)
+      and first.subject == second.subject
+      and first.news is :confirmed(_, _) | :retracted(_)
+      and second.news is :confirmed(_, _) | :retracted(_) {
+    one == other
+  }
 }
 
 // What `State.rules` asks of the rows that say what a resident was told.
@@ -159,6 +238,14 @@ pub spec fn only_adds(before: State, after: State, resident: Text) -> Bool {
     and (every key: ThreadKey {
       if before.threads.row(key) is some(thread) {
         after.threads.row(key)?.opened_by == some(thread.opened_by)
+      }
+    })
+    and (every id: Text {
+      if before.tremors.row(id) is some(was) {
+        after.tremors.row(id) is some(now)
+          and (now == was
+            or (now.goes_on_from(was)
+              and (now.status is :unconfirmed or announces_ending(before, after, id, now))))
       }
     })
     and (every id: Text {
@@ -187,6 +274,29 @@ spec fn is_passed_on(before: State, after: State, id: Text, was: Quake) -> Bool 
         and kept.duplicates.has(id)
         and every name in now.duplicates { kept.duplicates.has(name) }
     }
+}
+
+// All that several retractions do: each ends an unconfirmed thread, with a notice of its own.
+pub spec fn only_retracts(before: State, after: State) -> Bool {
+  before.latest_notice() <= after.latest_notice()
+    and (every id: Text {
+      identical(after.tremors.row(id), before.tremors.row(id)) or is_retracted(before, after, id)
+    })
+    and every number: Int {
+      identical(after.notices.row(number), before.notices.row(number))
+        or (after.notices.row(number) is some(notice)
+          and is_retracted(before, after, notice.subject)
+          and after.tremors.row(notice.subject)?.told_by == some(number))
+    }
+}
+
+spec fn is_retracted(before: State, after: State, id: Text) -> Bool {
+  was = before.tremors.row(id) else return false
+  now = after.tremors.row(id) else return false
+  now.status is :retracted
+    and now.goes_on_from(was)
+    and before.notices.row(now.told_by) is none
+    and announces_ending(before, after, id, now)
 }
 
 pub proof fn adding_keeps_told(before: State, after: State, resident: Text) {
