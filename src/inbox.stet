@@ -137,10 +137,10 @@ fn closings_for(
 
     if numbers.size == limit { break }
     notice = state.notices.get(number) else panic("the notice was just found")
-    is_theirs = if notice.news is :merged(_) | :withdrawn {
-      was_told(state, resident, follows, notice.subject, number)
+    is_theirs = if notice.news is :confirmed(town, _) | :retracted(town) {
+      follows.any(follow => follow.town == town and followed_unconfirmed(state, follow, number))
     } else {
-      follows.any(follow => followed_unconfirmed(state, follow, number))
+      was_told(state, resident, follows, notice.subject, number)
     }
 
     if is_theirs { numbers.push(number) }
