@@ -2,9 +2,10 @@
 
 ## Open questions
 
-- **Should an earthquake's thread that has yet to open stop an unconfirmed one?** Today it does if a
-  merge or a confirmation has called for it, or rule 11 would break. One that only a report has called
-  for doesn't, so for the 10 seconds that it may wait, unexplained reports can open a second thread.
+- **Should someone who turns early word off still hear how a thread ends that they were told of?** The
+  ticket says that with it off, unconfirmed threads come and go without a notice. Rules 10 and 12 say
+  that whoever was told of one hears how it ends. The rules win, so today they get that thread's one
+  `confirmed` or `retracted`, as they would if they'd stopped following, and none of its corrections.
 
 ## Rules that must always hold
 
@@ -14,8 +15,8 @@
 4. When an earthquake is withdrawn, it keeps none of our reports.
 5. If I was told of an earthquake, I'm told when it's withdrawn, even if I've stopped following the
    town, or heard of it as a duplicate that was merged into it.
-6. I see one thread for each earthquake in my town, and I'm corrected when a thread's picture
-   materially changes, and only then. Unconfirmed threads can only guess at what's one tremor.
+6. I see one thread for each earthquake in my town, and I'm corrected when the picture of a thread
+   that I see materially changes, and only then. Unconfirmed threads can only guess at what's one tremor.
 7. Only staff change the list, the towns and the formulas, or retract a thread, and only I can read or
    remove my reports.
 8. Nobody learns what I follow. Other residents learn of my reports only through a town's summaries
@@ -28,8 +29,10 @@
 11. A merge or a confirmation leaves my town with exactly one thread for the earthquake, unless it's
     withdrawn.
 12. If I was told of unconfirmed shaking, I'm told once when it's confirmed or retracted, and again if
-    its earthquake is withdrawn, even if I've stopped following the town.
+    its earthquake is withdrawn, even if I've stopped following the town or turned early word off.
 13. No report is in two threads' summaries at once.
+14. With early word off, I still get every opening and correction of my town's earthquakes.
+15. My early word setting changes nothing that anyone else sees.
 
 ## Other rules
 
@@ -80,7 +83,8 @@ Unconfirmed threads ("within" means before or after, and includes the limit)
   within an hour of its posting. Counting it, 3 residents need unexplained, uncovered reports from that
   town, felt within 2 minutes of it. A `pending` report isn't unexplained.
 - None opens if the town has a thread about a listed or withdrawn earthquake that began within 5 minutes
-  of when the report was felt, or a merge or a confirmation has called for one.
+  of when the report was felt, or a merge or a confirmation has called for one. An earthquake's thread
+  that only a report has called for doesn't stop an unconfirmed one until it opens.
 - A thread keeps that report's `felt_at`. It covers the town's reports that were felt within 5 minutes
   of that, whenever they're posted, even after it has ended. Where two could, the first opened does.
 - Its summary counts each resident once, by their strongest unexplained report that it covers. Its
@@ -93,8 +97,18 @@ Unconfirmed threads ("within" means before or after, and includes the limit)
 - Staff retract it, or dismiss a cluster that has its town and whose first and last reports span its
   `felt_at`. It then stays in the list, with no residents. Either ending is final, even if the cluster
   is reopened. Removing reports retracts nothing.
-- `unconfirmed` notices go to those who follow the town then. `confirmed` and `retracted` go to everyone
-  who followed it while the thread was unconfirmed.
+- `unconfirmed` notices go to those who follow the town then with early word on. `confirmed` and
+  `retracted` go to everyone who followed it with early word on while the thread was unconfirmed, even
+  for a moment, since their list showed it.
+
+Early word
+- Each follow has its own setting. It's on unless the resident says otherwise, and is forgotten when
+  they stop following the town. Anything but `true` or `false` gets 400, and that includes `null`.
+- With it off, the town's list leaves out the unconfirmed and the retracted threads, even for staff.
+- For unconfirmed threads, turning it on is like starting to follow then, and turning it off is like
+  stopping. Notices that are already in the inbox stay, and no earlier one arrives.
+- Turning it on may count as a new follow toward the 1,000, and is refused when new follows are for
+  lack of memory. Turning it off never counts as one.
 
 Clusters
 - Unexplained reports are neighbors if they were felt within 2 minutes, in towns within 50 km. A cluster
