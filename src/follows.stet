@@ -8,7 +8,7 @@ import server/verbs { Verbs }
 import ./names { TownId }
 import ./room
 import ./specs/told
-import ./state { database, Follow, FollowKey, State }
+import ./state { database, EarlyWord, Follow, FollowKey, State }
 
 pub fn add_routes(edit router: http.Router<Text>) {
   router.read("GET /follows", list)
@@ -16,7 +16,7 @@ pub fn add_routes(edit router: http.Router<Text>) {
   router.write("DELETE /follows/:town", remove)
 }
 
-data Followed is Json { towns: List<Text> }
+data Followed is Json { towns: List<Text>, early_word_off: List<Text> }
 
 fn list(caller: SignedIn<Text>, request: Request) -> Followed {
   database.read(request, state => followed_by(state, caller.id))
@@ -31,16 +31,38 @@ fn followed_by(state: State, resident: Str) -> Followed {
     }
   }
 
-  follows = state.follows.all().under(resident).values()
-  Followed { towns: follows.filter(it => it.through is none).map(it => it.town) }
+  claim every town: Text {
+    result.early_word_off.has(town) == any key: FollowKey {
+      told.spell(state, resident, key) is some(spell)
+        and spell.town == town
+        and spell.through is none
+        and spell.early_word is not :on
+    }
+  }
+
+  follows = state.follows.all().under(resident).values().filter(it => it.through is none)
+  Followed {
+    towns: follows.map(it => it.town),
+    early_word_off: follows.filter(it => it.early_word is not :on).map(it => it.town),
+  }
 }
 
-fn put(caller: SignedIn<Text>, request: Request, town: TownId) -> Response {
+data Choice { early_word: Bool? = none }
+Choice is Json { null_is_none = false }
+
+fn put(
+  caller: SignedIn<Text>,
+  request: Request,
+  town: TownId,
+  body: http.Body,
+  choice: http.Later<Choice>,
+) -> Response {
+  early_word = if body.bytes.is_empty() { none } else { choice.read().early_word }
   is_full = room.is_full_for_followers()
   database.write(request, author(caller, is_full), (state, tx) => {
     _ = error.found(state.towns.get(town))
-    if is_full and not is_following(state, tx.user_id, town) { fail room.refusal() }
-    follow(edit state, tx.user_id, town)
+    if is_full and may_add_spell(state, tx.user_id, town, early_word) { fail room.refusal() }
+    follow(edit state, tx.user_id, town, early_word)
     http.empty(204)
   })
 }
@@ -59,16 +81,42 @@ fn author(caller: SignedIn<Text>, is_full: Bool) -> rules.Actor<Text> {
   if is_full { rules.caller(caller).ignore_idempotency_key() } else { rules.caller(caller) }
 }
 
-pub fn follow(edit state: State, resident: Str, town: Str) {
-  if is_following(state, resident, town) { return }
+// Turning early word off never does.
+fn may_add_spell(state: State, resident: Str, town: Str, early_word: Bool?) -> Bool {
+  not is_following(state, resident, town)
+    or (early_word == some(true) and not has_early_word(state, resident, town))
+}
 
-  // If there's been no notice since the last spell ended, that one goes on.
-  now = state.latest_notice()
-  if last_spell(state, resident, town) is some((key, last)) and last.through == some(now) {
-    state.follows.put(key, Follow { ..last, through: none })
-  } else {
-    state.follows.insert((resident, town, now), Follow { town, after: now })
+// Without `early_word`, a follow that's under way keeps its setting, and a new one has it on.
+pub fn follow(edit state: State, resident: Str, town: Str, early_word: Bool? = none) {
+  if is_following(state, resident, town) {
+    if early_word is none or early_word == some(has_early_word(state, resident, town)) { return }
+    unfollow(edit state, resident, town)
   }
+
+  (now, is_on) = (state.latest_notice(), early_word else true)
+  if last_spell(state, resident, town) is some((key, last))
+      and resumed(last, now, is_on) is some(spell) {
+    state.follows.put(key, spell)
+  } else {
+    setting: EarlyWord = if is_on { :on } else { :off }
+    state.follows.insert((resident, town, now), Follow { town, after: now, early_word: setting })
+  }
+}
+
+// A spell goes on if there's been no notice since it ended. If it's to have early word, there has
+// to have been none while that was off either.
+fn resumed(last: Follow, now: Int, is_on: Bool) -> Follow? {
+  if last.through != some(now) { return none }
+  early_word: EarlyWord = match (last.early_word, is_on) {
+    (:on, false) => :off_after(now)
+    (:on, true) | (_, false) => last.early_word
+    (:off_after(number), true) if number == now => :on
+    (:off, true) if last.after == now => :on
+    else => return none
+  }
+
+  Follow { ..last, through: none, early_word }
 }
 
 pub fn unfollow(edit state: State, resident: Str, town: Str) {
@@ -83,6 +131,12 @@ pub fn is_following(state: State, resident: Str, town: Str) -> Bool {
   }
 
   last_spell(state, resident, town) is some((_, last)) and last.through is none
+}
+
+pub fn has_early_word(state: State, resident: Str, town: Str) -> Bool {
+  last_spell(state, resident, town) is some((_, last))
+    and last.through is none
+    and last.early_word is :on
 }
 
 fn last_spell(state: State, resident: Str, town: Str) -> (FollowKey, Follow)? {

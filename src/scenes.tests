@@ -87,6 +87,10 @@ pub fn follower(name: Str, town: Str) -> TestClient {
   resident
 }
 
+pub fn set_early_word(resident: TestClient, town: Str, is_on: Bool) -> Reply {
+  resident.put("/follows/{town}", json.object().put("early_word", is_on).finish())
+}
+
 // Each of a resident's notices, as its kind and its earthquake, or else its town.
 pub fn notices_of(resident: TestClient) -> List<Text> {
   reply = resident.get("/notices?limit=200")

@@ -168,6 +168,30 @@ test "we remember when a resident followed a town" {
   expect broken_by_spell(town, it => it.town = "milan") == rule
 }
 
+test "we remember when a resident had early word on" {
+  // The latest notice is 1.
+  (after, was, now, is_allowed) = each(
+    (0, EarlyWord.on, EarlyWord.off_after(1), true),
+    (0, EarlyWord.on, EarlyWord.off_after(0), false),
+    (0, EarlyWord.on, EarlyWord.off_after(2), false),
+    (1, EarlyWord.on, EarlyWord.off, false),
+    (0, EarlyWord.off_after(1), EarlyWord.on, true),
+    (0, EarlyWord.off_after(0), EarlyWord.on, false),
+    (1, EarlyWord.off_after(1), EarlyWord.off, false),
+    (1, EarlyWord.off, EarlyWord.on, true),
+    (0, EarlyWord.off, EarlyWord.on, false),
+    (0, EarlyWord.off, EarlyWord.off_after(0), false),
+  )
+
+  var before = sample_state()
+  before.follows.put(("bo", "norcia", after), Follow { town: "norcia", after, early_word: was })
+  broken = broken_in(saved_state.fake_tx("bo", second(0)), before, state => {
+    _ = state.follows.update(("bo", "norcia", after), it => it.early_word = now)
+  })
+
+  expect broken == if is_allowed { "" } else { "we remember when a resident followed a town" }
+}
+
 test "what a resident was told is forgotten only once their account has gone" {
   var tx = saved_state.fake_tx("", second(0)), before = State {}
   id = members.add_account(edit tx, "di", members.no_password(), database).id
