@@ -1,8 +1,8 @@
 // The numbered cases are those of the ticket that let followers turn early word off.
 import runtime
-import server/scenarios { kill, start, stored_rows, TestClient }
+import server/scenarios { kill, start, stored_rows, TestClient, wait }
 import ./scenes { set_early_word, sign_up }
-import ./valley { report_all, Valley, with_valley }
+import ./valley { report_all, threads_in, threads_of_a, Valley, with_valley }
 
 with scenarios
 
@@ -77,5 +77,31 @@ test "in a full store, early word can be turned off but not on" {
     }
 
     expect off_for(gus) == `["a","far"]` and stored_rows().size == rows
+  })
+}
+
+test "case 6: a page of the list is filled with the threads that its reader sees" {
+  with_gus((valley, gus) => {
+    valley.list_q()
+    report_all([valley.ann], valley.t)
+    wait(1s)
+    three_report(valley, later: 400s)
+    expect threads_in(valley.fan.get("/towns/a/threads?limit=1")) == ["unconfirmed 3 4.0"]
+    expect threads_in(gus.get("/towns/a/threads?limit=1")) == ["q 1 4.0"]
+
+    _ = valley.retract(valley.chief.get("/tremors").text_at("items.0.tremor.id"))
+    expect threads_of_a(valley.fan) == ["retracted 0 null", "q 1 4.0"]
+    expect threads_of_a(gus) == ["q 1 4.0"]
+  })
+}
+
+test "threads that are left out call for no further page" {
+  with_gus((valley, gus) => {
+    three_report(valley, later: 400s)
+    valley.list_q()
+    report_all([valley.ann], valley.t)
+    wait(1s)
+    expect valley.fan.get("/towns/a/threads?limit=1").json_at("next") != "null"
+    expect gus.get("/towns/a/threads?limit=1").json_at("next") == "null"
   })
 }

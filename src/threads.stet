@@ -90,16 +90,19 @@ fn list(
   database.read(request, state => page_of(state, caller.id, town, paging))
 }
 
-// A duplicate's thread is left out, and so is a confirmed one, so that each tremor has one.
+// A duplicate's thread is left out, and so is a confirmed one, so that each tremor has one. With
+// early word off, only earthquakes' threads are left in.
 fn page_of(state: State, resident: Str, town: Str, paging: Paging) -> Listing<ThreadView> {
   claim if succeeds and is_in_order(state) { told.knows_of_threads(state, resident, town) }
 
   check_follows(state, resident, town)
+  has_early_word = follows.has_early_word(state, resident, town)
   latest_first = state.notices.all_with_key(it => it.openings, town).reversed()
   Listing(latest_first.page<ThreadView>(paging.cursor, paging.limit, (_, opening) => {
     id = opening.subject
     if opening.news is :unconfirmed(_, _, _) {
-      if state.tremor(id).status is :confirmed { none } else { tremor_view_of(state, id) }
+      is_shown = has_early_word and state.tremor(id).status is not :confirmed
+      if is_shown { tremor_view_of(state, id) } else { none }
     } else {
       if state.quake(id).standing is :merged(_) { none } else { view_of(state, town, id) }
     }
