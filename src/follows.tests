@@ -1,7 +1,7 @@
 // The numbered cases are those of the ticket that let followers turn early word off.
 import runtime
 import server/scenarios { kill, start, stored_rows, TestClient, wait }
-import ./scenes { set_early_word, sign_up }
+import ./scenes { follower, notices_of, set_early_word, sign_up, withdraw_quake }
 import ./valley { report_all, threads_in, threads_of_a, Valley, with_valley }
 
 with scenarios
@@ -77,6 +77,109 @@ test "in a full store, early word can be turned off but not on" {
     }
 
     expect off_for(gus) == `["a","far"]` and stored_rows().size == rows
+  })
+}
+
+test "case 2: with it off, a town's thread comes and goes unseen" {
+  with_gus((valley, gus) => {
+    fan = valley.fan
+    for town in ["a", "far"] { three_report(valley, town: town) }
+    expect notices_of(fan) == ["unconfirmed in a"] and notices_of(gus) == ["unconfirmed in far"]
+    expect threads_of_a(fan) == ["unconfirmed 3 4.0"] and threads_of_a(gus) == []
+
+    _ = valley.retract(fan.get("/notices").text_at("items.0.tremor"))
+    expect notices_of(fan) == ["unconfirmed in a", "retracted in a"]
+    expect notices_of(gus) == ["unconfirmed in far"] and threads_of_a(gus) == []
+  })
+}
+
+test "case 3: with it off, the thread that a confirmation opens still arrives" {
+  with_gus((valley, gus) => {
+    three_report(valley)
+    valley.list_q()
+    wait(10s)
+    early = notices_of(valley.fan)
+    expect early.sorted() == ["confirmed q", "opened q", "unconfirmed in a"]
+    first = gus.get("/notices?limit=1")
+    expect first.json_at("items.0.picture").ends_with(`"residents":3,"average_strength":4.0}`)
+    expect notices_of(gus) == ["opened q"] and first.json_at("has_more") == "false"
+    for reader in [valley.fan, gus] { expect threads_of_a(reader) == ["q 3 4.0"] }
+
+    _ = withdraw_quake(valley.chief, "q")
+    expect notices_of(valley.fan) == early + ["withdrawn q"]
+    expect notices_of(gus) == ["opened q", "withdrawn q"]
+  })
+}
+
+test "case 4: turning it on brings later notices, and no earlier one" {
+  with_gus((valley, gus) => {
+    three_report(valley)
+    expect set_early_word(gus, "a", true).status() == 204
+    expect threads_of_a(gus) == ["unconfirmed 3 4.0"] and notices_of(gus) == []
+
+    report_all([valley.dee], valley.t, 8)
+    wait(31s)
+    correction = gus.get("/notices")
+    expect correction.json_at("items.0.was").ends_with(`"residents":3,"average_strength":4.0}`)
+    expect correction.json_at("items.0.picture").ends_with(`"residents":4,"average_strength":5.0}`)
+    expect valley.fan.get("/notices").json_at("items.1") == correction.json_at("items.0")
+
+    _ = valley.retract(correction.text_at("items.0.tremor"))
+    expect notices_of(gus) == ["unconfirmed in a", "retracted in a"]
+    expect notices_of(valley.fan) == ["unconfirmed in a"] + notices_of(gus)
+  })
+}
+
+test "case 5: a follow that begins with it off is told nothing of a thread that's open" {
+  with_gus((valley, _) => {
+    (chief, eve) = (valley.chief, sign_up("eve"))
+    three_report(valley)
+    for reader in [eve, chief] {
+      expect set_early_word(reader, "a", false).status() == 204
+      expect threads_of_a(reader) == []
+    }
+
+    expect threads_in(chief.get("/tremors")) == ["unconfirmed 3 4.0"]
+    valley.list_q()
+    wait(10s)
+    expect notices_of(eve) == ["opened q"]
+  })
+}
+
+test "whoever was told of a thread hears how it ends, though they've turned early word off" {
+  with_gus((valley, _) => {
+    (fan, is_confirmed) = (valley.fan, each(false, true))
+    three_report(valley)
+    expect set_early_word(fan, "a", false).status() == 204
+    report_all([valley.dee], valley.t, 8)
+    wait(31s)
+    three_report(valley, later: -20m)
+    expect notices_of(fan) == ["unconfirmed in a"] and threads_of_a(fan) == []
+
+    if is_confirmed {
+      _ = fan.delete("/follows/a")
+      valley.list_q()
+      wait(10s)
+      _ = withdraw_quake(valley.chief, "q")
+    }
+
+    for _ in 0..valley.chief.get("/tremors").int_at("items.size") {
+      _ = valley.retract(valley.chief.get("/tremors").text_at("items.0.tremor.id"))
+    }
+
+    expect notices_of(fan)[1..].join(", ")
+      == if is_confirmed { "confirmed q, withdrawn q" } else { "retracted in a" }
+  })
+}
+
+test "so does whoever had it in their list for a moment, and just once" {
+  with_gus((valley, gus) => {
+    three_report(valley)
+    eve = follower("eve", "a")
+    expect set_early_word(eve, "a", false).status() == 204
+    for is_on in [true, false, true, false] { _ = set_early_word(gus, "a", is_on) }
+    _ = valley.retract(valley.fan.get("/notices").text_at("items.0.tremor"))
+    for reader in [eve, gus] { expect notices_of(reader) == ["retracted in a"] }
   })
 }
 

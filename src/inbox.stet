@@ -73,26 +73,53 @@ fn news_during(state: State, follow: Follow, after: Int, limit: Size) -> List<In
     if number > after and told.is_during(state, follow, number) { reaches(result, limit, number) }
   }
 
-  local = state.notices.all_with_key(it => it.by_town, follow.town)
-  during = local.after(max(after, follow.after)).through(follow.through else state.latest_notice())
+  (start, end) = (max(after, follow.after), follow.through else state.latest_notice())
+  official = news_in(state, follow.town, is_early: false, start, end, limit)
+  early_end = state.early_word_through(follow) else return official
+  official + news_in(state, follow.town, is_early: true, start, early_end, limit)
+}
+
+// The first of a town's openings and corrections, of unconfirmed threads or else of earthquakes'.
+fn news_in(
+  state: State,
+  town: Str,
+  is_early: Bool,
+  after: Int,
+  through: Int,
+  limit: Size,
+) -> List<Int> {
+  claim every number in result {
+    after < number <= through and told.is_news_in(state, town, is_early, number)
+  }
+
+  claim every number: Int {
+    if after < number <= through and told.is_news_in(state, town, is_early, number) {
+      reaches(result, limit, number)
+    }
+  }
+
+  local = state.notices.all_with_key(it => it.by_town, (town, is_early))
+  during = local.after(after).through(through)
   spec rows = during.plan.rows
   numbers = during.limit(limit).keys()
   prove every number: Int {
     if rows.has(number) {
-      state.notices.rows_with(it => it.by_town, follow.town).has(number)
+      state.notices.rows_with(it => it.by_town, (town, is_early)).has(number)
     }
   }
 
   prove every number: Int {
-    if rows.has(number) { number > after }
+    if rows.has(number) { after < number <= through }
   }
 
   prove every number: Int {
-    if rows.has(number) { told.is_during(state, follow, number) }
+    if rows.has(number) { told.is_news_in(state, town, is_early, number) }
   }
 
   prove every number: Int {
-    if number > after and told.is_during(state, follow, number) { rows.has(number) }
+    if after < number <= through and told.is_news_in(state, town, is_early, number) {
+      rows.has(number)
+    }
   }
 
   prove every number: Int {
@@ -186,7 +213,7 @@ fn endings_after(state: State, town: Str, after: Int) -> List<Int> {
   state.notices.all_with_key(it => it.endings, town).after(after).keys()
 }
 
-// Whether a spell of following overlaps the unconfirmed thread that this notice ended.
+// Whether a spell had early word on while the thread that this notice ended was unconfirmed.
 fn followed_unconfirmed(state: State, follow: Follow, ended_by: Int) -> Bool {
   claim result == told.ends_for(state, follow, ended_by)
 
@@ -194,7 +221,8 @@ fn followed_unconfirmed(state: State, follow: Follow, ended_by: Int) -> Bool {
   notice.news is :confirmed(town, _) | :retracted(town)
     and town == follow.town
     and follow.after < ended_by
-    and state.tremor(notice.subject).opened_by <= (follow.through else state.latest_notice())
+    and state.early_word_through(follow) is some(last)
+    and state.tremor(notice.subject).opened_by <= last
 }
 
 // Whether the resident was told of an earthquake, or of a duplicate of it, before the notice that

@@ -201,8 +201,8 @@ pub fn Notice.tremor(self) -> Text? {
 }
 
 pub data NoticeIndexes {
-  by_town: store.Index<Text>,
-  openings: store.Index<Text>,  // by town, if it opened a thread
+  by_town: store.Index<(Text, Bool)>,  // and whether it's early word
+  openings: store.Index<Text>,         // by town, if it opened a thread
   closings: store.Index<Int>,
   endings: store.Index<Text>,  // by town, if it ended an unconfirmed thread
   confirmations: store.Index<ThreadKey>,
@@ -211,7 +211,8 @@ pub data NoticeIndexes {
 pub NoticeIndexes is store.Indexes<Int, Notice> {
   fn add_keys(edit self, number: Int, notice: Notice) {
     match notice.news {
-      :opened(town, _) | :corrected(town, _, _) | :unconfirmed(town, _, _) => @by_town.add(town)
+      :opened(town, _) | :corrected(town, _, _) => @by_town.add((town, false))
+      :unconfirmed(town, _, _) => @by_town.add((town, true))
       :merged(_) | :withdrawn => @closings.add(number)
       :confirmed(town, _) | :retracted(town) => @endings.add(town)
     }

@@ -3,7 +3,7 @@ import ../state { Follow, FollowKey, Notice, Quake, ReportKey, State, ThreadKey,
 
 // An opening or a correction is for those who were following its town. A merge or a withdrawal is
 // for those who had been told of its earthquake. An unconfirmed thread's ending is for those who
-// followed its town meanwhile.
+// followed its town meanwhile. For an unconfirmed thread, only following with early word on counts.
 pub spec fn is_for(state: State, resident: Text, number: Int) -> Bool {
   closes_for(state, resident, number) or any key: FollowKey {
     spell(state, resident, key) is some(follow) and is_during(state, follow, number)
@@ -11,10 +11,29 @@ pub spec fn is_for(state: State, resident: Text, number: Int) -> Bool {
 }
 
 pub spec fn is_during(state: State, follow: Follow, number: Int) -> Bool {
-  news = state.notices.row(number)?.news else return false
-  news is :opened(town, _) | :corrected(town, _, _) | :unconfirmed(town, _, _)
-    and follow.town == town
-    and follow.after < number <= (follow.through else state.latest_notice())
+  (is_news_in(state, follow.town, false, number)
+      and follow.after < number <= (follow.through else state.latest_notice()))
+    or (is_news_in(state, follow.town, true, number)
+      and follow.after < number
+      and had_early_word_since(state, follow, number))
+}
+
+// The notice opens or corrects a thread in the town, which is unconfirmed just if `is_early`.
+pub spec fn is_news_in(state: State, town: Text, is_early: Bool, number: Int) -> Bool {
+  match state.notices.row(number)?.news {
+    some(:opened(place, _) | :corrected(place, _, _)) => place == town and not is_early
+    some(:unconfirmed(place, _, _)) => place == town and is_early
+    else => false
+  }
+}
+
+// The spell had early word on when that notice was issued, or at some time since.
+spec fn had_early_word_since(state: State, follow: Follow, number: Int) -> Bool {
+  match follow.early_word {
+    :on => number <= (follow.through else state.latest_notice())
+    :off_after(last) => number <= last
+    :off => false
+  }
 }
 
 pub spec fn closes_for(state: State, resident: Text, number: Int) -> Bool {
@@ -28,14 +47,14 @@ pub spec fn closes_for(state: State, resident: Text, number: Int) -> Bool {
   }
 }
 
-// The notice ends a thread, which was unconfirmed at some time in that spell.
+// The notice ends a thread, which was unconfirmed at some time while that spell had early word on.
 pub spec fn ends_for(state: State, follow: Follow, number: Int) -> Bool {
   notice = state.notices.row(number) else return false
   tremor = state.tremors.row(notice.subject) else return false
   notice.news is :confirmed(town, _) | :retracted(town)
     and follow.town == town
     and follow.after < number
-    and tremor.opened_by <= (follow.through else state.latest_notice())
+    and had_early_word_since(state, follow, tremor.opened_by)
 }
 
 // The notice is a merge, a withdrawal, or an ending in one of these towns.
@@ -95,7 +114,8 @@ pub spec fn knows_of_threads(state: State, resident: Text, town: Text) -> Bool {
   }
 }
 
-// The thread is unconfirmed, and the resident has followed its town at some time since it opened.
+// The thread is unconfirmed, and the resident has followed its town with early word on at some time
+// since it opened.
 pub spec fn awaits_ending(state: State, resident: Text, id: Text) -> Bool {
   tremor = state.tremors.row(id) else return false
   latest = state.latest_notice()
@@ -103,7 +123,7 @@ pub spec fn awaits_ending(state: State, resident: Text, id: Text) -> Bool {
     spell(state, resident, key) is some(follow)
       and follow.town == tremor.town
       and follow.after <= latest
-      and tremor.opened_by <= (follow.through else latest)
+      and had_early_word_since(state, follow, tremor.opened_by)
   }
 }
 
