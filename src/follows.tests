@@ -1,7 +1,8 @@
 // The numbered cases are those of the ticket that let followers turn early word off.
 import runtime
+import tasks
 import server/scenarios { kill, start, stored_rows, TestClient, wait }
-import ./scenes { follower, notices_of, set_early_word, sign_up, withdraw_quake }
+import ./scenes { follower, notices_of, post_report, set_early_word, sign_up, withdraw_quake }
 import ./valley { report_all, threads_in, threads_of_a, Valley, with_valley }
 
 with scenarios
@@ -206,5 +207,24 @@ test "threads that are left out call for no further page" {
     wait(1s)
     expect valley.fan.get("/towns/a/threads?limit=1").json_at("next") != "null"
     expect gus.get("/towns/a/threads?limit=1").json_at("next") == "null"
+  })
+}
+
+test "whatever fails, changing the setting as a thread opens loses no official news" {
+  set_time_limit(120s)
+  with_gus((valley, gus) => {
+    _ = set_early_word(gus, "a", true)
+    report_all([valley.ann, valley.bob], valley.t)
+    replies = simulate(() => tasks.map_index(2, i => {
+      if i == 0 { return set_early_word(gus, "a", false) }
+      post_report(valley.cy, "a", valley.t, 4)
+    }))
+
+    if replies[0].end is :status(204) { expect off_for(gus) == `["a"]` }
+    valley.list_q()
+    wait(1m)
+    early = notices_of(gus).filter(it => it != "opened q")
+    expect early.is_empty() or early == ["unconfirmed in a", "confirmed q"]
+    expect notices_of(gus).size == early.size + 1
   })
 }

@@ -11,6 +11,7 @@ import ./formulas
 import ./geo { Latitude }
 import ./inbox
 import ./matching { Formulas, Shaking }
+import ./paging { Paging }
 import ./picture { AverageStrength, Level, Picture, TremorPicture }
 import ./publishing
 import ./samples { is_sweeping, place_at, second, source_at }
@@ -32,7 +33,7 @@ data PlainQuake { began: Int, magnitude: Int, spot: Int, is_listed: Bool = true 
 data PlainReport { id: Text, resident: Text, town: Text, felt: Int, posted: Int, strength: Int }
 data PlainThread { told: Picture, at: Int }
 
-// `audience` is those who have followed the town while it was unconfirmed.
+// `audience` is those who have followed the town with early word on while it was unconfirmed.
 data PlainTremor {
   town: Text,
   felt: Int,
@@ -51,6 +52,7 @@ type World {
   quakes: Map<Text, PlainQuake> = Map(),
   reports: List<PlainReport> = [],
   following: Set<(Text, Text)> = Set(),             // resident and town
+  early_word: Set<(Text, Text)> = Set(),            // those of them with it on
   told: Set<(Text, Text)> = Set(),                  // resident and quake
   threads: Map<(Text, Text), PlainThread> = Map(),  // by quake and town
   tremors: Map<Text, PlainTremor> = Map(),          // in the order that they opened
@@ -280,19 +282,26 @@ fn World.remove_oldest_report(edit self, resident: Str) {
   @change(resident, (state, _) => assignment.remove_report(edit state, (resident, id)))
 }
 
+fn World.follow(edit self, resident: Str, town: Str) {
+  chosen = sim.one_of([none, some(true), some(false)])
+  is_new = @following.add((resident, town))
+  if chosen else is_new { @early_word.add((resident, town)) }
+  if chosen == some(false) { @early_word.retain(it => it != (resident, town)) }
+  @change(resident, (state, _) => follows.follow(edit state, resident, town, chosen))
+}
+
 fn World.follow_or_stop(edit self, resident: Str, town: Str) {
-  if @following.add((resident, town)) {
-    @change(resident, (state, _) => follows.follow(edit state, resident, town))
-  } else {
-    @following.retain(it => it != (resident, town))
-    @change(resident, (state, _) => follows.unfollow(edit state, resident, town))
-  }
+  if not @following.has((resident, town)) { return @follow(resident, town) }
+  @following.retain(it => it != (resident, town))
+  @early_word.retain(it => it != (resident, town))
+  @change(resident, (state, _) => follows.unfollow(edit state, resident, town))
 }
 
 // Later steps under the same name are a newcomer's, who mustn't inherit anything.
 fn World.leave(edit self, resident: Str) {
   @reports.retain(it => it.resident != resident)
   @following.retain(it => it.0 != resident)
+  @early_word.retain(it => it.0 != resident)
   @told.retain(it => it.0 != resident)
   @inboxes[resident] = []
   for id in @tremors.keys() { _ = @tremors[id].audience.swap_remove(resident) }
@@ -412,6 +421,11 @@ fn World.step(edit self, number: Int, is_busy: Bool, age: Int?) {
   listed = @quakes.keys().filter(id => @quakes[id].is_listed)
   quake = listed.get(Sim.below(listed.size + 1)) else "q{number}"
 
+  // Followers often change their minds, and sometimes twice with no notice in between.
+  if @following.has((resident, town)) {
+    for _ in 0..Sim.below(3) { @follow(resident, town) }
+  }
+
   match Sim.below(if age is none { 40 } else { 71 }) {
     0..=9 | 40..=69 => {
       id = number.zero_pad(3)
@@ -500,8 +514,8 @@ fn World.deliver(edit self) {
     @check_tremor_news(notice.subject, notice.news)
     for resident in residents {
       is_theirs = match notice.news {
-        :opened(town, _) | :corrected(town, _, _) | :unconfirmed(town, _, _) =>
-          @following.has((resident, town))
+        :opened(town, _) | :corrected(town, _, _) => @following.has((resident, town))
+        :unconfirmed(town, _, _) => @early_word.has((resident, town))
         :merged(_) | :withdrawn => @told.has((resident, notice.subject))
         :confirmed(_, _) | :retracted(_) => @tremors[notice.subject].audience.has(resident)
       }
@@ -511,7 +525,7 @@ fn World.deliver(edit self) {
     }
   }
 
-  for (resident, town) in @following.keys() {
+  for (resident, town) in @early_word.keys() {
     for id in @tremors.keys() {
       edit tremor = @tremors[id]
       if tremor.town == town and tremor.status is :unconfirmed { tremor.audience.add(resident) }
@@ -590,11 +604,26 @@ fn World.check_always(self) {
       == Set.of(@covered_by(id).map(it => it.resident)).keys().sorted()
   }
 
+  for (resident, town) in @following.keys() {
+    listed = threads.page_of(@state, resident, town, Paging { limit: 200 }).items
+    expect listed.filter_map(it => it.quake?.id).sorted() == @quakes_listed_in(town)
+    expect listed.filter_map(it => it.tremor?.id).reversed() == @tremors.keys().filter(id => {
+      @tremors[id].town == town
+        and @tremors[id].status is not :confirmed
+        and @early_word.has((resident, town))
+    })
+  }
+
   for resident in residents {
     expected = @inboxes.get(resident) else []
     expect inbox.numbers_for(@state, resident, 0, 999) == expected
     expect inbox.numbers_for(@state, resident, 2, 2) == expected.filter(n => n > 2).first_items(2)
   }
+}
+
+fn World.quakes_listed_in(self, town: Str) -> List<Text> {
+  opened = @threads.keys().filter(it => it.1 == town).map(it => it.0)
+  opened.filter(id => @state.quake(id).standing is not :merged(_)).sorted()
 }
 
 fn strengths_in(levels: [Level]) -> List<Int> {

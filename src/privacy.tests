@@ -3,7 +3,7 @@
 import server/scenarios { anonymous, TestClient, wait }
 import server/two_worlds
 import ./scenes { follower, merge_quake, open_for_reports, post_report, put_quake, report }
-import ./scenes { sign_up, with_server, withdraw_quake }
+import ./scenes { set_early_word, sign_up, with_server, withdraw_quake }
 
 with scenarios
 
@@ -107,6 +107,29 @@ test "an unconfirmed thread doesn't give away whose report opened it" {
       () => post_report(ann, "norcia", time, 6),
       () => post_report(cy, "norcia", time, 6),
     )
+    expect chief.get("/tremors").int_at("items.size") == 1
+    worlds.also_get(pages)
+  })
+}
+
+test "Ann's early word setting changes nothing that anyone else sees" {
+  set_time_limit(5m)
+  two_worlds.run(with_server, worlds => {
+    (chief, ann, bo) = (open_for_reports(), follower("ann", "norcia"), follower("bo", "norcia"))
+    (cy, di, time) = (sign_up("cy"), sign_up("di"), Clock.now() - 5m)
+    _ = set_early_word(cy, "norcia", false)
+    _ = worlds.secretly(
+      owner: ann,
+      outsiders: [bo, cy, chief, anonymous()],
+      () => set_early_word(ann, "norcia", false),
+    )
+
+    for felt_at in [time, time - 20m] {
+      for resident in [bo, cy, di] { _ = report(resident, "norcia", felt_at, 4) }
+    }
+
+    _ = put_quake(chief, "a", time, 4)
+    wait(1m)
     expect chief.get("/tremors").int_at("items.size") == 1
     worlds.also_get(pages)
   })

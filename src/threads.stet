@@ -92,7 +92,7 @@ fn list(
 
 // A duplicate's thread is left out, and so is a confirmed one, so that each tremor has one. With
 // early word off, only earthquakes' threads are left in.
-fn page_of(state: State, resident: Str, town: Str, paging: Paging) -> Listing<ThreadView> {
+pub fn page_of(state: State, resident: Str, town: Str, paging: Paging) -> Listing<ThreadView> {
   claim if succeeds and is_in_order(state) { told.knows_of_threads(state, resident, town) }
 
   check_follows(state, resident, town)
