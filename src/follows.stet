@@ -40,11 +40,18 @@ fn followed_by(state: State, resident: Str) -> Followed {
     }
   }
 
-  follows = state.follows.all().under(resident).values().filter(it => it.through is none)
-  Followed {
-    towns: follows.map(it => it.town),
-    early_word_off: follows.filter(it => it.early_word is not :on).map(it => it.town),
+  follows = state.follows.all().under(resident).values()
+  prove every follow in follows {
+    any key: FollowKey { told.spell(state, resident, key) == some(follow) }
   }
+
+  current = follows.filter(it => it.through is none)
+  off = current.filter(it => it.early_word is not :on)
+  prove every follow in off {
+    follows.has(follow) and follow.through is none and follow.early_word is not :on
+  }
+
+  Followed { towns: current.map(it => it.town), early_word_off: off.map(it => it.town) }
 }
 
 data Choice { early_word: Bool? = none }
@@ -89,6 +96,15 @@ fn may_add_spell(state: State, resident: Str, town: Str, early_word: Bool?) -> B
 
 // Without `early_word`, a follow that's under way keeps its setting, and a new one has it on.
 pub fn follow(edit state: State, resident: Str, town: Str, early_word: Bool? = none) {
+  // No notice that has been issued already is gained or lost.
+  claim if told.is_in_order(old state) {
+    every number: Int {
+      told.is_for(state, resident, number) == told.is_for(old state, resident, number)
+    }
+  } by {
+    told.following_from_now_keeps_inbox(old state, state, resident)
+  }
+
   if is_following(state, resident, town) {
     if early_word is none or early_word == some(has_early_word(state, resident, town)) { return }
     unfollow(edit state, resident, town)

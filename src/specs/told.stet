@@ -204,11 +204,10 @@ spec fn agrees_with_tremor(state: State, number: Int, notice: Notice) -> Bool {
   if notice.tremor() is none { return true }
   tremor = state.tremors.row(notice.subject) else return false
   tremor.opened_by <= number
-    and if notice.news is :unconfirmed(town, _, _) {
-      town == tremor.town
-    } else {
-      tremor.status is not :unconfirmed and tremor.told_by == number
-    }
+    and notice.news is :unconfirmed(town, _, _) | :confirmed(town, _) | :retracted(town)
+    and town == tremor.town
+    and (notice.news is :unconfirmed(_, _, _)
+      or (tremor.status is not :unconfirmed and tremor.told_by == number))
 }
 
 // The earthquake that a notice names.
@@ -235,6 +234,66 @@ pub proof fn a_notice_is_owed_its_ending(state: State, resident: Text, number: I
   claim if state.notices.row(number) is some(notice) and notice.news is :unconfirmed(_, _, _) {
     state.tremors.row(notice.subject) is some(tremor)
       and (tremor.status is not :unconfirmed or awaits_ending(state, resident, notice.subject))
+  }
+}
+
+// Whatever a follower has chosen, and even if this change alters that, they get each opening and
+// correction of their town's earthquakes that it brings.
+pub proof fn a_follower_gets_official_news(
+  before: State,
+  after: State,
+  resident: Text,
+  key: FollowKey,
+  number: Int,
+) {
+  require is_in_order(before), only_adds(before, after, resident)
+  claim if spell(before, resident, key) is some(follow)
+      and follow.through is none
+      and before.latest_notice() < number <= after.latest_notice()
+      and after.notices.row(number)?.news is some(:opened(town, _) | :corrected(town, _, _))
+      and town == follow.town {
+    is_for(after, resident, number)
+  }
+}
+
+// Someone gets no notice of an unconfirmed thread, not even its ending, if they've had early word
+// off for its town since before it opened.
+pub proof fn off_means_no_early_word(state: State, resident: Text, id: Text, number: Int) {
+  require is_in_order(state)
+  claim if state.notices.row(number)?.tremor() == some(id)
+      and state.tremors.row(id) is some(tremor)
+      and is_for(state, resident, number) {
+    any key: FollowKey {
+      spell(state, resident, key) is some(follow)
+        and follow.town == tremor.town
+        and had_early_word_since(state, follow, tremor.opened_by)
+    }
+  }
+}
+
+// Only follows have changed. Each spell goes on from what it was, or begins now.
+spec fn follows_from_now(before: State, after: State, resident: Text) -> Bool {
+  identical(after, State { ..before, follows: after.follows }) and every key: FollowKey {
+    match (spell(before, resident, key), spell(after, resident, key)) {
+      (some(was), some(now)) => after.goes_on_from(was, now)
+      (none, some(now)) => now.after == after.latest_notice()
+      (was, none) => was is none
+    }
+  }
+}
+
+pub proof fn following_from_now_keeps_inbox(before: State, after: State, resident: Text) {
+  require is_in_order(before), follows_from_now(before, after, resident)
+  claim every number: Int {
+    is_for(after, resident, number) == is_for(before, resident, number)
+  }
+
+  prove every id: Text {
+    every number: Int {
+      if number <= before.latest_notice() {
+        has_heard(after, resident, id, number) == has_heard(before, resident, id, number)
+      }
+    }
   }
 }
 
@@ -329,6 +388,9 @@ pub proof fn adding_keeps_told(before: State, after: State, resident: Text) {
         and now.town == was.town
         and now.after == was.after
         and (was.through else before.latest_notice()) <= (now.through else after.latest_notice())
+        and every number: Int {
+          if had_early_word_since(before, was, number) { had_early_word_since(after, now, number) }
+        }
     }
   }
 
