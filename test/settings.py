@@ -1,0 +1,44 @@
+#!/usr/bin/env python3
+"""Has two residents follow as many towns as they may, one with early word off, and shakes them all."""
+from concurrent.futures import ThreadPoolExecutor
+
+from service import README_FORMULAS, Client, running, timed, wait_for
+
+TOWNS = [f"town{i:04}" for i in range(1000)]
+T = 3000  # ten minutes ago
+
+
+def choose(resident, towns, is_on, status=204):
+    for town in towns:
+        resident.call("PUT", "/follows/" + town, {"early_word": is_on}, status)
+
+
+def report_everywhere(name):
+    resident = Client(name, "/join")
+    for town in TOWNS:
+        assert resident.report(town, T) == 201
+
+
+with running(), ThreadPoolExecutor(3) as pool:
+    chief, fan, gus = Client("chief"), Client("fan", "/join"), Client("gus", "/join")
+    chief.call("PUT", "/formulas", README_FORMULAS)
+    for town in TOWNS:
+        chief.put_town(town, 0, 0)
+    choose(fan, TOWNS, True)
+    choose(gus, TOWNS, False)
+    timed("open a thread in each town", lambda: list(pool.map(report_everywhere, ["ann", "bob", "cy"])))
+
+with running():
+    chief, fan, gus = Client("chief"), Client("fan"), Client("gus")
+    assert gus.call("GET", "/follows") == {"towns": TOWNS, "early_word_off": TOWNS}
+    assert gus.call("GET", f"/towns/{TOWNS[0]}/threads")["items"] == []
+
+    # At the limit of follows, it can be turned off, but not on.
+    choose(gus, TOWNS[:1], True, status=409)
+    timed("turn it off everywhere", lambda: choose(fan, TOWNS, False))
+
+    chief.put_quake("q", T)
+    timed("confirm them", lambda: wait_for(lambda: len(gus.notices("opened", "q")) == len(TOWNS)))
+    assert gus.notices("unconfirmed", None) == gus.notices("confirmed", "q") == []
+    assert len(fan.notices("unconfirmed", None)) == len(fan.notices("confirmed", "q")) == len(TOWNS)
+    timed("read 10 pages of notices", lambda: [gus.call("GET", "/notices?limit=200") for _ in range(10)])
