@@ -76,3 +76,76 @@ README.md or NOTES.md allows each of these, but they could hurt a user.
 - An unconfirmed thread in each of 30,000 towns. One dismissal retracted them all in 2.5 s. Another
   30,000 were confirmed, and their earthquake was revised, merged and withdrawn. Followers of 300 of the
   towns, with early word on and off, had the right notices within 8 s, and the same after a kill.
+
+## 2027-01-09, second review, at c4abe31
+
+Three more bugs. None loses data or breaks a rule that must always hold. This review looked where the
+first didn't, with the same setup. The code hasn't changed since, so the first's bugs are still open.
+
+### Bugs, worst first
+
+**1. With a long window, a new earthquake's thread takes minutes to open during a run of aftershocks.**
+- Input: set `window_seconds` to 86,400, which README.md allows. List 2,000 earthquakes of magnitude 4
+  at `a`, evenly over the 22 hours before T. 100 residents each post 2,000 reports of strength 4, felt
+  2 to 10 s after one of them. Once all is quiet, five report at T + 303 s, and staff list one more
+  earthquake, from T + 300 s.
+- Right answer: `confirmed` and `opened` within seconds. One earthquake was added, and it explains five
+  reports. NOTES.md lets a thread wait for its rematch, but this is minutes of work, for each earthquake
+  that's listed, in the very situation that SPEC.md describes.
+- What it did: both came after 155 s. With half the reports it took 76 s, against 0.2 s with a window of
+  600. Staff then raised it to magnitude 5, and listed a small earthquake each minute for 5 minutes. The
+  correction took 9 minutes, with other work on the machine for part of that time.
+
+**2. Someone who joined with an email address as their name can never be made staff.**
+- Input: `POST /join` with the name `maria@obs`, or a full address. The admin sends `PUT /staff/maria@obs`.
+- Right answer: 204, as for `maria`, `@maria` or `Zoë Müller`. Or else joining should refuse the name.
+  README.md puts no condition on a name, and an address is an ordinary one for a seismologist to choose.
+- What it did: she joined, logged in and posted, but the admin got 404, "it wasn't found". It was the
+  same with `%40`, with her id, and after a restart. Nothing says why, and she can't change her name.
+
+**3. A report whose mismatch is exactly 1 is often left unexplained.**
+- Input: list an earthquake at `a`, with depth 0 and magnitude 4.2. Report strength 4 from `a`, felt 96 s
+  after it began. The expected strength is 4.8, so the mismatch is 96 / 120 + 0.8 / 4, which is 1.
+- Right answer: `counted`. README.md says that a mismatch of at most 1 fits, and that mismatches are
+  compared to six decimal places.
+- What it did: `unexplained`, as were 73 of 220 such reports. It's rare with these formulas, but a simpler
+  one loses a whole level of strength. With `expected_strength` as `magnitude`, and the mismatch
+  `max(abs(lag) / 120, abs(felt - expected) / 0.6)`, strength 4 counts for magnitude 4.6 and not for 3.4.
+
+### For the owner to decide
+
+NOTES.md allows each of these, but they could hurt a user.
+
+- **Should shaking be confirmed as an earthquake that began after it was announced?** Three residents
+  reported strength 9, and Fan got `unconfirmed`. A magnitude 3 began 20 s later and was listed, and the
+  same three reported it as strength 2. Fan was told that the first shaking was `confirmed` as that one.
+  The list then had one thread, with an average of 2.0, while all three reports of 9 were still
+  unexplained. In a run of aftershocks, a small one that's listed first can explain away a damaging one.
+- **Should dismissing one cluster retract another's thread?** Towns `p`, `q` and `r` were in a line, 44 km
+  apart. A cluster of strength 2 had one report from `p`, one from `q`, and then 13 minutes of them from
+  `r`. Near its end, three others in `p` reported strength 9, which made a cluster and a thread of its
+  own. Staff dismissed the weak cluster. `p`'s followers got `retracted`, which is final, though the
+  strong cluster was still open for review. README.md says that a dismissal retracts "its" threads.
+- **Should a dismissal miss its own thread?** Four residents reported at T, T + 1 s, T + 5 s and T + 2 s.
+  The third, whose report had opened the thread, removed it. Dismissing the cluster of the other three
+  got 204, and left their thread `unconfirmed`, with 3 residents.
+- **Should a second tremor vanish as repeats of the first?** Three residents each reported a listed
+  magnitude 4, and then strength 5 from 80 s after it began. Each second report was a `repeat`, and there
+  was no cluster, so staff had no sign that all three had felt something again.
+
+### What else was tried
+
+- Corrections, which the first review's model left out. 4 random histories ran in real time for 4
+  minutes each, in 50 towns, with removals, revisions, merges, withdrawals, moved towns and 25 kills.
+  Each of 1,479 corrections was material, followed on from the last notice and came at least 30 s after
+  it. At the end none was owed, and every assignment and summary agreed with a plain model. A follower
+  with early word off had exactly the other's notices about earthquakes.
+- Upgrading data from d70fde6, 61c741d, b05b312 and f3c73bd, each killed in mid-rematch. Notices, threads,
+  follows, dismissals and idempotency keys were kept, the rematch ended, and withdrawals reached a former
+  follower.
+- Each data file cut short, emptied, removed and altered, which either lost nothing or stopped the start.
+  The folder reached through a link, replaced while in use (503), and opened by a second server.
+- 1,821 random formulas against Python's arithmetic, and 20 odd ones. Odd names, times and report bodies.
+- 300 posts at once under 100 keys against the hourly limit, before and after a kill. Leaving with 5,000
+  reports in 5,000 threads and 1,000 follows, with a kill straight after. An earthquake that was listed
+  ahead of the clock, and reported before it began.
