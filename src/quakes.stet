@@ -77,12 +77,14 @@ data QuakeForm is Json {
 fn put(staff: Staff<Text>, request: Request, quake: QuakeId, form: QuakeForm) -> Response {
   QuakeForm { began_at, latitude, longitude, depth_km, magnitude } = form
   source = Source { began_at, epicenter: Point { latitude, longitude }, depth_km, magnitude }
-  batch = room.first_batch()
+  (batch, is_full) = (room.first_batch(), room.is_full_for_listings())
   database.write(request, staff, (state, tx) => {
     times.check_has_passed("began_at", began_at, tx.now)
-    is_new = not state.quakes.has(quake)
+    was = state.quakes.get(quake)?.source
     catalog.list(edit state, quake, source, tx.now, batch)
-    http.json_of(if is_new { 201 } else { 200 }, view_of(state, quake))
+    if is_full and was != some(source) { fail room.refusal() }
+
+    http.json_of(if was is none { 201 } else { 200 }, view_of(state, quake))
   })
 }
 
@@ -96,7 +98,7 @@ fn merge(staff: Staff<Text>, request: Request, quake: QuakeId, form: MergeForm) 
   })
 }
 
-// Jobs stop short of the store's last reserve, which leaves it for this.
+// Jobs and listings stop short of the store's last reserve, which leaves it for this.
 fn withdraw(staff: Staff<Text>, request: Request, quake: QuakeId) -> Response {
   batch = room.first_batch()
   database.write(request, staff, (state, tx) => {

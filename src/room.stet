@@ -14,21 +14,31 @@ const followers_percent = 30
 // Close to that 75%, a request is stopped if it needs as much memory as a usual batch does.
 const small_batch_percent = 60
 
-fn uses_over(percent: Int) -> Bool {
-  limit = runtime.read(:memory_limit) else return false
-  runtime.read(:memory_long_lived) is some(used) and used > limit / 100 * percent
+// From here, the store takes any small change by staff out of its last reserve. A run of listings
+// would leave none of that for withdrawals.
+const listings_percent = 75
+
+fn data_bytes() -> Int { runtime.read(:memory_long_lived) else 0 }
+
+// What the store's 75% goes by. The program's code only counts under a small limit.
+fn data_and_code_bytes() -> Int { data_bytes() + (runtime.read(:code_memory) else 0) }
+
+fn is_over(bytes: Int, percent: Int) -> Bool {
+  runtime.read(:memory_limit) is some(limit) and bytes > limit / 100 * percent
 }
 
-pub fn is_full_for_reports() -> Bool { uses_over(reports_percent) }
+pub fn is_full_for_reports() -> Bool { is_over(data_bytes(), reports_percent) }
 
-pub fn is_full_for_followers() -> Bool { uses_over(followers_percent) }
+pub fn is_full_for_followers() -> Bool { is_over(data_bytes(), followers_percent) }
+
+pub fn is_full_for_listings() -> Bool { is_over(data_and_code_bytes(), listings_percent) }
 
 pub fn refusal() -> error.Error {
-  failure = error.new(507, "residents have filled their share of STET_MEMORY", "memory")
+  failure = error.new(507, "the share of STET_MEMORY for this change is full", "memory")
   error.with_client_message(failure, "the service's memory is full, so nothing was saved")
 }
 
 // How much of its sweep a change to the list does before it's answered.
 pub fn first_batch() -> Int {
-  if uses_over(small_batch_percent) { usual_batch / 20 } else { usual_batch }
+  if is_over(data_and_code_bytes(), small_batch_percent) { usual_batch / 20 } else { usual_batch }
 }

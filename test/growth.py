@@ -75,4 +75,11 @@ with running(STET_MEMORY=f"{MEGABYTES}M"), ThreadPoolExecutor(8) as pool:
             list_all(f"rival{number}", (400 + number) / 100)
     except Full:
         print("staff's room ran out in round", number)
+
+    # These explain no reports, so each is small enough that the store would take it from its reserve.
+    try:
+        for number in itertools.count():
+            chief.put_quake(f"lone-{number}".ljust(64, "-"), -APART * (QUAKES + number))
+    except Full:
+        print("there was room for", number, "more with no reports")
     timed("withdraw with no room left", lambda: withdraw_all(again[:100]))
