@@ -41,3 +41,17 @@ test "in a full store, staff can retry and withdraw, but can't list or revise" w
     expect put_quake(chief, "q", time, 5).status() == 409
   })
 }
+
+test "following and unfollowing again and again stores nothing more" with scenarios {
+  methods = each(["PUT", "PUT"], ["DELETE", "DELETE"], ["PUT", "DELETE"])
+  with_server(() => {
+    (_, mal) = (open_for_reports(), follower("mal", "norcia"))
+    rows = stored_rows().size
+    for number in 0..20 {
+      keyed = mal.with_header("idempotency-key", "{number}")
+      expect keyed.call(methods[number % 2], "/follows/norcia", "").status() == 204
+    }
+
+    expect stored_rows().size == rows
+  })
+}

@@ -1,4 +1,4 @@
-"""Starts and calls the built server, for the scripts beside this file."""
+"""Starts and calls the built server, for the scripts here and in slow/."""
 import http.client
 import json
 import os
@@ -67,7 +67,7 @@ def moment(seconds):
 @contextmanager
 def running(**settings):
     """Kills the server at the end of the block. Its data stays."""
-    settings = dict(os.environ, ADMIN_NAME="chief", ADMIN_PASSWORD=PASSWORD, REPORTS_PER_HOUR="10000", **settings)
+    settings = dict(os.environ, ADMIN_NAME="chief", ADMIN_PASSWORD=PASSWORD, REPORTS_PER_HOUR="10000") | settings
     with open("server.log", "a") as log:
         server = subprocess.Popen([os.environ["PROGRAM"]], env=settings, stdout=subprocess.PIPE, stderr=log)
     try:
