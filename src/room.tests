@@ -1,7 +1,8 @@
 import runtime
-import server/scenarios { stored_rows, wait }
+import server/scenarios { anonymous, as_user, stored_rows, TestClient, wait }
 import ./scenes {
-  follower, notices_of, open_for_reports, post_report, put_quake, report, with_server,
+  follower, notices_of, open_for_reports, post_report, put_quake, report, set_early_word,
+  with_server, with_settings,
 }
 
 test "in a full store, a resident can retry and remove, but adds nothing" with scenarios {
@@ -53,5 +54,96 @@ test "following and unfollowing again and again stores nothing more" with scenar
     }
 
     expect stored_rows().size == rows
+  })
+}
+
+// What a resident can do that leaves the service as it was.
+type Errand =
+  | follow_again
+  | unfollow_again
+  | unfollow_and_follow
+  | switch_early_word
+  | be_refused
+  | log_in_and_out
+  | join_and_leave
+  | report_and_remove
+
+type Errands = List<Errand> where it.size <= 12
+
+fn with_new_key(client: TestClient) -> TestClient {
+  client.with_header("idempotency-key", "{Random.below(1 << 50)}")
+}
+
+// Mal follows Norcia. Returns how many reports were accepted.
+fn Errand.run(self, mal: TestClient) -> Int {
+  match self {
+    :follow_again => expect with_new_key(mal).put("/follows/norcia", "").status() == 204
+    :unfollow_again => expect with_new_key(mal).delete("/follows/visso").status() == 204
+    :unfollow_and_follow => {
+      expect with_new_key(mal).delete("/follows/norcia").status() == 204
+      expect with_new_key(mal).put("/follows/norcia", "").status() == 204
+    }
+    :switch_early_word => for is_on in [false, true] {
+      expect set_early_word(with_new_key(mal), "norcia", is_on).status() == 204
+    }
+    :be_refused => {
+      expect with_new_key(mal).delete("/reports/unknown").status() == 404
+      expect post_report(with_new_key(mal), "atlantis", Clock.now(), 4).status() == 400
+      expect with_new_key(mal).put("/staff/mal", "").status() == 403
+    }
+    :log_in_and_out => {
+      expect with_new_key(enter("/login", "mal")).post("/logout", "").status() == 204
+    }
+    :join_and_leave => {
+      visitor = enter("/join", "visitor")
+      expect with_new_key(visitor).put("/follows/norcia", "").status() == 204
+      _ = report(with_new_key(visitor), "norcia", Clock.now(), 4)
+      expect with_new_key(visitor).delete("/me").status() == 204
+    }
+    :report_and_remove => {
+      reply = post_report(with_new_key(mal), "norcia", Clock.now(), 4)
+      if reply.status() == 429 { return 0 }
+      expect with_new_key(mal).delete("/reports/{reply.text_at("id")}").status() == 204
+      return 1
+    }
+  }
+
+  0
+}
+
+fn enter(path: Str, name: Str) -> TestClient {
+  form = "name={name}&password={name}+password"
+  as_user(name).with_login(with_new_key(anonymous()).post(path, form, :form))
+}
+
+// The store keeps two rows for each key, and a report that's removed has had two keys.
+const rows_per_report = 4
+
+test "of requests that leave nothing changed, only a report's are remembered" (errands: Errands)
+    with scenarios {
+  set_time_limit(120s)
+  with_server(() => {
+    (_, mal) = (open_for_reports(), follower("mal", "norcia"))
+    _ = Errand.join_and_leave.run(mal)  // The store sets up its record of leavers.
+    wait(1m)
+    rows = stored_rows().size
+    var accepted = 0
+    for errand in errands { accepted += errand.run(mal) }
+    wait(1m)
+    expect stored_rows().size == rows + rows_per_report * accepted
+  })
+}
+
+test "and those stop adding up, however high the hourly limit is" with scenarios {
+  set_time_limit(120s)
+  with_settings(["REPORTS_PER_HOUR=1000000"], () => {
+    (_, mal) = (open_for_reports(), follower("mal", "norcia"))
+    for _ in 0..1_000 { _ = Errand.report_and_remove.run(mal) }
+    rows = stored_rows().size
+    for _ in 0..3 {
+      wait(7h)
+      _ = Errand.report_and_remove.run(mal)
+      expect stored_rows().size <= rows
+    }
   })
 }
