@@ -66,7 +66,7 @@ fn put(
 ) -> Response {
   early_word = if body.bytes.is_empty() { none } else { choice.read().early_word }
   is_full = room.is_full_for_followers()
-  database.write(request, author(caller, is_full), (state, tx) => {
+  database.write(request, without_key(caller), (state, tx) => {
     _ = error.found(state.towns.get(town))
     if is_full and may_add_spell(state, tx.user_id, town, early_word) { fail room.refusal() }
     follow(edit state, tx.user_id, town, early_word)
@@ -75,7 +75,7 @@ fn put(
 }
 
 fn remove(caller: SignedIn<Text>, request: Request, town: TownId) -> Response {
-  database.write(request, author(caller, room.is_full_for_followers()), (state, tx) => {
+  database.write(request, without_key(caller), (state, tx) => {
     _ = error.found(state.towns.get(town))
     unfollow(edit state, tx.user_id, town)
     http.empty(204)
@@ -84,8 +84,8 @@ fn remove(caller: SignedIn<Text>, request: Request, town: TownId) -> Response {
 
 // These requests succeed even if they change nothing, so their idempotency keys alone could fill
 // the memory. They're safe to repeat without one.
-fn author(caller: SignedIn<Text>, is_full: Bool) -> rules.Actor<Text> {
-  if is_full { rules.caller(caller).ignore_idempotency_key() } else { rules.caller(caller) }
+fn without_key(caller: SignedIn<Text>) -> rules.Actor<Text> {
+  rules.caller(caller).ignore_idempotency_key()
 }
 
 // Turning early word off never does.
