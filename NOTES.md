@@ -33,6 +33,7 @@
 13. No report is in two threads' summaries at once.
 14. With early word off, I still get every opening and correction of my town's earthquakes.
 15. My early word setting changes nothing that anyone else sees.
+16. However often someone repeats requests that leave nothing changed, my report is still taken.
 
 ## Other rules
 

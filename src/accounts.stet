@@ -80,6 +80,7 @@ pub fn forget_resident(edit state: State, edit tx: Tx, _member_id: Str) {
   _ = state.witnesses.remove_range(:under(tx.user_id))
   _ = state.follows.remove_range(:under(tx.user_id))
   _ = state.postings.remove_range(:under(tx.user_id))
+  _ = state.removals.remove_range(:under(tx.user_id))
   keys = state.reports.keys_in(:under(tx.user_id))
   for done, key in keys {
     invariant every other: ReportKey {

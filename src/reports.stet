@@ -84,7 +84,7 @@ pub fn find(state: State, resident: Str, id: Str) -> ReportView {
 data ReportForm is Json { town: TownId, strength: Strength, felt_at: Moment? }
 
 fn post(caller: SignedIn<Text>, request: Request, form: ReportForm) -> Response {
-  allowance = settings.Given<Allowance>.get()
+  allowed = settings.Given<Allowance>.get()
   is_full = room.is_full_for_reports()
   database.write(request, caller, (state, tx) => {
     _ = error.check_field("town", state.towns.get(form.town), "isn't a known town")
@@ -98,7 +98,7 @@ fn post(caller: SignedIn<Text>, request: Request, form: ReportForm) -> Response 
     if is_full { fail room.refusal() }
 
     id = tx.new_id()
-    allowance.spend(edit state, (tx.user_id, id), tx.now)
+    allowed.spend(edit state, (tx.user_id, id), tx.now)
     assignment.add_report(edit state, (tx.user_id, id), form.town, shaking)
     early_word.open_if_due(edit state, (tx.user_id, id), tx.now, () => tx.new_id())
     http.json_of(201, view_of(state, id, state.report((tx.user_id, id))))
@@ -108,6 +108,7 @@ fn post(caller: SignedIn<Text>, request: Request, form: ReportForm) -> Response 
 fn remove(caller: SignedIn<Text>, request: Request, id: Str) -> Response {
   database.write(request, caller, (state, tx) => {
     if not state.reports.has((tx.user_id, id)) { fail error.not_found() }
+    allowance.count_removal(edit state, (tx.user_id, id), tx.now)
     assignment.remove_report(edit state, (tx.user_id, id))
     http.empty(204)
   })

@@ -1,6 +1,6 @@
 import sim
 import tasks
-import server/scenarios { wait }
+import server/scenarios { TestClient, wait }
 import ./scenes { fate_of, open_for_reports, post_report, put_quake, report, sign_up, with_server }
 import ./scenes { with_settings }
 
@@ -135,6 +135,37 @@ test "a refused resident is told when to try again, which is an hour after their
     wait(59m + 58s)
     expect post_report(ann, "norcia", now, 4).header("retry-after") == "2"
     wait(2s)
+    expect post_report(ann, "norcia", now, 4).status() == 201
+  })
+}
+
+fn hours_to_wait(resident: TestClient) -> Int? {
+  reply = post_report(resident, "norcia", Clock.now(), 4)
+  expect reply.status() == 429
+  (try reply.header("retry-after").to_int()).ceil_div(3_600)
+}
+
+test "after posting and removing 1,000 in a day, a resident waits, but can still retry and remove"
+    with scenarios {
+  set_time_limit(120s)
+  with_settings(["REPORTS_PER_HOUR=5000"], () => {
+    (_, ann, now) = (open_for_reports(), sign_up("ann"), Clock.now())
+    stale = report(ann, "norcia", now, 4)
+    wait(24h)
+    retrying = ann.with_header("idempotency-key", "the first")
+    first = report(retrying, "norcia", now, 4)
+    wait(1h)
+    kept = report(ann, "norcia", now, 4)
+    for id in [stale, first] { expect ann.delete("/reports/{id}").status() == 204 }
+    for _ in 0..999 {
+      expect ann.delete("/reports/{report(ann, "norcia", now, 4)}").status() == 204
+    }
+
+    expect hours_to_wait(ann) == 23 and report(retrying, "norcia", now, 4) == first
+    expect post_report(sign_up("bo"), "norcia", now, 4).status() == 201
+    expect ann.delete("/reports/{kept}").status() == 204
+    expect hours_to_wait(ann) == 24 and ann.get("/reports").int_at("items.size") == 0
+    wait(24h)
     expect post_report(ann, "norcia", now, 4).status() == 201
   })
 }

@@ -80,8 +80,10 @@ pub ReportIndexes is store.Indexes<ReportKey, Report> {
 }
 
 // A resident posted a report, which may since have been removed. Its key is the resident, the time
-// and the report's id. Those that are an hour old go when the resident next posts.
+// and the report's id. Those that are too old to count toward a limit go when they next post.
 pub data Posting {}
+
+pub type Postings = store.Table<(Text, Moment, Text), Posting, store.Unsaved>
 
 pub type Period = (Moment, Moment)  // It includes both ends.
 
@@ -244,7 +246,8 @@ pub type State {
   pub formulas: Formulas? = none,
   pub quakes: store.Table<Text, Quake, store.InMemory, QuakeIndexes> = store.Table(),
   pub reports: store.Table<ReportKey, Report, store.InMemory, ReportIndexes> = store.Table(),
-  pub postings: store.Table<(Text, Moment, Text), Posting, store.Unsaved> = store.Table(),
+  pub postings: Postings = store.Table(),
+  pub removals: Postings = store.Table(),  // of the reports that have been removed
   pub sweeps: store.Table<Period, Sweep, store.InMemory, SweepIndexes> = store.Table(),
   pub queued_sweeps: store.Table<Period, QueuedSweep> = store.Table(),
   pub threads: store.Table<ThreadKey, Thread> = store.Table(),
@@ -313,6 +316,7 @@ pub State is saved_state.Stored {
       quakes,
       reports,
       postings: _,
+      removals: _,
       sweeps: _,
       queued_sweeps: _,
       threads,
