@@ -218,6 +218,42 @@ test "case 4: half of the residents aren't enough to confirm a thread" {
   })
 }
 
+test "damaging shaking isn't confirmed as a small earthquake that began after its thread opened" {
+  with_valley(valley => {
+    Valley { fan, ann, bob, cy, dee, .. } = valley
+    others = [dee, sign_up("eve"), sign_up("flo"), sign_up("gus")]
+    witnesses: List<TestClient> = if each(true, false) { [ann, bob, cy] } else { copy others[..] }
+    n = Clock.now()
+    report_all([ann, bob, cy], n, 9)
+    wait(9s)
+    _ = valley.put_quake("small", n + 5s, 3)
+    report_all(witnesses, n + 8s, 2)
+    wait(11s)
+    for _ in 0..2 {
+      expect notices_of(fan) == ["unconfirmed in a", "opened small"]
+      expect threads_of_a(fan) == ["small {witnesses.size} 2.0", "unconfirmed 3 9.0"]
+      kill()
+      start([])
+    }
+
+    _ = valley.put_quake("big", n - 3s, 7)
+    wait(10s)
+    expect notices_of(fan).filter(it => it != "corrected small")[2..].sorted()
+      == ["confirmed big", "opened big"]
+    expect threads_of_a(fan) == ["big 3 9.0", "small {witnesses.size} 2.0"]
+  })
+}
+
+test "an earthquake that began after the shaking, but before its thread opened, confirms it" {
+  with_valley(valley => {
+    Valley { fan, ann, bob, cy, t, .. } = valley
+    report_all([ann, bob, cy], t, 2)
+    _ = valley.put_quake("small", t + 20s, 3)
+    wait(10s)
+    expect notices_of(fan).sorted() == ["confirmed small", "opened small", "unconfirmed in a"]
+  })
+}
+
 test "repeats confirm a thread, and the town gets the earthquake's though nobody counts there" {
   with_valley(valley => {
     Valley { fan, ann, bob, cy, t, .. } = valley

@@ -2,7 +2,7 @@
 // "a" and "b", and a town that's "far" away.
 import json
 import server/scenarios { Reply, TestClient }
-import ./matching { Formulas, Strength }
+import ./matching { Formulas, Magnitude, Strength }
 import ./scenes { follower, log_in, put_formulas, put_town, report, sign_up, with_server }
 
 // Fan follows "a" and "far". `t` is a whole second, 10 minutes ago.
@@ -37,10 +37,11 @@ pub fn with_valley(scene: fn(Valley)) {
 }
 
 // Lists "q", which began under "a" at `t`.
-pub fn Valley.list_q(self) {
-  quake = json.object().put("began_at", @t).put("latitude", 0).put("longitude", 0)
-  expect @chief.put("/quakes/q", quake.put("depth_km", 9).put("magnitude", 4).finish()).status()
-    == 201
+pub fn Valley.list_q(self) { expect @put_quake("q", @t, 4).status() == 201 }
+
+pub fn Valley.put_quake(self, id: Str, began_at: Moment, magnitude: Magnitude) -> Reply {
+  quake = json.object().put("began_at", began_at).put("latitude", 0).put("longitude", 0)
+  @chief.put("/quakes/{id}", quake.put("depth_km", 9).put("magnitude", magnitude).finish())
 }
 
 // Each thread in a list, as its earthquake or its status, its residents and their average.
