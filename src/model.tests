@@ -37,6 +37,7 @@ data PlainThread { told: Picture, at: Int }
 data PlainTremor {
   town: Text,
   felt: Int,
+  opened: Int,
   status: TremorStatus = :unconfirmed,
   told: TremorPicture,
   at: Int,
@@ -230,7 +231,10 @@ fn World.is_owed_correction(self, id: Str) -> Bool {
 
 // The earthquake that the thread should be confirmed as.
 fn World.confirmation_of(self, id: Str) -> Text? {
-  covered = @covered_by(id)
+  covered = @covered_by(id).filter(it => {
+    not (@cause_of(it) is some((_, began, _)) and began > @tremors[id].opened)
+  })
+
   causes = Set.of(covered.filter_map(it => (copy it.resident, (try @cause_of(it)).2))).keys()
   assigned = Set.of(causes.map(it => it.0))
   if 2 * assigned.size <= Set.of(covered.map(it => it.resident)).size { return none }
@@ -486,7 +490,7 @@ fn World.check_tremor_news(edit self, id: Str, news: News) {
     :unconfirmed(town, none, now) => {
       report = @reports[@reports.size - 1]
       expect @calls_for_tremor(report) and town == report.town
-      @tremors[id] = PlainTremor { town, felt: report.felt, told: now, at: @clock }
+      @tremors[id] = PlainTremor { town, felt: report.felt, opened: @clock, told: now, at: @clock }
       expect now == tremor_picture(report.felt, @tremor_strengths_so_far(id))
     }
     :unconfirmed(_, was, now) => {
@@ -683,4 +687,34 @@ fn play(steps: Int, age: Int?) {
   world.clock += 30
   world.settle()
   expect world.state.rechecks.size() == 0 and world.state.tremor_rechecks.size() == 0
+}
+
+// Three residents open a thread, and then earthquakes are listed, moved and felt around that time.
+test "so does one with earthquakes just before and after a thread opens" (_seed: u32) {
+  set_time_limit(120s)
+  var world = World {}
+  world.set_formulas(10, uses_distance: false)
+  for spot, town in town_ids { world.place_town(town, spot) }
+  opened = world.clock
+  for number in 0..30 {
+    time = opened + sim.one_of([-15, 0, 1, 15, 30])
+    if number == 3 { world.clock += 30 }
+    match if number < 3 { 0 } else { Sim.below(8) } {
+      0..=2 => world.post(PlainReport {
+        id: number.zero_pad(3),
+        resident: if number < 3 { residents[number] } else { sim.one_of(residents) },
+        town: "norcia",
+        felt: if number < 3 { opened - 15 * Sim.below(2) } else { time },
+        posted: world.clock,
+        strength: if number < 3 { sim.one_of([4, 9]) } else { 4 },
+      })
+      3 => world.remove_oldest_report(sim.one_of(residents))
+      4 | 5 => world.list("q{Sim.below(3)}", PlainQuake { began: time, magnitude: 4, spot: 0 })
+      else => world.settle()
+    }
+
+    world.check_always()
+  }
+
+  world.settle()
 }

@@ -408,6 +408,18 @@ pub State is saved_state.Stored {
     )
     proved require kept_is_news_true
 
+    are_causes_in_time = notices.all_changes(before.notices, (_, _, now) => {
+      notice = now else return true
+      :confirmed(_, quake) = notice.news else return true
+      after.had_begun_by_opening(quake, notice.subject)
+    })
+
+    kept_are_causes_in_time = tx.keeps_rule(
+      "shaking is confirmed only as an earthquake that had begun when its thread opened",
+      are_causes_in_time,
+    )
+    proved require kept_are_causes_in_time
+
     are_duplicates_kept = quakes.all_changes(before.quakes, (id, was, now) => {
       quake = now else return false
       (if was is some(earlier) { quake.has_duplicates_of(earlier) } else { true })
@@ -525,6 +537,13 @@ fn State.tells_of_tremor(self, was: Tremor?, now: Tremor, news: News) -> Bool {
       and (@threads.has((quake, town)) or @rechecks.get((quake, town))?.is_promised == some(true))
     :retracted => news == :retracted(now.town)
   }
+}
+
+fn State.had_begun_by_opening(self, quake_id: Str, tremor_id: Str) -> Bool {
+  @quakes.get(quake_id) is some(quake)
+    and @tremors.get(tremor_id) is some(tremor)
+    and @notices.get(tremor.opened_by) is some(opening)
+    and quake.source.began_at <= opening.at
 }
 
 // A thread keeps its town, its time and what it covers for good, and an ending is final.

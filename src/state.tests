@@ -350,6 +350,20 @@ test "a confirmation is saved with its notice, and leaves the town a listed eart
   expect broken_by_tremor("", wrong, it => it.status = :confirmed) == rule
 }
 
+test "shaking is confirmed only as an earthquake that had begun when its thread opened" {
+  rule = "shaking is confirmed only as an earthquake that had begun when its thread opened"
+  var before = sample_state()
+  lateness = each(-1s, 0s, 1us)
+  edit_quake(edit before, "a", it => it.source.began_at = second(0) + lateness)
+  save_tremor(edit before, sample_tremor(), :unconfirmed("norcia", none, sample_tremor().told))
+  confirmed = Tremor { ..sample_tremor(), status: :confirmed, told_by: 3 }
+  broken = broken_in(saved_state.fake_tx("", second(9)), before, state => {
+    save_tremor(edit state, confirmed, :confirmed("norcia", "a"))
+  })
+
+  expect broken == if lateness > 0s { rule } else { "" }
+}
+
 test "an unconfirmed thread's ending is final" {
   var before = sample_state()
   status = each(TremorStatus.confirmed, TremorStatus.retracted)
