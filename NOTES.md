@@ -2,10 +2,7 @@
 
 ## Open questions
 
-- **Should someone who turns early word off still hear how a thread ends that they were told of?** The
-  ticket says that with it off, unconfirmed threads come and go without a notice. Rules 10 and 12 say
-  that whoever was told of one hears how it ends. The rules win, so today they get that thread's one
-  `confirmed` or `retracted`, as they would if they'd stopped following, and none of its corrections.
+None.
 
 ## Rules that must always hold
 
@@ -34,6 +31,8 @@
 14. With early word off, I still get every opening and correction of my town's earthquakes.
 15. My early word setting changes nothing that anyone else sees.
 16. However often someone repeats requests that leave nothing changed, my report is still taken.
+17. Shaking is never confirmed as an earthquake that, as listed then, began after the shaking's thread
+    opened.
 
 ## Other rules
 
@@ -93,6 +92,9 @@ Unconfirmed threads ("within" means before or after, and includes the limit)
 - It's confirmed once more than half of the residents whose reports it covers have one of those assigned
   to any earthquake, even as a repeat. Its earthquake has the most of them, with ties settled as for a
   report. It drops out of the list, and the town gets that earthquake's thread, as after a merge.
+- Reports assigned to an earthquake that began after the thread opened, which is the `at` of its first
+  notice, are left out of that decision: out of the half, the residents that it's half of, and the
+  choice of earthquake. One that began at that very moment can confirm it, even after a revision.
 - Corrections and confirmations wait, and it shows `is_updating`, while a rematch has yet to finish
   with the times that it covers. A confirmation doesn't wait the 30 seconds.
 - Staff retract it, or dismiss a cluster that has its town and whose first and last reports span its
@@ -107,7 +109,8 @@ Early word
   they stop following the town. Anything but `true` or `false` gets 400, and that includes `null`.
 - With it off, the town's list leaves out the unconfirmed and the retracted threads, even for staff.
 - For unconfirmed threads, turning it on is like starting to follow then, and turning it off is like
-  stopping. Notices that are already in the inbox stay, and no earlier one arrives.
+  stopping. Notices that are already in the inbox stay, and no earlier one arrives. So whoever had it on
+  while a thread was unconfirmed gets its one `confirmed` or `retracted`, and no more of its corrections.
 - Turning it on may count as a new follow toward the 1,000, and is refused when new follows are for
   lack of memory. Turning it off never counts as one.
 

@@ -110,19 +110,25 @@ pub fn recheck(edit state: State, id: Str, now: Moment) {
     return state.tremor_rechecks.insert(id, TremorRecheck { due: now + 1s })
   }
 
-  if tallies.is_mostly_assigned(state, id) { return confirm(edit state, id, tremor, now) }
+  opening = state.notices.get(tremor.opened_by) else panic("notices are never removed")
+  if tallies.confirming_quake(state, id, opening.at) is some(quake) {
+    return confirm(edit state, id, tremor, quake, now)
+  }
 
   told = tallies.picture_of(tremor.told.felt_at, tallies.levels_in(state, id))
   if not picture.is_material_for_tremor(tremor.told, told) { return }
 
   // It was looked at early, for a confirmation that has come to nothing.
-  if now < tremor.told_at + quiet_time { return recheck_soon(edit state, id, tremor) }
+  due = tremor.told_at + quiet_time
+  if now < due {
+    return state.tremor_rechecks.insert(id, TremorRecheck { due })
+  }
+
   told_by = announce(edit state, id, :unconfirmed(tremor.town, tremor.told, told), now)
   state.tremors.put(id, Tremor { ..tremor, told, told_by, told_at: now })
 }
 
-fn confirm(edit state: State, id: Str, tremor: Tremor, now: Moment) {
-  quake = tallies.leading_quake(state, id) else panic("most of the residents are assigned")
+fn confirm(edit state: State, id: Str, tremor: Tremor, quake: Str, now: Moment) {
   if state.quake(quake).standing is not :listed { panic("a sweep frees a closed quake's reports") }
 
   told_by = announce(edit state, id, :confirmed(tremor.town, quake), now)

@@ -5,7 +5,7 @@ import tasks
 import server/scenarios { kill, start, TestClient, wait }
 import ./assignment
 import ./catalog
-import ./matching { Shaking, Strength }
+import ./matching { Shaking, Source, Strength }
 import ./samples { empty_state, finish_sweeps, second, source_at }
 import ./scenes { fate_of, follower, merge_quake, notices_of, put_quake, report, sign_up }
 import ./scenes { withdraw_quake }
@@ -413,4 +413,26 @@ test "nothing opens while a merge's thread is still to open" {
   catalog.merge(edit state, "dup", into: "kept", second(0))
   post_all(edit state, ["bo", "cy", "di"])
   expect state.tremors.size() == 0
+}
+
+test "an earthquake confirms a thread once it's revised to have begun by the opening" {
+  var state = empty_state()
+  post_all(edit state, ["ann", "bo", "cy"], strength: 9)
+  catalog.list(edit state, "q", Source { ..source_at(0, 4), began_at: second(0) + 1us }, second(1))
+  post_all(edit state, ["ann", "bo", "cy"], felt: 1)
+  expect publish(edit state, at: 2) == [] and state.tremor_rechecks.size() == 0
+
+  catalog.list(edit state, "q", source_at(0, 4), second(3))
+  expect publish(edit state, at: 3) == [:confirmed("norcia", "q")]
+}
+
+test "a thread that a later earthquake can't confirm is still corrected, in its time" {
+  var state = empty_state()
+  post_all(edit state, ["ann", "bo", "cy"], strength: 9)
+  catalog.list(edit state, "q", source_at(5, 4), second(5))
+  post_all(edit state, ["ann", "bo", "cy"], felt: 5)
+  post_all(edit state, ["ann"], strength: 12)
+  expect publish(edit state, at: 6) == []
+  expect state.tremor_rechecks.get("cy")?.due == some(second(30))
+  expect publish(edit state, at: 30) is [:unconfirmed(_, some(_), _)]
 }

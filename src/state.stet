@@ -281,6 +281,10 @@ pub fn State.report(self, key: ReportKey) -> Report {
   @reports.get(key) else panic("the report was just found")
 }
 
+pub fn State.had_begun_by(self, id: Str, time: Moment) -> Bool {
+  @quakes.get(id) is some(quake) and quake.source.began_at <= time
+}
+
 pub fn State.latest_notice(self) -> Int { @notices.size() }
 
 // The latest notice as of when the spell last had early word on, if it ever did.
@@ -411,7 +415,9 @@ pub State is saved_state.Stored {
     are_causes_in_time = notices.all_changes(before.notices, (_, _, now) => {
       notice = now else return true
       :confirmed(_, quake) = notice.news else return true
-      after.had_begun_by_opening(quake, notice.subject)
+      tremors.get(notice.subject) is some(tremor)
+        and notices.get(tremor.opened_by) is some(opening)
+        and after.had_begun_by(quake, opening.at)
     })
 
     kept_are_causes_in_time = tx.keeps_rule(
@@ -537,13 +543,6 @@ fn State.tells_of_tremor(self, was: Tremor?, now: Tremor, news: News) -> Bool {
       and (@threads.has((quake, town)) or @rechecks.get((quake, town))?.is_promised == some(true))
     :retracted => news == :retracted(now.town)
   }
-}
-
-fn State.had_begun_by_opening(self, quake_id: Str, tremor_id: Str) -> Bool {
-  @quakes.get(quake_id) is some(quake)
-    and @tremors.get(tremor_id) is some(tremor)
-    and @notices.get(tremor.opened_by) is some(opening)
-    and quake.source.began_at <= opening.at
 }
 
 // A thread keeps its town, its time and what it covers for good, and an ending is final.

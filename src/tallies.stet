@@ -27,12 +27,14 @@ pub fn fill(edit state: State, id: Str, town: Str, covers: Period) {
 
 // Call this whenever a report is added, removed or given another link.
 pub fn update(edit state: State, resident: Str, was: Report?, now: Report?) {
-  if was is some(before) and now is some(after) and before.link?.quake == after.link?.quake {
-    return
-  }
-
   report = (was else now) else return
   (id, tremor) = coverage.thread_at(state, report.town, report.shaking.felt_at) else return
+
+  // The tally stays as it is, but a revision may have moved the earthquake to before the opening.
+  if was is some(before) and now is some(after) and before.link?.quake == after.link?.quake {
+    return early_word.recheck_soon(edit state, id, tremor)
+  }
+
   var tally = state.tallies.get((id, resident)) else Tally {}
   earlier = say_of(tally)
   if was is some(before) { count(edit tally, before, -1) }
@@ -47,7 +49,7 @@ pub fn update(edit state: State, resident: Str, was: Report?, now: Report?) {
 }
 
 // All that a resident's tally adds to the thread. Most of their repeats leave it as it is.
-fn say_of(tally: Tally) -> (Int?, Bool) { (tally.strongest(), tally.assigned.is_empty()) }
+fn say_of(tally: Tally) -> (Int?, List<Text>) { (tally.strongest(), tally.assigned.keys()) }
 
 fn count(edit tally: Tally, report: Report, change: Int) {
   if report.link is some(link) {
@@ -81,17 +83,33 @@ pub fn picture_of(felt_at: Moment, levels: [Level]) -> TremorPicture {
   }
 }
 
-// Whether more than half of the thread's residents have a report in it that's assigned.
+// Whether more than half of the thread's residents have a report in it that's assigned. This is
+// quick, and holds whenever there's a `confirming_quake`.
 pub fn is_mostly_assigned(state: State, id: Str) -> Bool {
   2 * state.tallies.count_by(it => it.assigned, id) > state.tallies.count_under(id)
 }
 
-// The earthquake that has the most of the thread's residents. A tie is settled as for a report.
-pub fn leading_quake(state: State, id: Str) -> Text? {
-  var residents = Map<Text, Int>()
+// If over half of the thread's residents are assigned, this is the earthquake that has the most of
+// them, with a tie settled as for a report. Reports that are assigned to one which began after the
+// thread opened are left out of all that.
+pub fn confirming_quake(state: State, id: Str, opened_at: Moment) -> Text? {
+  claim if result is some(quake) { state.had_begun_by(quake, opened_at) }
+
+  if not is_mostly_assigned(state, id) { return none }
+  var totals = Map<Text, Int>(), assigned = 0, residents = state.tallies.count_under(id)
   for row in state.tallies.all_with_key(it => it.assigned, id) {
-    for quake, _ in row.value().assigned { residents.increment(quake) }
+    invariant every quake, _ in totals { state.had_begun_by(quake, opened_at) }
+
+    tally = row.value()
+    causes = tally.assigned.keys().filter(quake => state.had_begun_by(quake, opened_at))
+    for quake in causes { totals.increment(quake) }
+    if not causes.is_empty() {
+      assigned += 1
+    } else if tally.unexplained.is_empty() {
+      residents -= 1
+    }
   }
 
-  residents.map((quake, total) => (-total, state.quake(quake).source.began_at, copy quake)).min()?.2
+  if 2 * assigned <= residents { return none }
+  totals.map((quake, total) => (-total, state.quake(quake).source.began_at, copy quake)).min()?.2
 }
