@@ -75,6 +75,7 @@ fn page_of(
   state: State,
   paging: Paging,
   is_wanted: fn(ClusterView) -> Bool,
+  _max_read: Int = 1_000_000,
 ) -> Listing<ClusterView> {
   var items = List<ClusterView>(), before = Moment.from_sort_key(paging.cursor)
   while items.size < paging.limit {
@@ -97,14 +98,17 @@ fn list_dismissed(_: Staff<Text>, request: Request, paging: Paging) -> Listing<C
   database.read(request, state => page_of(state, paging, it => it.dismissed_as is not none))
 }
 
+fn find(state: State, id: Str, max_read: Int = 1_000_000) -> ClusterView? {
+  page_of(state, Paging { limit: 1 }, it => it.id == id, max_read).items.first()
+}
+
 data DismissalForm is Json { reason: Label }
 
 fn dismiss(staff: Staff<Text>, request: Request, id: Str, form: DismissalForm) -> Response {
   // This search is too long for a change. If the cluster grows meanwhile, its new id isn't
   // dismissed.
-  found = database.read(request, state => page_of(state, Paging { limit: 1 }, it => it.id == id))
-  cluster =
-    found.items.first() else fail error.not_found("there's no such cluster, or it has changed")
+  cluster = database.read(request, state => find(state, id))
+    else fail error.not_found("there's no such cluster, or it has changed")
 
   towns = cluster.towns.map(it => it.town)
   felt = (cluster.first_felt_at, cluster.last_felt_at)

@@ -1,4 +1,8 @@
+import tasks
 import server/scenarios { TestClient }
+import ./matching { Shaking }
+import ./samples { empty_state, second, towns }
+import ./state { Report }
 import ./scenes {
   fate_of, open_for_reports, put_quake, report, sign_up, with_server, withdraw_quake,
 }
@@ -64,4 +68,56 @@ test "clusters are paged, latest first, and a page never splits one" with scenar
     expect rest.int_at("items.size") == 1 and rest.text_at("items.0.towns.0.town") == "milan"
     expect rest.json_at("next") == "null"
   })
+}
+
+// Norcia and Visso are neighbors, and Milan is far from both.
+type Place = norcia | visso | milan
+type Minute = Int where 0 <= it <= 12
+type Resident = Int where 0 <= it <= 3
+data Felt { resident: Resident, place: Place, at: Minute }
+type AllFelt = List<Felt> where it.size <= 20
+
+// These stand in for the server's limits, and the larger crowd is far over both.
+const small_read = 40
+const small_memory = 200_000
+
+fn add(edit state: State, felt: Felt) {
+  shaking = Shaking { felt_at: second(60 * felt.at), posted_at: second(999), strength: 4 }
+  key = ("{felt.resident}", state.reports.size().zero_pad(32))
+  state.reports.insert(key, Report { town: felt.place.name, shaking })
+}
+
+// Reads every page, and checks that each cluster can be found again for a dismissal.
+fn review(state: State, max_read: Int) -> List<ClusterView> {
+  var found = List<ClusterView>(), cursor = ""
+  loop {
+    page = page_of(state, Paging { cursor, limit: 2 }, _ => true, max_read)
+    for item in page.items { expect find(state, item.id, max_read) == some(item) }
+    found.extend(page.items)
+    cursor = page.next else return found
+  }
+}
+
+test "however large a burst is, the other clusters can be reviewed in the same memory" (
+  others: AllFelt,
+  crowd: Felt,
+) {
+  set_time_limit(120s)
+  var state = empty_state()
+  for felt in others { add(edit state, felt) }
+  size = each(20, 3_000)
+  for i in 0..size { add(edit state, Felt { ..crowd, resident: i % 4 }) }
+  all = review(state, max_read: 1_000_000)
+  limits = tasks.Limits { memory: small_memory }
+  shown = tasks.isolated(limits, () => review(state, small_read))
+
+  // Whatever is shown is whole. Only what's near the crowd, with no lull between, may be missing.
+  expect shown == all.filter(it => shown.has(it))
+  times = others.map(it => it.at) + [crowd.at]
+  for cluster in all.filter(it => not shown.has(it)) {
+    minute = (cluster.first_felt_at - second(0)).seconds() / 60
+    between = times.filter(it => min(minute, crowd.at) <= it < max(minute, crowd.at))
+    expect size > small_read and between.all(it => times.has(it + 1) or times.has(it + 2))
+    expect cluster.towns.any(it => (it.town == "milan") == (crowd.place is :milan))
+  }
 }
