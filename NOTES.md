@@ -33,6 +33,8 @@ None.
 16. However often someone repeats requests that leave nothing changed, my report is still taken.
 17. Shaking is never confirmed as an earthquake that, as listed then, began after the shaking's thread
     opened.
+18. However many reports one burst has, staff can review the other clusters. README.md gives the size
+    past which the burst's own, and any right beside it, are left out.
 
 ## Other rules
 

@@ -19,7 +19,7 @@ fn clusters_of(felt: [Felt]) -> List<List<Int>> {
     place_at(0.4 * F64(Int(Village.from_name(town) else panic("it's a village"))))
   })
 
-  clusters.map(cluster => cluster.map(it => it.id.to_int() else panic("it's a position")))
+  clusters.map(cluster => cluster.map(position => Int(position)))
 }
 
 fn felt(resident: Resident, village: Village, at: HalfMinutes) -> Felt {

@@ -6,16 +6,24 @@ import json { Json }
 import sha256
 import server/http { Request, Response, Staff }
 import server/verbs { Verbs }
+import ./bursts { Burst, Reading }
 import ./clustering { Sighting }
 import ./early_word
 import ./names { Label }
-import ./paging { Listing, Paging }
+import ./paging { Paging }
 import ./state { database, Dismissal, State }
 
+// The most reports that are read of one burst, and the memory that a request may need for them.
+const usual_read = 1_000_000
+const reading_memory = 1 << 30
+
 pub fn add_routes(edit router: http.Router<Text>) {
-  router.read("GET /clusters", list_open)
-  router.read("GET /clusters/dismissed", list_dismissed)
-  router.write("PUT /clusters/:id/dismissal", dismiss)
+  router.with(http.Options { memory: reading_memory }, group => {
+    group.read("GET /clusters", list_open)
+    group.read("GET /clusters/dismissed", list_dismissed)
+    group.write("PUT /clusters/:id/dismissal", dismiss)
+  })
+
   router.write("DELETE /clusters/:id/dismissal", reopen)
 }
 
@@ -33,73 +41,111 @@ data ClusterView is Json {
 
 // The id is a hash of the cluster's reports. So a dismissal covers just what staff saw, and a
 // cluster that grows comes back for review.
-fn view_of(state: State, cluster: [Sighting]) -> ClusterView {
-  id = codec.hex(sha256.sha256(cluster.map(it => it.id).join(" "))[..16])
+fn id_of(sightings: [Sighting], cluster: [Size]) -> Text {
+  var hash = sha256.Sha256()
+  for done, i in cluster {
+    if done > 0 { hash.add(" ") }
+    hash.add(sightings[i].id)
+  }
+
+  codec.hex(hash.digest()[..16])
+}
+
+fn view_of(state: State, sightings: [Sighting], cluster: [Size]) -> ClusterView {
+  id = id_of(sightings, cluster)
   ClusterView {
     id,
-    first_felt_at: cluster[0].shaking.felt_at,
-    last_felt_at: cluster[cluster.size - 1].shaking.felt_at,
+    first_felt_at: sightings[cluster[0]].shaking.felt_at,
+    last_felt_at: sightings[cluster[cluster.size - 1]].shaking.felt_at,
     reports: cluster.size,
-    residents: clustering.residents_in(cluster),
-    towns: cluster.group_by(it => it.town).map((town, local) => TownView {
+    residents: clustering.residents_in(sightings, cluster),
+    towns: cluster.group_by(i => sightings[i].town).map((town, local) => TownView {
       town,
-      residents: clustering.residents_in(local),
-      strongest: local.map(it => it.shaking.strength).max() else panic("a group isn't empty"),
+      residents: clustering.residents_in(sightings, local),
+      strongest: local.map(i => sightings[i].shaking.strength).max()
+        else panic("a group isn't empty"),
     }),
     dismissed_as: state.dismissals.get(id)?.reason,
   }
 }
 
-// Returns the latest unexplained reports from before that time, back to a lull that no cluster can
-// span, in the order that they were felt.
-fn burst_before(state: State, before: Moment?) -> List<Sighting> {
-  unexplained = state.reports.all_by(it => it.unexplained)
-  earlier = if before is some(time) { unexplained.before(time) } else { unexplained }
-  var burst = List<Sighting>()
-  for row in earlier.reversed() {
-    ((resident, id), report) = (row.key(), row.value())
-    if burst.last() is some(next)
-        and next.shaking.felt_at - report.shaking.felt_at > clustering.max_gap {
-      break
-    }
+// Returns a burst's clusters, latest first, and how many of its reports that accounts for.
+fn clusters_in(state: State, burst: Burst, max_read: Int) -> (List<ClusterView>, Int) {
+  if burst.reports < clustering.min_residents { return ([], burst.reports) }
+  Reading { sightings, unread_towns } = burst.read(state, max_read)
+  clusters = clustering.clusters_in(sightings, town => state.town(town).center, unread_towns)
+  (clusters.reversed().map(cluster => view_of(state, sightings, cluster)), sightings.size)
+}
 
-    burst.push(Sighting { id, resident, town: report.town, shaking: report.shaking })
-  }
+// A burst that's too large for all of its clusters to be shown.
+data BurstView is Json { first_felt_at: Moment, last_felt_at: Moment, reports: Int }
 
-  burst.reverse()
-  burst
+// `next` is null on the last page, and `too_large` is left out if there's no such burst.
+data ClusterPage is Json {
+  items: List<ClusterView> = [],
+  next: Text?? = none,
+  too_large: List<BurstView>? = none,
 }
 
 // Returns the latest clusters that are wanted. A page ends with a burst, so it can be over `limit`.
+// It also ends once it has read over `max_read` reports.
 fn page_of(
   state: State,
   paging: Paging,
   is_wanted: fn(ClusterView) -> Bool,
-  _max_read: Int = 1_000_000,
-) -> Listing<ClusterView> {
-  var items = List<ClusterView>(), before = Moment.from_sort_key(paging.cursor)
-  while items.size < paging.limit {
-    burst = burst_before(state, before)
-    before = (burst.first() else return Listing { items, next: none }).shaking.felt_at
-    for cluster in reverse clustering.clusters_in(burst, town => state.town(town).center) {
-      view = view_of(state, cluster)
-      if is_wanted(view) { items.push(view) }
+  max_read: Int = usual_read,
+) -> ClusterPage {
+  var items = List<ClusterView>(), too_large = List<BurstView>(), total_read = 0
+  var before = Moment.from_sort_key(paging.cursor)
+  while items.size < paging.limit and total_read <= max_read {
+    latest = bursts.latest_before(state, before)
+    before = latest?.felt.0
+    burst = latest else break
+    (clusters, newly_read) = clusters_in(state, burst, max_read)
+    items.append(clusters.filter(it => is_wanted(it)))
+    total_read += newly_read
+    if newly_read < burst.reports {
+      (first_felt_at, last_felt_at) = burst.felt
+      too_large.push(BurstView { first_felt_at, last_felt_at, reports: burst.reports })
     }
   }
 
-  Listing { items, next: before?.sort_key() }
+  ClusterPage {
+    items,
+    next: some(before?.sort_key()),
+    too_large: if too_large.is_empty() { none } else { too_large },
+  }
 }
 
-fn list_open(_: Staff<Text>, request: Request, paging: Paging) -> Listing<ClusterView> {
+fn list_open(_: Staff<Text>, request: Request, paging: Paging) -> ClusterPage {
   database.read(request, state => page_of(state, paging, it => it.dismissed_as is none))
 }
 
-fn list_dismissed(_: Staff<Text>, request: Request, paging: Paging) -> Listing<ClusterView> {
+fn list_dismissed(_: Staff<Text>, request: Request, paging: Paging) -> ClusterPage {
   database.read(request, state => page_of(state, paging, it => it.dismissed_as is not none))
 }
 
-fn find(state: State, id: Str, max_read: Int = 1_000_000) -> ClusterView? {
-  page_of(state, Paging { limit: 1 }, it => it.id == id, max_read).items.first()
+// Large bursts are searched last, and smallest first, so that they hold up no smaller one's.
+fn find(state: State, id: Str, max_read: Int = usual_read) -> ClusterView? {
+  var large = List<Burst>(), before: Moment? = none
+  while bursts.latest_before(state, before) is some(burst) {
+    before = burst.felt.0
+    if burst.reports > max_read / 100 {
+      large.push(burst)
+    } else if find_in(state, burst, id, max_read) is some(cluster) {
+      return cluster
+    }
+  }
+
+  for burst in large.sorted_by(it => it.reports) {
+    if find_in(state, burst, id, max_read) is some(cluster) { return cluster }
+  }
+
+  none
+}
+
+fn find_in(state: State, burst: Burst, id: Str, max_read: Int) -> ClusterView? {
+  clusters_in(state, burst, max_read).0.first_where(it => it.id == id)
 }
 
 data DismissalForm is Json { reason: Label }

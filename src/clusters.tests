@@ -1,7 +1,10 @@
+import codec
+import json
+import sha256
 import tasks
 import server/scenarios { TestClient }
 import ./matching { Shaking }
-import ./samples { empty_state, second, towns }
+import ./samples { empty_state, second }
 import ./state { Report }
 import ./scenes {
   fate_of, open_for_reports, put_quake, report, sign_up, with_server, withdraw_quake,
@@ -94,7 +97,7 @@ fn review(state: State, max_read: Int) -> List<ClusterView> {
     page = page_of(state, Paging { cursor, limit: 2 }, _ => true, max_read)
     for item in page.items { expect find(state, item.id, max_read) == some(item) }
     found.extend(page.items)
-    cursor = page.next else return found
+    cursor = (page.next else none) else return found
   }
 }
 
@@ -120,4 +123,40 @@ test "however large a burst is, the other clusters can be reviewed in the same m
     expect size > small_read and between.all(it => times.has(it + 1) or times.has(it + 2))
     expect cluster.towns.any(it => (it.town == "milan") == (crowd.place is :milan))
   }
+}
+
+test "a page names a burst that's too large, and has what's far from its busiest towns" {
+  var state = empty_state()
+  for resident in 0..3 {
+    add(edit state, Felt { resident, place: :norcia, at: 0 })
+    for place in Place.all { add(edit state, Felt { resident, place, at: 9 }) }
+  }
+
+  whole = page_of(state, Paging {}, _ => true, max_read: 9)
+  expect whole.items.map(it => it.reports) == [3, 6, 3]
+  expect not json.encode(whole).contains("too_large")
+
+  add(edit state, Felt { resident: 0, place: :norcia, at: 10 })
+  page = page_of(state, Paging {}, _ => true, max_read: 9)
+  expect page.items == [whole.items[0], whole.items[2]]
+  burst = BurstView { first_felt_at: second(540), last_felt_at: second(600), reports: 10 }
+  expect page.too_large == some([burst])
+}
+
+test "a page ends early once it has read too much" {
+  var state = empty_state()
+  for at in [0, 3, 6] {
+    for resident in 0..3 { add(edit state, Felt { resident, place: :norcia, at }) }
+  }
+
+  page = page_of(state, Paging {}, _ => true, max_read: 5)
+  expect page.items.size == 2 and review(state, max_read: 5).size == 3
+}
+
+// Dismissals are saved under these ids.
+test "a cluster's id is a hash of its reports' ids, by when they were felt" {
+  var state = empty_state()
+  for resident, at in [1, 1, 0] { add(edit state, Felt { resident, place: :norcia, at }) }
+  ids = [2, 0, 1].map(it => it.zero_pad(32)).join(" ")
+  expect review(state, max_read: 3).map(it => it.id) == [codec.hex(sha256.sha256(ids)[..16])]
 }
