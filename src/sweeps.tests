@@ -206,3 +206,61 @@ test "whatever changes keep coming, a rematch reaches every report" (round: Roun
 
   for i in 0..150 { expect state.witnesses.count_under("{i}") > 0 }
 }
+
+// A day's window has this many aftershocks, 100 seconds apart, and three reports of each.
+const aftershocks = 100
+
+fn state_with_aftershocks() -> State {
+  var state = empty_state()
+  state.formulas = Formulas { ..plain_formulas(), window_seconds: 86_400 }
+  for i in 0..aftershocks {
+    catalog.list(edit state, "q{i}", source_at(100 * i, 4), second(10_000))
+  }
+
+  for i in 0..3 * aftershocks {
+    shaking = Shaking {
+      felt_at: second(100 * (i / 3) + i % 3),
+      posted_at: second(10_000),
+      strength: 4,
+    }
+
+    assignment.add_report(edit state, ("{i % 3}", "{i}"), "norcia", shaking)
+  }
+
+  state
+}
+
+type Number = Int where 0 <= it < aftershocks
+type ListChange = added | revised | moved | merged | withdrawn
+type ListChanges = List<(ListChange, Number)> where 1 <= it.size <= 4
+
+fn change_list(edit state: State, change: ListChange, number: Int, now: Moment) {
+  id = "q{number}"
+  if state.quake(id).standing is not :listed { return }
+  match change {
+    :added =>
+      catalog.list(edit state, "new{number}", source_at(100 * number + 2, 4), now, small_batch)
+    :revised => catalog.list(edit state, id, source_at(100 * number, 5), now, small_batch)
+    :moved => catalog.list(edit state, id, source_at(9_902 - 100 * number, 4), now, small_batch)
+    :merged => {
+      catalog.list(edit state, "kept", source_at(100 * number, 4), now, small_batch)
+      catalog.merge(edit state, id, into: "kept", now, small_batch)
+    }
+    :withdrawn => catalog.withdraw(edit state, id, now, small_batch)
+  }
+}
+
+test "a rematch for a few earthquakes doesn't try all the others again, and ends as if it had" (
+  changes: ListChanges,
+) {
+  set_time_limit(120s)
+  var state = state_with_aftershocks()
+  for i, (change, number) in changes { change_list(edit state, change, number, second(20_000 + i)) }
+  backlog = batches_left(edit state)
+  reports = state.reports.all().to_list()
+
+  everything(edit state, second(30_000), small_batch)
+  full_pass = batches_left(edit state)
+  expect state.reports.all().to_list() == reports
+  expect 2 * backlog <= full_pass
+}
