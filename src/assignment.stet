@@ -2,9 +2,9 @@
 import ./matching { Matcher, Shaking }
 import ./publishing
 import ./specs/counts { counts_each_once, counts_once, Group }
-import ./specs/fits { is_best_link, is_matched }
+import ./specs/fits { is_best_link, is_matched, is_no_worse }
 import ./specs/promises
-import ./state { Link, Quake, Report, ReportKey, State, Witness }
+import ./state { Link, Period, Quake, Report, ReportKey, State, Witness }
 import ./tallies
 
 // Returns none until staff have supplied the formulas. No earthquake is listed before then.
@@ -40,26 +40,97 @@ pub fn assign(edit state: State, matcher: Matcher, key: ReportKey) -> Int {
   claim if counts_each_once(old state) { counts_each_once(state) }
   claim state.reports.row(key) is some(linked) and is_best_link(state, matcher, linked, linked.link)
   claim if identical(matcher_for(state), some(matcher)) { is_matched(state, key) }
-  claim every other: ReportKey {
-    if other != key and is_matched(old state, other) { is_matched(state, other) }
-  }
+  claim keeps_other_links(old state, state, key)
 
   report = state.report(key)
-  candidates = quakes_near(state, report.shaking.felt_at, matcher.window)
+  felt_at = report.shaking.felt_at
+  candidates = quakes_near(state, (felt_at, felt_at), matcher.window)
   relink(edit state, key, best_link(state, matcher, report, candidates))
   candidates.size
 }
 
-// The listed earthquakes that began within `window` of a time, in order of time and then of id.
-fn quakes_near(state: State, time: Moment, window: Duration) -> List<(Text, Quake)> {
-  claim are_quakes_near(state, time, window, result)
+// The listed earthquakes near some period that have changed since a time.
+pub data Changes { since: Moment, quakes: List<(Text, Quake)> }
 
-  found = state.quakes.all_by(it => it.listed).from(time - window).through(time + window).to_list()
+// Does as `assign` does, for a report that has been tried against all but the `changes`. Unless it
+// has lost its earthquake, only one of those could take it.
+pub fn reassign(edit state: State, matcher: Matcher, key: ReportKey, changes: Changes?) -> Int {
+  proved require identical(matcher_for(state), some(matcher))
+  proved require if changes is some(known) and state.reports.row(key) is some(stored) {
+    are_listed(state, known.quakes)
+      and has_all_near(state, known, stored.shaking.felt_at, matcher.window)
+  }
+
+  claim only_relinks(old state, state)
+  claim if counts_each_once(old state) { counts_each_once(state) }
+  claim fits.keeps_matches(old state, state, changes?.since)
+  claim if fits.is_matched_but_for(old state, key, changes?.since) { is_matched(state, key) }
+
+  report = state.report(key)
+  has_lost_quake = report.link != state.current_link(report)
+  if changes is some(known) and not has_lost_quake {
+    (link, tried) = better_link(state, matcher, report, known.quakes)
+    relink(edit state, key, link)
+    return tried
+  }
+
+  assign(edit state, matcher, key)
+}
+
+// The best of the report's own link and these earthquakes, and how many of them were tried.
+fn better_link(
+  state: State,
+  matcher: Matcher,
+  report: Report,
+  rivals: [(Text, Quake)],
+) -> (Link?, Int) {
+  proved require are_listed(state, rivals)
+  claim improves_on(state, matcher, report, result.0)
+  claim every (_, quake) in rivals { is_no_worse(state, matcher, report, result.0, quake) }
+
+  place = state.town(report.town).center
+  var best = report.link, tried = 0
+  for done, (id, quake) in rivals {
+    invariant improves_on(state, matcher, report, best)
+    invariant every i in 0..done { is_no_worse(state, matcher, report, best, rivals[i].1) }
+
+    if not matcher.is_in_window(quake.source, report.shaking) { continue }
+    tried += 1
+    mismatch = matcher.mismatch_with(quake.source, place, report.shaking) else continue
+    rival = Link { quake: id, revision: quake.revision, mismatch }
+    if best is some(link) and rank_of(state, link) <= rank_of(state, rival) { continue }
+    best = rival
+  }
+
+  (best, tried)
+}
+
+// The least is the best.
+fn rank_of(state: State, link: Link) -> (Int, Moment, Text) {
+  (link.mismatch, state.quake(link.quake).source.began_at, link.quake)
+}
+
+pub fn changes_near(state: State, felt: Period, window: Duration, since: Moment) -> Changes {
+  claim result.since == since and are_listed(state, result.quakes)
+  claim every time: Moment {
+    if felt.0 <= time <= felt.1 { has_all_near(state, result, time, window) }
+  }
+
+  quakes = quakes_near(state, felt, window).filter(((_, quake)) => quake.changed_at >= since)
+  Changes { since, quakes }
+}
+
+// The listed earthquakes that began within `window` of a period, in order of time and then of id.
+fn quakes_near(state: State, felt: Period, window: Duration) -> List<(Text, Quake)> {
+  claim are_quakes_near(state, felt, window, result)
+
+  (first, last) = (felt.0 - window, felt.1 + window)
+  found = state.quakes.all_by(it => it.listed).from(first).through(last).to_list()
   spec ids = found.map(row => row.0)
   prove every id: Text {
     if state.quakes.row(id) is some(quake)
         and quake.standing is :listed
-        and time - window <= quake.source.began_at <= time + window {
+        and first <= quake.source.began_at <= last {
       ids.has(id)
     }
   }
@@ -68,7 +139,8 @@ fn quakes_near(state: State, time: Moment, window: Duration) -> List<(Text, Quak
 }
 
 fn best_link(state: State, matcher: Matcher, report: Report, candidates: [(Text, Quake)]) -> Link? {
-  proved require are_quakes_near(state, report.shaking.felt_at, matcher.window, candidates)
+  spec felt_at = report.shaking.felt_at
+  proved require are_quakes_near(state, (felt_at, felt_at), matcher.window, candidates)
   claim is_best_link(state, matcher, report, result)
 
   sources = candidates.map(((_, quake)) => quake.source)
@@ -79,15 +151,13 @@ fn best_link(state: State, matcher: Matcher, report: Report, candidates: [(Text,
 
 fn relink(edit state: State, key: ReportKey, link: Link?) {
   proved require if state.reports.row(key) is some(stored) {
-    state.has_sound_link(Report { ..stored, link })
+    link == stored.link or state.has_sound_link(Report { ..stored, link })
   }
 
   claim only_relinks(old state, state)
   claim if counts_each_once(old state) { counts_each_once(state) }
   claim state.reports.row(key) is some(linked) and linked.link == link
-  claim every other: ReportKey {
-    other == key or state.reports.row(other)?.link == (old state).reports.row(other)?.link
-  }
+  claim keeps_other_links(old state, state, key)
 
   report = state.report(key)
   if report.link == link { return }
@@ -165,19 +235,54 @@ spec fn is_relinked(state: State, key: ReportKey, before: Report?) -> Bool {
     or (state.has_sound_link(now) and state.witnesses.row((key.0, link.quake)) is not none)
 }
 
+pub spec fn keeps_other_links(before: State, after: State, key: ReportKey) -> Bool {
+  every other: ReportKey {
+    other == key or after.reports.row(other)?.link == before.reports.row(other)?.link
+  }
+}
+
+// The choice is the report's own link, or a true one that fits at least as well.
+spec fn improves_on(state: State, matcher: Matcher, report: Report, choice: Link?) -> Bool {
+  if choice == report.link { return true }
+  link = choice else return false
+  chosen = state.quakes.row(link.quake) else return false
+  fits.is_true_link(state, matcher, report, choice)
+    and chosen.source.began_at <= report.shaking.posted_at
+    and if report.link is some(own) {
+      state.quakes.row(own.quake) is some(left)
+        and (link.mismatch, chosen.source.began_at) <= (own.mismatch, left.source.began_at)
+    }
+}
+
+pub spec fn are_listed(state: State, found: [(Text, Quake)]) -> Bool {
+  every (id, quake) in found {
+    identical(state.quakes.row(id), some(quake)) and quake.standing is :listed
+  }
+}
+
+// They have each listed earthquake that they should, of those within `window` of that time.
+pub spec fn has_all_near(state: State, changes: Changes, time: Moment, window: Duration) -> Bool {
+  every id: Text {
+    if state.quakes.row(id) is some(quake)
+        and quake.standing is :listed
+        and quake.changed_at >= changes.since
+        and time - window <= quake.source.began_at <= time + window {
+      any row in changes.quakes { row.0 == id }
+    }
+  }
+}
+
 spec fn are_quakes_near(
   state: State,
-  time: Moment,
+  felt: Period,
   window: Duration,
   found: [(Text, Quake)],
 ) -> Bool {
-  (every (id, quake) in found {
-    identical(state.quakes.row(id), some(quake)) and quake.standing is :listed
-  })
+  are_listed(state, found)
     and (every id: Text {
       if state.quakes.row(id) is some(quake)
           and quake.standing is :listed
-          and time - window <= quake.source.began_at <= time + window {
+          and felt.0 - window <= quake.source.began_at <= felt.1 + window {
         found.map(row => row.0).has(id)
       }
     })

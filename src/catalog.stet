@@ -22,14 +22,14 @@ pub fn list(edit state: State, id: Str, source: Source, now: Moment, batch: Int 
   }
 
   if not state.quakes.has(id) {
-    state.quakes.insert(id, Quake { source })
+    state.quakes.insert(id, Quake { source, changed_at: now })
     sweeps.around(edit state, source.began_at, source.began_at, now, batch)
     return
   }
 
   quake = listed_quake(state, id)
   if quake.source == source { return }
-  state.quakes.put(id, Quake { ..quake, source, revision: quake.revision + 1 })
+  state.quakes.put(id, Quake { ..quake, source, revision: quake.revision + 1, changed_at: now })
   for key in state.threads.keys_in(:under(id)) { publishing.recheck_soon(edit state, key) }
   sweeps.around(edit state, quake.source.began_at, source.began_at, now, batch)
 }

@@ -85,6 +85,10 @@ fn Matcher.score(self, magnitude: F64, depth: F64, distance: F64, seconds: F64, 
   @mismatch.evaluate([magnitude, depth, distance, lag, expected, felt])
 }
 
+pub fn Matcher.is_in_window(self, source: Source, shaking: Shaking) -> Bool {
+  shaking.felt_at - source.began_at <= @window and source.began_at - shaking.felt_at <= @window
+}
+
 // How badly the earthquake fits shaking in that place, as a `rank`. It's none if the earthquake
 // can't be the cause.
 pub fn Matcher.mismatch_with(self, source: Source, place: Point, shaking: Shaking) -> Int? {
@@ -94,11 +98,9 @@ pub fn Matcher.mismatch_with(self, source: Source, place: Point, shaking: Shakin
     shaking.felt_at - @window <= source.began_at <= shaking.felt_at + @window
   }
 
-  if source.began_at > shaking.posted_at { return none }
+  if source.began_at > shaking.posted_at or not @is_in_window(source, shaking) { return none }
 
   delay = shaking.felt_at - source.began_at
-  if delay > @window or source.began_at - shaking.felt_at > @window { return none }
-
   magnitude = F64(source.magnitude.units) / 100.0
   distance = source.epicenter.km_to(place)
   score =

@@ -22,8 +22,9 @@ pub type Standing = listed | merged(into: Text) | withdrawn
 pub data Quake {
   source: Source,
   standing: Standing = :listed,
-  revision: Int = 1,            // Goes up whenever the source or the standing changes.
-  duplicates: List<Text> = [],  // Those merged into this one, directly or not.
+  revision: Int = 1,                    // Goes up whenever the source or the standing changes.
+  duplicates: List<Text> = [],          // Those merged into this one, directly or not.
+  changed_at: Moment = Moment.epoch(),  // when it was listed or last revised
 }
 
 pub data QuakeIndexes { listed: store.Index<Moment>, unmerged: store.Index<Moment> }
@@ -94,7 +95,16 @@ pub type Place = (Moment, Text)  // in the order of `by_time`
 // The reports that were felt in some period are being matched again, in the order of `by_time`.
 // It `is_general` if the formulas or a town have changed, and not just an earthquake. `since` is
 // when the first change that called for it was made.
-pub data Sweep { next: Place, due: Moment, is_general: Bool = true, since: Moment = Moment.epoch() }
+//
+// Its reports have already been tried against the earthquakes that last changed before
+// `changed_since`. That's none if the sweep is general, or an older release called for it.
+pub data Sweep {
+  next: Place,
+  due: Moment,
+  is_general: Bool = true,
+  since: Moment = Moment.epoch(),
+  changed_since: Moment? = none,
+}
 
 pub data SweepIndexes { due: store.Due }
 
@@ -103,7 +113,11 @@ pub SweepIndexes is store.Indexes<Period, Sweep> {
 }
 
 // A period is to be swept once the sweeps that overlap it have ended.
-pub data QueuedSweep { is_general: Bool = true, since: Moment = Moment.epoch() }
+pub data QueuedSweep {
+  is_general: Bool = true,
+  since: Moment = Moment.epoch(),
+  changed_since: Moment? = none,
+}
 
 pub type ThreadKey = (Text, Text)  // the quake, and the town
 

@@ -5,11 +5,17 @@
 //
 // A sweep that has begun is never cut short or started over, so it ends however many changes come.
 // One that overlaps it is queued until then.
+//
+// A window may have thousands of earthquakes. So after a change to the list, a report is tried only
+// against those that have changed, unless it has lost its own.
 import server/http
 import server/jobs
 import ./assignment { only_relinks }
 import ./specs/counts { counts_each_once }
-import ./specs/fits { are_all_matched_or_waiting, is_matched, is_matched_or_waiting, was_felt_in }
+import ./specs/fits {
+  are_all_matched_or_waiting, is_matched, is_matched_but_for, is_matched_or_waiting, is_waiting_for,
+  was_felt_in,
+}
 import ./state { database, overlap, Period, Place, Quake, QueuedSweep, ReportKey, State, Sweep }
 
 // A batch's work is counted in earthquakes tried, and saving a report costs about ten of those.
@@ -77,8 +83,8 @@ pub fn around(edit state: State, one: Moment, other: Moment, now: Moment, batch:
   claim if counts_each_once(old state) { counts_each_once(state) }
   claim every key: ReportKey {
     if is_matched_or_waiting(old state, key)
-        or fits.is_near(old state, key, one)
-        or fits.is_near(old state, key, other) {
+        or (is_matched_but_for(old state, key, now)
+          and (fits.is_near(old state, key, one) or fits.is_near(old state, key, other))) {
       is_matched_or_waiting(state, key)
     }
   }
@@ -118,17 +124,26 @@ fn start(edit state: State, period: Period, is_general: Bool, now: Moment, batch
   claim only_relinks(old state, state)
   claim if counts_each_once(old state) { counts_each_once(state) }
   claim every key: ReportKey {
-    if is_matched_or_waiting(old state, key) or was_felt_in(old state, key, period.0, period.1) {
+    if is_matched_or_waiting(old state, key)
+        or (was_felt_in(old state, key, period.0, period.1)
+          and (is_general or is_matched_but_for(old state, key, now))) {
       is_matched_or_waiting(state, key)
     }
   }
 
-  next = match_batch(edit state, (period.0, ""), period.1, batch) else return
+  claim every key: ReportKey {
+    if not is_general and is_matched_but_for(old state, key, now) {
+      is_matched_but_for(state, key, now)
+    }
+  }
+
+  changed_since = if is_general { none } else { some(now) }
+  next = match_batch(edit state, (period.0, ""), period.1, changed_since, batch) else return
   rest = (next.0, period.1)
   if is_under_way(state, rest) or not queued_in(state, rest).is_empty() {
-    enqueue(edit state, rest, QueuedSweep { is_general, since: now })
+    enqueue(edit state, rest, QueuedSweep { is_general, since: now, changed_since })
   } else {
-    state.sweeps.insert(rest, Sweep { next, due: now + 1ms, is_general, since: now })
+    state.sweeps.insert(rest, Sweep { next, due: now + 1ms, is_general, since: now, changed_since })
   }
 }
 
@@ -138,6 +153,16 @@ fn is_under_way(state: State, period: Period) -> Bool {
 }
 
 fn queued_in(state: State, period: Period) -> List<(Period, QueuedSweep)> {
+  claim every (other, sweep) in result {
+    state.queued_sweeps.row(other) == some(sweep) and overlap(other, period)
+  }
+
+  claim every other: Period {
+    if state.queued_sweeps.row(other) is not none and overlap(other, period) {
+      any row in result { row.0 == other }
+    }
+  }
+
   state.queued_sweeps.all().to_list().filter(((other, _)) => overlap(other, period))
 }
 
@@ -145,16 +170,28 @@ fn queued_in(state: State, period: Period) -> List<(Period, QueuedSweep)> {
 // once for each.
 fn enqueue(edit state: State, period: Period, sweep: QueuedSweep) {
   claim every time: Moment {
-    if fits.is_queued(old state, time) or period.0 <= time <= period.1 {
-      fits.is_queued(state, time)
+    every since: Moment? {
+      if fits.is_queued_for(old state, time, since)
+          or (period.0 <= time <= period.1 and fits.covers(sweep.changed_since, since)) {
+        fits.is_queued_for(state, time, since)
+      }
     }
   }
 
   var whole = period, joined = sweep
-  for (other, queued) in queued_in(state, period) {
+  others = queued_in(state, period)
+  for done, (other, queued) in others {
+    invariant whole == period or overlap(whole, period)
+    invariant whole.0 <= period.0 and period.1 <= whole.1
+    invariant only_dequeues(old state, state)
+    invariant every i in 0..done { state.queued_sweeps.row(others[i].0) is none }
     invariant every time: Moment {
-      if fits.is_queued(old state, time) or period.0 <= time <= period.1 {
-        fits.is_queued(state, time) or whole.0 <= time <= whole.1
+      every since: Moment? {
+        if fits.is_queued_for(old state, time, since)
+            or (period.0 <= time <= period.1 and fits.covers(sweep.changed_since, since)) {
+          fits.is_queued_for(state, time, since)
+            or (whole.0 <= time <= whole.1 and fits.covers(joined.changed_since, since))
+        }
       }
     }
 
@@ -162,6 +199,7 @@ fn enqueue(edit state: State, period: Period, sweep: QueuedSweep) {
     whole = (min(whole.0, other.0), max(whole.1, other.1))
     if queued.is_general { joined.is_general = true }
     joined.since = min(joined.since, queued.since)
+    joined.changed_since = earlier(joined.changed_since, queued.changed_since)
   }
 
   state.queued_sweeps.put(whole, joined)
@@ -176,7 +214,7 @@ pub fn advance(edit state: State, period: Period, now: Moment, batch: Int = usua
   }
 
   sweep = state.sweeps.get(period) else panic("the sweep is under way")
-  if match_batch(edit state, sweep.next, period.1, batch) is some(next) {
+  if match_batch(edit state, sweep.next, period.1, sweep.changed_since, batch) is some(next) {
     state.sweeps.put(period, Sweep { ..sweep, next, due: max(now, sweep.due) + 1ms })
   } else {
     state.sweeps.remove(period)
@@ -187,19 +225,40 @@ pub fn advance(edit state: State, period: Period, now: Moment, batch: Int = usua
 // Begins the sweeps that were only waiting for that of the period `ended`.
 fn begin_queued(edit state: State, ended: Period, now: Moment) {
   claim every key: ReportKey {
-    if fits.is_waiting(old state, key) { fits.is_waiting(state, key) }
+    every since: Moment? {
+      if is_waiting_for(old state, key, since) { is_waiting_for(state, key, since) }
+    }
   }
 
-  for (period, QueuedSweep { is_general, since }) in queued_in(state, ended) {
+  for (period, QueuedSweep { is_general, since, changed_since }) in queued_in(state, ended) {
+    invariant only_dequeues(old state, state)
+    invariant every key: ReportKey {
+      every time: Moment? {
+        if is_waiting_for(old state, key, time) { is_waiting_for(state, key, time) }
+      }
+    }
+
     if is_under_way(state, period) { continue }
     state.queued_sweeps.remove(period)
-    state.sweeps.insert(period, Sweep { next: (period.0, ""), due: now + 1ms, is_general, since })
+    state.sweeps.insert(period, Sweep {
+      next: (period.0, ""),
+      due: now + 1ms,
+      is_general,
+      since,
+      changed_since,
+    })
   }
 }
 
 // Matches the reports from `first` on, of those felt by `last`. If the batch runs out before they
 // do, it returns where the next one starts.
-fn match_batch(edit state: State, first: Place, last: Moment, batch: Int) -> Place? {
+fn match_batch(
+  edit state: State,
+  first: Place,
+  last: Moment,
+  changed_since: Moment?,
+  batch: Int,
+) -> Place? {
   require batch > 0
   claim only_relinks(old state, state)
   claim if counts_each_once(old state) { counts_each_once(state) }
@@ -208,8 +267,14 @@ fn match_batch(edit state: State, first: Place, last: Moment, batch: Int) -> Pla
   }
 
   claim every key: ReportKey {
-    if first <= place_of(state, key) and place_of(state, key).0 <= last {
-      is_matched(state, key) or (result is some(next) and next <= place_of(state, key))
+    every time: Moment? {
+      if (time == changed_since or is_waiting_for(old state, key, time))
+          and is_matched_but_for(old state, key, time) {
+        is_matched_but_for(state, key, time)
+          and if first <= place_of(state, key) and place_of(state, key).0 <= last {
+            is_matched(state, key) or (result is some(next) and next <= place_of(state, key))
+          }
+      }
     }
   }
 
@@ -217,27 +282,64 @@ fn match_batch(edit state: State, first: Place, last: Moment, batch: Int) -> Pla
 
   // This takes one more than the batch can do, which is where the next one starts.
   keys = next_reports(state, first, last, u32(batch.ceil_div(work_per_report) + 1))
+  if keys.is_empty() { return none }
+
+  // Other sweeps' changes are tried too, so that no report goes to a second best in between.
+  since = earliest_change(state, changed_since)
+  changes = since.map(it => assignment.changes_near(state, (first.0, last), matcher.window, it))
   var work = 0
   for done, key in keys {
     invariant work >= done * work_per_report
     invariant done <= batch.ceil_div(work_per_report)
-    invariant every i in 0..done { is_matched(state, keys[i]) }
-    invariant every other: ReportKey {
-      if is_matched(old state, other) { is_matched(state, other) }
+    invariant only_relinks(old state, state)
+    invariant fits.keeps_matches(old state, state, since)
+    invariant every i in 0..done {
+      if is_matched_but_for(old state, keys[i], since) { is_matched(state, keys[i]) }
     }
 
     if work >= batch { return (state.report(key).shaking.felt_at, key.1) }
-    work += work_per_report + assignment.assign(edit state, matcher, key)
+    work += work_per_report + assignment.reassign(edit state, matcher, key, changes)
   }
 
   none
 }
+
+// The earliest `changed_since` of this one and of every sweep that has yet to end.
+fn earliest_change(state: State, changed_since: Moment?) -> Moment? {
+  claim fits.covers(result, changed_since)
+  claim every period: Period {
+    (if state.sweeps.row(period) is some(sweep) { fits.covers(result, sweep.changed_since) })
+      and if state.queued_sweeps.row(period) is some(sweep) {
+        fits.covers(result, sweep.changed_since)
+      }
+  }
+
+  begun = state.sweeps.all().values().map(it => it.changed_since)
+  queued = state.queued_sweeps.all().values().map(it => it.changed_since)
+  all = begun + queued
+  var earliest = changed_since
+  for done, other in all {
+    invariant fits.covers(earliest, changed_since)
+    invariant every i in 0..done { fits.covers(earliest, all[i]) }
+
+    earliest = earlier(earliest, other)
+  }
+
+  earliest
+}
+
+// None is the earliest of all, since it leaves no earthquake out.
+fn earlier(one: Moment?, other: Moment?) -> Moment? { min(try one, try other) }
 
 // The first `limit` reports from `next` on, of those felt by `last`.
 fn next_reports(state: State, next: Place, last: Moment, limit: u32) -> List<ReportKey> {
   claim result.size <= limit and every key in result { state.reports.row(key) is not none }
   claim every j in 0..result.size {
     every i in 0..j { place_of(state, result[i]) <= place_of(state, result[j]) }
+  }
+
+  claim every key in result {
+    next <= place_of(state, key) and place_of(state, key).0 <= last
   }
 
   claim every key: ReportKey {
@@ -255,4 +357,11 @@ fn next_reports(state: State, next: Place, last: Moment, limit: u32) -> List<Rep
 
 spec fn place_of(state: State, key: ReportKey) -> Place {
   (state.reports.row(key)?.shaking.felt_at else Moment.epoch(), key.1)
+}
+
+spec fn only_dequeues(before: State, after: State) -> Bool {
+  every period: Period {
+    after.queued_sweeps.row(period) is none
+      or after.queued_sweeps.row(period) == before.queued_sweeps.row(period)
+  }
 }

@@ -1,7 +1,7 @@
 // What it means for a report to be assigned to the right earthquake. Only proofs use this.
 import ../assignment
 import ../matching { Matcher }
-import ../state { Link, Period, Report, ReportKey, State }
+import ../state { Link, Period, Quake, Report, ReportKey, State }
 
 // Once no sweep is under way or queued, this leaves every report with its best link.
 pub spec fn are_all_matched_or_waiting(state: State) -> Bool {
@@ -10,8 +10,70 @@ pub spec fn are_all_matched_or_waiting(state: State) -> Bool {
 
 pub proof fn new_state_is_matched() { claim are_all_matched_or_waiting(State {}) }
 
+// If it isn't matched, a sweep is still to try it against each earthquake that it has missed.
 pub spec fn is_matched_or_waiting(state: State, key: ReportKey) -> Bool {
-  is_matched(state, key) or is_waiting(state, key)
+  is_matched(state, key) or any since: Moment? {
+    is_waiting_for(state, key, since) and is_matched_but_for(state, key, since)
+  }
+}
+
+// A sweep is still to try the report against every earthquake that has changed since that time.
+pub spec fn is_waiting_for(state: State, key: ReportKey, since: Moment?) -> Bool {
+  (any period: Period {
+    will_reach(state, period, key)
+      and state.sweeps.row(period) is some(sweep)
+      and covers(sweep.changed_since, since)
+  })
+    or (state.reports.row(key) is some(report)
+      and is_queued_for(state, report.shaking.felt_at, since))
+}
+
+pub spec fn is_queued_for(state: State, time: Moment, since: Moment?) -> Bool {
+  any period: Period {
+    state.queued_sweeps.row(period) is some(sweep)
+      and period.0 <= time <= period.1
+      and covers(sweep.changed_since, since)
+  }
+}
+
+// The report has lost its earthquake, or else only one that has changed since that time could fit
+// it better. With no time, this says nothing.
+pub spec fn is_matched_but_for(state: State, key: ReportKey, changed_since: Moment?) -> Bool {
+  since = changed_since else return true
+  report = state.reports.row(key) else return true
+  if report.link is some(link)
+      and state.quakes.row(link.quake) is some(own)
+      and link.revision < own.revision {
+    return true
+  }
+
+  if assignment.matcher_for(state) returns some(matcher) {
+    is_true_link(state, matcher, report, report.link) and every id: Text {
+      if state.quakes.row(id) is some(other) and other.changed_at < since {
+        is_no_worse(state, matcher, report, report.link, other)
+      }
+    }
+  }
+}
+
+// No report is further from its match than it was, of those that a sweep with `since` could match.
+pub spec fn keeps_matches(before: State, after: State, since: Moment?) -> Bool {
+  (every key: ReportKey {
+    if is_matched(before, key) { is_matched(after, key) }
+  })
+    and every key: ReportKey {
+      every time: Moment? {
+        if covers(since, time) and is_matched_but_for(before, key, time) {
+          is_matched_but_for(after, key, time)
+        }
+      }
+    }
+}
+
+// A sweep with the one `changed_since` tries all that a sweep with the other would.
+pub spec fn covers(one: Moment?, other: Moment?) -> Bool {
+  first = one else return true
+  other is some(second) and first <= second
 }
 
 pub spec fn is_waiting(state: State, key: ReportKey) -> Bool {
@@ -47,24 +109,39 @@ pub spec fn was_felt_in(state: State, key: ReportKey, first: Moment, last: Momen
 // goes to the one that began first. `returns` leaves out a formula that panics, since `State.rules`
 // may only name calls that are known to return.
 pub spec fn is_best_link(state: State, matcher: Matcher, report: Report, choice: Link?) -> Bool {
+  is_true_link(state, matcher, report, choice) and every id: Text {
+    if state.quakes.row(id) is some(other) { is_no_worse(state, matcher, report, choice, other) }
+  }
+}
+
+// Any choice is a listed earthquake as it stands, and has the right mismatch.
+pub spec fn is_true_link(state: State, matcher: Matcher, report: Report, choice: Link?) -> Bool {
   place = state.towns.row(report.town)?.center else return false
-  (if choice is some(link) {
+  if choice is some(link) {
     state.quakes.row(link.quake) is some(chosen)
       and chosen.standing is :listed
       and link.revision == chosen.revision
       and if matcher.mismatch_with(chosen.source, place, report.shaking) returns mismatch {
         mismatch == some(link.mismatch)
       }
-  })
-    and every id: Text {
-      if state.quakes.row(id) is some(other)
-          and other.standing is :listed
-          and matcher.mismatch_with(other.source, place, report.shaking) returns some(rival) {
-        choice is some(link)
-          and state.quakes.row(link.quake) is some(chosen)
-          and (link.mismatch, chosen.source.began_at) <= (rival, other.source.began_at)
-      }
-    }
+  }
+}
+
+// If the other earthquake is listed and fits the report, the choice fits at least as well.
+pub spec fn is_no_worse(
+  state: State,
+  matcher: Matcher,
+  report: Report,
+  choice: Link?,
+  other: Quake,
+) -> Bool {
+  place = state.towns.row(report.town)?.center else return false
+  if other.standing is :listed
+      and matcher.mismatch_with(other.source, place, report.shaking) returns some(rival) {
+    choice is some(link)
+      and state.quakes.row(link.quake) is some(chosen)
+      and (link.mismatch, chosen.source.began_at) <= (rival, other.source.began_at)
+  }
 }
 
 // The report was felt within the formulas' window of that time.
