@@ -1,5 +1,6 @@
+import json
 import tasks
-import server/scenarios { day, kill, start, stored_rows, wait }
+import server/scenarios { anonymous, as_user, day, kill, start, stored_rows, TestClient, wait }
 import ./scenes { follower, open_for_reports, put_quake, put_town, report, sign_up, with_server }
 
 test "only an admin appoints and dismisses staff" with scenarios {
@@ -15,6 +16,34 @@ test "only an admin appoints and dismisses staff" with scenarios {
     expect chief.delete("/staff/chief").status() == 403
     expect chief.delete("/staff/ann").status() == 204
     expect put_town(ann, "norcia", 0.0).status() == 403
+  })
+}
+
+// Returns the new resident and their id.
+fn join_as(name: Str) -> (TestClient, Text) {
+  form = json.object().put("name", name).put("password", "a long password")
+  reply = anonymous().post("/join", form.finish())
+  (as_user(name).with_login(reply), reply.text_at("id"))
+}
+
+test "someone whose name is an email address is made staff by their id" with scenarios {
+  with_server(() => {
+    (chief, ann) = (scenes.log_in("chief"), sign_up("ann"))
+    (maria, id) = join_as("maria@obs.example")
+    (mal, _) = join_as(id)
+    expect ann.put("/staff/{id}", "").status() == 403
+    expect chief.put("/staff/{id}", "").status() == 204
+    expect maria.get("/clusters").status() == 200 and mal.get("/clusters").status() == 403
+    expect chief.delete("/staff/{id}").status() == 204
+    expect maria.get("/clusters").status() == 403
+    expect chief.put("/staff/ann", "").status() == 204
+
+    for method in ["PUT", "DELETE"] {
+      for name in ["nobody", "maria@obs.example"] {
+        reply = chief.call(method, "/staff/{name}", "")
+        expect reply.status() == 404 and reply.text_at("message").contains("id can be used")
+      }
+    }
   })
 }
 
