@@ -38,6 +38,10 @@ None.
 
 ## Other rules
 
+Staff
+- If one person's name is another's id, the admin's request means the one with that id. Once that
+  person has left, it's only a name.
+
 Reports
 - Nothing expires. Anyone may join, and report from any town. A resident is an account, so someone
   with two counts twice.

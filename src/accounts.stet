@@ -111,13 +111,21 @@ fn dismiss(caller: Staff<Text>, request: Request, name: Str) -> Response {
   set_role(caller, request, name, 0)
 }
 
+// A lookup by name doesn't find an email address, since we can't tell who owns one.
+fn unknown_member() -> error.Error {
+  error.not_found(
+    "nobody was found. An id can be used instead of a name, and an email address needs one"
+  )
+}
+
 fn set_role(caller: Staff<Text>, request: Request, name: Str, role: Int) -> Response {
   if caller.role < admin_role {
     fail error.forbidden("only an admin appoints or dismisses staff")
   }
 
   database.write(request, caller, (_, tx) => {
-    member = error.found(tx.members.by_name(name))
+    // The id comes first, since anyone may take another's id as their name.
+    member = (tx.members.get(name) else tx.members.by_name(name)) else fail unknown_member()
     members.set_role(edit tx, member.id, role, members.as_staff(caller), database)
     http.empty(204)
   })

@@ -29,7 +29,7 @@ fn join_as(name: Str) -> (TestClient, Text) {
 test "someone whose name is an email address is made staff by their id" with scenarios {
   with_server(() => {
     (chief, ann) = (scenes.log_in("chief"), sign_up("ann"))
-    (maria, id) = join_as("maria@obs.example")
+    (maria, id) = join_as(each("maria@obs.example", "maria@obs", "Zoë Müller"))
     (mal, _) = join_as(id)
     expect ann.put("/staff/{id}", "").status() == 403
     expect chief.put("/staff/{id}", "").status() == 204
