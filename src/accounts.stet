@@ -8,6 +8,7 @@ import server/saved_state { Tx }
 import server/verbs { Verbs }
 import ./assignment
 import ./room
+import ./specs/fits { are_all_matched_or_waiting }
 import ./specs/told
 import ./state { database, is_forgetting, ReportKey, staff_role, State }
 
@@ -76,6 +77,8 @@ pub fn forget_resident(edit state: State, edit tx: Tx, _member_id: Str) {
   }
 
   claim if told.is_in_order(old state) { told.is_in_order(state) }
+  claim if are_all_matched_or_waiting(old state) { are_all_matched_or_waiting(state) }
+  claim keeps_others_reports(old state, state, tx.user_id)
 
   _ = state.witnesses.remove_range(:under(tx.user_id))
   _ = state.follows.remove_range(:under(tx.user_id))
@@ -83,6 +86,8 @@ pub fn forget_resident(edit state: State, edit tx: Tx, _member_id: Str) {
   _ = state.removals.remove_range(:under(tx.user_id))
   keys = state.reports.keys_in(:under(tx.user_id))
   for done, key in keys {
+    invariant if are_all_matched_or_waiting(old state) { are_all_matched_or_waiting(state) }
+    invariant keeps_others_reports(old state, state, tx.user_id)
     invariant every other: ReportKey {
       if state.reports.row(other) is not none and other.0 == tx.user_id { keys[done..].has(other) }
     }
@@ -100,6 +105,13 @@ pub fn forget_resident(edit state: State, edit tx: Tx, _member_id: Str) {
     }
 
     assignment.remove_report(edit state, key)
+  }
+}
+
+spec fn keeps_others_reports(before: State, after: State, resident: Text) -> Bool {
+  every key: ReportKey {
+    (was, now) = (before.reports.row(key), after.reports.row(key))
+    key.0 == resident or (was?.town == now?.town and was?.shaking == now?.shaking)
   }
 }
 

@@ -2,7 +2,7 @@
 import ./matching { Matcher, Shaking }
 import ./publishing
 import ./specs/counts { counts_each_once, counts_once, Group }
-import ./specs/fits { is_best_link, is_matched, is_no_worse }
+import ./specs/fits { are_all_matched_or_waiting, is_best_link, is_matched, is_no_worse }
 import ./specs/promises
 import ./state { Link, Period, Quake, Report, ReportKey, State, Witness }
 import ./tallies
@@ -14,11 +14,13 @@ pub fn matcher_for(state: State) -> Matcher? {
 
 pub fn add_report(edit state: State, key: ReportKey, town: Str, shaking: Shaking) {
   claim if counts_each_once(old state) { counts_each_once(state) }
+  claim if are_all_matched_or_waiting(old state) { are_all_matched_or_waiting(state) }
 
   state.reports.insert(key, Report { town, shaking })
   tallies.update(edit state, key.0, none, Report { town, shaking })
   proof counts.unlinked_report_is_ignored(old state, state, key)
   if matcher_for(state) is some(matcher) { _ = assign(edit state, matcher, key) }
+  proof fits.other_reports_stay_as_they_were(old state, state, key)
 }
 
 pub fn remove_report(edit state: State, key: ReportKey) {
@@ -29,9 +31,13 @@ pub fn remove_report(edit state: State, key: ReportKey) {
     }
   }
 
+  claim fits.changes_only(old state, state, key)
+  claim if are_all_matched_or_waiting(old state) { are_all_matched_or_waiting(state) }
+
   relink(edit state, key, none)
   tallies.update(edit state, key.0, state.report(key), none)
   state.reports.remove(key)
+  proof fits.other_reports_stay_as_they_were(old state, state, key)
 }
 
 // Brings a report up to date with the list, and returns how many earthquakes it tried.

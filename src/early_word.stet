@@ -7,7 +7,7 @@ import ./coverage
 import ./picture
 import ./publishing { announce, quiet_time }
 import ./specs/fits
-import ./specs/told { only_retracts }
+import ./specs/told { is_in_order, only_retracts }
 import ./state { database, Period, ReportKey, slot_of, State, Tremor, TremorRecheck }
 import ./sweeps
 import ./tallies
@@ -34,6 +34,8 @@ pub fn run_in_background(edit router: http.Router<Text>) {
 
 // Call this in the change that posts the report, once it has been matched.
 pub fn open_if_due(edit state: State, key: ReportKey, now: Moment, new_id: fn() -> Text) {
+  claim if fits.are_all_matched_or_waiting(old state) { fits.are_all_matched_or_waiting(state) }
+
   report = state.report(key)
   (town, felt_at) = (report.town, report.shaking.felt_at)
   if report.link is not none or report.shaking.posted_at - felt_at > freshness { return }
@@ -152,10 +154,12 @@ pub fn retract(edit state: State, id: Str, now: Moment) {
 // Retracts each of these towns' unconfirmed threads whose `felt_at` is in the period.
 pub fn retract_all(edit state: State, towns: [Text], felt: Period, now: Moment) {
   claim only_retracts(old state, state)
+  claim if is_in_order(old state) { is_in_order(state) }
 
   ids = towns.flat_map(town => coverage.threads_felt_in(state, town, felt))
   for id in ids {
     invariant only_retracts(old state, state)
+    invariant if is_in_order(old state) { is_in_order(state) }
 
     retract_if_unconfirmed(edit state, id, now)
   }

@@ -139,11 +139,24 @@ fn start(edit state: State, period: Period, is_general: Bool, now: Moment, batch
 
   changed_since = if is_general { none } else { some(now) }
   next = match_batch(edit state, (period.0, ""), period.1, changed_since, batch) else return
+  spec reached = next
   rest = (next.0, period.1)
   if is_under_way(state, rest) or not queued_in(state, rest).is_empty() {
     enqueue(edit state, rest, QueuedSweep { is_general, since: now, changed_since })
   } else {
     state.sweeps.insert(rest, Sweep { next, due: now + 1ms, is_general, since: now, changed_since })
+  }
+
+  prove every key: ReportKey {
+    every time: Moment? {
+      if is_waiting_for(old state, key, time) { is_waiting_for(state, key, time) }
+    }
+  }
+
+  prove every key: ReportKey {
+    if was_felt_in(state, key, reached.0, period.1) and reached <= place_of(state, key) {
+      is_waiting_for(state, key, changed_since)
+    }
   }
 }
 
@@ -287,6 +300,7 @@ fn match_batch(
   // Other sweeps' changes are tried too, so that no report goes to a second best in between.
   since = earliest_change(state, changed_since)
   changes = since.map(it => assignment.changes_near(state, (first.0, last), matcher.window, it))
+  prove changes?.since == since and fits.covers(since, since)
   var work = 0
   for done, key in keys {
     invariant work >= done * work_per_report
@@ -298,6 +312,7 @@ fn match_batch(
     }
 
     if work >= batch { return (state.report(key).shaking.felt_at, key.1) }
+    prove if is_matched_but_for(old state, key, since) { is_matched_but_for(state, key, since) }
     work += work_per_report + assignment.reassign(edit state, matcher, key, changes)
   }
 

@@ -70,6 +70,98 @@ pub spec fn keeps_matches(before: State, after: State, since: Moment?) -> Bool {
     }
 }
 
+// Nothing that matching goes by has changed, but for one report.
+pub spec fn changes_only(before: State, after: State, key: ReportKey) -> Bool {
+  identical(
+    (before.towns, before.formulas, before.quakes, before.sweeps, before.queued_sweeps),
+    (after.towns, after.formulas, after.quakes, after.sweeps, after.queued_sweeps),
+  )
+    and every other: ReportKey {
+      (was, now) = (before.reports.row(other), after.reports.row(other))
+      other == key
+        or (was?.town == now?.town and was?.shaking == now?.shaking and was?.link == now?.link)
+    }
+}
+
+pub proof fn other_reports_stay_as_they_were(before: State, after: State, key: ReportKey) {
+  require changes_only(before, after, key)
+  claim every other: ReportKey {
+    if other != key and is_matched_or_waiting(before, other) { is_matched_or_waiting(after, other) }
+  }
+
+  prove every other: ReportKey {
+    every since: Moment? {
+      if other != key
+          and is_waiting_for(before, other, since)
+          and is_matched_but_for(before, other, since) {
+        is_waiting_for(after, other, since) and is_matched_but_for(after, other, since)
+      }
+    }
+  }
+}
+
+// Only one earthquake's row has changed.
+spec fn changes_quake(before: State, after: State, id: Text) -> Bool {
+  identical(after, State { ..before, quakes: after.quakes })
+    and after.quakes.differs_only_at(before.quakes, id)
+}
+
+pub proof fn duplicates_upset_nothing(before: State, after: State, id: Text) {
+  require changes_quake(before, after, id)
+  require before.quakes.row(id) is some(was)
+    and after.quakes.row(id) is some(now)
+    and identical(now, Quake { ..was, duplicates: now.duplicates })
+  claim if are_all_matched_or_waiting(before) { are_all_matched_or_waiting(after) }
+
+  prove every key: ReportKey {
+    every since: Moment? {
+      if is_waiting_for(before, key, since) and is_matched_but_for(before, key, since) {
+        is_waiting_for(after, key, since) and is_matched_but_for(after, key, since)
+      }
+    }
+  }
+}
+
+// When an earthquake is listed, revised or closed, only the reports near it need a new sweep, and
+// that need only try what has changed since.
+pub proof fn a_change_upsets_only_what_is_near(before: State, after: State, id: Text, now: Moment) {
+  require changes_quake(before, after, id)
+  require after.quakes.row(id) is some(quake)
+    and (quake.changed_at == now or quake.standing is not :listed)
+    and if before.quakes.row(id) is some(was) { was.revision < quake.revision }
+  claim every key: ReportKey {
+    if is_matched_or_waiting(before, key) {
+      is_matched_or_waiting(after, key)
+        or (is_matched_but_for(after, key, now)
+          and (is_near_quake(before, key, id) or is_near_quake(after, key, id)))
+    }
+  }
+
+  prove every key: ReportKey {
+    if is_matched(before, key) { is_matched_but_for(after, key, now) }
+  }
+
+  prove every key: ReportKey {
+    if is_matched(before, key) {
+      is_matched(after, key) or is_near_quake(before, key, id) or is_near_quake(after, key, id)
+    }
+  }
+
+  prove every key: ReportKey {
+    every since: Moment? {
+      if is_waiting_for(before, key, since) and is_matched_but_for(before, key, since) {
+        is_waiting_for(after, key, since)
+          and (is_matched_but_for(after, key, since)
+            or (is_matched_but_for(after, key, now) and is_near_quake(after, key, id)))
+      }
+    }
+  }
+}
+
+spec fn is_near_quake(state: State, key: ReportKey, id: Text) -> Bool {
+  state.quakes.row(id) is some(quake) and is_near(state, key, quake.source.began_at)
+}
+
 // A sweep with the one `changed_since` tries all that a sweep with the other would.
 pub spec fn covers(one: Moment?, other: Moment?) -> Bool {
   first = one else return true
