@@ -88,7 +88,7 @@ data ClusterPage is Json {
 }
 
 // Returns the latest clusters that are wanted. A page ends with a burst, so it can be over `limit`.
-// It also ends once it has read over `max_read` reports.
+// It also ends once it has read over `max_read` reports, if there are more.
 fn page_of(
   state: State,
   paging: Paging,
@@ -97,8 +97,9 @@ fn page_of(
 ) -> ClusterPage {
   var items = List<ClusterView>(), too_large = List<BurstView>(), total_read = 0
   var before = Moment.from_sort_key(paging.cursor)
-  while items.size < paging.limit and total_read <= max_read {
+  while items.size < paging.limit {
     latest = bursts.latest_before(state, before)
+    if latest is not none and total_read > max_read { break }
     before = latest?.felt.0
     burst = latest else break
     (clusters, newly_read) = clusters_in(state, burst, max_read)

@@ -151,6 +151,7 @@ test "a page ends early once it has read too much" {
 
   page = page_of(state, Paging {}, _ => true, max_read: 5)
   expect page.items.size == 2 and review(state, max_read: 5).size == 3
+  expect page_of(state, Paging {}, _ => true, max_read: 8).next == some(none)
 }
 
 // Dismissals are saved under these ids.
