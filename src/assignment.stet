@@ -116,6 +116,7 @@ fn rank_of(state: State, link: Link) -> (Int, Moment, Text) {
   (link.mismatch, state.quake(link.quake).source.began_at, link.quake)
 }
 
+// Finds the changes that could affect what was felt in a period.
 pub fn changes_near(state: State, felt: Period, window: Duration, since: Moment) -> Changes {
   claim result.since == since and are_listed(state, result.quakes)
   claim every time: Moment {

@@ -264,3 +264,23 @@ test "a rematch for a few earthquakes doesn't try all the others again, and ends
   expect state.reports.all().to_list() == reports
   expect 2 * backlog <= full_pass
 }
+
+test "a tie with an earthquake that's listed later goes to the earlier, and then by id" {
+  var state = state_with_crowd()
+  finish_sweeps(edit state)
+  (id, began, wins) = each(("a", 0, true), ("z", 0, false), ("z", -1, true), ("a", 1, false))
+  formulas.save(edit state, easy_formulas(0), second(1_000))
+  catalog.list(edit state, id, source_at(began, 4), second(1_001))
+  expect linked_to(state, if wins { id } else { "main" }) == 300
+}
+
+test "a sweep that an older release saved tries every earthquake" {
+  var state = state_with_crowd()
+  _ = state.quakes.update("main", it => it.changed_at = Moment.epoch())
+  for period in state.sweeps.all().keys() {
+    _ = state.sweeps.update(period, it => it.changed_since = none)
+  }
+
+  finish_sweeps(edit state)
+  expect linked_to(state, "main") == 300
+}
