@@ -47,6 +47,16 @@ test "someone whose name is an email address is made staff by their id" with sce
   })
 }
 
+test "once someone has left, their id is only a name" with scenarios {
+  with_server(() => {
+    (maria, id) = join_as("maria")
+    (mal, _) = join_as(id)
+    expect maria.delete("/me").status() == 204
+    expect scenes.log_in("chief").put("/staff/{id}", "").status() == 204
+    expect mal.get("/clusters").status() == 200
+  })
+}
+
 test "an old session needs the password to delete the account" with scenarios {
   with_server(() => {
     ann = sign_up("ann")

@@ -9,6 +9,7 @@ import ./state { Report }
 import ./scenes {
   fate_of, open_for_reports, put_quake, report, sign_up, with_server, withdraw_quake,
 }
+import ./valley { report_all, Valley, with_valley }
 
 fn three_residents() -> List<TestClient> { ["ann", "bo", "cy"].map(name => sign_up(name)) }
 
@@ -70,6 +71,28 @@ test "clusters are paged, latest first, and a page never splits one" with scenar
     rest = chief.get("/clusters?cursor={first.text_at("next")}")
     expect rest.int_at("items.size") == 1 and rest.text_at("items.0.towns.0.town") == "milan"
     expect rest.json_at("next") == "null"
+  })
+}
+
+test "each of staff's lists takes a bad cursor as none, and a limit of 1 to 200" with scenarios {
+  with_valley(valley => {
+    Valley { chief, ann, bob, cy, t, .. } = valley
+    report_all([ann, bob, cy], t)
+    for (path, items) in [("/towns", 3), ("/clusters", 1), ("/tremors", 1)] {
+      expect chief.get(path).int_at("items.size") == items
+      expect chief.get("{path}?cursor=zzz").body == chief.get(path).body
+      expect [0, 200, 201].map(limit => chief.get("{path}?limit={limit}").status())
+        == [400, 200, 400]
+    }
+  })
+}
+
+test "a cluster that was never dismissed can't be reopened" with scenarios {
+  with_valley(valley => {
+    Valley { chief, ann, bob, cy, t, .. } = valley
+    report_all([ann, bob, cy], t)
+    id = chief.get("/clusters").text_at("items.0.id")
+    expect chief.delete("/clusters/{id}/dismissal").status() == 404
   })
 }
 

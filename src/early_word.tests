@@ -254,6 +254,24 @@ test "an earthquake that began after the shaking, but before its thread opened, 
   })
 }
 
+test "of two earthquakes with as many of its residents, the first to begin confirms a thread" {
+  with_valley(valley => {
+    Valley { fan, ann, bob, cy, dee, t, .. } = valley
+    report_all([ann, bob], t)
+    report_all([cy, dee], t + 110s)
+    _ = valley.put_quake("b", t + 107s, 3.5)
+    wait(3s)
+    expect [ann, bob, cy, dee].map(it => it.get("/reports").json_at("items.0.quake"))
+      == ["null", "null", `"b"`, `"b"`]
+    expect not notices_of(fan).any(it => it.starts_with("confirmed"))
+
+    _ = valley.put_quake("z", t - 3s, 3.5)
+    wait(10s)
+    expect notices_of(fan).filter(it => it.starts_with("confirmed")) == ["confirmed z"]
+    expect threads_of_a(fan) == ["z 2 4.0", "b 2 4.0"]
+  })
+}
+
 test "repeats confirm a thread, and the town gets the earthquake's though nobody counts there" {
   with_valley(valley => {
     Valley { fan, ann, bob, cy, t, .. } = valley

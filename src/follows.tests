@@ -228,3 +228,13 @@ test "whatever fails, changing the setting as a thread opens loses no official n
     expect notices_of(gus).size == early.size + 1
   })
 }
+
+test "a follow that's retried with its idempotency key runs again" {
+  with_valley(valley => {
+    retrying = valley.ann.with_header("idempotency-key", "k1")
+    expect retrying.put("/follows/a", "").status() == 204
+    expect valley.ann.delete("/follows/a").status() == 204
+    expect retrying.put("/follows/a", "").status() == 204
+    expect valley.ann.get("/follows").json_at("towns") == `["a"]`
+  })
+}

@@ -1,6 +1,6 @@
 import sim
 import tasks
-import server/scenarios { TestClient, wait }
+import server/scenarios { kill, start, TestClient, wait }
 import ./scenes { fate_of, open_for_reports, post_report, put_quake, report, sign_up, with_server }
 import ./scenes { with_settings }
 
@@ -84,6 +84,17 @@ test "the hourly limit is a setting, and holds for reports that come at once" wi
     (_, ann, now) = (open_for_reports(), sign_up("ann"), Clock.now())
     replies = simulate(only: [], () => tasks.map_index(3, _ => post_report(ann, "norcia", now, 4)))
     expect replies.map(it => it.status()).sorted() == [201, 201, 429]
+  })
+}
+
+test "a restart resets the hourly count" with scenarios {
+  with_settings(["REPORTS_PER_HOUR=1"], () => {
+    (_, ann, now) = (open_for_reports(), sign_up("ann"), Clock.now())
+    for status in [201, 429] { expect post_report(ann, "norcia", now, 4).status() == status }
+    kill()
+    start([])
+    for status in [201, 429] { expect post_report(ann, "norcia", now, 4).status() == status }
+    expect ann.get("/reports").int_at("items.size") == 2
   })
 }
 
