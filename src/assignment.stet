@@ -4,7 +4,7 @@ import ./publishing
 import ./specs/counts { counts_each_once, counts_once, Group }
 import ./specs/fits { are_all_matched_or_waiting, is_best_link, is_matched, is_no_worse }
 import ./specs/promises
-import ./state { Link, Period, Quake, Report, ReportKey, State, Witness }
+import ./state { Link, Period, Quake, Report, ReportKey, Scope, State, Witness }
 import ./tallies
 
 // Returns none until staff have supplied the formulas. No earthquake is listed before then.
@@ -55,32 +55,33 @@ pub fn assign(edit state: State, matcher: Matcher, key: ReportKey) -> Int {
   candidates.size
 }
 
-// The listed earthquakes near some period that have changed since a time.
-pub data Changes { since: Moment, quakes: List<(Text, Quake)> }
-
-// Does as `assign` does, for a report that has been tried against all but the `changes`. Unless it
-// has lost its earthquake, only one of those could take it.
-pub fn reassign(edit state: State, matcher: Matcher, key: ReportKey, changes: Changes?) -> Int {
+// Does as `assign` does, for a report that has been tried against all the earthquakes outside the
+// scope. Unless it has lost its own, only one of those that have `changed` could take it.
+pub fn reassign(
+  edit state: State,
+  matcher: Matcher,
+  key: ReportKey,
+  scope: Scope,
+  changed: [(Text, Quake)],
+) -> Int {
   proved require identical(matcher_for(state), some(matcher))
-  proved require if changes is some(known) and state.reports.row(key) is some(stored) {
-    are_listed(state, known.quakes)
-      and has_all_near(state, known, stored.shaking.felt_at, matcher.window)
+  proved require are_listed(state, changed)
+  proved require if state.reports.row(key) is some(stored) {
+    has_all_changed(state, scope, changed, stored.shaking.felt_at, matcher.window)
   }
 
   claim only_relinks(old state, state)
   claim if counts_each_once(old state) { counts_each_once(state) }
-  claim fits.keeps_matches(old state, state, changes?.since)
-  claim if fits.is_matched_but_for(old state, key, changes?.since) { is_matched(state, key) }
+  claim fits.keeps_matches(old state, state, scope)
+  claim if fits.is_matched_but_for(old state, key, scope) { is_matched(state, key) }
 
   report = state.report(key)
   has_lost_quake = report.link != state.current_link(report)
-  if changes is some(known) and not has_lost_quake {
-    (link, tried) = better_link(state, matcher, report, known.quakes)
-    relink(edit state, key, link)
-    return tried
-  }
+  if scope is :general or has_lost_quake { return assign(edit state, matcher, key) }
 
-  assign(edit state, matcher, key)
+  (link, tried) = better_link(state, matcher, report, changed)
+  relink(edit state, key, link)
+  tried
 }
 
 // The best of the report's own link and these earthquakes, and how many of them were tried.
@@ -116,15 +117,21 @@ fn rank_of(state: State, link: Link) -> (Int, Moment, Text) {
   (link.mismatch, state.quake(link.quake).source.began_at, link.quake)
 }
 
-// Finds the changes that could affect what was felt in a period.
-pub fn changes_near(state: State, felt: Period, window: Duration, since: Moment) -> Changes {
-  claim result.since == since and are_listed(state, result.quakes)
+// The changed earthquakes in the scope that could explain what was felt in a period. A general
+// scope needs no such list, since its reports are matched afresh.
+pub fn changed_near(
+  state: State,
+  felt: Period,
+  window: Duration,
+  scope: Scope,
+) -> List<(Text, Quake)> {
+  claim are_listed(state, result)
   claim every time: Moment {
-    if felt.0 <= time <= felt.1 { has_all_near(state, result, time, window) }
+    if felt.0 <= time <= felt.1 { has_all_changed(state, scope, result, time, window) }
   }
 
-  quakes = quakes_near(state, felt, window).filter(((_, quake)) => quake.changed_at >= since)
-  Changes { since, quakes }
+  :changed_since(changed_since) = scope else return []
+  quakes_near(state, felt, window).filter(((_, quake)) => quake.changed_at >= changed_since)
 }
 
 // The listed earthquakes that began within `window` of a period, in order of time and then of id.
@@ -267,14 +274,21 @@ pub spec fn are_listed(state: State, found: [(Text, Quake)]) -> Bool {
   }
 }
 
-// They have each listed earthquake that they should, of those within `window` of that time.
-pub spec fn has_all_near(state: State, changes: Changes, time: Moment, window: Duration) -> Bool {
+// It has each listed earthquake that has changed, of those within `window` of that time.
+pub spec fn has_all_changed(
+  state: State,
+  scope: Scope,
+  changed: [(Text, Quake)],
+  time: Moment,
+  window: Duration,
+) -> Bool {
+  :changed_since(changed_since) = scope else return true
   every id: Text {
     if state.quakes.row(id) is some(quake)
         and quake.standing is :listed
-        and quake.changed_at >= changes.since
+        and quake.changed_at >= changed_since
         and time - window <= quake.source.began_at <= time + window {
-      any row in changes.quakes { row.0 == id }
+      any row in changed { row.0 == id }
     }
   }
 }

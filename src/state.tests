@@ -382,3 +382,16 @@ test "only staff retract a thread, and with a notice" {
   expect broken_by_tremor("chief", :confirmed("norcia", "a"), it => it.status = :retracted)
     == "a thread changes with a notice, and a notice tells of a real change"
 }
+
+test "a sweep that an earlier release saved keeps its place, its times and what it has to try" {
+  (is_general, changed_since, scope) = each<(Bool, Moment?, Scope)>(
+    (true, none, Scope.general),
+    (false, some(second(2)), Scope.changed_since(second(2))),
+    (false, none, Scope.changed_since(Moment.epoch())),
+  )
+
+  (since, due, plan) = (second(1), second(3), SweepPlan { scope, called_at: second(1) })
+  expect SweepPlan.upgrade(QueuedSweepV1 { is_general, since, changed_since }) == plan
+  expect Sweep.upgrade(SweepV1 { next: (second(0), "r"), due, is_general, since, changed_since })
+    == Sweep { plan, next: (second(0), "r"), due }
+}

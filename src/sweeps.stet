@@ -1,4 +1,5 @@
-// Matches reports again after the list, the formulas or a town has changed.
+// Matches reports again after the list, the formulas or a town has changed. README.md calls that a
+// rematch, and the code calls it a sweep, since it goes through a period's reports in order.
 //
 // A large earthquake has more reports than one change should touch. So the change that starts a
 // sweep does its first batch, which is usually all of it, and the rest follow in the background.
@@ -16,7 +17,9 @@ import ./specs/fits {
   are_all_matched_or_waiting, is_matched, is_matched_but_for, is_matched_or_waiting, is_waiting_for,
   was_felt_in,
 }
-import ./state { database, overlap, Period, Place, Quake, QueuedSweep, ReportKey, State, Sweep }
+import ./state {
+  database, overlap, Period, Place, Quake, ReportKey, Scope, State, Sweep, SweepPlan,
+}
 
 // A batch's work is counted in earthquakes tried, and saving a report costs about ten of those.
 pub const usual_batch = 20_000
@@ -51,17 +54,17 @@ pub fn updating_since(state: State, quake: Quake) -> Moment? {
   if quake.standing is not :listed { return none }
   window = (try state.formulas).window()
   near = (quake.source.began_at - window, quake.source.began_at + window)
-  begun = state.sweeps.all()
-    .to_list()
-    .filter(((period, sweep)) => { sweep.is_general or overlap((sweep.next.0, period.1), near) })
+  begun = state.sweeps.all().to_list().filter(((period, sweep)) => {
+    sweep.plan.scope is :general or overlap((sweep.next.0, period.1), near)
+  })
 
   queued = state.queued_sweeps.all()
     .to_list()
-    .filter(((period, sweep)) => { sweep.is_general or overlap(period, near) })
+    .filter(((period, plan)) => { plan.scope is :general or overlap(period, near) })
 
   prove if not begun.is_empty() { state.sweeps.row(begun[0].0) is not none }
   prove if not queued.is_empty() { state.queued_sweeps.row(queued[0].0) is not none }
-  (begun.map(it => it.1.since) + queued.map(it => it.1.since)).min()
+  (begun.map(it => it.1.plan.called_at) + queued.map(it => it.1.called_at)).min()
 }
 
 // Whether a sweep has yet to finish with the reports that were felt in that period.
@@ -83,7 +86,7 @@ pub fn around(edit state: State, one: Moment, other: Moment, now: Moment, batch:
   claim if counts_each_once(old state) { counts_each_once(state) }
   claim every key: ReportKey {
     if is_matched_or_waiting(old state, key)
-        or (is_matched_but_for(old state, key, now)
+        or (is_matched_but_for(old state, key, :changed_since(now))
           and (fits.is_near(old state, key, one) or fits.is_near(old state, key, other))) {
       is_matched_or_waiting(state, key)
     }
@@ -91,11 +94,12 @@ pub fn around(edit state: State, one: Moment, other: Moment, now: Moment, batch:
 
   window = (assignment.matcher_for(state) else return).window
   (first, last) = (min(one, other), max(one, other))
+  plan = SweepPlan { scope: :changed_since(now), called_at: now }
   if last - first <= window * 2 {
-    start(edit state, (first - window, last + window), is_general: false, now, batch)
+    start(edit state, (first - window, last + window), plan, batch)
   } else {
-    start(edit state, (first - window, first + window), is_general: false, now, batch)
-    start(edit state, (last - window, last + window), is_general: false, now, batch)
+    start(edit state, (first - window, first + window), plan, batch)
+    start(edit state, (last - window, last + window), plan, batch)
   }
 }
 
@@ -104,7 +108,8 @@ pub fn everything(edit state: State, now: Moment, batch: Int = usual_batch) {
   claim if counts_each_once(old state) { counts_each_once(state) }
   claim are_all_matched_or_waiting(state)
 
-  start(edit state, whole_period(state) else return, is_general: true, now, batch)
+  period = whole_period(state) else return
+  start(edit state, period, SweepPlan { scope: :general, called_at: now }, batch)
 }
 
 // From when the first report was felt until the last was.
@@ -120,42 +125,39 @@ fn whole_period(state: State) -> Period? {
   (state.report(first).shaking.felt_at, state.report(last).shaking.felt_at)
 }
 
-fn start(edit state: State, period: Period, is_general: Bool, now: Moment, batch: Int) {
+fn start(edit state: State, period: Period, plan: SweepPlan, batch: Int) {
   claim only_relinks(old state, state)
   claim if counts_each_once(old state) { counts_each_once(state) }
   claim every key: ReportKey {
     if is_matched_or_waiting(old state, key)
         or (was_felt_in(old state, key, period.0, period.1)
-          and (is_general or is_matched_but_for(old state, key, now))) {
+          and is_matched_but_for(old state, key, plan.scope)) {
       is_matched_or_waiting(state, key)
     }
   }
 
   claim every key: ReportKey {
-    if not is_general and is_matched_but_for(old state, key, now) {
-      is_matched_but_for(state, key, now)
-    }
+    if is_matched_but_for(old state, key, plan.scope) { is_matched_but_for(state, key, plan.scope) }
   }
 
-  changed_since = if is_general { none } else { some(now) }
-  next = match_batch(edit state, (period.0, ""), period.1, changed_since, batch) else return
+  next = match_batch(edit state, (period.0, ""), period.1, plan.scope, batch) else return
   spec reached = next
   rest = (next.0, period.1)
   if is_under_way(state, rest) or not queued_in(state, rest).is_empty() {
-    enqueue(edit state, rest, QueuedSweep { is_general, since: now, changed_since })
+    enqueue(edit state, rest, plan)
   } else {
-    state.sweeps.insert(rest, Sweep { next, due: now + 1ms, is_general, since: now, changed_since })
+    state.sweeps.insert(rest, Sweep { plan, next, due: plan.called_at + 1ms })
   }
 
   prove every key: ReportKey {
-    every time: Moment? {
-      if is_waiting_for(old state, key, time) { is_waiting_for(state, key, time) }
+    every scope: Scope {
+      if is_waiting_for(old state, key, scope) { is_waiting_for(state, key, scope) }
     }
   }
 
   prove every key: ReportKey {
     if was_felt_in(state, key, reached.0, period.1) and reached <= place_of(state, key) {
-      is_waiting_for(state, key, changed_since)
+      is_waiting_for(state, key, plan.scope)
     }
   }
 }
@@ -165,9 +167,9 @@ fn is_under_way(state: State, period: Period) -> Bool {
   state.sweeps.all().keys().any(other => overlap(other, period))
 }
 
-fn queued_in(state: State, period: Period) -> List<(Period, QueuedSweep)> {
-  claim every (other, sweep) in result {
-    state.queued_sweeps.row(other) == some(sweep) and overlap(other, period)
+fn queued_in(state: State, period: Period) -> List<(Period, SweepPlan)> {
+  claim every (other, plan) in result {
+    state.queued_sweeps.row(other) == some(plan) and overlap(other, period)
   }
 
   claim every other: Period {
@@ -181,17 +183,17 @@ fn queued_in(state: State, period: Period) -> List<(Period, QueuedSweep)> {
 
 // Queued sweeps that overlap become one, so that a run of changes doesn't have its reports matched
 // once for each.
-fn enqueue(edit state: State, period: Period, sweep: QueuedSweep) {
+fn enqueue(edit state: State, period: Period, plan: SweepPlan) {
   claim every time: Moment {
-    every since: Moment? {
-      if fits.is_queued_for(old state, time, since)
-          or (period.0 <= time <= period.1 and fits.covers(sweep.changed_since, since)) {
-        fits.is_queued_for(state, time, since)
+    every scope: Scope {
+      if fits.is_queued_for(old state, time, scope)
+          or (period.0 <= time <= period.1 and fits.includes(plan.scope, scope)) {
+        fits.is_queued_for(state, time, scope)
       }
     }
   }
 
-  var whole = period, joined = sweep
+  var whole = period, joined = plan
   others = queued_in(state, period)
   for done, (other, queued) in others {
     invariant whole == period or overlap(whole, period)
@@ -199,20 +201,19 @@ fn enqueue(edit state: State, period: Period, sweep: QueuedSweep) {
     invariant only_dequeues(old state, state)
     invariant every i in 0..done { state.queued_sweeps.row(others[i].0) is none }
     invariant every time: Moment {
-      every since: Moment? {
-        if fits.is_queued_for(old state, time, since)
-            or (period.0 <= time <= period.1 and fits.covers(sweep.changed_since, since)) {
-          fits.is_queued_for(state, time, since)
-            or (whole.0 <= time <= whole.1 and fits.covers(joined.changed_since, since))
+      every scope: Scope {
+        if fits.is_queued_for(old state, time, scope)
+            or (period.0 <= time <= period.1 and fits.includes(plan.scope, scope)) {
+          fits.is_queued_for(state, time, scope)
+            or (whole.0 <= time <= whole.1 and fits.includes(joined.scope, scope))
         }
       }
     }
 
     state.queued_sweeps.remove(other)
     whole = (min(whole.0, other.0), max(whole.1, other.1))
-    if queued.is_general { joined.is_general = true }
-    joined.since = min(joined.since, queued.since)
-    joined.changed_since = earlier(joined.changed_since, queued.changed_since)
+    joined.scope = wider(joined.scope, queued.scope)
+    joined.called_at = min(joined.called_at, queued.called_at)
   }
 
   state.queued_sweeps.put(whole, joined)
@@ -227,7 +228,7 @@ pub fn advance(edit state: State, period: Period, now: Moment, batch: Int = usua
   }
 
   sweep = state.sweeps.get(period) else panic("the sweep is under way")
-  if match_batch(edit state, sweep.next, period.1, sweep.changed_since, batch) is some(next) {
+  if match_batch(edit state, sweep.next, period.1, sweep.plan.scope, batch) is some(next) {
     state.sweeps.put(period, Sweep { ..sweep, next, due: max(now, sweep.due) + 1ms })
   } else {
     state.sweeps.remove(period)
@@ -238,40 +239,28 @@ pub fn advance(edit state: State, period: Period, now: Moment, batch: Int = usua
 // Begins the sweeps that were only waiting for that of the period `ended`.
 fn begin_queued(edit state: State, ended: Period, now: Moment) {
   claim every key: ReportKey {
-    every since: Moment? {
-      if is_waiting_for(old state, key, since) { is_waiting_for(state, key, since) }
+    every scope: Scope {
+      if is_waiting_for(old state, key, scope) { is_waiting_for(state, key, scope) }
     }
   }
 
-  for (period, QueuedSweep { is_general, since, changed_since }) in queued_in(state, ended) {
+  for (period, plan) in queued_in(state, ended) {
     invariant only_dequeues(old state, state)
     invariant every key: ReportKey {
-      every time: Moment? {
-        if is_waiting_for(old state, key, time) { is_waiting_for(state, key, time) }
+      every scope: Scope {
+        if is_waiting_for(old state, key, scope) { is_waiting_for(state, key, scope) }
       }
     }
 
     if is_under_way(state, period) { continue }
     state.queued_sweeps.remove(period)
-    state.sweeps.insert(period, Sweep {
-      next: (period.0, ""),
-      due: now + 1ms,
-      is_general,
-      since,
-      changed_since,
-    })
+    state.sweeps.insert(period, Sweep { plan, next: (period.0, ""), due: now + 1ms })
   }
 }
 
 // Matches the reports from `first` on, of those felt by `last`. If the batch runs out before they
 // do, it returns where the next one starts.
-fn match_batch(
-  edit state: State,
-  first: Place,
-  last: Moment,
-  changed_since: Moment?,
-  batch: Int,
-) -> Place? {
+fn match_batch(edit state: State, first: Place, last: Moment, scope: Scope, batch: Int) -> Place? {
   require batch > 0
   claim only_relinks(old state, state)
   claim if counts_each_once(old state) { counts_each_once(state) }
@@ -280,10 +269,10 @@ fn match_batch(
   }
 
   claim every key: ReportKey {
-    every time: Moment? {
-      if (time == changed_since or is_waiting_for(old state, key, time))
-          and is_matched_but_for(old state, key, time) {
-        is_matched_but_for(state, key, time)
+    every missed: Scope {
+      if (missed == scope or is_waiting_for(old state, key, missed))
+          and is_matched_but_for(old state, key, missed) {
+        is_matched_but_for(state, key, missed)
           and if first <= place_of(state, key) and place_of(state, key).0 <= last {
             is_matched(state, key) or (result is some(next) and next <= place_of(state, key))
           }
@@ -298,53 +287,55 @@ fn match_batch(
   if keys.is_empty() { return none }
 
   // Other sweeps' changes are tried too, so that no report goes to a second best in between.
-  since = earliest_change(state, changed_since)
-  changes = since.map(it => assignment.changes_near(state, (first.0, last), matcher.window, it))
-  prove changes?.since == since and fits.covers(since, since)
+  widest = widest_scope(state, scope)
+  changed = assignment.changed_near(state, (first.0, last), matcher.window, widest)
+  prove fits.includes(widest, widest)
   var work = 0
   for done, key in keys {
     invariant work >= done * work_per_report
     invariant done <= batch.ceil_div(work_per_report)
     invariant only_relinks(old state, state)
-    invariant fits.keeps_matches(old state, state, since)
+    invariant fits.keeps_matches(old state, state, widest)
     invariant every i in 0..done {
-      if is_matched_but_for(old state, keys[i], since) { is_matched(state, keys[i]) }
+      if is_matched_but_for(old state, keys[i], widest) { is_matched(state, keys[i]) }
     }
 
     if work >= batch { return (state.report(key).shaking.felt_at, key.1) }
-    prove if is_matched_but_for(old state, key, since) { is_matched_but_for(state, key, since) }
-    work += work_per_report + assignment.reassign(edit state, matcher, key, changes)
+    prove if is_matched_but_for(old state, key, widest) { is_matched_but_for(state, key, widest) }
+    work += work_per_report + assignment.reassign(edit state, matcher, key, widest, changed)
   }
 
   none
 }
 
-// The earliest `changed_since` of this one and of every sweep that has yet to end.
-fn earliest_change(state: State, changed_since: Moment?) -> Moment? {
-  claim fits.covers(result, changed_since)
+// The widest of this scope and those of every sweep that has yet to end.
+fn widest_scope(state: State, scope: Scope) -> Scope {
+  claim fits.includes(result, scope)
   claim every period: Period {
-    (if state.sweeps.row(period) is some(sweep) { fits.covers(result, sweep.changed_since) })
-      and if state.queued_sweeps.row(period) is some(sweep) {
-        fits.covers(result, sweep.changed_since)
-      }
+    (if state.sweeps.row(period) is some(sweep) { fits.includes(result, sweep.plan.scope) })
+      and if state.queued_sweeps.row(period) is some(plan) { fits.includes(result, plan.scope) }
   }
 
-  begun = state.sweeps.all().values().map(it => it.changed_since)
-  queued = state.queued_sweeps.all().values().map(it => it.changed_since)
+  begun = state.sweeps.all().values().map(it => it.plan.scope)
+  queued = state.queued_sweeps.all().values().map(it => it.scope)
   all = begun + queued
-  var earliest = changed_since
+  var widest = scope
   for done, other in all {
-    invariant fits.covers(earliest, changed_since)
-    invariant every i in 0..done { fits.covers(earliest, all[i]) }
+    invariant fits.includes(widest, scope)
+    invariant every i in 0..done { fits.includes(widest, all[i]) }
 
-    earliest = earlier(earliest, other)
+    widest = wider(widest, other)
   }
 
-  earliest
+  widest
 }
 
-// None is the earliest of all, since it leaves no earthquake out.
-fn earlier(one: Moment?, other: Moment?) -> Moment? { min(try one, try other) }
+fn wider(one: Scope, other: Scope) -> Scope {
+  match (one, other) {
+    (:changed_since(first), :changed_since(second)) => :changed_since(min(first, second))
+    (:general, _) | (_, :general) => :general
+  }
+}
 
 // The first `limit` reports from `next` on, of those felt by `last`.
 fn next_reports(state: State, next: Place, last: Moment, limit: u32) -> List<ReportKey> {

@@ -278,7 +278,7 @@ test "a sweep that an older release saved tries every earthquake" {
   var state = state_with_crowd()
   _ = state.quakes.update("main", it => it.changed_at = Moment.epoch())
   for period in state.sweeps.all().keys() {
-    _ = state.sweeps.update(period, it => it.changed_since = none)
+    _ = state.sweeps.update(period, it => it.plan.scope = :changed_since(Moment.epoch()))
   }
 
   finish_sweeps(edit state)

@@ -1,7 +1,7 @@
 // What it means for a report to be assigned to the right earthquake. Only proofs use this.
 import ../assignment
 import ../matching { Matcher }
-import ../state { Link, Period, Quake, Report, ReportKey, State }
+import ../state { Link, Period, Quake, Report, ReportKey, Scope, State }
 
 // Once no sweep is under way or queued, this leaves every report with its best link.
 pub spec fn are_all_matched_or_waiting(state: State) -> Bool {
@@ -12,34 +12,34 @@ pub proof fn new_state_is_matched() { claim are_all_matched_or_waiting(State {})
 
 // If it isn't matched, a sweep is still to try it against each earthquake that it has missed.
 pub spec fn is_matched_or_waiting(state: State, key: ReportKey) -> Bool {
-  is_matched(state, key) or any since: Moment? {
-    is_waiting_for(state, key, since) and is_matched_but_for(state, key, since)
+  is_matched(state, key) or any scope: Scope {
+    is_waiting_for(state, key, scope) and is_matched_but_for(state, key, scope)
   }
 }
 
-// A sweep is still to try the report against every earthquake that has changed since that time.
-pub spec fn is_waiting_for(state: State, key: ReportKey, since: Moment?) -> Bool {
+// A sweep is still to try the report against every earthquake in that scope.
+pub spec fn is_waiting_for(state: State, key: ReportKey, scope: Scope) -> Bool {
   (any period: Period {
     will_reach(state, period, key)
       and state.sweeps.row(period) is some(sweep)
-      and covers(sweep.changed_since, since)
+      and includes(sweep.plan.scope, scope)
   })
     or (state.reports.row(key) is some(report)
-      and is_queued_for(state, report.shaking.felt_at, since))
+      and is_queued_for(state, report.shaking.felt_at, scope))
 }
 
-pub spec fn is_queued_for(state: State, time: Moment, since: Moment?) -> Bool {
+pub spec fn is_queued_for(state: State, time: Moment, scope: Scope) -> Bool {
   any period: Period {
-    state.queued_sweeps.row(period) is some(sweep)
+    state.queued_sweeps.row(period) is some(plan)
       and period.0 <= time <= period.1
-      and covers(sweep.changed_since, since)
+      and includes(plan.scope, scope)
   }
 }
 
-// The report has lost its earthquake, or else only one that has changed since that time could fit
-// it better. With no time, this says nothing.
-pub spec fn is_matched_but_for(state: State, key: ReportKey, changed_since: Moment?) -> Bool {
-  since = changed_since else return true
+// The report has lost its earthquake, or else only one in that scope could fit it better. Of the
+// general scope, this says nothing.
+pub spec fn is_matched_but_for(state: State, key: ReportKey, scope: Scope) -> Bool {
+  :changed_since(changed_since) = scope else return true
   report = state.reports.row(key) else return true
   if report.link is some(link)
       and state.quakes.row(link.quake) is some(own)
@@ -49,22 +49,23 @@ pub spec fn is_matched_but_for(state: State, key: ReportKey, changed_since: Mome
 
   if assignment.matcher_for(state) returns some(matcher) {
     is_true_link(state, matcher, report, report.link) and every id: Text {
-      if state.quakes.row(id) is some(other) and other.changed_at < since {
+      if state.quakes.row(id) is some(other) and other.changed_at < changed_since {
         is_no_worse(state, matcher, report, report.link, other)
       }
     }
   }
 }
 
-// No report is further from its match than it was, of those that a sweep with `since` could match.
-pub spec fn keeps_matches(before: State, after: State, since: Moment?) -> Bool {
+// No report is further from its match than it was, of those that a sweep with that scope could
+// match.
+pub spec fn keeps_matches(before: State, after: State, scope: Scope) -> Bool {
   (every key: ReportKey {
     if is_matched(before, key) { is_matched(after, key) }
   })
     and every key: ReportKey {
-      every time: Moment? {
-        if covers(since, time) and is_matched_but_for(before, key, time) {
-          is_matched_but_for(after, key, time)
+      every missed: Scope {
+        if includes(scope, missed) and is_matched_but_for(before, key, missed) {
+          is_matched_but_for(after, key, missed)
         }
       }
     }
@@ -90,11 +91,11 @@ pub proof fn other_reports_stay_as_they_were(before: State, after: State, key: R
   }
 
   prove every other: ReportKey {
-    every since: Moment? {
+    every scope: Scope {
       if other != key
-          and is_waiting_for(before, other, since)
-          and is_matched_but_for(before, other, since) {
-        is_waiting_for(after, other, since) and is_matched_but_for(after, other, since)
+          and is_waiting_for(before, other, scope)
+          and is_matched_but_for(before, other, scope) {
+        is_waiting_for(after, other, scope) and is_matched_but_for(after, other, scope)
       }
     }
   }
@@ -114,9 +115,9 @@ pub proof fn duplicates_upset_nothing(before: State, after: State, id: Text) {
   claim if are_all_matched_or_waiting(before) { are_all_matched_or_waiting(after) }
 
   prove every key: ReportKey {
-    every since: Moment? {
-      if is_waiting_for(before, key, since) and is_matched_but_for(before, key, since) {
-        is_waiting_for(after, key, since) and is_matched_but_for(after, key, since)
+    every scope: Scope {
+      if is_waiting_for(before, key, scope) and is_matched_but_for(before, key, scope) {
+        is_waiting_for(after, key, scope) and is_matched_but_for(after, key, scope)
       }
     }
   }
@@ -132,13 +133,13 @@ pub proof fn a_change_upsets_only_what_is_near(before: State, after: State, id: 
   claim every key: ReportKey {
     if is_matched_or_waiting(before, key) {
       is_matched_or_waiting(after, key)
-        or (is_matched_but_for(after, key, now)
+        or (is_matched_but_for(after, key, :changed_since(now))
           and (is_near_quake(before, key, id) or is_near_quake(after, key, id)))
     }
   }
 
   prove every key: ReportKey {
-    if is_matched(before, key) { is_matched_but_for(after, key, now) }
+    if is_matched(before, key) { is_matched_but_for(after, key, :changed_since(now)) }
   }
 
   prove every key: ReportKey {
@@ -148,11 +149,12 @@ pub proof fn a_change_upsets_only_what_is_near(before: State, after: State, id: 
   }
 
   prove every key: ReportKey {
-    every since: Moment? {
-      if is_waiting_for(before, key, since) and is_matched_but_for(before, key, since) {
-        is_waiting_for(after, key, since)
-          and (is_matched_but_for(after, key, since)
-            or (is_matched_but_for(after, key, now) and is_near_quake(after, key, id)))
+    every scope: Scope {
+      if is_waiting_for(before, key, scope) and is_matched_but_for(before, key, scope) {
+        is_waiting_for(after, key, scope)
+          and (is_matched_but_for(after, key, scope)
+            or (is_matched_but_for(after, key, :changed_since(now))
+              and is_near_quake(after, key, id)))
       }
     }
   }
@@ -162,10 +164,10 @@ spec fn is_near_quake(state: State, key: ReportKey, id: Text) -> Bool {
   state.quakes.row(id) is some(quake) and is_near(state, key, quake.source.began_at)
 }
 
-// A sweep with the one `changed_since` tries all that a sweep with the other would.
-pub spec fn covers(one: Moment?, other: Moment?) -> Bool {
-  first = one else return true
-  other is some(second) and first <= second
+// A sweep with the one scope tries every earthquake that a sweep with the other would.
+pub spec fn includes(one: Scope, other: Scope) -> Bool {
+  :changed_since(first) = one else return true
+  other is :changed_since(second) and first <= second
 }
 
 pub spec fn is_waiting(state: State, key: ReportKey) -> Bool {
