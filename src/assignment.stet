@@ -50,9 +50,10 @@ pub fn assign(edit state: State, matcher: Matcher, key: ReportKey) -> Int {
 
   report = state.report(key)
   felt_at = report.shaking.felt_at
-  candidates = quakes_near(state, (felt_at, felt_at), matcher.window)
-  relink(edit state, key, best_link(state, matcher, report, candidates))
-  candidates.size
+  nearby = quakes_near(state, (felt_at, felt_at), matcher.window)
+  (link, tried) = best_link(state, matcher, report, held: none, rivals: nearby)
+  relink(edit state, key, link)
+  tried
 }
 
 // Does as `assign` does, for a report that has been tried against all the earthquakes outside the
@@ -79,42 +80,58 @@ pub fn reassign(
   has_lost_quake = report.link != state.current_link(report)
   if scope is :general or has_lost_quake { return assign(edit state, matcher, key) }
 
-  (link, tried) = better_link(state, matcher, report, changed)
+  (link, tried) = best_link(state, matcher, report, held: report.link, rivals: changed)
   relink(edit state, key, link)
   tried
 }
 
-// The best of the report's own link and these earthquakes, and how many of them were tried.
-fn better_link(
+// An earthquake that fits a report.
+data Fit { link: Link, began_at: Moment }
+
+// The least mismatch is the best. A tie goes to the earthquake that began first, and then by id.
+fn Fit.beats(self, other: Fit) -> Bool {
+  (@link.mismatch, @began_at, @link.quake[..])
+    < (other.link.mismatch, other.began_at, other.link.quake[..])
+}
+
+// The best of the link that's `held` and those to the `rivals`, and how many of them were tried.
+fn best_link(
   state: State,
   matcher: Matcher,
   report: Report,
+  held: Link?,
   rivals: [(Text, Quake)],
 ) -> (Link?, Int) {
   proved require are_listed(state, rivals)
-  claim improves_on(state, matcher, report, result.0)
+  claim state.towns.row(report.town) is not none
+  claim improves_on(state, matcher, report, held, result.0)
   claim every (_, quake) in rivals { is_no_worse(state, matcher, report, result.0, quake) }
+  claim every (id, quake) in rivals { wins_tie(state, matcher, report, result.0, id, quake) }
 
   place = state.town(report.town).center
-  var best = report.link, tried = 0
+  var best = held.map(link => Fit { link, began_at: state.quake(link.quake).source.began_at })
+  var tried = 0
   for done, (id, quake) in rivals {
-    invariant improves_on(state, matcher, report, best)
-    invariant every i in 0..done { is_no_worse(state, matcher, report, best, rivals[i].1) }
+    invariant if best is some(fit) {
+      state.quakes.row(fit.link.quake)?.source.began_at == some(fit.began_at)
+    }
+
+    invariant improves_on(state, matcher, report, held, best?.link)
+    invariant every i in 0..done { is_no_worse(state, matcher, report, best?.link, rivals[i].1) }
+    invariant every i in 0..done {
+      wins_tie(state, matcher, report, best?.link, rivals[i].0, rivals[i].1)
+    }
 
     if not matcher.is_in_window(quake.source, report.shaking) { continue }
     tried += 1
     mismatch = matcher.mismatch_with(quake.source, place, report.shaking) else continue
-    rival = Link { quake: id, revision: quake.revision, mismatch }
-    if best is some(link) and rank_of(state, link) <= rank_of(state, rival) { continue }
+    link = Link { quake: id, revision: quake.revision, mismatch }
+    rival = Fit { link, began_at: quake.source.began_at }
+    if best is some(fit) and not rival.beats(fit) { continue }
     best = rival
   }
 
-  (best, tried)
-}
-
-// The least is the best.
-fn rank_of(state: State, link: Link) -> (Int, Moment, Text) {
-  (link.mismatch, state.quake(link.quake).source.began_at, link.quake)
+  (best?.link, tried)
 }
 
 // The changed earthquakes in the scope that could explain what was felt in a period. A general
@@ -134,7 +151,7 @@ pub fn changed_near(
   quakes_near(state, felt, window).filter(((_, quake)) => quake.changed_at >= changed_since)
 }
 
-// The listed earthquakes that began within `window` of a period, in order of time and then of id.
+// The listed earthquakes that began within `window` of a period.
 fn quakes_near(state: State, felt: Period, window: Duration) -> List<(Text, Quake)> {
   claim are_quakes_near(state, felt, window, result)
 
@@ -150,17 +167,6 @@ fn quakes_near(state: State, felt: Period, window: Duration) -> List<(Text, Quak
   }
 
   found
-}
-
-fn best_link(state: State, matcher: Matcher, report: Report, candidates: [(Text, Quake)]) -> Link? {
-  spec felt_at = report.shaking.felt_at
-  proved require are_quakes_near(state, (felt_at, felt_at), matcher.window, candidates)
-  claim is_best_link(state, matcher, report, result)
-
-  sources = candidates.map(((_, quake)) => quake.source)
-  best = try matcher.best_fit(sources, state.town(report.town).center, report.shaking)
-  (id, quake) = candidates[best.position]
-  Link { quake: id, revision: quake.revision, mismatch: best.mismatch }
 }
 
 fn relink(edit state: State, key: ReportKey, link: Link?) {
@@ -255,17 +261,41 @@ pub spec fn keeps_other_links(before: State, after: State, key: ReportKey) -> Bo
   }
 }
 
-// The choice is the report's own link, or a true one that fits at least as well.
-spec fn improves_on(state: State, matcher: Matcher, report: Report, choice: Link?) -> Bool {
-  if choice == report.link { return true }
+// The choice is the link that was held, or a true one that fits at least as well.
+spec fn improves_on(
+  state: State,
+  matcher: Matcher,
+  report: Report,
+  held: Link?,
+  choice: Link?,
+) -> Bool {
+  if choice == held { return true }
   link = choice else return false
   chosen = state.quakes.row(link.quake) else return false
   fits.is_true_link(state, matcher, report, choice)
     and chosen.source.began_at <= report.shaking.posted_at
-    and if report.link is some(own) {
+    and if held is some(own) {
       state.quakes.row(own.quake) is some(left)
         and (link.mismatch, chosen.source.began_at) <= (own.mismatch, left.source.began_at)
     }
+}
+
+// If the other earthquake fits just as well as the choice, and began with it, its id isn't less.
+spec fn wins_tie(
+  state: State,
+  matcher: Matcher,
+  report: Report,
+  choice: Link?,
+  id: Text,
+  other: Quake,
+) -> Bool {
+  place = state.towns.row(report.town)?.center else return false
+  if choice is some(link)
+      and state.quakes.row(link.quake)?.source.began_at == some(other.source.began_at)
+      and matcher.mismatch_with(other.source, place, report.shaking) returns some(rival)
+      and rival == link.mismatch {
+    link.quake <= id
+  }
 }
 
 pub spec fn are_listed(state: State, found: [(Text, Quake)]) -> Bool {
@@ -306,8 +336,5 @@ spec fn are_quakes_near(
           and felt.0 - window <= quake.source.began_at <= felt.1 + window {
         found.map(row => row.0).has(id)
       }
-    })
-    and (every j in 0..found.size {
-      every i in 0..j { found[i].1.source.began_at <= found[j].1.source.began_at }
     })
 }

@@ -1,4 +1,4 @@
-// Decides which earthquake explains a report, by the staff's formulas.
+// Works out how well an earthquake explains a report, by the staff's formulas.
 import json { Json }
 import ./formula { Formula }
 import ./geo { Point }
@@ -114,32 +114,4 @@ fn rank(score: F64) -> Int {
   far = 1e12
   millionths = (max(score, -far) * 1e6).round().to_int() else panic("a fit is at most 1")
   millionths - Int(max(-score, far).bits() - far.bits())
-}
-
-pub data Fit { position: Size, mismatch: Int }
-
-// Finds the earthquake with the least mismatch. A tie goes to the first in the list.
-pub fn Matcher.best_fit(self, sources: [Source], place: Point, shaking: Shaking) -> Fit? {
-  claim if result is some(fit) {
-    fit.position < sources.size
-      and sources[fit.position].began_at <= shaking.posted_at
-      and @mismatch_with(sources[fit.position], place, shaking) == some(fit.mismatch)
-  }
-
-  // No earthquake that fits is passed over for a worse one, or for none.
-  claim every i in 0..sources.size {
-    if @mismatch_with(sources[i], place, shaking) is some(rival) {
-      result is some(fit)
-        and (fit.mismatch < rival or (fit.mismatch == rival and fit.position <= i))
-    }
-  }
-
-  var best: Fit? = none
-  for position, source in sources {
-    mismatch = @mismatch_with(source, place, shaking) else continue
-    if best is some(earlier) and earlier.mismatch <= mismatch { continue }
-    best = Fit { position, mismatch }
-  }
-
-  best
 }

@@ -1,5 +1,8 @@
-import ./samples { place_at, plain_formulas, second, source_at }
+import ./assignment
+import ./samples { empty_state, plain_formulas, second, source_at }
+import ./state { Quake }
 
+// The position of the earthquake that a report from Norcia goes to.
 fn chosen(
   sources: [Source],
   felt: Int,
@@ -7,9 +10,16 @@ fn chosen(
   posted: Int = 1000,
   mismatch: FormulaText? = none,
 ) -> Int? {
-  formulas = Formulas { ..plain_formulas(), mismatch: mismatch else plain_formulas().mismatch }
+  var state = empty_state()
+  state.formulas = Formulas {
+    ..plain_formulas(),
+    mismatch: mismatch else plain_formulas().mismatch,
+  }
+
+  for position, source in sources { state.quakes.insert("{position}", Quake { source }) }
   shaking = Shaking { felt_at: second(felt), posted_at: second(posted), strength }
-  Matcher(formulas).best_fit(sources, place_at(0.0), shaking)?.position
+  assignment.add_report(edit state, ("ann", "1"), "norcia", shaking)
+  (try state.report(("ann", "1")).link).quake.to_int()
 }
 
 test "time, distance and strength each tell two earthquakes apart" {
