@@ -75,7 +75,7 @@ fn news_during(state: State, follow: Follow, after: Int, limit: Size) -> List<In
 
   (start, end) = (max(after, follow.after), follow.through else state.latest_notice())
   official = news_in(state, follow.town, is_early: false, start, end, limit)
-  early_end = state.early_word_through(follow) else return official
+  early_end = follow.early_word_through(state.latest_notice()) else return official
   official + news_in(state, follow.town, is_early: true, start, early_end, limit)
 }
 
@@ -221,7 +221,7 @@ fn followed_unconfirmed(state: State, follow: Follow, ended_by: Int) -> Bool {
   notice.news is :confirmed(town, _) | :retracted(town)
     and town == follow.town
     and follow.after < ended_by
-    and state.early_word_through(follow) is some(last)
+    and follow.early_word_through(state.latest_notice()) is some(last)
     and state.tremor(notice.subject).opened_by <= last
 }
 

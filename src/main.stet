@@ -1,5 +1,6 @@
 // Which Tremor Did You Feel: attaches residents' reports of shaking to the right earthquake.
-// NOTES.md lists the rules that must always hold, and state.stet enforces those about stored rows.
+// NOTES.md lists the rules that must always hold, and `State.rules` enforces those about stored
+// rows.
 
 import cores
 import settings

@@ -114,9 +114,9 @@ test "a resident's reports are limited" {
 }
 
 test "a notice never changes, and a thread opens once" {
-  rule = "a notice never changes, and a thread opens once"
+  rule = "an earthquake's thread opens once, and stays"
   reopened = Thread { opened_by: 2, told: one_resident(), told_at: second(0) }
-  expect broken_by("chief", state => state.notices.remove(1)) == rule
+  expect broken_by("chief", state => state.notices.remove(1)) == "a notice never changes"
   expect broken_by("chief", state => state.threads.remove(("a", "norcia"))) == rule
   expect broken_by("chief", state => state.threads.put(("a", "norcia"), reopened)) == rule
 }
@@ -254,7 +254,7 @@ fn broken_by_news(news: News, town: Str, told: Picture) -> Text {
 }
 
 test "a thread changes with a notice, and a notice tells of a real change" {
-  rule = "a thread changes with a notice, and a notice tells of a real change"
+  rule = "a notice tells of a real change"
   was = one_resident()
   (slight, great) = (Picture { ..was, magnitude: 4.1 }, Picture { ..was, magnitude: 5 })
   expect broken_by_news(:opened("visso", was), "visso", was) == ""
@@ -268,7 +268,7 @@ test "a thread changes with a notice, and a notice tells of a real change" {
 
   expect broken_by_news(each(News.withdrawn, News.merged("kept")), "norcia", was) == rule
   expect broken_by("", state => _ = state.threads.update(("a", "norcia"), it => it.told = great))
-    == rule
+    == "an earthquake's thread changes only with a notice"
   repeated = Notice { at: second(0), subject: "gone", news: :withdrawn }
   expect broken_by("chief", state => state.notices.put(2, repeated)) == rule
 }
@@ -300,11 +300,12 @@ fn broken_by_tremor(user: Str, news: News, make_edit: fn(edit Tremor)) -> Text {
 }
 
 test "an unconfirmed thread opens once, with a notice that gives its picture" {
-  rule = "a thread changes with a notice, and a notice tells of a real change"
+  rule = "a notice tells of a real change"
   tremor = sample_tremor()
   opening = News.unconfirmed("norcia", none, tremor.told)
   expect broken_by("ann", state => save_tremor(edit state, tremor, opening)) == ""
-  expect broken_by("ann", state => state.tremors.put("t", tremor)) == rule
+  expect broken_by("ann", state => state.tremors.put("t", tremor))
+    == "an unconfirmed thread changes only with a notice"
   wrong = each(
     Tremor { ..tremor, town: "visso" },
     Tremor { ..tremor, opened_by: 1 },
@@ -324,11 +325,11 @@ test "an unconfirmed thread keeps its town, its time and what it covers" {
     else => it.opened_by = 3
   })
 
-  expect broken == "a notice never changes, and a thread opens once"
+  expect broken == "an unconfirmed thread stays as it opened, and ends once"
 }
 
 test "an unconfirmed thread's correction is material, and says what it was" {
-  rule = "a thread changes with a notice, and a notice tells of a real change"
+  rule = "a notice tells of a real change"
   was = sample_tremor().told
   (slight, great) = (TremorPicture { ..was, residents: 4 }, TremorPicture { ..was, residents: 13 })
   expect broken_by_tremor("", :unconfirmed("norcia", was, great), it => it.told = great) == ""
@@ -338,16 +339,17 @@ test "an unconfirmed thread's correction is material, and says what it was" {
 }
 
 test "a confirmation is saved with its notice, and leaves the town a listed earthquake's thread" {
-  rule = "a thread changes with a notice, and a notice tells of a real change"
+  rule = "a notice tells of a real change"
   expect broken_by_tremor("", :confirmed("norcia", "a"), it => it.status = :confirmed) == ""
   expect broken_by_tremor("", :confirmed("norcia", "a"), _ => {}) == rule
   wrong = each(
     News.confirmed("norcia", "gone"),
     News.confirmed("norcia", "kept"),
     News.confirmed("visso", "a"),
-    News.withdrawn,
   )
   expect broken_by_tremor("", wrong, it => it.status = :confirmed) == rule
+  expect broken_by_tremor("", :withdrawn, it => it.status = :confirmed)
+    == "an unconfirmed thread changes only with a notice"
 }
 
 test "shaking is confirmed only as an earthquake that had begun when its thread opened" {
@@ -371,7 +373,7 @@ test "an unconfirmed thread's ending is final" {
   again = Tremor { ..sample_tremor(), status: each(TremorStatus.all), told_by: 3 }
   tx = saved_state.fake_tx("chief", second(0), staff_role)
   expect broken_in(tx, before, state => save_tremor(edit state, again, :confirmed("norcia", "a")))
-    == "a notice never changes, and a thread opens once"
+    == "an unconfirmed thread stays as it opened, and ends once"
 }
 
 test "only staff retract a thread, and with a notice" {
@@ -380,7 +382,7 @@ test "only staff retract a thread, and with a notice" {
   expect broken_by_tremor(each("ann", ""), retraction, it => it.status = :retracted)
     == "only staff change what's official"
   expect broken_by_tremor("chief", :confirmed("norcia", "a"), it => it.status = :retracted)
-    == "a thread changes with a notice, and a notice tells of a real change"
+    == "a notice tells of a real change"
 }
 
 test "a sweep that an earlier release saved keeps its place, its times and what it has to try" {

@@ -275,7 +275,7 @@ pub proof fn off_means_no_early_word(state: State, resident: Text, id: Text, num
 spec fn follows_from_now(before: State, after: State, resident: Text) -> Bool {
   identical(after, State { ..before, follows: after.follows }) and every key: FollowKey {
     match (spell(before, resident, key), spell(after, resident, key)) {
-      (some(was), some(now)) => after.goes_on_from(was, now)
+      (some(was), some(now)) => now.goes_on_from(was, after.latest_notice())
       (none, some(now)) => now.after == after.latest_notice()
       (was, none) => was is none
     }
@@ -334,7 +334,7 @@ pub spec fn only_adds(before: State, after: State, resident: Text) -> Bool {
     })
     and (every key: FollowKey {
       if spell(before, resident, key) is some(was) {
-        after.follows.row(key) is some(now) and after.goes_on_from(was, now)
+        after.follows.row(key) is some(now) and now.goes_on_from(was, after.latest_notice())
       }
     })
     and every id: Text {

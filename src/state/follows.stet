@@ -13,22 +13,44 @@ pub data Follow { town: Text, after: Int, through: Int? = none, early_word: Earl
 
 pub type FollowKey = (Text, Text, Int)  // the resident, the town, and `after`
 
-// The latest notice as of when the spell last had early word on, if it ever did.
-pub fn State.early_word_through(self, follow: Follow) -> Int? {
-  match follow.early_word {
-    :on => follow.through else @latest_notice()
+// The latest notice as of when the spell last had early word on, if it ever did. `latest` is the
+// latest notice now.
+pub fn Follow.early_word_through(self, latest: Int) -> Int? {
+  match @early_word {
+    :on => @through else latest
     :off_after(number) => number
     :off => none
   }
 }
 
-// A spell may end at the latest notice, or go on again if there's been none since it ended. So may
-// its early word, which may also begin if there's been none since the spell did.
-pub fn State.goes_on_from(self, was: Follow, now: Follow) -> Bool {
-  latest = @latest_notice()
-  begins_early_word = was.early_word is :off and now.early_word is :on and was.after == latest
-  now.town == was.town
-    and now.after == was.after
-    and (now.through else latest) == (was.through else latest)
-    and (@early_word_through(now) == @early_word_through(was) or begins_early_word)
+fn guard_follows(before: State, after: State, edit tx: Tx) {
+  are_own = after.follows.all_changes(before.follows, (key, _, _) => key.0 == tx.user_id)
+  kept_are_own = tx.keeps_rule("only its resident changes a follow", are_own)
+  proved require kept_are_own
+
+  are_remembered = after.follows.all_changes(before.follows, (key, was, now) => {
+    spell = was else return true
+    is_forgetting(tx, key.0)
+      or (now is some(later) and later.goes_on_from(spell, after.latest_notice()))
+  })
+
+  kept_are_remembered = tx.keeps_rule("we remember when a resident followed a town", are_remembered)
+  proved require kept_are_remembered
+
+  own_follows = after.follows.count_under(tx.user_id)
+  tx.guard_rule(
+    "a resident's follows are limited",
+    own_follows <= max_follows_each or own_follows <= before.follows.count_under(tx.user_id),
+    message: "You have started following towns too many times.",
+  )
+}
+
+// A spell may end at the `latest` notice, or go on again if there's been none since it ended. So
+// may its early word, which may also begin if there's been none since the spell did.
+pub fn Follow.goes_on_from(self, was: Follow, latest: Int) -> Bool {
+  begins_early_word = was.early_word is :off and @early_word is :on and was.after == latest
+  @town == was.town
+    and @after == was.after
+    and (@through else latest) == (was.through else latest)
+    and (@early_word_through(latest) == was.early_word_through(latest) or begins_early_word)
 }

@@ -49,6 +49,33 @@ pub NoticeIndexes is store.Indexes<Int, Notice> {
 
 pub fn State.latest_notice(self) -> Int { @notices.size() }
 
+fn guard_notices(before: State, after: State, edit tx: Tx) {
+  are_unchanged = after.notices.all_old_rows(before.notices, _ => false)
+  kept_are_unchanged = tx.keeps_rule("a notice never changes", are_unchanged)
+  proved require kept_are_unchanged
+
+  are_true = after.notices.all_changes(before.notices, (number, _, now) => {
+    now is some(notice) and tells_of_change(before, after, number, notice)
+  })
+
+  kept_are_true = tx.keeps_rule("a notice tells of a real change", are_true)
+  proved require kept_are_true
+
+  are_causes_in_time = after.notices.all_changes(before.notices, (_, _, now) => {
+    notice = now else return true
+    :confirmed(_, quake) = notice.news else return true
+    after.tremors.get(notice.subject) is some(tremor)
+      and after.notices.get(tremor.opened_by) is some(opening)
+      and after.had_begun_by(quake, opening.at)
+  })
+
+  kept_are_causes_in_time = tx.keeps_rule(
+    "shaking is confirmed only as an earthquake that had begun when its thread opened",
+    are_causes_in_time,
+  )
+  proved require kept_are_causes_in_time
+}
+
 // Whether a new notice says what has just happened. A correction has to be material.
 fn tells_of_change(before: State, after: State, number: Int, notice: Notice) -> Bool {
   if notice.tremor() is some(id) {

@@ -28,6 +28,40 @@ pub fn State.had_begun_by(self, id: Str, time: Moment) -> Bool {
   @quakes.get(id) is some(quake) and quake.source.began_at <= time
 }
 
+fn guard_quakes(before: State, after: State, edit tx: Tx) {
+  are_revisions = after.quakes.all_changes(before.quakes, (_, was, now) => is_revision(was, now))
+  kept_are_revisions =
+    tx.keeps_rule("an earthquake changes only by a revision, and only while listed", are_revisions)
+  proved require kept_are_revisions
+
+  are_announced = after.quakes.all_changes(before.quakes, (id, _, now) => {
+    now?.standing == some(:listed) or after.has_just_announced(id)
+  })
+
+  kept_are_announced =
+    tx.keeps_rule("a withdrawal or a merge is saved with its notice", are_announced)
+  proved require kept_are_announced
+
+  are_duplicates_kept = after.quakes.all_changes(before.quakes, (id, was, now) => {
+    quake = now else return false
+    (if was is some(earlier) { quake.has_duplicates_of(earlier) } else { true })
+      and if quake.standing is :merged(into) {
+        after.quakes.get(into) is some(kept)
+          and kept.standing is :listed
+          and kept.duplicates.has(id)
+          and kept.has_duplicates_of(quake)
+      } else {
+        true
+      }
+  })
+
+  kept_are_duplicates_kept = tx.keeps_rule(
+    "an earthquake keeps its duplicates, and a merge passes them on",
+    are_duplicates_kept,
+  )
+  proved require kept_are_duplicates_kept
+}
+
 fn is_revision(before: Quake?, after: Quake?) -> Bool {
   now = after else return false
   was = before else return now.standing is :listed

@@ -74,6 +74,51 @@ pub fn State.current_link(self, report: Report) -> Link? {
   if @quakes.get(link.quake)?.revision == some(link.revision) { link } else { none }
 }
 
+fn guard_reports(before: State, after: State, edit tx: Tx) {
+  are_own = after.reports.all_changes(before.reports, ((resident, _), was, now) => {
+    resident == tx.user_id or (was?.town == now?.town and was?.shaking == now?.shaking)
+  })
+
+  kept_are_own = tx.keeps_rule("only its resident adds, alters or removes a report", are_own)
+  proved require kept_are_own
+
+  are_links_sound = after.reports.all_changes(before.reports, (_, _, now) => {
+    if now is some(report) { after.has_sound_link(report) } else { true }
+  })
+
+  tx.guard_rule(
+    "a report goes only to a listed earthquake that began by its posting",
+    are_links_sound,
+  )
+
+  is_posted_now =
+    after.reports.all_new_values(before.reports, it => it.shaking.posted_at, at => at == tx.now)
+  kept_is_posted_now = tx.keeps_rule("a report's posting time is our clock's", is_posted_now)
+  proved require kept_is_posted_now
+
+  own_reports = after.reports.count_under(tx.user_id)
+  tx.guard_rule(
+    "a resident's reports are limited",
+    own_reports <= max_reports_each or own_reports <= before.reports.count_under(tx.user_id),
+    message: "You have too many reports. Remove some old ones.",
+  )
+}
+
+fn guard_witnesses(before: State, after: State, edit tx: Tx) {
+  are_remembered = after.reports.all_changes(before.reports, ((resident, _), was, now) => {
+    link = now?.link else return true
+    was?.link == some(link) or after.witnesses.has((resident, link.quake))
+  })
+    and after.witnesses.all_changes(
+      before.witnesses,
+      (key, was, _) => was is none or is_forgetting(tx, key.0),
+    )
+
+  kept_are_remembered =
+    tx.keeps_rule("we remember whose reports an earthquake has had", are_remembered)
+  proved require kept_are_remembered
+}
+
 pub spec fn State.has_sound_links(self) -> Bool {
   every key: ReportKey {
     if @reports.row(key) is some(report) { @has_sound_link(report) }

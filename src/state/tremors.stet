@@ -60,6 +60,26 @@ pub fn State.tremor(self, id: Str) -> Tremor {
   @tremors.get(id) else panic("tremors are never removed")
 }
 
+fn guard_tremors(before: State, after: State, edit tx: Tx) {
+  goes_on = after.tremors.all_changes(before.tremors, (_, was, now) => {
+    earlier = was else return true
+    now is some(later) and later.goes_on_from(earlier)
+  })
+
+  kept_goes_on = tx.keeps_rule("an unconfirmed thread stays as it opened, and ends once", goes_on)
+  proved require kept_goes_on
+
+  is_announced = after.tremors.all_changes(before.tremors, (id, _, now) => {
+    now is some(tremor)
+      and not before.notices.has(tremor.told_by)
+      and after.notices.get(tremor.told_by)?.tremor() == some(id)
+  })
+
+  kept_is_announced =
+    tx.keeps_rule("an unconfirmed thread changes only with a notice", is_announced)
+  proved require kept_is_announced
+}
+
 // A thread keeps its town, its time and what it covers for good, and an ending is final.
 pub fn Tremor.goes_on_from(self, was: Tremor) -> Bool {
   was.status is :unconfirmed
