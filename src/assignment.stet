@@ -236,7 +236,7 @@ fn set_counted(edit state: State, key: ReportKey, link: Link, is_counted: Bool) 
 }
 
 // All that matching may do: give reports sound links, and remember each resident who gets one. It
-// drops no thread that a merge has promised.
+// drops no thread that a merge or a confirmation has promised.
 pub spec fn only_relinks(before: State, after: State) -> Bool {
   identical(after.quakes, before.quakes)
     and promises.are_kept(before, after)

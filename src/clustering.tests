@@ -63,7 +63,7 @@ fn cluster_sizes(places: [Point]) -> List<Int> {
 }
 
 // There are as many as France has, and as far apart.
-test "a tremor that's felt in 35,000 towns can still be reviewed" {
+test "shaking that's felt in 35,000 towns can still be reviewed" {
   places = List.filled_by(35_000, i => {
     Point { latitude: 43.0 + 0.036 * F64(i / 187), longitude: 0.05 * F64(i % 187) }
   })

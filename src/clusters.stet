@@ -8,7 +8,7 @@ import server/http { Request, Response, Staff }
 import server/verbs { Verbs }
 import ./bursts { Burst, Reading }
 import ./clustering { Sighting }
-import ./early_word
+import ./unconfirmed
 import ./names { Label }
 import ./paging { Paging }
 import ./state { database, Dismissal, State }
@@ -161,7 +161,7 @@ fn dismiss(staff: Staff<Text>, request: Request, id: Str, form: DismissalForm) -
   felt = (cluster.first_felt_at, cluster.last_felt_at)
   database.write(request, staff, (state, tx) => {
     state.dismissals.put(id, Dismissal { reason: form.reason })
-    early_word.retract_all(edit state, towns, felt, tx.now)
+    unconfirmed.retract_all(edit state, towns, felt, tx.now)
     http.empty(204)
   })
 }

@@ -1,5 +1,6 @@
-// Following a town. Each spell of following is kept after it ends, since it says which notices were
-// for that resident, and so what they have to be told later.
+// Following a town, with early word of its unconfirmed threads or without. Each spell of following
+// is kept after it ends, since it says which notices were for that resident, and so what they have
+// to be told later.
 import error
 import json { Json }
 import server/http { Request, Response, SignedIn }

@@ -13,7 +13,7 @@ import server/saved_state
 import ./accounts
 import ./allowance
 import ./clusters
-import ./early_word
+import ./unconfirmed
 import ./follows
 import ./formulas
 import ./notices
@@ -41,7 +41,7 @@ fn add_routes(edit router: http.Router<Text>) {
   router.health("/healthz", () => true)
   sweeps.run_in_background(edit router)
   publishing.run_in_background(edit router)
-  early_word.run_in_background(edit router)
+  unconfirmed.run_in_background(edit router)
 }
 
 fn sign_in(request: http.SignInRequest) -> auth.SignIn<Text> {

@@ -5,7 +5,7 @@ import server/saved_state { Tx }
 import ./accounts
 import ./assignment
 import ./catalog
-import ./early_word
+import ./unconfirmed
 import ./follows
 import ./formulas
 import ./geo { Latitude }
@@ -262,7 +262,7 @@ fn World.post(edit self, report: PlainReport) {
   shaking = Shaking { felt_at: second(felt), posted_at: second(posted), strength }
   @change(resident, (state, tx) => {
     assignment.add_report(edit state, (resident, id), town, shaking)
-    early_word.open_if_due(edit state, (resident, id), tx.now, () => "t{id}")
+    unconfirmed.open_if_due(edit state, (resident, id), tx.now, () => "t{id}")
   })
 
   // If it called for one, it's covered by now.
@@ -277,7 +277,7 @@ fn World.retract(edit self, town: Str, first: Int, last: Int) {
   })
 
   felt = (second(first), second(last))
-  @change("chief", (state, tx) => early_word.retract_all(edit state, [town], felt, tx.now))
+  @change("chief", (state, tx) => unconfirmed.retract_all(edit state, [town], felt, tx.now))
   expect @tremors.map((_, it) => it.status) == wanted
 }
 
@@ -365,7 +365,7 @@ fn World.recheck_tremor(edit self) -> Bool {
   due = @state.tremor_rechecks.all().to_list().filter(it => it.1.due <= second(@clock))
   if due.is_empty() { return false }
   id = sim.one_of(due).0
-  @change("", (state, tx) => early_word.recheck(edit state, id, tx.now))
+  @change("", (state, tx) => unconfirmed.recheck(edit state, id, tx.now))
   if @has_tremor_news(id) { expect @may_be_updating_tremor(id) }
   true
 }
@@ -400,7 +400,7 @@ fn World.recheck_quake(edit self) -> Bool {
   true
 }
 
-// There's no thread yet, though a merge calls for one, or a report has counted and may still.
+// There's no thread yet, though one was promised, or a report has counted and may still.
 fn World.awaits_opening(self, quake: Str, town: Str) -> Bool {
   PlainQuake { began, is_listed, .. } = @quakes[quake]
   if not is_listed or @threads.has((quake, town)) { return false }
@@ -637,7 +637,7 @@ fn strengths_in(levels: [Level]) -> List<Int> {
 fn World.check_settled(self) {
   for id in @tremors.keys() { expect not @has_tremor_news(id) }
 
-  // No town loses a tremor that it has had a thread about, unless that's withdrawn.
+  // No town loses an earthquake that it has had a thread about, unless that's withdrawn.
   for (quake, town) in @threads.keys() {
     var last = copy quake
     while @state.quake(last).standing is :merged(into) { last = into }

@@ -7,7 +7,7 @@ import server/http { Request, Response, SignedIn }
 import server/verbs { Verbs }
 import ./allowance { Allowance }
 import ./assignment
-import ./early_word
+import ./unconfirmed
 import ./matching { Shaking, Strength }
 import ./names { TownId }
 import ./paging { Listing, Paging }
@@ -100,7 +100,7 @@ fn post(caller: SignedIn<Text>, request: Request, form: ReportForm) -> Response 
     id = tx.new_id()
     allowed.spend(edit state, (tx.user_id, id), tx.now)
     assignment.add_report(edit state, (tx.user_id, id), form.town, shaking)
-    early_word.open_if_due(edit state, (tx.user_id, id), tx.now, () => tx.new_id())
+    unconfirmed.open_if_due(edit state, (tx.user_id, id), tx.now, () => tx.new_id())
     http.json_of(201, view_of(state, id, state.report((tx.user_id, id))))
   })
 }

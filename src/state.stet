@@ -17,7 +17,7 @@ import ./picture { Picture, TremorPicture }
 import ./specs/counts { counts_each_once }
 import ./specs/covers { are_apart }
 import ./specs/fits { are_all_matched_or_waiting }
-import ./specs/promises { loses_no_tremor }
+import ./specs/promises { loses_no_thread }
 import ./specs/told { is_in_order, only_adds }
 
 pub const staff_role = 1
@@ -103,7 +103,7 @@ pub State is saved_state.Stored {
       proved require if are_all_matched_or_waiting(before) { are_all_matched_or_waiting(after) }
       proved require if is_in_order(before) { is_in_order(after) }
       proved require if are_apart(before) { are_apart(after) }
-      proved require loses_no_tremor(before, after)
+      proved require loses_no_thread(before, after)
 
       // `told.adding_keeps_told` shows that this brings each resident their notices.
       proved require every resident: Text {

@@ -1,7 +1,7 @@
 // Keeps count of each resident's reports that an unconfirmed thread covers. So neither posting a
 // report nor reading the thread has to go through the others.
 import ./coverage
-import ./early_word
+import ./unconfirmed
 import ./picture { Level, TremorPicture }
 import ./state { Period, Report, slot_of, State, Tally }
 
@@ -32,7 +32,7 @@ pub fn update(edit state: State, resident: Str, was: Report?, now: Report?) {
 
   // The tally stays as it is, but a revision may have moved the earthquake to before the opening.
   if was is some(before) and now is some(after) and before.link?.quake == after.link?.quake {
-    return early_word.recheck_soon(edit state, id, tremor)
+    return unconfirmed.recheck_soon(edit state, id, tremor)
   }
 
   var tally = state.tallies.get((id, resident)) else Tally {}
@@ -45,7 +45,7 @@ pub fn update(edit state: State, resident: Str, was: Report?, now: Report?) {
     state.tallies.put((id, resident), tally)
   }
 
-  if say_of(tally) != earlier { early_word.recheck_soon(edit state, id, tremor) }
+  if say_of(tally) != earlier { unconfirmed.recheck_soon(edit state, id, tremor) }
 }
 
 // All that a resident's tally adds to the thread. Most of their repeats leave it as it is.

@@ -90,7 +90,7 @@ fn list(
   database.read(request, state => page_of(state, caller.id, town, paging))
 }
 
-// A duplicate's thread is left out, and so is a confirmed one, so that each tremor has one. With
+// A duplicate's thread is left out, and so is a confirmed one, so that no shaking has two. With
 // early word off, only earthquakes' threads are left in.
 pub fn page_of(state: State, resident: Str, town: Str, paging: Paging) -> Listing<ThreadView> {
   claim if succeeds and is_in_order(state) { told.knows_of_threads(state, resident, town) }

@@ -1,7 +1,7 @@
 // The routes by which staff review unconfirmed threads.
 import server/http { Request, Response, Staff }
 import server/verbs { Verbs }
-import ./early_word
+import ./unconfirmed
 import ./paging { Listing, Paging }
 import ./state { database, State }
 import ./threads { ThreadView }
@@ -26,7 +26,7 @@ fn list(_: Staff<Text>, request: Request, paging: Paging) -> Listing<ThreadView>
 fn retract(staff: Staff<Text>, request: Request, id: Str) -> Response {
   database.write(request, staff, (state, tx) => {
     tx.allow_when_full()
-    early_word.retract(edit state, id, tx.now)
+    unconfirmed.retract(edit state, id, tx.now)
     http.json_of(200, view_of(state, id))
   })
 }

@@ -1,5 +1,6 @@
 // Opens a town's thread about shaking that no listed earthquake explains, and corrects it until
-// an earthquake confirms it or staff retract it.
+// an earthquake confirms it or staff retract it. Such a thread is stored as a `Tremor`. Whether a
+// follower sees it is their early word setting, which is in follows.stet.
 import error
 import server/http
 import server/jobs
