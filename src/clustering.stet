@@ -7,7 +7,7 @@ import ./geo { Cell, Point }
 import ./matching { Shaking }
 
 pub const max_gap = 2m
-const max_km = 50.0
+pub const max_km = 50.0
 pub const min_residents = 3
 
 pub data Sighting { id: Text, resident: Text, town: Text, shaking: Shaking }
@@ -18,17 +18,8 @@ data Run { place: Point, first: Moment, last: Moment }
 
 // Takes reports in the order that they were felt, and returns each cluster as its reports'
 // positions. Clusters come in the order of their first reports.
-//
-// `unread` is the towns whose reports are missing. A cluster that may have some is left out.
-pub fn clusters_in(
-  sightings: [Sighting],
-  place_of: fn(Str) -> Point,
-  unread: [Text] = [],
-) -> List<List<Size>> {
-  first = (sightings.first() else return []).shaking.felt_at
-  last = sightings[sightings.size - 1].shaking.felt_at
-  var runs = unread.map(town => Run { place: place_of(town), first, last })
-  var run_of = List<Size>(), latest_run = Map<Text, Size>()
+pub fn clusters_in(sightings: [Sighting], place_of: fn(Str) -> Point) -> List<List<Size>> {
+  var runs = List<Run>(), run_of = List<Size>(), latest_run = Map<Text, Size>()
   for sighting in sightings {
     felt_at = sighting.shaking.felt_at
     if latest_run.get(sighting.town) is some(run) and felt_at - runs[run].last <= max_gap {
@@ -43,8 +34,17 @@ pub fn clusters_in(
 
   var joined = join_neighbors(runs), groups = Map<Int, List<Size>>()
   for i, run in run_of { groups.get_or_insert(joined.find(run), []).push(i) }
-  for run in 0..unread.size { groups[joined.find(run)] = [] }
-  groups.values().filter(group => residents_in(sightings, group) >= min_residents)
+  groups.values().filter(group => has_enough_residents(sightings, group))
+}
+
+fn has_enough_residents(sightings: [Sighting], positions: [Size]) -> Bool {
+  var residents = Set<Text>()
+  for i in positions {
+    residents.add(sightings[i].resident)
+    if residents.size >= min_residents { return true }
+  }
+
+  false
 }
 
 // Takes runs in the order that they began. Each is compared only with recent ones in nearby cells.
@@ -66,10 +66,4 @@ fn join_neighbors(runs: [Run]) -> UnionFind {
   }
 
   joined
-}
-
-pub fn residents_in(sightings: [Sighting], positions: [Size]) -> Int {
-  var residents = Set<Text>()
-  for i in positions { residents.add(sightings[i].resident) }
-  residents.size
 }

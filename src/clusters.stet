@@ -6,15 +6,21 @@ import json { Json }
 import sha256
 import server/http { Request, Response, Staff }
 import server/verbs { Verbs }
-import ./bursts { Burst, Reading }
+import ./bursts { Burst, Findings }
 import ./clustering { Sighting }
 import ./unconfirmed
 import ./names { Label }
 import ./paging { Paging }
 import ./state { database, Dismissal, State }
 
-// The most reports that are read of one burst, and the memory that a request may need for them.
-const usual_read = 1_000_000
+// How much a request reads, in reports. Tests pass smaller limits.
+data Limits {
+  burst: Int = 1_000_000,  // The most that are read of one burst.
+  page: Int = 1_000_000,   // A page takes no more bursts once it has gone through more than this.
+  quick: Int = 10_000,     // A burst of up to this many is searched in too little time to notice.
+}
+
+// What a request may need to read a burst that's at the limit.
 const reading_memory = 1 << 30
 
 pub fn add_routes(edit router: http.Router<Text>) {
@@ -51,6 +57,12 @@ fn id_of(sightings: [Sighting], cluster: [Size]) -> Text {
   codec.hex(hash.digest()[..16])
 }
 
+fn residents_in(sightings: [Sighting], positions: [Size]) -> Int {
+  var residents = Set<Text>()
+  for i in positions { residents.add(sightings[i].resident) }
+  residents.size
+}
+
 fn view_of(state: State, sightings: [Sighting], cluster: [Size]) -> ClusterView {
   id = id_of(sightings, cluster)
   ClusterView {
@@ -58,10 +70,10 @@ fn view_of(state: State, sightings: [Sighting], cluster: [Size]) -> ClusterView 
     first_felt_at: sightings[cluster[0]].shaking.felt_at,
     last_felt_at: sightings[cluster[cluster.size - 1]].shaking.felt_at,
     reports: cluster.size,
-    residents: clustering.residents_in(sightings, cluster),
+    residents: residents_in(sightings, cluster),
     towns: cluster.group_by(i => sightings[i].town).map((town, local) => TownView {
       town,
-      residents: clustering.residents_in(sightings, local),
+      residents: residents_in(sightings, local),
       strongest: local.map(i => sightings[i].shaking.strength).max()
         else panic("a group isn't empty"),
     }),
@@ -69,12 +81,9 @@ fn view_of(state: State, sightings: [Sighting], cluster: [Size]) -> ClusterView 
   }
 }
 
-// Returns a burst's clusters, latest first, and how many of its reports that accounts for.
-fn clusters_in(state: State, burst: Burst, max_read: Int) -> (List<ClusterView>, Int) {
-  if burst.reports < clustering.min_residents { return ([], burst.reports) }
-  Reading { sightings, unread_towns } = burst.read(state, max_read)
-  clusters = clustering.clusters_in(sightings, town => state.town(town).center, unread_towns)
-  (clusters.reversed().map(cluster => view_of(state, sightings, cluster)), sightings.size)
+// The clusters that were found, latest first.
+fn views_of(state: State, found: Findings) -> List<ClusterView> {
+  found.clusters.reversed().map(cluster => view_of(state, found.sightings, cluster))
 }
 
 // A burst that's too large for all of its clusters to be shown.
@@ -88,33 +97,48 @@ data ClusterPage is Json {
 }
 
 // Returns the latest clusters that are wanted. A page ends with a burst, so it can be over `limit`.
-// It also ends once it has read over `max_read` reports, if there are more.
+// Its cursor is when that burst began.
 fn page_of(
   state: State,
   paging: Paging,
   is_wanted: fn(ClusterView) -> Bool,
-  max_read: Int = usual_read,
+  limits: Limits = Limits {},
 ) -> ClusterPage {
-  var items = List<ClusterView>(), too_large = List<BurstView>(), total_read = 0
-  var before = Moment.from_sort_key(paging.cursor)
-  while items.size < paging.limit {
-    latest = bursts.latest_before(state, before)
-    if latest is not none and total_read > max_read { break }
-    before = latest?.felt.0
-    burst = latest else break
-    (clusters, newly_read) = clusters_in(state, burst, max_read)
-    items.append(clusters.filter(it => is_wanted(it)))
-    total_read += newly_read
-    if newly_read < burst.reports {
-      (first_felt_at, last_felt_at) = burst.felt
-      too_large.push(BurstView { first_felt_at, last_felt_at, reports: burst.reports })
-    }
+  var draft = Draft {}, before = Moment.from_sort_key(paging.cursor)
+  while draft.items.size < paging.limit {
+    burst = bursts.latest_before(state, before) else return draft.finish(next: none)
+    if draft.gone_through > limits.page { break }
+    draft.add(state, burst, limits, is_wanted)
+    before = burst.felt.0
   }
 
+  draft.finish(next: before)
+}
+
+// A page so far. It has `gone_through` all of its bursts' reports but those that were left out.
+data Draft { items: List<ClusterView> = [], too_large: List<BurstView> = [], gone_through: Int = 0 }
+
+fn Draft.add(
+  edit self,
+  state: State,
+  burst: Burst,
+  limits: Limits,
+  is_wanted: fn(ClusterView) -> Bool,
+) {
+  found = burst.findings(state, limits.burst)
+  @items.append(views_of(state, found).filter(it => is_wanted(it)))
+  @gone_through += burst.reports - found.left_out
+  if found.left_out > 0 {
+    (first_felt_at, last_felt_at) = burst.felt
+    @too_large.push(BurstView { first_felt_at, last_felt_at, reports: burst.reports })
+  }
+}
+
+fn Draft.finish(take self, next: Moment?) -> ClusterPage {
   ClusterPage {
-    items,
-    next: some(before?.sort_key()),
-    too_large: if too_large.is_empty() { none } else { too_large },
+    items: @items,
+    next: some(next?.sort_key()),
+    too_large: if @too_large.is_empty() { none } else { @too_large },
   }
 }
 
@@ -126,27 +150,28 @@ fn list_dismissed(_: Staff<Text>, request: Request, paging: Paging) -> ClusterPa
   database.read(request, state => page_of(state, paging, it => it.dismissed_as is not none))
 }
 
-// Large bursts are searched last, and smallest first, so that they hold up no smaller one's.
-fn find(state: State, id: Str, max_read: Int = usual_read) -> ClusterView? {
+// Quick bursts are searched as they come, latest first. The others wait until the end, and go
+// smallest first, so that a large burst never holds up the dismissal of a smaller one's cluster.
+fn find(state: State, id: Str, limits: Limits = Limits {}) -> ClusterView? {
   var large = List<Burst>(), before: Moment? = none
   while bursts.latest_before(state, before) is some(burst) {
     before = burst.felt.0
-    if burst.reports > max_read / 100 {
+    if burst.reports > limits.quick {
       large.push(burst)
-    } else if find_in(state, burst, id, max_read) is some(cluster) {
+    } else if find_in(state, burst, id, limits) is some(cluster) {
       return cluster
     }
   }
 
   for burst in large.sorted_by(it => it.reports) {
-    if find_in(state, burst, id, max_read) is some(cluster) { return cluster }
+    if find_in(state, burst, id, limits) is some(cluster) { return cluster }
   }
 
   none
 }
 
-fn find_in(state: State, burst: Burst, id: Str, max_read: Int) -> ClusterView? {
-  clusters_in(state, burst, max_read).0.first_where(it => it.id == id)
+fn find_in(state: State, burst: Burst, id: Str, limits: Limits) -> ClusterView? {
+  views_of(state, burst.findings(state, limits.burst)).first_where(it => it.id == id)
 }
 
 data DismissalForm is Json { reason: Label }

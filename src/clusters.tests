@@ -113,12 +113,20 @@ fn add(edit state: State, felt: Felt) {
   state.reports.insert(key, Report { town: felt.place.name, shaking })
 }
 
+// The server's limits, scaled down.
+fn limits_of(max_read: Int) -> Limits {
+  Limits { burst: max_read, page: max_read, quick: max_read / 100 }
+}
+
 // Reads every page, and checks that each cluster can be found again for a dismissal.
 fn review(state: State, max_read: Int) -> List<ClusterView> {
   var found = List<ClusterView>(), cursor = ""
   loop {
-    page = page_of(state, Paging { cursor, limit: 2 }, _ => true, max_read)
-    for item in page.items { expect find(state, item.id, max_read) == some(item) }
+    page = page_of(state, Paging { cursor, limit: 2 }, _ => true, limits_of(max_read))
+    for item in page.items {
+      expect find(state, item.id, limits_of(max_read)) == some(item)
+    }
+
     found.extend(page.items)
     cursor = (page.next else none) else return found
   }
@@ -155,12 +163,12 @@ test "a page names a burst that's too large, and has what's far from its busiest
     for place in Place.all { add(edit state, Felt { resident, place, at: 9 }) }
   }
 
-  whole = page_of(state, Paging {}, _ => true, max_read: 9)
+  whole = page_of(state, Paging {}, _ => true, limits_of(9))
   expect whole.items.map(it => it.reports) == [3, 6, 3]
   expect not json.encode(whole).contains("too_large")
 
   add(edit state, Felt { resident: 0, place: :norcia, at: 10 })
-  page = page_of(state, Paging {}, _ => true, max_read: 9)
+  page = page_of(state, Paging {}, _ => true, limits_of(9))
   expect page.items == [whole.items[0], whole.items[2]]
   burst = BurstView { first_felt_at: second(540), last_felt_at: second(600), reports: 10 }
   expect page.too_large == some([burst])
@@ -172,9 +180,21 @@ test "a page ends early once it has read too much" {
     for resident in 0..3 { add(edit state, Felt { resident, place: :norcia, at }) }
   }
 
-  page = page_of(state, Paging {}, _ => true, max_read: 5)
+  page = page_of(state, Paging {}, _ => true, limits_of(5))
   expect page.items.size == 2 and review(state, max_read: 5).size == 3
-  expect page_of(state, Paging {}, _ => true, max_read: 8).next == some(none)
+  expect page_of(state, Paging {}, _ => true, limits_of(8)).next == some(none)
+}
+
+test "a page's budget counts bursts too small for a cluster, but not reports that are left out" {
+  var state = empty_state()
+  for resident in 0..3 { add(edit state, Felt { resident, place: :norcia, at: 0 }) }
+  for _ in 0..9 { add(edit state, Felt { resident: 0, place: :norcia, at: 3 }) }
+  for resident in 0..2 { add(edit state, Felt { resident, place: :norcia, at: 6 }) }
+
+  whole = page_of(state, Paging {}, _ => true, Limits { burst: 8, page: 2 })
+  expect whole.items.size == 1 and whole.too_large?.size == some(1) and whole.next == some(none)
+  short = page_of(state, Paging {}, _ => true, Limits { burst: 8, page: 1 })
+  expect short == ClusterPage { next: some(second(360).sort_key()) }
 }
 
 // Dismissals are saved under these ids.

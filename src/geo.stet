@@ -38,3 +38,16 @@ fn round_down(x: F64) -> Int { x.floor().to_int() else panic("a cell has a size"
 pub fn cells_around(cell: Cell) -> List<Cell> {
   List.filled_by(27, i => (cell.0 + i / 9 - 1, cell.1 + i / 3 % 3 - 1, cell.2 + i % 3 - 1))
 }
+
+// All the places that are within `km` of any of some points.
+pub type Vicinity { km: F64, points: Map<Cell, List<Point>> }
+
+pub fn Vicinity.new(points: [Point], km: F64) -> Vicinity {
+  Vicinity { km, points: points.group_by(it => it.cell(km)) }
+}
+
+pub fn Vicinity.has(self, place: Point) -> Bool {
+  cells_around(place.cell(@km)).any(cell => {
+    @points.get(cell) is some(points) and points.any(it => it.km_to(place) <= @km)
+  })
+}

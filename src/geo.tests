@@ -13,3 +13,11 @@ test "any two places are a real distance apart" (a: Point, b: Point) {
   expect 0.0 <= a.km_to(b) <= 20_016.0
   expect a.km_to(a) == 0.0
 }
+
+test "a vicinity has just the places that are close to one of its points" (
+  points: List<Point>,
+  place: Point,
+) {
+  km = each(50.0, 5_000.0)
+  expect Vicinity(points, km).has(place) == points.any(it => it.km_to(place) <= km)
+}
