@@ -1,7 +1,8 @@
-import json
 import tasks
-import server/scenarios { anonymous, as_user, day, kill, start, stored_rows, TestClient, wait }
-import ./scenes { follower, open_for_reports, put_quake, put_town, report, sign_up, with_server }
+import server/scenarios { anonymous, day, kill, start, stored_rows, TestClient, wait }
+import ./scenes {
+  follower, open_for_reports, put_quake, put_town, report, sign_in, sign_up, with_server,
+}
 
 test "only an admin appoints and dismisses staff" with scenarios {
   with_server(() => {
@@ -19,18 +20,12 @@ test "only an admin appoints and dismisses staff" with scenarios {
   })
 }
 
-// Returns the new resident and their id.
-fn join_as(name: Str) -> (TestClient, Text) {
-  form = json.object().put("name", name).put("password", "a long password")
-  reply = anonymous().post("/join", form.finish())
-  (as_user(name).with_login(reply), reply.text_at("id"))
-}
-
 test "someone whose name is an email address is made staff by their id" with scenarios {
   with_server(() => {
     (chief, ann) = (scenes.log_in("chief"), sign_up("ann"))
-    (maria, id) = join_as(each("maria@obs.example", "maria@obs", "Zoë Müller"))
-    (mal, _) = join_as(id)
+    (maria, id) =
+      sign_in(anonymous(), "/join", each("maria@obs.example", "maria@obs", "Zoë Müller"))
+    (mal, _) = sign_in(anonymous(), "/join", id)
     expect ann.put("/staff/{id}", "").status() == 403
     expect chief.put("/staff/{id}", "").status() == 204
     expect maria.get("/clusters").status() == 200 and mal.get("/clusters").status() == 403
@@ -49,8 +44,8 @@ test "someone whose name is an email address is made staff by their id" with sce
 
 test "once someone has left, their id is only a name" with scenarios {
   with_server(() => {
-    (maria, id) = join_as("maria")
-    (mal, _) = join_as(id)
+    (maria, id) = sign_in(anonymous(), "/join", "maria")
+    (mal, _) = sign_in(anonymous(), "/join", id)
     expect maria.delete("/me").status() == 204
     expect scenes.log_in("chief").put("/staff/{id}", "").status() == 204
     expect mal.get("/clusters").status() == 200

@@ -1,4 +1,3 @@
-// The numbered cases are those of the ticket that let followers turn early word off.
 import runtime
 import tasks
 import server/scenarios { kill, start, stored_rows, TestClient, wait }
@@ -24,7 +23,7 @@ fn three_report(valley: Valley, later: Duration = 0s, town: Str = "a") {
 
 fn off_for(resident: TestClient) -> Text { resident.get("/follows").json_at("early_word_off") }
 
-test "case 1: a follow keeps its setting until it's changed, or the follow ends" {
+test "a follow keeps its setting until it's changed, or the follow ends" {
   with_gus((valley, gus) => {
     chosen = `{"towns":["a","far"],"early_word_off":["a"]}`
     expect gus.get("/follows").body == chosen
@@ -81,7 +80,7 @@ test "in a full store, early word can be turned off but not on" {
   })
 }
 
-test "case 2: with it off, a town's thread comes and goes unseen" {
+test "with it off, a town's thread comes and goes unseen" {
   with_gus((valley, gus) => {
     fan = valley.fan
     for town in ["a", "far"] { three_report(valley, town: town) }
@@ -94,7 +93,7 @@ test "case 2: with it off, a town's thread comes and goes unseen" {
   })
 }
 
-test "case 3: with it off, the thread that a confirmation opens still arrives" {
+test "with it off, the thread that a confirmation opens still arrives" {
   with_gus((valley, gus) => {
     three_report(valley)
     valley.list_q()
@@ -112,7 +111,7 @@ test "case 3: with it off, the thread that a confirmation opens still arrives" {
   })
 }
 
-test "case 4: turning it on brings later notices, and no earlier one" {
+test "turning it on brings later notices, and no earlier one" {
   with_gus((valley, gus) => {
     three_report(valley)
     expect set_early_word(gus, "a", true).status() == 204
@@ -131,7 +130,7 @@ test "case 4: turning it on brings later notices, and no earlier one" {
   })
 }
 
-test "case 5: a follow that begins with it off is told nothing of a thread that's open" {
+test "a follow that begins with it off is told nothing of a thread that's open" {
   with_gus((valley, _) => {
     (chief, eve) = (valley.chief, sign_up("eve"))
     three_report(valley)
@@ -184,7 +183,7 @@ test "so does whoever had it in their list for a moment, and just once" {
   })
 }
 
-test "case 6: a page of the list is filled with the threads that its reader sees" {
+test "a page of the list is filled with the threads that its reader sees" {
   with_gus((valley, gus) => {
     valley.list_q()
     report_all([valley.ann], valley.t)

@@ -1,5 +1,4 @@
-import ./assignment
-import ./samples { empty_state, plain_formulas, second, source_at }
+import ./samples { add_report, empty_state, plain_formulas, second, source_at }
 import ./state { Quake }
 
 // The position of the earthquake that a report from Norcia goes to.
@@ -17,9 +16,8 @@ fn chosen(
   }
 
   for position, source in sources { state.quakes.insert("{position}", Quake { source }) }
-  shaking = Shaking { felt_at: second(felt), posted_at: second(posted), strength }
-  assignment.add_report(edit state, ("ann", "1"), "norcia", shaking)
-  (try state.report(("ann", "1")).link).quake.to_int()
+  key = add_report(edit state, "ann", "norcia", felt, strength, posted)
+  (try state.report(key).link).quake.to_int()
 }
 
 test "time, distance and strength each tell two earthquakes apart" {

@@ -1,14 +1,11 @@
 import ./assignment
 import ./catalog
 import ./formulas
-import ./matching { Formulas, Shaking, Strength }
-import ./samples { empty_state, finish_sweeps, is_sweeping, plain_formulas, second, source_at }
-import ./sweeps
-
-fn add_report(edit state: State, resident: Str, town: Str = "norcia", strength: Strength = 4) {
-  shaking = Shaking { felt_at: second(0), posted_at: second(0), strength }
-  assignment.add_report(edit state, (resident, "{resident} {town}"), town, shaking)
+import ./matching { Formulas }
+import ./samples {
+  add_report, empty_state, finish_sweeps, is_sweeping, plain_formulas, second, source_at,
 }
+import ./sweeps
 
 // Runs the rechecks that are due, and describes the notices that they add.
 fn publish(edit state: State, at: Int) -> List<Text> {
@@ -33,18 +30,18 @@ fn state_with_quake() -> State {
 test "a thread opens once, in each town where a report counts" {
   var state = state_with_quake()
   expect publish(edit state, at: 0) == []
-  for town in ["norcia", "visso", "milan"] { add_report(edit state, "ann", town) }
+  for town in ["norcia", "visso", "milan"] { _ = add_report(edit state, "ann", town) }
   expect publish(edit state, at: 0) == ["a in norcia: 1"]
-  add_report(edit state, "bo")
-  add_report(edit state, "cy", "visso")
+  _ = add_report(edit state, "bo")
+  _ = add_report(edit state, "cy", "visso")
   expect publish(edit state, at: 60) == ["a in visso: 1"]
 }
 
 test "a correction waits for a quiet time, and small changes add up to one" {
   var state = state_with_quake()
-  add_report(edit state, "ann")
+  _ = add_report(edit state, "ann")
   _ = publish(edit state, at: 0)
-  add_report(edit state, "bo", strength: 6)
+  _ = add_report(edit state, "bo", strength: 6)
   expect publish(edit state, at: 29) == []
   expect publish(edit state, at: 30) == ["a in norcia: 1 to 2"]
 
@@ -56,12 +53,12 @@ test "a correction waits for a quiet time, and small changes add up to one" {
 
 test "a thread is corrected however its last report goes" {
   var state = state_with_quake()
-  add_report(edit state, "ann", "visso")
+  only = add_report(edit state, "ann", "visso")
   _ = publish(edit state, at: 0)
   match each("removed", "revised", "outdone") {
-    "removed" => assignment.remove_report(edit state, ("ann", "ann visso"))
+    "removed" => assignment.remove_report(edit state, only)
     "revised" => catalog.list(edit state, "a", source_at(0, 4, 9.0), second(0))
-    else => add_report(edit state, "ann", "norcia")
+    else => _ = add_report(edit state, "ann", "norcia")
   }
 
   expect publish(edit state, at: 60).has("a in visso: 1 to 0")
@@ -69,7 +66,7 @@ test "a thread is corrected however its last report goes" {
 
 test "a small revision of a large earthquake corrects nothing, though its sweep takes a while" {
   var state = state_with_quake()
-  for i in 0..4_500 { add_report(edit state, "{i}") }
+  for i in 0..4_500 { _ = add_report(edit state, "{i}") }
   _ = publish(edit state, at: 0)
   catalog.list(edit state, "a", source_at(-1, 4.1), second(60))
   expect is_sweeping(state) and publish(edit state, at: 60) == []
@@ -84,12 +81,11 @@ const tiny_batch = 1
 // something, and its sweep has yet to end.
 fn state_with_sweep(began: Int, felt: Int) -> State {
   var state = state_with_quake()
-  shaking = Shaking { felt_at: second(felt), posted_at: second(9_999), strength: 4 }
   for resident in ["x", "y", "z"] {
-    assignment.add_report(edit state, (resident, resident), "milan", shaking)
+    _ = add_report(edit state, resident, "milan", felt, posted: 9_999)
   }
 
-  add_report(edit state, "ann")
+  _ = add_report(edit state, "ann")
   _ = publish(edit state, at: 0)
   catalog.list(edit state, "a", source_at(0, 4.5), second(60))
   catalog.list(edit state, "big", source_at(began, 4, 5.0), second(60), tiny_batch)
@@ -106,8 +102,7 @@ test "a correction waits for an earthquake that's twice the window away, and no 
 test "a correction waits for the reports that a narrower window leaves out" {
   var state = state_with_quake()
   for (resident, felt) in [("ann", 0), ("bo", 30), ("cy", 30)] {
-    shaking = Shaking { felt_at: second(felt), posted_at: second(30), strength: 4 }
-    assignment.add_report(edit state, (resident, resident), "norcia", shaking)
+    _ = add_report(edit state, resident, felt: felt, posted: 30)
   }
 
   _ = publish(edit state, at: 30)
@@ -121,8 +116,8 @@ test "a correction waits for the reports that a narrower window leaves out" {
 
 test "an opening waits 10 seconds at most, though a revision has just freed the town's report" {
   var state = state_with_quake()
-  add_report(edit state, "ann")
-  add_report(edit state, "bo", "visso")
+  _ = add_report(edit state, "ann")
+  _ = add_report(edit state, "bo", "visso")
   var notices = List<Text>()
   for at in 0..=10 {
     catalog.list(edit state, "a", source_at(0, 4, F64(at + 1) / 1e4), second(at), tiny_batch)
@@ -137,15 +132,15 @@ test "an opening waits 10 seconds at most, though a revision has just freed the 
 
 test "no thread opens for a report that's removed while its opening waits" {
   var state = state_with_sweep(began: 0, felt: 0)
-  add_report(edit state, "bo", "visso")
+  only = add_report(edit state, "bo", "visso")
   expect publish(edit state, at: 60) == []
-  assignment.remove_report(edit state, ("bo", "bo visso"))
+  assignment.remove_report(edit state, only)
   expect not publish(edit state, at: 99).any(it => it.contains("visso"))
 }
 
 test "a thread that a merge calls for goes to the last one kept, unless that's withdrawn first" {
   var state = state_with_quake()
-  add_report(edit state, "ann")
+  _ = add_report(edit state, "ann")
   _ = publish(edit state, at: 0)
   for id in ["b", "c"] {
     catalog.list(edit state, id, source_at(0, 4, 9.0), second(0))
@@ -161,7 +156,7 @@ test "a thread that a merge calls for goes to the last one kept, unless that's w
 test "an opening's 10 seconds include the time that a sweep took to reach the town" {
   var state = empty_state()
   for (resident, town) in [("ann", "norcia"), ("bo", "visso"), ("cy", "visso")] {
-    add_report(edit state, resident, town)
+    _ = add_report(edit state, resident, town)
   }
 
   catalog.list(edit state, "a", source_at(0, 4), second(0), tiny_batch)

@@ -1,8 +1,8 @@
 import runtime
-import server/scenarios { anonymous, as_user, stored_rows, TestClient, wait }
+import server/scenarios { anonymous, stored_rows, TestClient, wait }
 import ./scenes {
-  follower, notices_of, open_for_reports, post_report, put_quake, report, set_early_word,
-  with_server, with_settings,
+  follower, log_in, notices_of, open_for_reports, post_report, put_quake, report, set_early_word,
+  sign_up, with_server, with_settings,
 }
 
 test "in a full store, a resident can retry and remove, but adds nothing" with scenarios {
@@ -92,10 +92,11 @@ fn Errand.run(self, mal: TestClient) -> Int {
       expect with_new_key(mal).put("/staff/mal", "").status() == 403
     }
     :log_in_and_out => {
-      expect with_new_key(enter("/login", "mal")).post("/logout", "").status() == 204
+      session = log_in("mal", with_new_key(anonymous()))
+      expect with_new_key(session).post("/logout", "").status() == 204
     }
     :join_and_leave => {
-      visitor = enter("/join", "visitor")
+      visitor = sign_up("visitor", with_new_key(anonymous()))
       expect with_new_key(visitor).put("/follows/norcia", "").status() == 204
       _ = report(with_new_key(visitor), "norcia", Clock.now(), 4)
       expect with_new_key(visitor).delete("/me").status() == 204
@@ -109,11 +110,6 @@ fn Errand.run(self, mal: TestClient) -> Int {
   }
 
   0
-}
-
-fn enter(path: Str, name: Str) -> TestClient {
-  form = "name={name}&password={name}+password"
-  as_user(name).with_login(with_new_key(anonymous()).post(path, form, :form))
 }
 
 // The store keeps two rows for each key, and a report that's removed has had two keys.

@@ -1,7 +1,8 @@
 // Sample data that the tests share.
+import ./assignment
 import ./geo { Latitude, Point }
-import ./matching { Formulas, Magnitude, Source }
-import ./state { State, Town }
+import ./matching { Formulas, Magnitude, Shaking, Source, Strength }
+import ./state { ReportKey, State, Town }
 import ./sweeps
 
 // Simple enough to work out by hand. At an epicenter the expected strength is the magnitude. A
@@ -35,6 +36,22 @@ pub fn empty_state() -> State {
   }
 
   state
+}
+
+// Saves and matches a report, which was posted as it was felt unless that's given. Its id starts
+// with the resident, so a sweep takes those of one moment in that order.
+pub fn add_report(
+  edit state: State,
+  resident: Str,
+  town: Str = "norcia",
+  felt: Int = 0,
+  strength: Strength = 4,
+  posted: Int? = none,
+) -> ReportKey {
+  key = (copy resident, "{resident} {town} {felt} {strength}")
+  shaking = Shaking { felt_at: second(felt), posted_at: second(posted else felt), strength }
+  assignment.add_report(edit state, key, town, shaking)
+  key
 }
 
 pub fn is_sweeping(state: State) -> Bool { state.sweeps.size() > 0 }

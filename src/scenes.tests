@@ -12,13 +12,20 @@ pub fn with_settings(more: [Str], scene: fn()) {
   scenarios.run(main.main, settings: admin + more, scene)
 }
 
-pub fn sign_up(name: Str) -> TestClient {
-  as_user(name).with_login(anonymous().post("/join", "name={name}&password={name}+password", :form))
+pub fn sign_up(name: Str, visitor: TestClient = anonymous()) -> TestClient {
+  sign_in(visitor, "/join", name).0
 }
 
-pub fn log_in(name: Str) -> TestClient {
-  as_user(name)
-    .with_login(anonymous().post("/login", "name={name}&password={name}+password", :form))
+pub fn log_in(name: Str, visitor: TestClient = anonymous()) -> TestClient {
+  sign_in(visitor, "/login", name).0
+}
+
+// Has the visitor send a name to either route. Returns a client who is signed in, and their id.
+// Everyone's password is their name and then " password".
+pub fn sign_in(visitor: TestClient, path: Str, name: Str) -> (TestClient, Text) {
+  encoded = name.percent_encode()
+  reply = visitor.post(path, "name={encoded}&password={encoded}+password", :form)
+  (as_user(name).with_login(reply), reply.text_at("id"))
 }
 
 // The scenes' places are all on the prime meridian, where a degree is 111 km.
@@ -40,7 +47,7 @@ pub fn open_for_reports() -> TestClient {
   chief
 }
 
-// Lists an earthquake, which is under Norcia unless it's given a latitude.
+// Lists an earthquake, which is under Norcia, or the valley's "a", unless it's given a latitude.
 pub fn put_quake(
   staff: TestClient,
   id: Str,
@@ -51,7 +58,7 @@ pub fn put_quake(
   quake = json.object().put("began_at", began_at).put("magnitude", magnitude)
   staff.put(
     "/quakes/{id}",
-    quake.put("latitude", latitude).put("longitude", 0).put("depth_km", 10).finish(),
+    quake.put("latitude", latitude).put("longitude", 0).put("depth_km", 9).finish(),
   )
 }
 

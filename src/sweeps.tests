@@ -1,9 +1,9 @@
 import server/scenarios { wait }
 import ./catalog
 import ./formulas
-import ./matching { Formulas, Shaking }
+import ./matching { Formulas }
 import ./samples {
-  empty_state, finish_sweeps, is_sweeping, place_at, plain_formulas, second, source_at,
+  add_report, empty_state, finish_sweeps, is_sweeping, place_at, plain_formulas, second, source_at,
 }
 import ./scenes { fate_of, merge_quake, open_for_reports, put_formulas, put_quake, put_town }
 import ./scenes { report, sign_up, with_server, withdraw_quake }
@@ -81,11 +81,7 @@ fn linked_to(state: State, quake: Str) -> Int {
 
 test "a crowd is swept in batches, but a withdrawal frees all of it at once" {
   var state = empty_state()
-  shaking = Shaking { felt_at: second(0), posted_at: second(0), strength: 4 }
-  for i in 0..4_500 {
-    assignment.add_report(edit state, ("{i}", "{i}"), "norcia", shaking)
-  }
-
+  for i in 0..4_500 { _ = add_report(edit state, "{i}") }
   catalog.list(edit state, "a", source_at(0, 4), second(9))
   expect 0 < linked_to(state, "a") < 4_500
   catalog.list(edit state, "b", source_at(-20, 4), second(9))
@@ -103,11 +99,7 @@ const small_batch = 200
 
 fn state_with_crowd() -> State {
   var state = empty_state()
-  for i in 0..300 {
-    shaking = Shaking { felt_at: second(i / 10), posted_at: second(30), strength: 4 }
-    assignment.add_report(edit state, ("{i}", "{i}"), "norcia", shaking)
-  }
-
+  for i in 0..300 { _ = add_report(edit state, "{i}", felt: i / 10, posted: 30) }
   catalog.list(edit state, "main", source_at(0, 4), second(999), small_batch)
   state
 }
@@ -192,9 +184,7 @@ test "whatever changes keep coming, a rematch reaches every report" (round: Roun
   var state = State { ..empty_state(), formulas: easy_formulas(0) }
   seconds_apart = each(0, 8)
   for i in 0..150 {
-    felt_at = second((i - 75) * seconds_apart)
-    shaking = Shaking { felt_at, posted_at: second(999), strength: 4 }
-    assignment.add_report(edit state, ("{i}", "{i}"), "norcia", shaking)
+    _ = add_report(edit state, "{i}", felt: (i - 75) * seconds_apart, posted: 999)
   }
 
   // One pass takes about 15 batches.
@@ -218,13 +208,7 @@ fn state_with_aftershocks() -> State {
   }
 
   for i in 0..3 * aftershocks {
-    shaking = Shaking {
-      felt_at: second(100 * (i / 3) + i % 3),
-      posted_at: second(10_000),
-      strength: 4,
-    }
-
-    assignment.add_report(edit state, ("{i % 3}", "{i}"), "norcia", shaking)
+    _ = add_report(edit state, "{i % 3}", felt: 100 * (i / 3) + i % 3, posted: 10_000)
   }
 
   state

@@ -1,12 +1,10 @@
-// The numbered cases are those of the ticket that asked for unconfirmed threads.
 import json
 import runtime
 import tasks
 import server/scenarios { kill, start, TestClient, wait }
-import ./assignment
 import ./catalog
-import ./matching { Shaking, Source, Strength }
-import ./samples { empty_state, finish_sweeps, second, source_at }
+import ./matching { Source, Strength }
+import ./samples { add_report, empty_state, finish_sweeps, second, source_at }
 import ./scenes { fate_of, follower, merge_quake, notices_of, put_quake, report, sign_up }
 import ./scenes { withdraw_quake }
 import ./state { News }
@@ -14,7 +12,7 @@ import ./valley { report_all, threads_in, threads_of_a, Valley, with_valley }
 
 with scenarios
 
-test "case 1: the third resident's report opens a thread, which outlasts a restart" {
+test "the third resident's report opens a thread, which outlasts a restart" {
   with_valley(valley => {
     Valley { chief, fan, ann, bob, cy, dee, t } = valley
     ids = [
@@ -57,7 +55,7 @@ test "case 1: the third resident's report opens a thread, which outlasts a resta
   })
 }
 
-test "case 2: a thread takes 3 residents within 2 minutes, and covers 5" {
+test "a thread takes 3 residents within 2 minutes, and covers 5" {
   with_valley(valley => {
     Valley { fan, ann, bob, cy, dee, t, .. } = valley
     report_all([ann, bob], t)
@@ -81,7 +79,7 @@ test "case 2: a thread takes 3 residents within 2 minutes, and covers 5" {
   })
 }
 
-test "case 7: nothing opens within 5 minutes of an earthquake that the town has a thread about" {
+test "nothing opens within 5 minutes of an earthquake that the town has a thread about" {
   with_valley(valley => {
     Valley { chief, fan, ann, bob, cy, dee, t } = valley
     valley.list_q()
@@ -171,7 +169,7 @@ test "small changes add up to a correction, 30 seconds on, and removing reports 
   })
 }
 
-test "case 3: a confirmation reaches past followers, who then hear of the withdrawal" {
+test "a confirmation reaches past followers, who then hear of the withdrawal" {
   with_valley(valley => {
     Valley { chief, fan, t, .. } = valley
     (id, gus) = (valley.open_thread(), valley.swap_followers())
@@ -194,7 +192,7 @@ test "case 3: a confirmation reaches past followers, who then hear of the withdr
   })
 }
 
-test "case 4: half of the residents aren't enough to confirm a thread" {
+test "half of the residents aren't enough to confirm a thread" {
   with_valley(valley => {
     Valley { fan, ann, bob, cy, dee, t, .. } = valley
     report_all([ann, bob], t)
@@ -226,7 +224,7 @@ test "damaging shaking isn't confirmed as a small earthquake that began after it
     n = Clock.now()
     report_all([ann, bob, cy], n, 9)
     wait(9s)
-    _ = valley.put_quake("small", n + 5s, 3)
+    _ = put_quake(valley.chief, "small", n + 5s, 3)
     report_all(witnesses, n + 8s, 2)
     wait(11s)
     for _ in 0..2 {
@@ -236,7 +234,7 @@ test "damaging shaking isn't confirmed as a small earthquake that began after it
       start([])
     }
 
-    _ = valley.put_quake("big", n - 3s, 7)
+    _ = put_quake(valley.chief, "big", n - 3s, 7)
     wait(10s)
     expect notices_of(fan).filter(it => it != "corrected small")[2..].sorted()
       == ["confirmed big", "opened big"]
@@ -248,7 +246,7 @@ test "an earthquake that began after the shaking, but before its thread opened, 
   with_valley(valley => {
     Valley { fan, ann, bob, cy, t, .. } = valley
     report_all([ann, bob, cy], t, 2)
-    _ = valley.put_quake("small", t + 20s, 3)
+    _ = put_quake(valley.chief, "small", t + 20s, 3)
     wait(10s)
     expect notices_of(fan).sorted() == ["confirmed small", "opened small", "unconfirmed in a"]
   })
@@ -259,13 +257,13 @@ test "of two earthquakes with as many of its residents, the first to begin confi
     Valley { fan, ann, bob, cy, dee, t, .. } = valley
     report_all([ann, bob], t)
     report_all([cy, dee], t + 110s)
-    _ = valley.put_quake("b", t + 107s, 3.5)
+    _ = put_quake(valley.chief, "b", t + 107s, 3.5)
     wait(3s)
     expect [ann, bob, cy, dee].map(it => it.get("/reports").json_at("items.0.quake"))
       == ["null", "null", `"b"`, `"b"`]
     expect not notices_of(fan).any(it => it.starts_with("confirmed"))
 
-    _ = valley.put_quake("z", t - 3s, 3.5)
+    _ = put_quake(valley.chief, "z", t - 3s, 3.5)
     wait(10s)
     expect notices_of(fan).filter(it => it.starts_with("confirmed")) == ["confirmed z"]
     expect threads_of_a(fan) == ["z 2 4.0", "b 2 4.0"]
@@ -298,7 +296,7 @@ test "whoever got a confirmation hears what becomes of its earthquake, through a
   })
 }
 
-test "case 5: a retraction is final, and its thread goes on covering" {
+test "a retraction is final, and its thread goes on covering" {
   with_valley(valley => {
     Valley { chief, fan, ann, dee, t, .. } = valley
     (id, gus) = (valley.open_thread(), valley.swap_followers())
@@ -318,7 +316,7 @@ test "case 5: a retraction is final, and its thread goes on covering" {
   })
 }
 
-test "case 6: dismissing a cluster retracts its own towns' threads, for good" {
+test "dismissing a cluster retracts its own towns' threads, for good" {
   with_valley(valley => {
     Valley { chief, fan, ann, bob, cy, t, .. } = valley
     _ = valley.open_thread()
@@ -377,13 +375,13 @@ test "whatever fails, a thread that's retracted as its earthquake is listed ends
   })
 }
 
-// The rest call the jobs themselves, so as to stop between them. A thread's id is its last
-// resident.
+// The rest call the jobs themselves, so as to stop between them.
+
+// Adds each one's report, and opens a thread as the route would. Its id is the resident who opens
+// it.
 fn post_all(edit state: State, residents: [Str], felt: Int = 0, strength: Strength = 4) {
-  shaking = Shaking { felt_at: second(felt), posted_at: second(felt), strength }
   for resident in residents {
-    key = (copy resident, "{resident} {felt} {strength}")
-    assignment.add_report(edit state, key, "norcia", shaking)
+    key = add_report(edit state, resident, felt: felt, strength: strength)
     open_if_due(edit state, key, second(felt), () => resident)
   }
 }

@@ -1,9 +1,10 @@
 // The setting of the scenes about unconfirmed threads. It has README.md's formulas, the neighbors
 // "a" and "b", and a town that's "far" away.
-import json
 import server/scenarios { Reply, TestClient }
-import ./matching { Formulas, Magnitude, Strength }
-import ./scenes { follower, log_in, put_formulas, put_town, report, sign_up, with_server }
+import ./matching { Formulas, Strength }
+import ./scenes {
+  follower, log_in, put_formulas, put_quake, put_town, report, sign_up, with_server,
+}
 
 // Fan follows "a" and "far". `t` is a whole second, 10 minutes ago.
 pub data Valley {
@@ -37,12 +38,7 @@ pub fn with_valley(scene: fn(Valley)) {
 }
 
 // Lists "q", which began under "a" at `t`.
-pub fn Valley.list_q(self) { expect @put_quake("q", @t, 4).status() == 201 }
-
-pub fn Valley.put_quake(self, id: Str, began_at: Moment, magnitude: Magnitude) -> Reply {
-  quake = json.object().put("began_at", began_at).put("latitude", 0).put("longitude", 0)
-  @chief.put("/quakes/{id}", quake.put("depth_km", 9).put("magnitude", magnitude).finish())
-}
+pub fn Valley.list_q(self) { expect put_quake(@chief, "q", @t, 4).status() == 201 }
 
 // Each thread in a list, as its earthquake or its status, its residents and their average.
 pub fn threads_in(list: Reply) -> List<Text> {
@@ -55,7 +51,7 @@ pub fn threads_in(list: Reply) -> List<Text> {
 
 pub fn threads_of_a(reader: TestClient) -> List<Text> { threads_in(reader.get("/towns/a/threads")) }
 
-// Case 1, which opens a thread in "a". Returns its id.
+// Ann, Bob and Cy open a thread in "a", and Dee reports from "b". Returns the thread's id.
 pub fn Valley.open_thread(self) -> Text {
   report_all([@ann], @t, 3)
   report_all([@ann], @t + 5s, 5)
