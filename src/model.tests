@@ -409,6 +409,26 @@ fn World.awaits_opening(self, quake: Str, town: Str) -> Bool {
   })
 }
 
+// What a step can do, and its weight in an ordinary history and in one with an age.
+table Action     | weight: Size | aged_weight: Size {
+  post           | 10           | 40
+  remove_report  | 2            | 2
+  follow_or_stop | 4            | 4
+  leave          | 1            | 1
+  list           | 6            | 6
+  close          | 2            | 2
+  set_formulas   | 2            | 2
+  move_town      | 1            | 1
+  sweep          | 2            | 2
+  recheck        | 5            | 5
+  catch_up       | 5            | 5
+  retract        | 0            | 1
+}
+
+fn draw_action(weight_of: fn(Action) -> Size) -> Action {
+  sim.one_of(Action.all.flat_map(action => List.filled(weight_of(action), action)))
+}
+
 // In a busy history, the sweeps are never given time to catch up. One with an `age` suits
 // unconfirmed threads: its times are on or just after whole minutes, from that many minutes ago.
 fn World.step(edit self, number: Int, is_busy: Bool, age: Int?) {
@@ -430,22 +450,22 @@ fn World.step(edit self, number: Int, is_busy: Bool, age: Int?) {
     for _ in 0..Sim.below(3) { @follow(resident, town) }
   }
 
-  match Sim.below(if age is none { 40 } else { 71 }) {
-    0..=9 | 40..=69 => {
+  match draw_action(it => if age is none { it.weight } else { it.aged_weight }) {
+    :post => {
       id = number.zero_pad(3)
       @post(PlainReport { id, resident, town, felt: time, posted: @clock, strength: level })
     }
-    10 | 11 => @remove_oldest_report(resident)
-    12..=15 => @follow_or_stop(resident, town)
-    16 => @leave(resident)
-    17..=22 => @list(quake, PlainQuake { began: time, magnitude: level, spot })
-    23 | 24 => if listed.has(quake) { @close(quake, into: sim.one_of(listed)) }
-    25 | 26 => @set_formulas(10 + 20 * Sim.below(3), uses_distance: Sim.below(3) > 0)
-    27 => @place_town(town, spot)
-    28 | 29 => @sweep()
-    30..=34 => _ = @recheck()
-    70 => @retract(town, time, time + 60 * Sim.below(6))
-    else => if is_busy {
+    :remove_report => @remove_oldest_report(resident)
+    :follow_or_stop => @follow_or_stop(resident, town)
+    :leave => @leave(resident)
+    :list => @list(quake, PlainQuake { began: time, magnitude: level, spot })
+    :close => if listed.has(quake) { @close(quake, into: sim.one_of(listed)) }
+    :set_formulas => @set_formulas(10 + 20 * Sim.below(3), uses_distance: Sim.below(3) > 0)
+    :move_town => @place_town(town, spot)
+    :sweep => @sweep()
+    :recheck => _ = @recheck()
+    :retract => @retract(town, time, time + 60 * Sim.below(6))
+    :catch_up => if is_busy {
       while @recheck() {}
     } else {
       @settle()
@@ -696,11 +716,12 @@ test "so does one with earthquakes just before and after a thread opens" (_seed:
   world.set_formulas(10, uses_distance: false)
   for spot, town in town_ids { world.place_town(town, spot) }
   opened = world.clock
+  actions: List<Action> = [:post, :post, :post, :remove_report, :list, :list, :catch_up, :catch_up]
   for number in 0..30 {
     time = opened + sim.one_of([-15, 0, 1, 15, 30])
     if number == 3 { world.clock += 30 }
-    match if number < 3 { 0 } else { Sim.below(8) } {
-      0..=2 => world.post(PlainReport {
+    match if number < 3 { Action.post } else { sim.one_of(actions) } {
+      :post => world.post(PlainReport {
         id: number.zero_pad(3),
         resident: if number < 3 { residents[number] } else { sim.one_of(residents) },
         town: "norcia",
@@ -708,8 +729,8 @@ test "so does one with earthquakes just before and after a thread opens" (_seed:
         posted: world.clock,
         strength: if number < 3 { sim.one_of([4, 9]) } else { 4 },
       })
-      3 => world.remove_oldest_report(sim.one_of(residents))
-      4 | 5 => world.list("q{Sim.below(3)}", PlainQuake { began: time, magnitude: 4, spot: 0 })
+      :remove_report => world.remove_oldest_report(sim.one_of(residents))
+      :list => world.list("q{Sim.below(3)}", PlainQuake { began: time, magnitude: 4, spot: 0 })
       else => world.settle()
     }
 
