@@ -7,18 +7,17 @@ import os
 import time
 from concurrent.futures import ProcessPoolExecutor
 
-from service import README_FORMULAS, Client, running, timed
+from service import AN_HOUR_AGO, TEN_MINUTES_AGO, flood, join, post_crowd, running, set_up, timed
 
 RESIDENTS = int(os.environ.get("RESIDENTS", 240))
 TOWNS = ["a"] + [f"town{i}" for i in range(1, int(os.environ.get("TOWNS", 1)))]
 EACH = 2500
-T = 3000  # ten minutes ago
 
 
-def post_reports(number):
-    resident = Client(f"resident{number}", "/join")
-    for i in range(EACH):
-        assert resident.report(TOWNS[(number + i) % len(TOWNS)], T + i / 100) == 201
+def reports_of(number):
+    """Each resident starts from the next town."""
+    first = number % len(TOWNS)
+    return flood(TEN_MINUTES_AGO, TOWNS[first:] + TOWNS[:first], EACH)
 
 
 def review(method, path, body=None, status=200):
@@ -37,18 +36,13 @@ def sizes(page):
 
 
 with running(STET_MEMORY="4G", REPORTS_PER_HOUR="5000"):
-    chief, fan = Client("chief"), Client("fan", "/join")
-    chief.call("PUT", "/formulas", README_FORMULAS)
-    for i, town in enumerate(TOWNS):
-        chief.put_town(town, i // 50 / 20, i % 50 / 20)
-    fan.call("PUT", "/follows/a")
+    chief = set_up({town: (i // 50 / 20, i % 50 / 20) for i, town in enumerate(TOWNS)})
+    fan = join("fan", following=["a"])
     for name in ["ann", "bob", "cy"]:
-        assert Client(name, "/join").report("a", T - 3000) == 201
+        assert join(name).report("a", AN_HOUR_AGO) == 201
     with ProcessPoolExecutor(16) as pool:
-        timed("post the burst", lambda: list(pool.map(post_reports, range(RESIDENTS))))
+        timed("post the burst", lambda: post_crowd(pool, range(RESIDENTS), reports_of))
 
-    # The first connections may have been closed by now, as idle.
-    chief, fan = Client("chief"), Client("fan")
     first = review("GET", "/clusters?limit=1")
     rest = review("GET", "/clusters?cursor=" + first["next"])
     assert sizes(first) == [(RESIDENTS * EACH, RESIDENTS)] and sizes(rest) == [(3, 3)] and rest["next"] is None

@@ -7,7 +7,7 @@ import os
 from concurrent.futures import ThreadPoolExecutor
 from uuid import uuid4
 
-from service import README_FORMULAS, Client, running, timed
+from service import Client, join, running, set_up, timed
 
 REQUESTS = int(os.environ.get("REQUESTS", 60_000))
 CONNECTIONS = 16
@@ -41,14 +41,12 @@ def repeat(steps):
 
 
 with running(STET_MEMORY="64M", REPORTS_PER_HOUR="1000000"), ThreadPoolExecutor(CONNECTIONS) as pool:
-    chief = Client("chief")
-    chief.call("PUT", "/formulas", README_FORMULAS)
-    chief.put_town("a", 0, 0)
-    Client("mal", "/join")
+    set_up()
+    join("mal")
 
     for number, steps in enumerate([[follow], [unfollow], [follow, unfollow], [report_and_remove]]):
         timed(", ".join(it.__name__ for it in steps), lambda: list(pool.map(repeat, [steps] * CONNECTIONS)))
-        ann = Client(f"ann{number}", "/join")
+        ann = join(f"ann{number}")
         ann.headers["idempotency-key"] = "r1"
         first = ann.call("POST", "/reports", REPORT, status=201)
         assert ann.call("POST", "/reports", REPORT, status=201) == first

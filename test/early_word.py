@@ -2,10 +2,10 @@
 """Has two residents follow as many towns as they may, one with early word off, and shakes them all."""
 from concurrent.futures import ThreadPoolExecutor
 
-from service import README_FORMULAS, Client, running, timed, wait_for
+from service import TEN_MINUTES_AGO, Client, join, post_crowd, running, set_up, timed, wait_for
 
 TOWNS = [f"town{i:04}" for i in range(1000)]
-T = 3000  # ten minutes ago
+EVERYWHERE = [(town, TEN_MINUTES_AGO) for town in TOWNS]
 
 
 def choose(resident, towns, is_on, status=204):
@@ -13,20 +13,12 @@ def choose(resident, towns, is_on, status=204):
         resident.call("PUT", "/follows/" + town, {"early_word": is_on}, status)
 
 
-def report_everywhere(name):
-    resident = Client(name, "/join")
-    for town in TOWNS:
-        assert resident.report(town, T) == 201
-
-
 with running(), ThreadPoolExecutor(3) as pool:
-    chief, fan, gus = Client("chief"), Client("fan", "/join"), Client("gus", "/join")
-    chief.call("PUT", "/formulas", README_FORMULAS)
-    for town in TOWNS:
-        chief.put_town(town, 0, 0)
+    set_up({town: (0, 0) for town in TOWNS})
+    fan, gus = join("fan"), join("gus")
     choose(fan, TOWNS, True)
     choose(gus, TOWNS, False)
-    timed("open a thread in each town", lambda: list(pool.map(report_everywhere, ["ann", "bob", "cy"])))
+    timed("open a thread in each town", lambda: post_crowd(pool, range(3), lambda _: EVERYWHERE))
 
 with running():
     chief, fan, gus = Client("chief"), Client("fan"), Client("gus")
@@ -37,7 +29,7 @@ with running():
     choose(gus, TOWNS[:1], True, status=409)
     timed("turn it off everywhere", lambda: choose(fan, TOWNS, False))
 
-    chief.put_quake("q", T)
+    chief.put_quake("q", TEN_MINUTES_AGO)
     timed("confirm them", lambda: wait_for(lambda: len(gus.notices("opened", "q")) == len(TOWNS)))
     assert gus.notices("unconfirmed", None) == gus.notices("confirmed", "q") == []
     assert len(fan.notices("unconfirmed", None)) == len(fan.notices("confirmed", "q")) == len(TOWNS)

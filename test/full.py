@@ -7,7 +7,7 @@ import itertools
 import os
 from concurrent.futures import ThreadPoolExecutor
 
-from service import MAX_REPORTS, README_FORMULAS, Client, Full, running, timed, wait_for
+from service import AN_HOUR_AGO, MAX_REPORTS, Client, Full, flood, join, running, set_up, timed, wait_for
 
 MEMORY = os.environ.get("MEMORY", "64M")
 numbers = itertools.count()
@@ -18,12 +18,10 @@ def post_until_refused(resident):
     names, saved = [], 0
     while True:
         names.append(resident.name)
-        for i in range(MAX_REPORTS):
-            status = resident.report("a", i / 100)
-            if status == 507:
-                return names, saved
-            assert status == 201, status
-            saved += 1
+        posted = resident.report_until_full(flood(AN_HOUR_AGO))
+        saved += posted
+        if posted < MAX_REPORTS:
+            return names, saved
         try:
             resident = new_resident()
         except Full:
@@ -31,7 +29,7 @@ def post_until_refused(resident):
 
 
 def new_resident():
-    return Client(f"resident{next(numbers)}", "/join")
+    return join(f"resident{next(numbers)}")
 
 
 def has_pending(resident):
@@ -45,22 +43,20 @@ def has_pending(resident):
 
 
 with running(STET_MEMORY=MEMORY), ThreadPoolExecutor(16) as pool:
-    chief, fan = Client("chief"), Client("fan", "/join")
-    chief.call("PUT", "/formulas", README_FORMULAS)
-    chief.put_town("a", 0, 0)
-    fan.call("PUT", "/follows/a")
-    chief.put_quake("big", magnitude=4.5)
+    chief, fan = set_up(), join("fan", following=["a"])
+    chief.put_quake("big", AN_HOUR_AGO, magnitude=4.5)
 
     crowd = [new_resident() for _ in range(16)]
     posted = timed("fill the memory", lambda: list(pool.map(post_until_refused, crowd)))
     print(sum(saved for _, saved in posted), "reports")
 
+    # People can still log in.
     chief, fan = Client("chief"), Client("fan")
-    chief.put_quake("big", magnitude=5, status=200)
+    chief.put_quake("big", AN_HOUR_AGO, magnitude=5, status=200)
     chief.call("POST", "/quakes/big/withdraw", status=200)
     assert len(fan.notices("withdrawn", "big")) == 1
     residents = [Client(name) for names, _ in posted for name in names]
     timed("free the reports", lambda: wait_for(lambda: not any(map(has_pending, residents))))
 
-    chief.put_quake("big2", magnitude=4.5, status=201)
+    chief.put_quake("big2", AN_HOUR_AGO, magnitude=4.5, status=201)
     timed("list it again", lambda: wait_for(lambda: fan.notices("opened", "big2")))

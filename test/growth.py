@@ -8,7 +8,7 @@ import itertools
 import os
 from concurrent.futures import ThreadPoolExecutor
 
-from service import README_FORMULAS, Client, Full, running, timed, wait_for
+from service import AN_HOUR_AGO, PASSWORD, Full, join, running, set_up, timed, wait_for
 
 MEGABYTES = int(os.environ.get("MEGABYTES", 48))
 QUAKES = 1000
@@ -16,21 +16,14 @@ APART = 1300
 TOWN = "t" * 64
 
 
-def post_until_refused(resident):
-    """Returns how many reports were saved."""
-    resident.connection.close()  # It may have been idle for too long.
-    for i in range(QUAKES):
-        status = resident.report(TOWN, 3 - APART * i)
-        if status == 507:
-            return i
-        assert status == 201, status
-    return QUAKES
+def began(number):
+    return AN_HOUR_AGO - APART * number
 
 
 def list_all(prefix, magnitude):
     names = [f"{prefix}-{i}".ljust(64, "-") for i in range(QUAKES)]
     for i, name in enumerate(names):
-        chief.put_quake(name, -APART * i, magnitude)
+        chief.put_quake(name, began(i), magnitude)
     return names
 
 
@@ -45,25 +38,19 @@ def withdraw_all(names):
 
 
 with running(STET_MEMORY=f"{MEGABYTES}M"), ThreadPoolExecutor(8) as pool:
-    chief, fan = Client("chief"), Client("fan", "/join")
-    chief.call("PUT", "/formulas", README_FORMULAS)
-    for town in [TOWN, "other"]:
-        chief.put_town(town, 0, 0)
-    fan.call("PUT", "/follows/" + TOWN)
-
-    crowd = [Client(f"resident{i}", "/join") for i in range(2 * MEGABYTES)]
-    saved = timed("fill the memory", lambda: list(pool.map(post_until_refused, crowd)))
+    chief, fan = set_up({TOWN: (0, 0), "other": (0, 0)}), join("fan", following=[TOWN])
+    crowd = [join(f"resident{i}") for i in range(2 * MEGABYTES)]
+    reports = [(TOWN, began(i) + 3) for i in range(QUAKES)]
+    saved = timed("fill the memory", lambda: list(pool.map(lambda it: it.report_until_full(reports), crowd)))
     assert min(saved) < QUAKES
 
-    for client in [chief, fan]:
-        client.connection.close()
     first = timed("list", lambda: list_all("first", 4))
     wait_for_openings(first)
     timed("revise", lambda: list_all("first", 4.1))
     assert fan.call("GET", f"/towns/{TOWN}/threads/{first[0]}")["residents"] == sum(map(bool, saved))
 
     fan.call("PUT", "/follows/other", status=507)
-    fan.call("POST", "/join", {"name": "latecomer", "password": "a long password"}, status=507)
+    fan.call("POST", "/join", {"name": "latecomer", "password": PASSWORD}, status=507)
 
     timed("withdraw", lambda: withdraw_all(first))
     again = timed("list again", lambda: list_all("again", 4))
@@ -79,7 +66,7 @@ with running(STET_MEMORY=f"{MEGABYTES}M"), ThreadPoolExecutor(8) as pool:
     # These explain no reports, so each is small enough that the store would take it from its reserve.
     try:
         for number in itertools.count():
-            chief.put_quake(f"lone-{number}".ljust(64, "-"), -APART * (QUAKES + number))
+            chief.put_quake(f"lone-{number}".ljust(64, "-"), began(QUAKES + number))
     except Full:
         print("there was room for", number, "more with no reports")
     timed("withdraw with no room left", lambda: withdraw_all(again[:100]))

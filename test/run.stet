@@ -1,6 +1,6 @@
-// A short check of the built server, for what a simulation can't show: real sockets and files,
-// speed and memory. Add your spec's largest sizes and loads here. Tests of behavior, races and
-// failures go in src/main.tests.
+// Checks that the built server keeps its data through a kill, and stops cleanly when it's asked to.
+// Loads and the largest sizes are in the Python scripts here and in slow/, which share service.py.
+// Tests of behavior, races and failures are in src/, each beside the module that it tests.
 //
 // stet runs this in an empty folder, with the program's path in PROGRAM, a free port in PORT, and
 // its address in URL. For more ports, use the next few.

@@ -6,10 +6,10 @@ RESIDENTS sets how many people each post the most reports that they may.
 import os
 from concurrent.futures import ThreadPoolExecutor
 
-from service import MAX_REPORTS, Client, moment, running, timed, wait_for
+from service import AN_HOUR_AGO, MAX_REPORTS, Client, flood, join, running, set_up, timed, wait_for
 
 RESIDENTS = int(os.environ.get("RESIDENTS", 6))
-TOWNS = 200
+TOWNS = {f"t{i}": (i / 1000, 0) for i in range(200)}
 FORMULAS = {
     "travel_seconds": "distance / 3.5",
     "expected_strength": "magnitude - distance / 100",
@@ -18,13 +18,13 @@ FORMULAS = {
 }
 
 
-def post_reports(number):
+def post_past_the_limit(number):
     """Only the first fits perfectly, so the resident counts in town t0."""
-    resident = Client(f"resident{number}", "/join")
-    resident.call("PUT", "/follows/t0")
-    for i in range(MAX_REPORTS + 1):
-        report = {"town": f"t{i % TOWNS}", "strength": 4 if i else 5, "felt_at": moment(i / 100)}
-        resident.call("POST", "/reports", report, status=409 if i == MAX_REPORTS else None)
+    resident = join(f"resident{number}", following=["t0"])
+    first, *others, one_too_many = flood(AN_HOUR_AGO, list(TOWNS), MAX_REPORTS + 1)
+    assert resident.report(*first, strength=5) == 201
+    resident.report_all(others)
+    assert resident.report(*one_too_many) == 409
 
 
 def has_settled(resident, quake, residents):
@@ -38,21 +38,18 @@ def cluster_sizes(chief):
 
 
 with running():
-    chief = Client("chief")
-    chief.call("PUT", "/formulas", FORMULAS)
-    for i in range(TOWNS):
-        chief.put_town(f"t{i}", i / 1000, 0)
+    chief = set_up(TOWNS, FORMULAS)
 
     # None of these fits, but each report has to be tried against them all.
     for i in range(20):
-        chief.put_quake(f"earlier{i}", -200 - 10 * i, 5)
+        chief.put_quake(f"earlier{i}", AN_HOUR_AGO - 200 - 10 * i, 5)
 
     total = RESIDENTS * MAX_REPORTS
     with ThreadPoolExecutor(8) as pool:
-        timed(f"post {total} reports", lambda: list(pool.map(post_reports, range(RESIDENTS))))
+        timed(f"post {total} reports", lambda: list(pool.map(post_past_the_limit, range(RESIDENTS))))
     assert timed("find their cluster", lambda: cluster_sizes(chief)) == [total]
 
-    timed("list the earthquake", lambda: chief.put_quake("main", 0, 5))
+    timed("list the earthquake", lambda: chief.put_quake("main", AN_HOUR_AGO, 5))
 
 with running():
     chief, ann, bo = Client("chief"), Client("resident0"), Client("resident1")
@@ -60,7 +57,7 @@ with running():
     assert cluster_sizes(chief) == []
 
     # Each of these has every report matched again, though none fits.
-    timed("list 100 aftershocks", lambda: [chief.put_quake(f"later{i}", 300 + i, 5) for i in range(100)])
+    timed("list 100 aftershocks", lambda: [chief.put_quake(f"later{i}", AN_HOUR_AGO + 300 + i, 5) for i in range(100)])
     timed("finish their sweeps", lambda: wait_for(lambda: has_settled(ann, "main", RESIDENTS)))
 
     bo.call("DELETE", "/me")
