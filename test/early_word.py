@@ -13,6 +13,11 @@ def choose(resident, towns, is_on, status=204):
         resident.call("PUT", "/follows/" + town, {"early_word": is_on}, status)
 
 
+def has_all_news():
+    """Where a report counts, the earthquake's thread may open before the confirmation comes."""
+    return len(gus.notices("opened", "q")) == len(fan.notices("confirmed", "q")) == len(TOWNS)
+
+
 with running(), ThreadPoolExecutor(3) as pool:
     set_up({town: (0, 0) for town in TOWNS})
     fan, gus = join("fan"), join("gus")
@@ -30,7 +35,7 @@ with running():
     timed("turn it off everywhere", lambda: choose(fan, TOWNS, False))
 
     chief.put_quake("q", TEN_MINUTES_AGO)
-    timed("confirm them", lambda: wait_for(lambda: len(gus.notices("opened", "q")) == len(TOWNS)))
+    timed("confirm them", lambda: wait_for(has_all_news))
     assert gus.notices("unconfirmed", None) == gus.notices("confirmed", "q") == []
     assert len(fan.notices("unconfirmed", None)) == len(fan.notices("confirmed", "q")) == len(TOWNS)
     timed("read 10 pages of notices", lambda: [gus.call("GET", "/notices?limit=200") for _ in range(10)])
