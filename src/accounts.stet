@@ -8,9 +8,11 @@ import server/saved_state { Tx }
 import server/verbs { Verbs }
 import ./assignment
 import ./room
+import ./specs/counts { counts_each_once }
 import ./specs/fits { are_all_matched_or_waiting }
+import ./specs/promises
 import ./specs/told
-import ./state { database, is_forgetting, ReportKey, staff_role, State }
+import ./state { database, FollowKey, is_forgetting, ReportKey, staff_role, State }
 
 // The admin outranks staff, and so can dismiss them.
 pub const admin_role = staff_role + 1
@@ -78,7 +80,10 @@ pub fn forget_resident(edit state: State, edit tx: Tx, _member_id: Str) {
 
   claim if told.is_in_order(old state) { told.is_in_order(state) }
   claim if are_all_matched_or_waiting(old state) { are_all_matched_or_waiting(state) }
+  claim if counts_each_once(old state) { counts_each_once(state) }
   claim keeps_others_reports(old state, state, tx.user_id)
+  claim adds_no_link(old state, state)
+  claim only_forgets(old state, state, tx.user_id)
 
   _ = state.witnesses.remove_range(:under(tx.user_id))
   _ = state.follows.remove_range(:under(tx.user_id))
@@ -87,22 +92,14 @@ pub fn forget_resident(edit state: State, edit tx: Tx, _member_id: Str) {
   keys = state.reports.keys_in(:under(tx.user_id))
   for done, key in keys {
     invariant if are_all_matched_or_waiting(old state) { are_all_matched_or_waiting(state) }
+    invariant if counts_each_once(old state) { counts_each_once(state) }
     invariant keeps_others_reports(old state, state, tx.user_id)
     invariant every other: ReportKey {
       if state.reports.row(other) is not none and other.0 == tx.user_id { keys[done..].has(other) }
     }
 
-    invariant every other: ReportKey {
-      if state.reports.row(other) is some(left) {
-        (old state).reports.row(other) is some(was) and was.link == left.link
-      }
-    }
-
-    invariant every other: (Text, Text) {
-      if other.0 != tx.user_id and (old state).witnesses.row(other) is not none {
-        state.witnesses.row(other) is not none
-      }
-    }
+    invariant adds_no_link(old state, state)
+    invariant only_forgets(old state, state, tx.user_id)
 
     assignment.remove_report(edit state, key)
   }
@@ -113,6 +110,27 @@ spec fn keeps_others_reports(before: State, after: State, resident: Text) -> Boo
     (was, now) = (before.reports.row(key), after.reports.row(key))
     key.0 == resident or (was?.town == now?.town and was?.shaking == now?.shaking)
   }
+}
+
+spec fn adds_no_link(before: State, after: State) -> Bool {
+  every key: ReportKey {
+    if after.reports.row(key) is some(left) {
+      before.reports.row(key) is some(was) and was.link == left.link
+    }
+  }
+}
+
+// What everyone else was told, or is owed, stays.
+spec fn only_forgets(before: State, after: State, resident: Text) -> Bool {
+  promises.are_kept(before, after)
+    and (every key: FollowKey {
+      key.0 == resident or identical(after.follows.row(key), before.follows.row(key))
+    })
+    and every key: (Text, Text) {
+      if key.0 != resident and before.witnesses.row(key) is not none {
+        after.witnesses.row(key) is not none
+      }
+    }
 }
 
 fn appoint(caller: Staff<Text>, request: Request, name: Str) -> Response {

@@ -32,6 +32,7 @@ pub fn remove_report(edit state: State, key: ReportKey) {
   }
 
   claim fits.changes_only(old state, state, key)
+  claim if counts_each_once(old state) { counts_each_once(state) }
   claim if are_all_matched_or_waiting(old state) { are_all_matched_or_waiting(state) }
 
   relink(edit state, key, none)
