@@ -63,7 +63,8 @@ pub State is saved_state.Stored {
   keeps_members = true
 
   fn rules(before: State, after: State, edit tx: Tx) {
-    // A new table won't compile until it's listed here, so decide what guards it.
+    // A new table won't compile until it's listed here, so decide what guards it. Postings,
+    // removals, tallies, rechecks and sweeps are the server's own bookkeeping, and have no guard.
     State {
       towns: _,
       formulas: _,
